@@ -1,0 +1,26 @@
+# Notes
+
+## Open questions about the spec
+- **Which way does the temperature go?** A forecast swing has no direction or timing, so the error
+  assumes the worst: the whole swing, from the first second, in whichever direction hurts. The
+  offset, rate and aging keep their signs, and may cancel each other.
+- **What if the error passes the limit only between two whole seconds?** "The first moment" would
+  stop there, but then the error at the next second would be within the limit, which the spec
+  forbids. So the error is judged at whole seconds. What that can miss is at most an eighth of the
+  aging per second, or 0.15 femtoseconds for 0.1 ppb a day. For the same reason, an error that's
+  exactly at the limit is within it.
+- **What if the relay never answers a message?** SMTP can't say whether it was taken, so "exactly
+  one" can't be had by a program alone. The notice is reported as unconfirmed, and isn't sent again
+  until a person says that it was lost.
+- **Is a refused site "in the plan"?** It's listed there, but "exactly one message" is taken to mean
+  the sites that have a restoration time.
+
+## Rules that must always hold
+1. My clock is within its limit at every second up to the time that I'm given.
+2. I get all the time there is: one second more is over the limit, or past the horizon.
+3. A site that's already over its limit is refused in the plan and gets no mail. No other site is
+   refused.
+4. Every other site gets its notice, or the run says that it didn't. Nobody gets it twice, however
+   often the command is run.
+5. The time in my notice is the time in the plan, and the plan is saved before any notice is sent.
+6. The relay's password is never printed, logged, saved or sent unencrypted.
