@@ -1,0 +1,107 @@
+// Reads the engineer's list of sites, which is a CSV file.
+import csv
+import smtp { Address }
+import time { UnixSeconds }
+import unicode
+import ./budget { Budget, Limit, Nanoseconds, Ppb, Swing }
+
+pub type Contacts = List<Address> where it.size > 0
+pub data Site { name: Text, contacts: Contacts, outage_start: UnixSeconds, budget: Budget }
+
+// Two names with the same key are the same site.
+pub fn name_key(name: Str) -> Text { unicode.name_key(name) }
+
+// Two addresses with the same key are the same contact.
+pub fn contact_key(contact: Address) -> Text { contact.as_str().lower_ascii() }
+
+pub data InvalidList { message: Text }
+
+fn invalid(line: Int, problem: Str) -> InvalidList {
+  InvalidList { message: "{problem}, on line {line}" }
+}
+
+// No column has a default, since a term that was left out would make an outage look safer.
+data Row is csv.Csv {
+  site: Text,
+  contacts: Text,
+  outage_start: time.Timestamp,
+  offset_ns: Nanoseconds,
+  rate_ppb: Ppb,
+  aging_ppb_per_day: Ppb,
+  sensitivity_ppb_per_c: Ppb,
+  swing_c: Swing,
+  limit_ns: Limit,
+}
+
+const contact_separators = ascii_set(" ;,\t\r\n")
+
+fn read_contacts(cell: Str, line: Int) -> Contacts {
+  var contacts = List<Address>(), seen = Set<Text>()
+  for word in cell.split_in(contact_separators) {
+    if word.is_empty() { continue }
+    contact = Address.parse(word) else fail invalid(line, "\"{word}\" isn't an email address")
+    if seen.add(contact_key(contact)) { contacts.push(contact) }
+  }
+
+  if contacts.is_empty() { fail invalid(line, "the site has no contacts") }
+  contacts
+}
+
+fn Row.to_site(self, line: Int) -> Site {
+  name = unicode.trim(@site)
+  if name.is_empty() { fail invalid(line, "the site has no name") }
+  if name.chars.any(char => char.is_unsafe_to_print()) {
+    fail invalid(line, "the site's name has a control character")
+  }
+
+  (start, nanoseconds) = @outage_start.to_parts()
+  if nanoseconds != 0 {
+    fail invalid(line, "the outage has to start on a whole second")
+  }
+
+  Site {
+    name,
+    contacts: read_contacts(@contacts, line),
+    outage_start: UnixSeconds(start),
+    budget: Budget {
+      offset: @offset_ns,
+      rate: @rate_ppb,
+      aging_per_day: @aging_ppb_per_day,
+      sensitivity_per_degree: @sensitivity_ppb_per_c,
+      swing: @swing_c,
+      limit: @limit_ns,
+    },
+  }
+}
+
+fn read_rows(text: Str) -> List<Site> {
+  var reader = csv.named_reader(text, ',')
+  reader.rename_columns(name => name.trim())
+
+  var sites = List<Site>(), names = Set<Text>()
+  while reader.next() {
+    if reader.row.all(cell => cell.is_blank()) { continue }  // Spreadsheets leave such rows.
+    site = reader.decode<Row>(csv.RecordOptions { trim_cells: true }).to_site(reader.line)
+    if not names.add(name_key(site.name)) {
+      fail invalid(reader.line, "{site.name} is listed twice")
+    }
+
+    sites.push(site)
+  }
+
+  sites
+}
+
+// One mistake rejects the whole list, so that nothing is mailed from a file that's being misread.
+pub fn read(text: Str) -> List<Site> {
+  sites = read_rows(text) catch e {
+    fail match e {
+      InvalidList(problem) => problem
+      csv.ParseError(problem) => InvalidList { message: "{problem}" }
+      csv.RecordError(problem) => InvalidList { message: "{problem}" }
+    }
+  }
+
+  if sites.is_empty() { fail InvalidList { message: "no site is listed" } }
+  sites
+}
