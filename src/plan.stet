@@ -1,0 +1,88 @@
+// The plan, which gives each site its restoration time or the reason that it's refused.
+import time { UnixSeconds }
+import unicode
+import ./sites { Site }
+
+// `is_capped` means that the horizon ends the outage, and not the error.
+pub data Restoration { at: UnixSeconds, seconds: Int, is_capped: Bool }
+
+// `restoration` is none if the site is refused.
+pub data Entry { site: Site, restoration: Restoration? }
+
+pub spec fn Entry.is_right(self, horizon: Int) -> Bool {
+  budget = @site.budget
+  match @restoration {
+    none => budget.offset.units > budget.limit.units or -budget.offset.units > budget.limit.units
+    some(restoration) => 0 <= restoration.seconds <= horizon
+      and Int(restoration.at) == Int(@site.outage_start) + restoration.seconds
+      and every t in 0..=restoration.seconds { budget.is_met_at(t) }
+      and restoration.is_capped == budget.is_met_at(restoration.seconds + 1)
+      and (not restoration.is_capped or restoration.seconds == horizon)
+  }
+}
+
+pub type Plan { pub readonly horizon: Size, pub readonly entries: List<Entry> }
+  claim every entry in @entries { entry.is_right(@horizon) }
+
+const last_second = 253_402_300_799  // This is the end of the year 9999.
+
+pub data PastCalendar { site: Text }
+
+PastCalendar is Shown {
+  fn text(self) -> Text { "{@site}'s restoration time is after the year 9999" }
+}
+
+fn plan_site(site: Site, horizon: Size) -> Entry {
+  claim if succeeds { result.site == site and result.is_right(horizon) }
+  claim if fails { Int(site.outage_start) + horizon > last_second }
+
+  // Looking one second past the horizon tells a capped time from one that happens to end there.
+  safe = site.budget.safe_seconds(horizon + 1) else return Entry { site, restoration: none }
+  seconds = min(safe, horizon)
+  end = Int(site.outage_start) + seconds
+  if end > last_second { fail PastCalendar { site: site.name } }
+
+  restoration = Restoration { at: UnixSeconds(end), seconds, is_capped: safe > horizon }
+  Entry { site, restoration }
+}
+
+pub fn Plan.new(sites: [Site], horizon: Size) -> Plan {
+  claim if succeeds {
+    result.horizon == horizon and result.entries.map(entry => entry.site) == sites
+  }
+
+  claim if fails {
+    any site in sites { Int(site.outage_start) + horizon > last_second }
+  }
+
+  var entries = List<Entry>()
+  for site in sites { entries.push(plan_site(site, horizon)) }
+  Plan { horizon, entries }
+}
+
+pub fn Plan.refused_count(self) -> Int { @entries.count(entry => entry.restoration is none) }
+
+// The plan and the notices both write their times with this.
+pub fn utc(second: UnixSeconds) -> Text { "{time.Timestamp.of(second.moment())}" }
+
+fn Entry.row(self) -> List<Text> {
+  start = utc(@site.outage_start)
+  limit = "{@site.budget.limit.text().without_trailing_zeros()} ns"
+  restoration = @restoration else {
+    offset = "{@site.budget.offset.text().without_trailing_zeros()} ns"
+    why = "its offset of {offset} is already over the {limit} limit"
+    return [@site.name, start, "REFUSED", "-", why]
+  }
+
+  why = if restoration.is_capped { "capped at the horizon" } else { "reaches the {limit} limit" }
+  [@site.name, start, utc(restoration.at), "{restoration.seconds}", why]
+}
+
+pub fn Plan.text(self) -> Text {
+  var rows: List<List<Text>> = [["Site", "Outage start", "Restore by", "Seconds", "Why"]]
+  for entry in @entries { rows.push(entry.row()) }
+
+  refused = @refused_count()
+  unicode.format_table(rows, [:left, :left, :left, :right])
+    + "\n{@entries.size - refused} planned, {refused} refused, with a horizon of {@horizon} s\n"
+}
