@@ -1,0 +1,148 @@
+// Hands a message to the mail relay, on a connection of its own.
+import error
+import net
+import settings { Peer }
+import smtp { Address }
+import tls
+
+// A contact that the relay refused, by its position among those offered.
+pub data Rejection { index: Int, why: Text }
+
+// Sending takes two calls, so that the caller can put on record who may be about to get a message.
+// The time limits are RFC 5321's.
+pub port Relay {
+  // Names the recipients. Nothing can be delivered yet. :refused is about this message, and
+  // :unavailable would be the answer for any other too.
+  offer(to: [Address]) within 5m -> ready(List<Rejection>) | refused(Text) | unavailable(Text)
+
+  // Sends the message after a :ready. Only :refused means that it certainly won't be delivered.
+  transmit(message: Str) within 10m -> accepted | refused(Text) | unanswered(Text)
+}
+
+pub type Encryption = starttls | implicit | off
+
+pub data Settings {
+  peer: Peer,
+  sender: Address,
+  encryption: Encryption = :starttls,
+  roots: tls.TrustStore? = none,
+}
+
+// `may_be_sent` is false only if the relay can't have taken the message.
+data Broken { why: Text, may_be_sent: Bool }
+
+type Session { connection: net.Conn, client: smtp.Client }
+
+fn secure(connection: net.Conn, relay: Settings) {
+  outcome = Tls.connect(connection, relay.peer.host, [], relay.roots, none)
+  if outcome is not :secured {
+    fail Broken { why: "TLS failed: {tls.describe_connect(outcome)}", may_be_sent: false }
+  }
+}
+
+fn Session.open(relay: Settings, to: [Address]) -> Session {
+  options = smtp.Options {
+    start_tls: if relay.encryption is :off { :never } else { :required },
+    implicit_tls: relay.encryption is :implicit,
+  }
+
+  // The sender's domain stands for this machine, which may have no name that the relay knows.
+  domain = relay.sender.as_str().cut_last('@').1 else panic("an address has a domain")
+  client = smtp.Client.new(domain, relay.sender, to, options)
+    else fail Broken { why: "{domain} can't be used to greet a relay", may_be_sent: false }
+
+  connection = net.connect(relay.peer.host, relay.peer.port) catch e { fail broken(e) }
+  if relay.encryption is :implicit { secure(connection, relay) }
+  Session { connection, client }
+}
+
+fn broken(e: error.Error) -> Broken { Broken { why: e.operator_message(), may_be_sent: true } }
+
+fn Session.send(self, bytes: [u8]) {
+  if not bytes.is_empty() {
+    @connection.add(bytes) catch e { fail broken(e) }
+  }
+}
+
+fn Session.receive(self) -> List<u8> {
+  received = @connection.next() catch e { fail broken(e) }
+  received else fail Broken { why: "the relay closed the connection", may_be_sent: true }
+}
+
+fn reply_text(code: Int, text: Str) -> Text { "the relay said {code} {text.replace("\n", " ")}" }
+
+fn Session.explain(self, failure: smtp.Failure) -> Broken {
+  why: Text = match failure {
+    :refused => reply_text(@client.code, @client.last_reply_text)
+    :malformed => "the relay's answer isn't valid SMTP"
+    :no_tls => "the relay doesn't offer STARTTLS"
+    :no_auth_method | :no_eight_bit | :no_utf8 | :wrong_state => "the SMTP client failed: {failure}"
+  }
+
+  Broken { why, may_be_sent: not (failure is :refused and @client.code >= 400) }
+}
+
+// Carries the conversation on until the relay asks for the message, or has accepted it.
+fn Session.converse(edit self, relay: Settings) {
+  var step = smtp.Step.need_input
+  loop {
+    var out = List<u8>()
+    match step {
+      :need_input => step = @client.read(@receive(), edit out)
+      :start_tls => {
+        secure(@connection, relay)
+        step = @client.confirm_tls(edit out)
+      }
+      :sign_in => panic("the client wasn't asked to sign in")
+      :send_body | :sent | :partly_sent => return
+      :failed(failure) => fail @explain(failure)
+    }
+
+    // Once the outcome is known, only QUIT is left to send, and losing that changes nothing.
+    @send(out) catch e {
+      if step is not :sent | :partly_sent | :failed(_) { fail e }
+    }
+  }
+}
+
+pub type SmtpRelay { settings: Settings, session: Session? = none }
+
+pub fn SmtpRelay.new(take settings: Settings) -> SmtpRelay { SmtpRelay { settings } }
+
+pub SmtpRelay is Relay {
+  fn offer(edit self, to: [Address]) -> Relay.offer {
+    @session = none
+    var session = Session.open(@settings, to) catch e { return :unavailable(e.why) }
+    session.converse(@settings) catch e {
+      return if session.client.has_sent_mail_command {
+        :refused(e.why)
+      } else {
+        :unavailable(e.why)
+      }
+    }
+
+    rejections = session.client.refusals.map(refusal => Rejection {
+      index: refusal.index,
+      why: reply_text(refusal.raw_code, refusal.text),
+    })
+
+    @session = session
+    :ready(rejections)
+  }
+
+  fn transmit(edit self, message: Str) -> Relay.transmit {
+    var session = @session.take() else panic("an offer comes first")
+    var out = List<u8>()
+    if not session.client.write_data(message, edit out) { panic("the relay asked for the message") }
+    _ = session.client.end_data(edit out)
+
+    {
+      session.send(out)
+      session.converse(@settings)
+    } catch e {
+      return if e.may_be_sent { :unanswered(e.why) } else { :refused(e.why) }
+    }
+
+    :accepted
+  }
+}

@@ -1,0 +1,113 @@
+// These tests talk to a scripted relay on a simulated network.
+import fake_net
+import test_peers { Step, with_peers }
+
+with fake_net
+
+fn address(text: Str) -> Address { Address.parse(text) else panic("that's an address") }
+
+fn test_settings() -> Settings {
+  peer = settings.parse_peer("relay.test:587") else panic("that's a host and a port")
+  Settings { peer, sender: address("timing@net.test") }
+}
+
+// How a relay answers on a good day, by the start of each line. "." ends the message.
+const usual_replies: [(Str, Str)] = [
+  ("EHLO", "250-relay.test\r\n250 STARTTLS"),
+  ("STARTTLS", "220 go ahead"),
+  ("MAIL", "250 ok"),
+  ("RCPT", "250 ok"),
+  ("DATA", "354 go ahead"),
+  (".", "250 queued"),
+]
+
+fn reply_to(line: Str, changes: [(Str, Str)]) -> List<Step> {
+  for (start, reply) in changes {
+    if not line.starts_with(start) { continue }
+    if reply == "hang up" { return [Step { action: :close }] }
+    if reply == "stall" { return [] }
+    return [test_peers.send(1, "{reply}\r\n")]
+  }
+
+  for (start, reply) in usual_replies {
+    if line.starts_with(start) { return [test_peers.send(1, "{reply}\r\n")] }
+  }
+
+  []
+}
+
+data Exchange { offer: Relay.offer, transmit: Relay.transmit?, heard: List<Text> = [] }
+
+// Sends a message to two contacts, through a relay that gives these replies in place of its own.
+fn exchange(changes: [(Str, Str)], relay: Settings = test_settings()) -> Exchange {
+  var heard = List<Text>()
+  run = with_peers(
+    1h,
+    [test_peers.Server { port: 587 }],
+    [],
+    (event, edit received) => {
+      if event.kind is :opened { return [test_peers.send(1, "220 relay.test\r\n")] }
+      var steps = List<Step>()
+      while test_peers.read_line(edit received) is some(bytes) {
+        line = bytes.trim().utf8_lossy()
+        steps.append(reply_to(line, changes))
+        heard.push(line)
+      }
+
+      steps
+    },
+    () => with Relay = SmtpRelay.new(relay) {
+      offer = Relay.offer([address("ann@alder.test"), address("al@alder.test")])
+      transmit = if offer is :ready(_) { some(Relay.transmit("hello\r\n")) } else { none }
+      Exchange { offer, transmit }
+    },
+  )
+
+  Exchange { ..run.result else panic("the exchange ends"), heard }
+}
+
+test "a message goes to each contact, after STARTTLS" {
+  expect exchange([]) == Exchange {
+    offer: :ready([]),
+    transmit: :accepted,
+    heard: [
+      "EHLO net.test",
+      "STARTTLS",
+      "EHLO net.test",
+      "MAIL FROM:<timing@net.test>",
+      "RCPT TO:<ann@alder.test>",
+      "RCPT TO:<al@alder.test>",
+      "DATA",
+      "hello",
+      ".",
+      "QUIT",
+    ],
+  }
+}
+
+test "STARTTLS is skipped only when asked" {
+  without_tls: [(Str, Str)] = [("EHLO", "250 relay.test")]
+  expect exchange(without_tls).offer == :unavailable("the relay doesn't offer STARTTLS")
+
+  relay = Settings { ..test_settings(), encryption: each(:off, :implicit) }
+  expect exchange(without_tls, relay).transmit == :accepted
+}
+
+test "one refused contact doesn't stop the others" {
+  result = exchange([("RCPT TO:<al@", "550 no such user")])
+  expect result.offer == :ready([Rejection { index: 1, why: "the relay said 550 no such user" }])
+  expect result.transmit == :accepted
+}
+
+test "a refusal of the message is told from a relay that's out of service" {
+  expect exchange([(each("MAIL", "RCPT", "DATA"), "451 later")]).offer
+    == :refused("the relay said 451 later")
+  expect exchange([("EHLO", "421 closing")]).offer == :unavailable("the relay said 421 closing")
+  expect exchange([("EHLO", "stall")]).offer is :cut_short(:unavailable(_))
+}
+
+test "only a clear refusal of the text means that it wasn't sent" {
+  expect exchange([(".", "554 spam")]).transmit == :refused("the relay said 554 spam")
+  expect exchange([(".", each("hang up", "what?", "299 odd"))]).transmit is some(:unanswered(_))
+  expect exchange([(".", "stall")]).transmit is some(:cut_short(:unanswered(_)))
+}
