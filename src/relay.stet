@@ -4,6 +4,7 @@ import net
 import settings { Peer }
 import smtp { Address }
 import tls
+import ./password { Login }
 
 // A contact that the relay refused, by its position among those offered.
 pub data Rejection { index: Int, why: Text }
@@ -26,6 +27,7 @@ pub data Settings {
   sender: Address,
   encryption: Encryption = :starttls,
   roots: tls.TrustStore? = none,
+  login: Login? = none,
 }
 
 // `may_be_sent` is false only if the relay can't have taken the message.
@@ -44,6 +46,7 @@ fn Session.open(relay: Settings, to: [Address]) -> Session {
   options = smtp.Options {
     start_tls: if relay.encryption is :off { :never } else { :required },
     implicit_tls: relay.encryption is :implicit,
+    sign_in: if relay.login is none { :never } else { :password },
   }
 
   // The sender's domain stands for this machine, which may have no name that the relay knows.
@@ -73,10 +76,13 @@ fn reply_text(code: Int, text: Str) -> Text { "the relay said {code} {text.repla
 
 fn Session.explain(self, failure: smtp.Failure) -> Broken {
   why: Text = match failure {
+    // The reply's text is left out, since a relay may repeat the credentials in it.
+    :refused if @client.stage() is :sign_in => "the relay refused the sign-in with {@client.code}"
     :refused => reply_text(@client.code, @client.last_reply_text)
     :malformed => "the relay's answer isn't valid SMTP"
     :no_tls => "the relay doesn't offer STARTTLS"
-    :no_auth_method | :no_eight_bit | :no_utf8 | :wrong_state => "the SMTP client failed: {failure}"
+    :no_auth_method => "the relay doesn't offer a sign-in by password"
+    :no_eight_bit | :no_utf8 | :wrong_state => "the SMTP client failed: {failure}"
   }
 
   Broken { why, may_be_sent: not (failure is :refused and @client.code >= 400) }
@@ -93,7 +99,10 @@ fn Session.converse(edit self, relay: Settings) {
         secure(@connection, relay)
         step = @client.confirm_tls(edit out)
       }
-      :sign_in => panic("the client wasn't asked to sign in")
+      :sign_in => {
+        login = relay.login else panic("the client only signs in if there's a login")
+        step = login.sign_in(edit @client, @connection) catch e { fail broken(e) }
+      }
       :send_body | :sent | :partly_sent => return
       :failed(failure) => fail @explain(failure)
     }

@@ -1,19 +1,34 @@
 // These tests talk to a scripted relay on a simulated network.
+import codec
 import fake_net
+import system { FakeEnv }
 import test_peers { Step, with_peers }
+import ./password
 
 with fake_net
 
 fn address(text: Str) -> Address { Address.parse(text) else panic("that's an address") }
 
-fn test_settings() -> Settings {
-  peer = settings.parse_peer("relay.test:587") else panic("that's a host and a port")
-  Settings { peer, sender: address("timing@net.test") }
+fn test_login() -> Login {
+  var env = FakeEnv {}
+  env.vars["RELAY_PASSWORD"] = "hunter2"
+  secret = with Env = edit env { password.from_environment() else panic("it's set") }
+  Login { user: "ops", password: secret }
+}
+
+fn test_settings(encryption: Encryption, signs_in: Bool) -> Settings {
+  Settings {
+    peer: settings.parse_peer("relay.test:587") else panic("that's a host and a port"),
+    sender: address("timing@net.test"),
+    encryption,
+    login: if signs_in { test_login() } else { none },
+  }
 }
 
 // How a relay answers on a good day, by the start of each line. "." ends the message.
 const usual_replies: [(Str, Str)] = [
-  ("EHLO", "250-relay.test\r\n250 STARTTLS"),
+  ("EHLO", "250-relay.test\r\n250-AUTH PLAIN\r\n250 STARTTLS"),
+  ("AUTH", "235 welcome"),
   ("STARTTLS", "220 go ahead"),
   ("MAIL", "250 ok"),
   ("RCPT", "250 ok"),
@@ -39,7 +54,11 @@ fn reply_to(line: Str, changes: [(Str, Str)]) -> List<Step> {
 data Exchange { offer: Relay.offer, transmit: Relay.transmit?, heard: List<Text> = [] }
 
 // Sends a message to two contacts, through a relay that gives these replies in place of its own.
-fn exchange(changes: [(Str, Str)], relay: Settings = test_settings()) -> Exchange {
+fn exchange(
+  changes: [(Str, Str)],
+  encryption: Encryption = :starttls,
+  signs_in: Bool = false,
+) -> Exchange {
   var heard = List<Text>()
   run = with_peers(
     1h,
@@ -56,7 +75,7 @@ fn exchange(changes: [(Str, Str)], relay: Settings = test_settings()) -> Exchang
 
       steps
     },
-    () => with Relay = SmtpRelay.new(relay) {
+    () => with Relay = SmtpRelay.new(test_settings(encryption, signs_in)) {
       offer = Relay.offer([address("ann@alder.test"), address("al@alder.test")])
       transmit = if offer is :ready(_) { some(Relay.transmit("hello\r\n")) } else { none }
       Exchange { offer, transmit }
@@ -89,8 +108,7 @@ test "STARTTLS is skipped only when asked" {
   without_tls: [(Str, Str)] = [("EHLO", "250 relay.test")]
   expect exchange(without_tls).offer == :unavailable("the relay doesn't offer STARTTLS")
 
-  relay = Settings { ..test_settings(), encryption: each(:off, :implicit) }
-  expect exchange(without_tls, relay).transmit == :accepted
+  expect exchange(without_tls, each(:off, :implicit)).transmit == :accepted
 }
 
 test "one refused contact doesn't stop the others" {
@@ -110,4 +128,29 @@ test "only a clear refusal of the text means that it wasn't sent" {
   expect exchange([(".", "554 spam")]).transmit == :refused("the relay said 554 spam")
   expect exchange([(".", each("hang up", "what?", "299 odd"))]).transmit is some(:unanswered(_))
   expect exchange([(".", "stall")]).transmit is some(:cut_short(:unanswered(_)))
+}
+
+test "the password is sent after STARTTLS" {
+  result = exchange([], signs_in: true)
+  credentials = codec.base64("\u{0}ops\u{0}hunter2")
+  expect result.heard[..4]
+    == ["EHLO net.test", "STARTTLS", "EHLO net.test", "AUTH PLAIN {credentials}"]
+  expect result.transmit == :accepted
+}
+
+test "the password is never sent unencrypted" {
+  result = exchange(
+    [("EHLO", "250-relay.test\r\n250 AUTH PLAIN LOGIN")],
+    each(:starttls, :off),
+    signs_in: true,
+  )
+  expect result.offer is :unavailable(_)
+  expect not result.heard.any(line => line.starts_with("AUTH"))
+}
+
+test "a relay that repeats the password isn't quoted" {
+  expect exchange([("AUTH", "535 hunter2 is wrong")], signs_in: true).offer
+    == :unavailable("the relay refused the sign-in with 535")
+  expect exchange([("AUTH", "hunter2")], signs_in: true).offer
+    == :unavailable("the relay's answer isn't valid SMTP")
 }
