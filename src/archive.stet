@@ -1,0 +1,85 @@
+// Keeps the plan, and a record of who has been mailed, so that a later run doesn't mail them again.
+import codec
+import io
+import json { Json }
+import sha256
+import time { UnixSeconds }
+import ./sites
+
+// A contact is :unconfirmed from just before a message leaves until the relay has answered.
+pub type Status = sent | unconfirmed(message_id: Text)
+
+// What a site was told. `contacts` has everyone who may have the notice, by `sites.contact_key`.
+pub data Record {
+  site: Text,
+  outage_start: UnixSeconds,
+  restore_by: UnixSeconds,
+  contacts: Map<Text, Status>,
+}
+
+pub Record is Json { is_saved = true }
+
+pub port Archive {
+  load_records() readonly within forever -> loaded(List<Record>) | failed(Text)
+  save_plan(text: Str) keeps within forever -> saved | failed(Text)
+  save_record(record: Record) keeps within forever -> saved | failed(Text)
+}
+
+// The plan is plan.txt, and each site has a file in sent/. Other runs wait while a Folder is open.
+pub type Folder { path: Path, _lock: io.Lock }
+
+pub fn Folder.open(path: Path) -> Folder { Folder { path, _lock: io.lock("{path}/") } }
+
+pub fn Folder.create(path: Path) -> Folder {
+  io.make_folders("{path}/sent")
+  Folder.open(path)
+}
+
+// A site's name may be too long for a file's, or have a slash in it.
+fn file_name(record: Record) -> Text {
+  "{codec.hex(sha256.sha256(sites.name_key(record.site)))}.json"
+}
+
+data Damaged { file: Text, why: Text }
+
+// A record that can't be read is never skipped, since its site would be mailed again.
+fn Folder.read_record(self, name: Str) -> Record {
+  contents = io.read("{@path}/sent/{name}")
+  record = json.decode_saved<Record>(contents) catch e { fail Damaged { file: name, why: "{e}" } }
+  if name != file_name(record) { fail Damaged { file: name, why: "it has the wrong name" } }
+  record
+}
+
+fn Folder.read_records(self) -> List<Record> {
+  var records = List<Record>()
+  for name in io.list_names("{@path}/sent") {
+    // An interrupted save leaves a hidden file behind.
+    if not name.starts_with(".") { records.push(@read_record(name)) }
+  }
+
+  records
+}
+
+pub Folder is Archive {
+  fn load_records(self) -> Archive.load_records {
+    records = @read_records() catch e {
+      return match e {
+        io.Error(problem) => :failed("{problem}")
+        Damaged(damage) => :failed("the record sent/{damage.file} is damaged: {damage.why}")
+      }
+    }
+
+    :loaded(records)
+  }
+
+  fn save_plan(self, text: Str) -> Archive.save_plan {
+    io.save("{@path}/plan.txt", text) catch e { return :failed("{e}") }
+    :saved
+  }
+
+  fn save_record(self, record: Record) -> Archive.save_record {
+    contents = json.pretty(json.encode(record)) + "\n"
+    io.save("{@path}/sent/{file_name(record)}", contents) catch e { return :failed("{e}") }
+    :saved
+  }
+}

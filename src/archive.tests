@@ -1,0 +1,40 @@
+import system { FakeDisk }
+
+with Fs, Disk, FileInfo, FileControl = FakeDisk.new()
+
+fn record_for(site: Str, status: Status) -> Record {
+  contacts = Map<Text, Status>.of_pairs([("ann@alder.test", status)])
+  Record { site, outage_start: 0, restore_by: 60, contacts }
+}
+
+test "a site's latest record outlasts a power cut, whatever its name" (name: Text, status: Status) {
+  with Archive = Folder.create("outage") {
+    expect Archive.save_record(record_for(name, :unconfirmed("1"))) == :saved
+    expect Archive.save_record(record_for(name, status)) == :saved
+  }
+
+  Disk.restart(0)
+  with Archive = Folder.open("outage") {
+    expect Archive.load_records() == :loaded([record_for(name, status)])
+  }
+}
+
+test "a damaged or misplaced record is an error" {
+  record = record_for("Alder", :sent)
+  with Archive = Folder.create("outage") {
+    Fs.files["outage/sent/.leftover"] = []
+    expect Archive.load_records() == :loaded([])
+
+    (name, contents) = each((file_name(record), Text()), ("copy.json", json.encode(record)))
+    io.save("outage/sent/{name}", contents)
+    expect Archive.load_records() is :failed(why) and why.contains("sent/{name} is damaged")
+  }
+}
+
+test "a full disk is reported" {
+  with Archive = Folder.create("outage") {
+    Fs.free_bytes = 0
+    expect Archive.save_plan("plan") is :failed(_)
+    expect Archive.save_record(record_for("Alder", :sent)) is :failed(_)
+  }
+}
