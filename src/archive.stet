@@ -9,6 +9,10 @@ import ./sites
 // A contact is :unconfirmed from just before a message leaves until the relay has answered.
 pub type Status = sent | unconfirmed(message_id: Text)
 
+pub fn Status.awaits(self, message_id: Str) -> Bool {
+  self is :unconfirmed(id) and id == message_id
+}
+
 // What a site was told. `contacts` has everyone who may have the notice, by `sites.contact_key`.
 pub data Record {
   site: Text,
@@ -18,6 +22,17 @@ pub data Record {
 }
 
 pub Record is Json { is_saved = true }
+
+// Ends the doubt about a message. If it didn't arrive, its contacts are free to be mailed again.
+pub fn Record.settle(edit self, message_id: Str, arrived: Bool) {
+  if arrived {
+    for _, edit status in @contacts {
+      if status.awaits(message_id) { status = :sent }
+    }
+  } else {
+    @contacts.retain((_, status) => not status.awaits(message_id))
+  }
+}
 
 pub port Archive {
   load_records() readonly within forever -> loaded(List<Record>) | failed(Text)

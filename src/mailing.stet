@@ -1,0 +1,154 @@
+// Saves a plan, and mails its notices to the contacts who haven't had them yet.
+import smtp { Address }
+import uuid
+import ./archive { Archive, Record }
+import ./notice
+import ./plan { Plan, Restoration }
+import ./relay { Relay }
+import ./sites { Site, contact_key, name_key }
+
+pub type Outcome = sent | sent_earlier | not_sent(why: Text) | unconfirmed(message_id: Text)
+pub data Delivery { site: Text, contact: Text, outcome: Outcome }
+
+pub data ArchiveFailed { why: Text }
+
+const no_answer = "no answer came in time"
+
+// Returns the records of the sites that may have a notice, by `name_key`.
+fn load_records() -> Map<Text, Record> {
+  match Archive.load_records() {
+    :loaded(records) => Map.of(
+      records.filter(record => not record.contacts.is_empty()),
+      record => (name_key(record.site), copy record),
+    )
+    :failed(why) => fail ArchiveFailed { why }
+    :timed_out | :canceled | :malformed => fail ArchiveFailed { why: no_answer }
+  }
+}
+
+fn save_plan(text: Str) {
+  match Archive.save_plan(text) {
+    :saved => {}
+    :failed(why) => fail ArchiveFailed { why }
+    :timed_out | :canceled | :malformed => fail ArchiveFailed { why: no_answer }
+  }
+}
+
+fn save_record(record: Record) {
+  match Archive.save_record(record) {
+    :saved => {}
+    :failed(why) => fail ArchiveFailed { why }
+    :timed_out | :canceled | :malformed => fail ArchiveFailed { why: no_answer }
+  }
+}
+
+// What the relay said to one site's envelope. `refusals` has the reasons, by `contact_key`.
+data Answer { accepted: List<Address>, refusals: Map<Text, Text> }
+
+// `outage` is set once the relay is out of service. The other sites aren't tried after that, since
+// each could wait minutes, or count as another failed sign-in.
+type Mailer { sender: Address, outage: Text? = none }
+
+fn refuse_all(to: [Address], why: Str) -> Answer {
+  Answer { accepted: [], refusals: Map.of(to, contact => (contact_key(contact), Text(why))) }
+}
+
+fn Mailer.offer(edit self, to: [Address]) -> Answer {
+  if @outage is some(why) { return refuse_all(to, why) }
+
+  why: Text = match Relay.offer(to) {
+    :ready(rejections) => {
+      refusals =
+        Map.of(rejections, rejection => (contact_key(to[rejection.index]), copy rejection.why))
+      return Answer {
+        accepted: to.filter(contact => not refusals.has(contact_key(contact))),
+        refusals,
+      }
+    }
+    :refused(why) => return refuse_all(to, why)
+    :unavailable(why) => why
+    :timed_out | :canceled | :malformed | :cut_short(_) => no_answer
+  }
+
+  @outage = why
+  refuse_all(to, why)
+}
+
+// The contacts go on record before the message leaves, so that a crash at any point can't make a
+// later run send it again.
+fn Mailer.transmit(
+  self,
+  site: Site,
+  restoration: Restoration,
+  to: [Address],
+  edit record: Record,
+) -> Outcome {
+  id = "{uuid.v4(Random.bytes(16))}"
+  message = notice.write(site, restoration, @sender, Clock.now(), id)
+  for contact in to { record.contacts[contact_key(contact)] = :unconfirmed(id) }
+  save_record(record)
+
+  outcome: Outcome = match Relay.transmit(message) {
+    :accepted => :sent
+    :refused(why) => :not_sent(why)
+    :unanswered(_) | :timed_out | :canceled | :malformed | :cut_short(_) => return :unconfirmed(id)
+  }
+
+  record.settle(id, arrived: outcome is :sent)
+  save_record(record)
+  outcome
+}
+
+fn Mailer.notify(
+  edit self,
+  site: Site,
+  restoration: Restoration,
+  earlier: Record,
+) -> List<Delivery> {
+  var outcomes = Map<Text, Outcome>()
+  for key, status in earlier.contacts {
+    outcomes[key] = match status {
+      :sent => :sent_earlier
+      :unconfirmed(id) => :unconfirmed(id)
+    }
+  }
+
+  waiting = site.contacts.filter(contact => not earlier.contacts.has(contact_key(contact)))
+  if not waiting.is_empty() {
+    answer = @offer(waiting)
+    for key, why in answer.refusals { outcomes[key] = :not_sent(why) }
+    if not answer.accepted.is_empty() {
+      var record = copy earlier
+      outcome = @transmit(site, restoration, answer.accepted, edit record)
+      for contact in answer.accepted { outcomes[contact_key(contact)] = outcome }
+    }
+  }
+
+  site.contacts.map(contact => Delivery {
+    site: site.name,
+    contact: contact.as_str(),
+    outcome: outcomes.get(contact_key(contact)) else panic("every contact has an outcome"),
+  })
+}
+
+// Returns what became of the notice for each contact of each site that isn't refused.
+pub fn send_notices(planned: Plan, sender: Address) -> List<Delivery> {
+  records = load_records()
+  save_plan(planned.text())
+
+  var mailer = Mailer { sender }, deliveries = List<Delivery>()
+  for entry in planned.entries {
+    restoration = entry.restoration else continue
+    site = entry.site
+    earlier = records.get(name_key(site.name)) else Record {
+      site: site.name,
+      outage_start: site.outage_start,
+      restore_by: restoration.at,
+      contacts: Map(),
+    }
+
+    deliveries.append(mailer.notify(site, restoration, earlier))
+  }
+
+  deliveries
+}

@@ -1,0 +1,116 @@
+import ./relay { Rejection }
+import ./samples { alder, birch, cedar, site_list }
+import ./sites
+
+shared type FakeArchive { plan: Text = "", records: Map<Text, Record> = Map() }
+
+FakeArchive is Archive {
+  fn load_records(self) -> Archive.load_records { :loaded(@records.values()) }
+
+  fn save_plan(edit self, text: Str) -> Archive.save_plan {
+    @plan = text
+    :saved
+  }
+
+  fn save_record(edit self, record: Record) -> Archive.save_record {
+    @records[name_key(record.site)] = record
+    :saved
+  }
+}
+
+// `delivered` has an address for each copy of a message.
+shared type FakeRelay {
+  unknown_user: Text = "",
+  envelope: List<Text> = [],
+  delivered: List<Text> = [],
+}
+
+FakeRelay is Relay {
+  fn offer(edit self, to: [Address]) -> Relay.offer {
+    @envelope.clear()
+    var rejections = List<Rejection>()
+    for index, contact in to {
+      if contact.as_str() == @unknown_user {
+        rejections.push(Rejection { index, why: "no such user" })
+      } else {
+        @envelope.push(contact.as_str())
+      }
+    }
+
+    if @envelope.is_empty() { :refused("no such user") } else { :ready(rejections) }
+  }
+
+  fn transmit(edit self, _message: Str) -> Relay.transmit {
+    @delivered.append(replace(edit @envelope, []))
+    :accepted
+  }
+}
+
+with Archive = FakeArchive {}, Relay = FakeRelay {}
+
+const everyone: List<Text> = ["ann@alder.test", "al@alder.test", "cy@cedar.test"]
+
+fn send(rows: [Str] = [alder, birch, cedar]) -> List<Outcome> {
+  planned = Plan.new(sites.read(site_list(rows)), 86_400)
+  sender = Address.parse("timing@net.test") else panic("that's an address")
+  send_notices(planned, sender).map(delivery => copy delivery.outcome)
+}
+
+test "each planned site gets one message, and a refused site gets none" {
+  expect send() == [:sent, :sent, :sent]
+  expect send() == [:sent_earlier, :sent_earlier, :sent_earlier]
+  expect Relay.delivered == everyone and Relay.transmit.calls.size == 2
+}
+
+test "the plan is saved before any notice is sent" {
+  _ = send()
+  expect Relay.transmit called
+  expect before Relay.offer(_) { Archive.save_plan returned :saved }
+  expect before Relay.transmit(_) { Archive.save_plan returned :saved }
+  expect Archive.plan.contains("2027-03-02T08:20:00Z")
+}
+
+test "nothing is sent if the plan can't be saved" {
+  Archive.save_plan.answer_next(each(:failed("full"), :timed_out))
+  expect send() fails ArchiveFailed { .. }
+  expect Relay.offer never called
+}
+
+test "nothing is sent unless its contacts are on record" {
+  Archive.save_record.answer_next(each(:failed("full"), :timed_out))
+  expect send() fails ArchiveFailed { .. }
+  expect Relay.transmit never called
+}
+
+test "a later run mails only the contact who was refused" {
+  Relay.unknown_user = "ann@alder.test"
+  expect send() == [:not_sent("no such user"), :sent, :sent]
+
+  Relay.unknown_user = ""
+  expect send() == [:sent, :sent_earlier, :sent_earlier]
+  expect Relay.delivered.sorted() == everyone.sorted()
+}
+
+test "a refused message doesn't hold up other sites, and is sent again later" {
+  if each(true, false) {
+    Relay.offer.answer_next(:refused("later"))
+  } else {
+    Relay.transmit.answer_next(:refused("later"))
+  }
+
+  expect send() == [:not_sent("later"), :not_sent("later"), :sent]
+  expect send() == [:sent, :sent, :sent_earlier]
+}
+
+test "a relay that's out of service is tried only once" {
+  Relay.offer.answer_next(:unavailable("down"))
+  expect send() == [:not_sent("down"), :not_sent("down"), :not_sent("down")]
+  expect Relay.offer.calls.size == 1
+}
+
+test "a message with no answer is never sent again" {
+  Relay.transmit.answer_next(each(:unanswered("gone"), :timed_out, :malformed))
+  expect send() is [:unconfirmed(_), :unconfirmed(_), :sent]
+  expect send() is [:unconfirmed(_), :unconfirmed(_), :sent_earlier]
+  expect Relay.transmit.calls.size == 2
+}
