@@ -1,5 +1,6 @@
 // Saves a plan, and mails its notices to the contacts who haven't had them yet.
 import smtp { Address }
+import time { UnixSeconds }
 import uuid
 import ./archive { Archive, Record }
 import ./notice
@@ -11,6 +12,9 @@ pub type Outcome = sent | sent_earlier | not_sent(why: Text) | unconfirmed(messa
 pub data Delivery { site: Text, contact: Text, outcome: Outcome }
 
 pub data ArchiveFailed { why: Text }
+
+// The plan no longer shows the times in this record.
+pub data PlanChanged { record: Record }
 
 const no_answer = "no answer came in time"
 
@@ -131,9 +135,23 @@ fn Mailer.notify(
   })
 }
 
+// A list can be corrected and sent again, as long as it keeps every time that has been mailed.
+fn check_times_are_kept(planned: Plan, records: Map<Text, Record>) {
+  var times = Map<Text, (UnixSeconds, UnixSeconds)>()
+  for entry in planned.entries {
+    restoration = entry.restoration else continue
+    times[name_key(entry.site.name)] = (entry.site.outage_start, restoration.at)
+  }
+
+  for key, record in records {
+    if times.get(key) != (record.outage_start, record.restore_by) { fail PlanChanged { record } }
+  }
+}
+
 // Returns what became of the notice for each contact of each site that isn't refused.
 pub fn send_notices(planned: Plan, sender: Address) -> List<Delivery> {
   records = load_records()
+  check_times_are_kept(planned, records)
   save_plan(planned.text())
 
   var mailer = Mailer { sender }, deliveries = List<Delivery>()

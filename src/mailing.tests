@@ -114,3 +114,35 @@ test "a message with no answer is never sent again" {
   expect send() is [:unconfirmed(_), :unconfirmed(_), :sent_earlier]
   expect Relay.transmit.calls.size == 2
 }
+
+test "a plan that contradicts a notice is neither saved nor sent" {
+  if each(true, false) { Relay.transmit.answer_next(:unanswered("gone")) }
+  _ = send([alder])
+
+  changed: Text = each(
+    alder.replace(",1000", ",2000"),                  // The time is later.
+    alder.replace(",1000", ",100"),                   // The site is refused.
+    alder.replace("08:00:00Z,400", "08:10:00Z,700"),  // Only the start has moved.
+    birch,                                            // The site is gone.
+  )
+  expect send([changed, cedar]) fails PlanChanged { record } and record.site == "Alder"
+  expect Archive.save_plan.calls.size == 1 and Relay.transmit.calls.size == 1
+}
+
+test "a corrected list mails only those who have no notice" {
+  Relay.unknown_user = "cy@cedar.test"
+  _ = send()
+
+  Relay.unknown_user = ""
+  respelled = alder.replace("Alder,ann", "ALDER,ANN")
+  rows: [Str] = [cedar.replace(",1500", ",15"), birch.replace("-120.5", "-20"), respelled]
+  expect send(rows) == [:sent, :sent, :sent_earlier, :sent_earlier]
+  expect Relay.delivered == everyone + ["bo@birch.test"]
+}
+
+test "a time can change after its message was refused" {
+  Relay.transmit.answer_next(:refused("later"))
+  _ = send([alder])
+  expect send([alder.replace(",1000", ",2000")]) == [:sent, :sent]
+  expect send([alder]) fails PlanChanged { .. }
+}
