@@ -1,13 +1,23 @@
 // The command line: reads the list of sites, runs a command and chooses the exit code.
 import cli
 import io
+import settings
+import smtp
 import system
-import ./plan { Plan }
+import tls
+import ./archive { Archive, Folder }
+import ./mailing { Delivery }
+import ./password { Login }
+import ./plan { Plan, utc }
+import ./relay { Encryption, Relay, SmtpRelay }
+import ./report
 import ./sites
 
 // Plans GNSS antenna outages, and mails each site its latest safe restoration time.
 type Command =
   | plan(sites: cli.File, PlanOptions)  // print the plan, and send nothing
+  // save the plan, and mail the notices that haven't been sent
+  | send(sites: cli.File, SendOptions)
 
 type Horizon = Duration
   where it >= 1s and it.micros() % 1_000_000 == 0,
@@ -17,7 +27,25 @@ data PlanOptions {
   horizon: Horizon,  // the longest outage to allow, such as 90m or 3d
 }
 
+data SendOptions {
+  horizon: Horizon,  // the longest outage to allow, such as 90m or 3d
+  folder: cli.File,  // where to keep the plan, and the record of who has been mailed
+  relay: settings.Peer,  // the mail relay
+  sender: Text,  // the address that the notices come from
+  user: Text?,  // sign in with this name, and the password in RELAY_PASSWORD
+  encryption: Encryption = :starttls,  // implicit is for port 465
+  roots: cli.File?,  // trust the certificates in this PEM file, and not the system's
+}
+
 Command is cli.Cli
+
+SendOptions is cli.Cli {
+  folder as "--folder DIR",
+  sender as "--from ADDRESS",
+  user as "--user NAME",
+  encryption as "--tls",
+  roots as "--ca"
+}
 
 table Exit   | code: u8 {
   done       | 0
@@ -31,6 +59,8 @@ data Stop { exit: Exit, message: Text }
 
 fn invalid(message: Str) -> Stop { Stop { exit: :invalid, message } }
 
+fn unfinished(message: Str) -> Stop { Stop { exit: :unfinished, message } }
+
 fn read_plan(file: cli.File, horizon: Horizon) -> Plan {
   text = io.read_text(file.path()) catch e { fail invalid("{e}") }
   listed = sites.read(text) catch e { fail invalid("{file.text()}: {e.message}") }
@@ -38,20 +68,74 @@ fn read_plan(file: cli.File, horizon: Horizon) -> Plan {
 }
 
 fn print(text: Str) {
-  io.write_stdout(text) catch e {
-    fail Stop { exit: :unfinished, message: "the output is incomplete: {e}" }
-  }
+  io.write_stdout(text) catch e { fail unfinished("the output is incomplete: {e}") }
+}
+
+fn exit_for(planned: Plan) -> Exit {
+  if planned.refused_count() > 0 { :refused } else { :done }
 }
 
 fn show_plan(file: cli.File, options: PlanOptions) -> Exit {
   planned = read_plan(file, options.horizon)
   print(planned.text())
-  if planned.refused_count() > 0 { :refused } else { :done }
+  exit_for(planned)
+}
+
+fn read_login(options: SendOptions) -> Login? {
+  user = try options.user
+  if options.encryption is :off { fail invalid("--user needs TLS, to protect the password") }
+  secret = password.from_environment() else fail invalid("--user needs RELAY_PASSWORD to be set")
+  Login { user, password: secret }
+}
+
+fn load_roots(file: cli.File) -> tls.TrustStore {
+  :ok(roots) =
+    Tls.load_trust(file.path()) else fail invalid("{file.text()}: can't read certificates from it")
+  roots
+}
+
+fn relay_settings(options: SendOptions) -> relay.Settings {
+  sender = smtp.Address.parse(options.sender) else fail invalid("--from isn't an email address")
+  relay.Settings {
+    peer: options.relay,
+    sender,
+    encryption: options.encryption,
+    roots: if options.roots is some(file) { load_roots(file) } else { none },
+    login: read_login(options),
+  }
+}
+
+fn mail(planned: Plan, options: SendOptions) -> List<Delivery> {
+  access = relay_settings(options)
+  sender = copy access.sender
+  folder = Folder.create(options.folder.path()) catch e { fail unfinished("{e}") }
+  with Archive = folder, Relay = SmtpRelay.new(access) {
+    mailing.send_notices(planned, sender) catch e {
+      fail match e {
+        mailing.ArchiveFailed(failed) =>
+          unfinished("stopped, perhaps with notices left to send: {failed.why}")
+        mailing.PlanChanged(changed) => invalid(describe_change(changed.record))
+      }
+    }
+  }
+}
+
+fn describe_change(record: archive.Record) -> Text {
+  "{record.site} was mailed an outage from {utc(record.outage_start)} to {utc(record.restore_by)}, "
+    + "which this plan doesn't show. To mail a new plan to every site, use a new --folder"
+}
+
+fn send_plan(file: cli.File, options: SendOptions) -> Exit {
+  planned = read_plan(file, options.horizon)
+  deliveries = mail(planned, options)
+  print("{planned.text()}\n{report.text(deliveries)}")
+  if report.is_complete(deliveries) { exit_for(planned) } else { :unfinished }
 }
 
 fn run(command: Command) -> Exit {
   match command {
     :plan(file, options) => show_plan(file, options)
+    :send(file, options) => send_plan(file, options)
   }
 }
 

@@ -37,8 +37,11 @@ type Session { connection: net.Conn, client: smtp.Client }
 
 fn secure(connection: net.Conn, relay: Settings) {
   outcome = Tls.connect(connection, relay.peer.host, [], relay.roots, none)
-  if outcome is not :secured {
-    fail Broken { why: "TLS failed: {tls.describe_connect(outcome)}", may_be_sent: false }
+  match outcome {
+    :secured => {}
+    :refused(_) | :timed_out | :canceled | :malformed => {
+      fail Broken { why: "TLS failed: {tls.describe_connect(outcome)}", may_be_sent: false }
+    }
   }
 }
 

@@ -1,0 +1,33 @@
+// Tells the user what became of the notices.
+import unicode
+import ./mailing { Delivery, Outcome }
+
+fn describe(outcome: Outcome) -> Text {
+  match outcome {
+    :sent => "sent"
+    :sent_earlier => "sent earlier"
+    :not_sent(why) => "NOT SENT: {why}"
+    :unconfirmed(message_id) => "UNCONFIRMED: message {message_id} may have been sent"
+  }
+}
+
+pub fn is_complete(deliveries: [Delivery]) -> Bool {
+  deliveries.all(delivery => delivery.outcome is :sent | :sent_earlier)
+}
+
+pub fn text(deliveries: [Delivery]) -> Text {
+  if deliveries.is_empty() { return "There are no notices to send.\n" }
+
+  var rows: List<List<Text>> = [["Site", "Contact", "Notice"]]
+  for delivery in deliveries {
+    rows.push([delivery.site, delivery.contact, describe(delivery.outcome)])
+  }
+
+  // This also makes the relay's own words safe to print.
+  var report = unicode.format_table(rows, [])
+  if deliveries.any(delivery => delivery.outcome is :not_sent(_)) {
+    report.add("\nRun this command again to send what wasn't sent. Nobody gets a second copy.\n")
+  }
+
+  report
+}

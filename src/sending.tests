@@ -1,0 +1,143 @@
+// These tests run the real send command against a simulated disk and mail relay.
+import codec
+import tasks
+import server/scenarios {
+  CommandResult, checkpoint, count_writes_containing, mail_relay_address, read_file, run_command,
+  set_certificate_problem, set_peer, write_file,
+}
+import ./main
+import ./samples { alder, birch, cedar, site_list }
+
+with scenarios
+
+const password = "correct-horse"
+
+// The scene is given the command that sends the notices.
+fn with_relay(scene: fn(Str)) {
+  list = site_list([alder, birch, cedar])
+  relay = mail_relay_address("smtp")
+  scenarios.run(
+    main.main,
+    autostart: false,
+    settings: ["RELAY_PASSWORD={password}"],
+    files: [("sites.csv", list.bytes)],
+    () => scene(
+      "send sites.csv --horizon 1d --folder outage --relay {relay} --from timing@net.test"
+    ),
+  )
+}
+
+test "each site is mailed the time that the plan shows" {
+  with_relay(send => {
+    since = checkpoint()
+    plan = run_command("plan sites.csv --horizon 1d").stdout
+    report = """
+      Site   Contact         Notice
+      Alder  ann@alder.test  sent
+      Alder  al@alder.test   sent
+      Cedar  cy@cedar.test   sent
+
+      """
+    expect run_command(send) == CommandResult { exit_code: 1, stdout: "{plan}\n{report}" }
+    expect read_file("outage/plan.txt") == plan
+    expect run_command(send).stdout == "{plan}\n{report.replace("sent", "sent earlier")}"
+
+    expect since.outgoing_calls("MAIL").size == 3
+    for (site, contact) in [
+      ("Alder", "ann@alder.test"),
+      ("Alder", "al@alder.test"),
+      ("Cedar", "cy@cedar.test"),
+    ] {
+      row = plan.lines().first_where(line => line.starts_with(site)) else panic("it's planned")
+      time = row.words().list()[2]
+      [mail] = since.outgoing_calls("MAIL {contact}") else panic("there's one message")
+      expect mail.header("subject") == "{site}: restore the GNSS antenna by {time}"
+      expect mail.body.contains("Restore by:     {time}")
+    }
+  })
+}
+
+test "the exit code says whether every notice is out" {
+  with_relay(send => {
+    write_file("sites.csv", site_list([alder]))
+    set_peer("smtp", :down)
+    failed = run_command(send)
+    expect failed.exit_code == 3 and failed.stdout.count("NOT SENT: ") == 2
+
+    set_peer("smtp", :ok)
+    expect run_command(send).exit_code == 0
+  })
+}
+
+test "a changed time is refused, and the saved plan stays" {
+  with_relay(send => {
+    _ = run_command(send)
+    plan = read_file("outage/plan.txt")
+    expect run_command(send.replace("1d", "1h")) == CommandResult {
+      exit_code: 2,
+      stderr: "holdover: Cedar was mailed an outage from 2027-03-02T10:00:00Z to "
+        + "2027-03-03T10:00:00Z, which this plan doesn't show. To mail a new plan to every site, "
+        + "use a new --folder\n",
+    }
+
+    expect read_file("outage/plan.txt") == plan
+  })
+}
+
+test "the password is neither printed nor saved" {
+  with_relay(send => {
+    result = run_command("{send} --user ops")
+    expect result.exit_code == 1 and count_writes_containing("ann@alder.test") > 0
+    for secret in [Text(password), codec.base64("\u{0}ops\u{0}{password}")] {
+      expect not "{result.stdout}{result.stderr}".contains(secret)
+      expect count_writes_containing(secret) == 0
+    }
+  })
+}
+
+test "nothing is sent with unsafe or mistaken settings" {
+  with_relay(send => {
+    since = checkpoint()
+    expect run_command("{send} --user ops --tls off") == CommandResult {
+      exit_code: 2,
+      stderr: "holdover: --user needs TLS, to protect the password\n",
+    }
+
+    expect run_command("RELAY_PASSWORD= {send} --user ops")
+      == CommandResult { exit_code: 2, stderr: "holdover: --user needs RELAY_PASSWORD to be set\n" }
+    expect run_command(send.replace("@net.test", ""))
+      == CommandResult { exit_code: 2, stderr: "holdover: --from isn't an email address\n" }
+
+    set_certificate_problem("smtp", :wrong_host)
+    expect run_command("{send} --user ops").stdout.count("NOT SENT: TLS failed") == 3
+    expect since.outgoing_calls("MAIL").is_empty()
+  })
+}
+
+test "two people who send at once mail each contact once" {
+  with_relay(send => {
+    since = checkpoint()
+    results = simulate(only: [], () => tasks.map_index(2, _ => run_command(send)))
+    expect results.all(result => result.exit_code == 1)
+    expect since.outgoing_calls("MAIL").size == 3
+  })
+}
+
+test "whatever fails, each contact has one copy or is reported as unconfirmed" {
+  with_relay(send => {
+    since = checkpoint()
+    _ = simulate(() => run_command(send))
+    if not since.outgoing_calls("MAIL").is_empty() {
+      expect read_file("outage/plan.txt") is not none
+    }
+
+    report = run_command(send).stdout.lines().map(line => Text(line))
+    for contact in ["ann@alder.test", "al@alder.test", "cy@cedar.test"] {
+      row = report.first_where(line => line.contains(contact)) else panic("it's reported")
+      copies = since.outgoing_calls("MAIL {contact}").size
+      expect copies == 1 or (copies == 0 and row.contains("UNCONFIRMED"))
+    }
+
+    expect since.outgoing_calls("MAIL bo@birch.test").is_empty()
+  })
+}
