@@ -170,3 +170,17 @@ pub fn send_notices(planned: Plan, sender: Address) -> List<Delivery> {
 
   deliveries
 }
+
+// Records whether an unconfirmed message arrived. Returns its site, or none if no contact is
+// waiting on that message.
+pub fn settle(message_id: Str, arrived: Bool) -> Text? {
+  for _, saved in load_records() {
+    if not saved.contacts.any((_, status) => status.awaits(message_id)) { continue }
+    var record = copy saved
+    record.settle(message_id, arrived)
+    save_record(record)
+    return record.site
+  }
+
+  none
+}

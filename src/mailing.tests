@@ -146,3 +146,21 @@ test "a time can change after its message was refused" {
   expect send([alder.replace(",1000", ",2000")]) == [:sent, :sent]
   expect send([alder]) fails PlanChanged { .. }
 }
+
+test "settling one message leaves the others in doubt" {
+  Relay.unknown_user = "al@alder.test"
+  Relay.transmit.answer_next(:timed_out)
+  [:unconfirmed(first), :not_sent(_)] = send([alder]) else panic("Ann's copy is in doubt")
+
+  Relay.unknown_user = ""
+  Relay.transmit.answer_next(:timed_out)
+  [_, :unconfirmed(second)] = send([alder]) else panic("Al's copy is in doubt")
+
+  expect settle(first, arrived: true) == "Alder"
+  expect settle(first, arrived: false) is none
+  expect send([alder]) == [:sent_earlier, :unconfirmed(second)]
+
+  expect settle(second, arrived: false) == "Alder"
+  expect send([alder]) == [:sent_earlier, :sent]
+  expect Relay.delivered == ["al@alder.test"]
+}

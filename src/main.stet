@@ -18,6 +18,7 @@ type Command =
   | plan(sites: cli.File, PlanOptions)  // print the plan, and send nothing
   // save the plan, and mail the notices that haven't been sent
   | send(sites: cli.File, SendOptions)
+  | settle(id: Text, SettleOptions)  // say what became of an unconfirmed message
 
 type Horizon = Duration
   where it >= 1s and it.micros() % 1_000_000 == 0,
@@ -37,7 +38,15 @@ data SendOptions {
   roots: cli.File?,  // trust the certificates in this PEM file, and not the system's
 }
 
+type Fate = arrived | lost
+
+data SettleOptions {
+  fate: Fate,        // after lost, the next send mails it again
+  folder: cli.File,  // the folder that send was given
+}
+
 Command is cli.Cli
+SettleOptions is cli.Cli { fate as "--as", folder as "--folder DIR" }
 
 SendOptions is cli.Cli {
   folder as "--folder DIR",
@@ -132,10 +141,26 @@ fn send_plan(file: cli.File, options: SendOptions) -> Exit {
   if report.is_complete(deliveries) { exit_for(planned) } else { :unfinished }
 }
 
+fn settle_message(id: Str, options: SettleOptions) -> Exit {
+  folder = Folder.open(options.folder.path()) catch e { fail invalid("{e}") }
+  settled = with Archive = folder {
+    mailing.settle(id, arrived: options.fate is :arrived) catch e { fail unfinished(e.why) }
+  }
+
+  site = settled else fail invalid("no unconfirmed message has the id {id}")
+  match options.fate {
+    :arrived => print("{site} has its notice.\n")
+    :lost => print("{site} will be mailed by the next send.\n")
+  }
+
+  :done
+}
+
 fn run(command: Command) -> Exit {
   match command {
     :plan(file, options) => show_plan(file, options)
     :send(file, options) => send_plan(file, options)
+    :settle(id, options) => settle_message(id, options)
   }
 }
 

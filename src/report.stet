@@ -29,5 +29,12 @@ pub fn text(deliveries: [Delivery]) -> Text {
     report.add("\nRun this command again to send what wasn't sent. Nobody gets a second copy.\n")
   }
 
+  if deliveries.any(delivery => delivery.outcome is :unconfirmed(_)) {
+    report.add(
+      "\nAn unconfirmed message isn't sent again. Look for its id in the relay's log, or ask\n"
+    )
+    report.add("the site, and then run: holdover settle ID --as arrived|lost --folder DIR\n")
+  }
+
   report
 }

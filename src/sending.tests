@@ -141,3 +141,28 @@ test "whatever fails, each contact has one copy or is reported as unconfirmed" {
     expect since.outgoing_calls("MAIL bo@birch.test").is_empty()
   })
 }
+
+test "an unconfirmed notice is sent again only once it's settled as lost" {
+  with_relay(send => {
+    write_file("sites.csv", site_list([cedar]))
+    set_peer("smtp", :drop)
+    doubtful = run_command(send)
+    expect doubtful.exit_code == 3 and doubtful.stdout.contains("holdover settle")
+    id = (doubtful.stdout.cut_text("UNCONFIRMED: message ").1 else panic("it's in doubt"))[..36]
+
+    set_peer("smtp", :ok)
+    since = checkpoint()
+    expect run_command(send) == doubtful
+
+    (fate, copies) = each(("arrived", 0), ("lost", 1))
+    settle = "settle {id} --as {fate} --folder outage"
+    expect run_command(settle).exit_code == 0
+    expect run_command(settle) == CommandResult {
+      exit_code: 2,
+      stderr: "holdover: no unconfirmed message has the id {id}\n",
+    }
+
+    expect run_command(send).exit_code == 0
+    expect since.outgoing_calls("MAIL").size == copies
+  })
+}
