@@ -6,3 +6,4 @@ limits src/main.stet
   may connect to $--relay
   may edit $--folder
   only src/password may use settings.Secret.expose
+  only src/relay, src/password may use network

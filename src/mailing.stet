@@ -87,9 +87,25 @@ fn Mailer.transmit(
   to: [Address],
   edit record: Record,
 ) -> Outcome {
+  claim before Relay.transmit(_) {
+    last Archive.save_record(saved) returned :saved
+      and every contact in to { saved.contacts.has(contact_key(contact)) }
+  }
+
+  claim before Relay.transmit(message) {
+    last notice.write(site, restoration) returned written and written == message
+  }
+
+  claim if succeeds and result is :sent { Relay.transmit returned :accepted }
+
   id = "{uuid.v4(Random.bytes(16))}"
   message = notice.write(site, restoration, @sender, Clock.now(), id)
-  for contact in to { record.contacts[contact_key(contact)] = :unconfirmed(id) }
+  for index, contact in to {
+    invariant every done in to[..index] { record.contacts.has(contact_key(done)) }
+
+    record.contacts[contact_key(contact)] = :unconfirmed(id)
+  }
+
   save_record(record)
 
   outcome: Outcome = match Relay.transmit(message) {
@@ -109,6 +125,15 @@ fn Mailer.notify(
   restoration: Restoration,
   earlier: Record,
 ) -> List<Delivery> {
+  // Only this site's contacts are named to the relay, and none who may have the notice already.
+  claim before Relay.offer(to) {
+    every contact in to {
+      site.contacts.has(contact) and not earlier.contacts.has(contact_key(contact))
+    }
+  }
+
+  claim Relay.transmit.calls.size <= 1
+
   var outcomes = Map<Text, Outcome>()
   for key, status in earlier.contacts {
     outcomes[key] = match status {
@@ -150,6 +175,16 @@ fn check_times_are_kept(planned: Plan, records: Map<Text, Record>) {
 
 // Returns what became of the notice for each contact of each site that isn't refused.
 pub fn send_notices(planned: Plan, sender: Address) -> List<Delivery> {
+  claim before Relay.offer(_) { Archive.save_plan returned :saved }
+  claim before Relay.transmit(_) { Archive.save_plan returned :saved }
+  claim before Archive.save_plan(text) { text == planned.text() }
+
+  // A notice is only written for a site that isn't refused, and from the time that the plan gave
+  // it.
+  claim before notice.write(site, restoration, _, _, _) {
+    any entry in planned.entries { entry.site == site and entry.restoration == restoration }
+  }
+
   records = load_records()
   check_times_are_kept(planned, records)
   save_plan(planned.text())

@@ -13,6 +13,9 @@ import ./relay { Encryption, Relay, SmtpRelay }
 import ./report
 import ./sites
 
+// The claims of send_notices cover all the mail, because nothing else can send any.
+claim never uses Relay except [mailing.send_notices]
+
 // Plans GNSS antenna outages, and mails each site its latest safe restoration time.
 type Command =
   | plan(sites: cli.File, PlanOptions)  // print the plan, and send nothing
