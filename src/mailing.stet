@@ -50,7 +50,7 @@ fn save_record(record: Record) {
 data Answer { accepted: List<Address>, refusals: Map<Text, Text> }
 
 // `outage` is set once the relay is out of service. The other sites aren't tried after that, since
-// each could wait minutes, or count as another failed sign-in.
+// each could wait minutes, count as another failed sign-in, or be left in doubt.
 type Mailer { sender: Address, outage: Text? = none }
 
 fn refuse_all(to: [Address], why: Str) -> Answer {
@@ -69,7 +69,8 @@ fn Mailer.offer(edit self, to: [Address]) -> Answer {
         refusals,
       }
     }
-    :refused(why) => return refuse_all(to, why)
+    // A relay that stalls on one site's address mustn't hold up the later sites in every run.
+    :refused(why) | :cut_short(:refused(why)) => return refuse_all(to, why)
     :unavailable(why) => why
     :timed_out | :canceled | :malformed | :cut_short(_) => no_answer
   }
@@ -81,7 +82,7 @@ fn Mailer.offer(edit self, to: [Address]) -> Answer {
 // The contacts go on record before the message leaves, so that a crash at any point can't make a
 // later run send it again.
 fn Mailer.transmit(
-  self,
+  edit self,
   site: Site,
   restoration: Restoration,
   to: [Address],
@@ -111,7 +112,10 @@ fn Mailer.transmit(
   outcome: Outcome = match Relay.transmit(message) {
     :accepted => :sent
     :refused(why) => :not_sent(why)
-    :unanswered(_) | :timed_out | :canceled | :malformed | :cut_short(_) => return :unconfirmed(id)
+    :unanswered | :timed_out | :canceled | :malformed | :cut_short(_) => {
+      @outage = "the relay didn't answer the message for {site.name}"
+      return :unconfirmed(id)
+    }
   }
 
   record.settle(id, arrived: outcome is :sent)
@@ -179,8 +183,7 @@ pub fn send_notices(planned: Plan, sender: Address) -> List<Delivery> {
   claim before Relay.transmit(_) { Archive.save_plan returned :saved }
   claim before Archive.save_plan(text) { text == planned.text() }
 
-  // A notice is only written for a site that isn't refused, and from the time that the plan gave
-  // it.
+  // A notice is only written for a site that isn't refused, and with the time in the plan.
   claim before notice.write(site, restoration, _, _, _) {
     any entry in planned.entries { entry.site == site and entry.restoration == restoration }
   }

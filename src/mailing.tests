@@ -108,15 +108,21 @@ test "a relay that's out of service is tried only once" {
   expect Relay.offer.calls.size == 1
 }
 
-test "a message with no answer is never sent again" {
-  Relay.transmit.answer_next(each(:unanswered("gone"), :timed_out, :malformed))
+test "a relay that stalls on one site's address is still tried for the next" {
+  Relay.offer.answer_next(:cut_short(:refused("timed out")))
+  expect send() == [:not_sent("timed out"), :not_sent("timed out"), :sent]
+}
+
+test "a message with no answer ends the run, and is never sent again" {
+  Relay.transmit.answer_next(each(:unanswered, :timed_out, :malformed))
+  expect send() is [:unconfirmed(_), :unconfirmed(_), :not_sent(_)]
   expect send() is [:unconfirmed(_), :unconfirmed(_), :sent]
   expect send() is [:unconfirmed(_), :unconfirmed(_), :sent_earlier]
   expect Relay.transmit.calls.size == 2
 }
 
 test "a plan that contradicts a notice is neither saved nor sent" {
-  if each(true, false) { Relay.transmit.answer_next(:unanswered("gone")) }
+  if each(true, false) { Relay.transmit.answer_next(:unanswered) }
   _ = send([alder])
 
   changed: Text = each(

@@ -17,7 +17,7 @@ pub port Relay {
   offer(to: [Address]) within 5m -> ready(List<Rejection>) | refused(Text) | unavailable(Text)
 
   // Sends the message after a :ready. Only :refused means that it certainly won't be delivered.
-  transmit(message: Str) within 10m -> accepted | refused(Text) | unanswered(Text)
+  transmit(message: Str) within 10m -> accepted | refused(Text) | unanswered
 }
 
 pub type Encryption = starttls | implicit | off
@@ -152,7 +152,7 @@ pub SmtpRelay is Relay {
       session.send(out)
       session.converse(@settings)
     } catch e {
-      return if e.may_be_sent { :unanswered(e.why) } else { :refused(e.why) }
+      return if e.may_be_sent { :unanswered } else { :refused(e.why) }
     }
 
     :accepted

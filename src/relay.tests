@@ -126,8 +126,8 @@ test "a refusal of the message is told from a relay that's out of service" {
 
 test "only a clear refusal of the text means that it wasn't sent" {
   expect exchange([(".", "554 spam")]).transmit == :refused("the relay said 554 spam")
-  expect exchange([(".", each("hang up", "what?", "299 odd"))]).transmit is some(:unanswered(_))
-  expect exchange([(".", "stall")]).transmit is some(:cut_short(:unanswered(_)))
+  expect exchange([(".", each("hang up", "what?", "299 odd"))]).transmit is some(:unanswered)
+  expect exchange([(".", "stall")]).transmit is some(:cut_short(:unanswered))
 }
 
 test "the password is sent after STARTTLS" {
