@@ -50,6 +50,8 @@ pub fn Folder.create(path: Path) -> Folder {
   Folder.open(path)
 }
 
+pub fn plan_file(folder: Path) -> Path { "{folder}/plan.txt" }
+
 // A site's name may be too long for a file's, or have a slash in it.
 fn file_name(record: Record) -> Text {
   "{codec.hex(sha256.sha256(sites.name_key(record.site)))}.json"
@@ -88,7 +90,7 @@ pub Folder is Archive {
   }
 
   fn save_plan(self, text: Str) -> Archive.save_plan {
-    io.save("{@path}/plan.txt", text) catch e { return :failed("{e}") }
+    io.save(plan_file(@path), text) catch e { return :failed("{e}") }
     :saved
   }
 

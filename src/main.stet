@@ -139,6 +139,11 @@ fn describe_change(record: archive.Record) -> Text {
 
 fn send_plan(file: cli.File, options: SendOptions) -> Exit {
   planned = read_plan(file, options.horizon)
+  saved_plan = archive.plan_file(options.folder.path())
+  if (io.is_same_file(file.path(), saved_plan) catch e { fail unfinished("{e}") }) {
+    fail invalid("{file.text()} is where the plan is saved, so give the list another name")
+  }
+
   deliveries = mail(planned, options)
   print("{planned.text()}\n{report.text(deliveries)}")
   if report.is_complete(deliveries) { exit_for(planned) } else { :unfinished }

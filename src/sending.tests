@@ -166,3 +166,17 @@ test "an unconfirmed notice is sent again only once it's settled as lost" {
     expect since.outgoing_calls("MAIL").size == copies
   })
 }
+
+test "the saved plan never replaces the list" {
+  with_relay(send => {
+    list = site_list([alder])
+    write_file("plan.txt", list)
+    expect run_command(send.replace("sites.csv", "plan.txt").replace("outage", "."))
+      == CommandResult {
+        exit_code: 2,
+        stderr: "holdover: plan.txt is where the plan is saved, so give the list another name\n",
+      }
+
+    expect read_file("plan.txt") == list
+  })
+}
