@@ -24,3 +24,22 @@
    often the command is run.
 5. The time in my notice is the time in the plan, and the plan is saved before any notice is sent.
 6. The relay's password is never printed, logged, saved or sent unencrypted.
+
+## Other rules
+- One mistake in the list rejects all of it. Every column is required, a number with too many
+  decimal places isn't rounded, and extra columns and empty rows are ignored.
+- Site names and addresses are compared without regard to case. An address that's listed twice for a
+  site counts once. Someone who's a contact for two sites gets a notice for each.
+- Addresses have to be ASCII. A site's name can have any text but control characters.
+- A time is only called capped if the error would still be within the limit a second later.
+- The plan doesn't depend on today's date, so an outage in the past is planned and mailed as usual.
+- Times are shown in UTC, and counted without leap seconds. One after the year 9999 is an error.
+- Once a site may have its notice, `send` refuses a list that drops or renames that site, or changes
+  its outage start or restoration time. A new folder starts afresh, and mails every site again.
+- A contact whom the relay refuses doesn't hold up the site's other contacts, and is tried again by
+  the next run, as is a contact who's added to the list.
+- If the relay can't be reached, refuses the sign-in or leaves a message unanswered, the run tries
+  no more sites. Nothing is retried within a run.
+- "Sent" means that the relay accepted the message. Bounces go to the `--from` address.
+- The text of the relay's reply to a sign-in is never shown, since it may repeat the password.
+- A second run on the same folder waits for the first. A damaged record stops the run.

@@ -1,3 +1,84 @@
 # holdover
 
-Plans GNSS antenna maintenance, and mails each site its latest safe restoration time.
+Plans GNSS antenna maintenance. It works out how long each site's clock can run on its own
+oscillator, and mails the site's contacts the latest safe time to restore the antenna.
+
+Build it with `stet release -o out/holdover`. Keep the files in out/ together, and put that folder
+on your PATH.
+
+## Planning
+
+    $ holdover plan examples/sites.csv --horizon 1d
+    Site   Outage start          Restore by            Seconds  Why
+    Alder  2027-03-02T08:00:00Z  2027-03-02T13:39:02Z    20342  reaches the 1500 ns limit
+    Birch  2027-03-02T09:00:00Z  REFUSED                     -  its offset of -120.5 ns is already over the 100 ns limit
+    Cedar  2027-03-02T10:00:00Z  2027-03-03T10:00:00Z    86400  capped at the horizon
+
+    2 planned, 1 refused, with a horizon of 86400 s
+
+The horizon is the longest outage that any site is given. The list is a CSV file with these columns:
+
+| Column | What it holds |
+|-|-|
+| `site` | A name that no other row has |
+| `contacts` | Email addresses, separated by semicolons or spaces |
+| `outage_start` | A whole second with its zone, as in `2027-03-02T08:00:00Z` |
+| `offset_ns` | The clock's signed error at the start |
+| `rate_ppb` | Its signed frequency error. 1 ppb is 1e-9, or a nanosecond each second |
+| `aging_ppb_per_day` | The signed change in that rate |
+| `sensitivity_ppb_per_c` | The change in rate for each degree Celsius |
+| `swing_c` | How far the temperature may move from where it starts, either way |
+| `limit_ns` | The allowed time error |
+
+Nanoseconds and degrees can have 3 decimal places, and ppb 9. The error after t seconds is
+
+    |offset + rate·t + ½·(aging / 86400)·t²| + |sensitivity|·swing·t
+
+## Sending
+
+    RELAY_PASSWORD=secret holdover send examples/sites.csv --horizon 1d --folder march \
+      --relay smtp.example:587 --user ops --from timing@network.example
+
+This saves the plan as march/plan.txt, mails each site that isn't refused, and prints the plan and
+what became of each contact's notice. It requires STARTTLS, unless you give `--tls implicit` or
+`--tls off`. Leave out `--user` if the relay needs no sign-in, and give `--ca FILE` if its
+certificate is a private one.
+
+The folder records who has been mailed, so **use one folder for each round of maintenance.** Running
+the command again, even with a corrected list, mails only those who have no notice yet.
+
+If the relay never answers a message, or the program is killed while it sends one, that notice is
+reported as `UNCONFIRMED`, with an id, and isn't sent again. The id begins its Message-ID. Look in
+the relay's log or ask the site, and then say whether it `arrived` or was `lost`:
+
+    holdover settle ID --as lost --folder march
+
+| Exit code | Meaning |
+|-|-|
+| 0 | Every site has a time, and after `send`, the relay has accepted every notice |
+| 1 | The same, except that some sites are refused |
+| 2 | The list or an option is wrong, and nothing was sent |
+| 3 | A notice is unsent or unconfirmed, or the folder or the output couldn't be used |
+
+## What's proved
+- The plan has one entry for each site that was read. It refuses a site exactly when the offset is
+  already over the limit.
+- By the formula above, the error is within the limit at every whole second up to the restoration
+  time. It's over the limit one second later, unless the time is capped at the horizon.
+- Up to that time, no course of the temperature within the swing puts the modeled clock over its
+  limit at a whole second.
+- No notice is sent before the plan has been saved. Each is written from its site's entry in that
+  plan, and none for a refused site.
+- A site's message is addressed only to its own contacts, and to none who is in the record that was
+  found for it. Those whom the relay accepts go on record before the message leaves. Finding the
+  record again is only tested.
+
+The compiler also checks that only src/password.stet can read the password.
+
+## What's only tested
+- Reading the list, and the wording of the plan and the notices, including that both show the same
+  time. A script checks 20,000 sites against exact fractions.
+- That every contact gets exactly one copy or is reported, through crashes, power cuts, disk and
+  network faults, and two runs at once, and that a time which has been mailed can't be changed.
+- The SMTP conversation, also with real TLS, and that the password isn't printed, saved or sent
+  unencrypted.
