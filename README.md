@@ -67,11 +67,10 @@ the relay's log or ask the site, and then say whether it `arrived` or was `lost`
   time. It's over the limit one second later, unless the time is capped at the horizon.
 - Up to that time, no course of the temperature within the swing puts the modeled clock over its
   limit at a whole second.
-- No notice is sent before the plan has been saved. Each is written from its site's entry in that
-  plan, and none for a refused site.
-- A site's message is addressed only to its own contacts, and to none who is in the record that was
-  found for it. Those whom the relay accepts go on record before the message leaves. Finding the
-  record again is only tested.
+- No notice is sent until the folder has reported the plan saved. Each is written from its site's
+  entry in that plan, and none for a refused site.
+- The relay is only given a site's own contacts, and none who is in the record that was found for
+  that site. Writing the folder's files and finding a record again are only tested.
 
 The compiler also checks that only src/password.stet can read the password.
 

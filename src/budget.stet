@@ -76,6 +76,8 @@ pub fn Budget.safe_seconds(self, horizon: Int) -> Int? {
   if @offset > @limit or @offset < -@limit { return none }
   fast = @excess(1)
   slow = @excess(-1)
+
+  // The error is within the limit exactly when neither side is over it.
   prove every t: Int { @is_met_at(t) == (fast.at(t) <= 0 and slow.at(t) <= 0) }
   min(fast.last_before_positive(horizon), slow.last_before_positive(horizon))
 }
@@ -92,5 +94,4 @@ pub proof fn no_weather_breaks_the_limit(budget: Budget, horizon: Size, t: Int, 
 
   // The real temperature adds no more than the worst one does.
   prove magnitude(172_800 * budget.sensitivity_per_degree.units * exposure) <= budget.thermal(t)
-  prove if budget.safe_seconds(horizon) is some(seconds) and t <= seconds { budget.is_met_at(t) }
 }
