@@ -43,7 +43,13 @@ pub port Archive {
 // The plan is plan.txt, and each site has a file in sent/. Other runs wait while a Folder is open.
 pub type Folder { path: Path, _lock: io.Lock }
 
-pub fn Folder.open(path: Path) -> Folder { Folder { path, _lock: io.lock("{path}/") } }
+pub fn Folder.open(path: Path) -> Folder {
+  lock = io.lock("{path}/")
+
+  // A run that was killed, or whose sync failed, may have left a record that isn't on the disk yet.
+  io.sync("{path}/sent")
+  Folder { path, _lock: lock }
+}
 
 pub fn Folder.create(path: Path) -> Folder {
   io.make_folders("{path}/sent")

@@ -19,6 +19,26 @@ test "a site's latest record outlasts a power cut, whatever its name" (name: Tex
   }
 }
 
+test "a record that has been loaded outlasts a power cut, even if its save was cut short" {
+  record = record_for("Alder", :sent)
+  io.make_folders("outage/sent")
+  io.save("outage/sent/.new", json.encode(record))
+  io.rename("outage/sent/.new", "outage/sent/{file_name(record)}", durable: false)
+  with Archive = Folder.open("outage") { expect Archive.load_records() == :loaded([record]) }
+
+  Disk.restart(0)
+  with Archive = Folder.open("outage") { expect Archive.load_records() == :loaded([record]) }
+}
+
+test "a record outlasts a power cut, even in a folder that a killed run has just made" {
+  record = record_for("Alder", :sent)
+  io.make_folders("outage", durable: false)
+  with Archive = Folder.create("outage") { expect Archive.save_record(record) == :saved }
+
+  Disk.restart(0)
+  with Archive = Folder.create("outage") { expect Archive.load_records() == :loaded([record]) }
+}
+
 test "a damaged or misplaced record is an error" {
   record = record_for("Alder", :sent)
   with Archive = Folder.create("outage") {

@@ -123,25 +123,6 @@ test "two people who send at once mail each contact once" {
   })
 }
 
-test "whatever fails, each contact has one copy or is reported as unconfirmed" {
-  with_relay(send => {
-    since = checkpoint()
-    _ = simulate(() => run_command(send))
-    if not since.outgoing_calls("MAIL").is_empty() {
-      expect read_file("outage/plan.txt") is not none
-    }
-
-    report = run_command(send).stdout.lines().map(line => Text(line))
-    for contact in ["ann@alder.test", "al@alder.test", "cy@cedar.test"] {
-      row = report.first_where(line => line.contains(contact)) else panic("it's reported")
-      copies = since.outgoing_calls("MAIL {contact}").size
-      expect copies == 1 or (copies == 0 and row.contains("UNCONFIRMED"))
-    }
-
-    expect since.outgoing_calls("MAIL bo@birch.test").is_empty()
-  })
-}
-
 test "an unconfirmed notice is sent again only once it's settled as lost" {
   with_relay(send => {
     write_file("sites.csv", site_list([cedar]))

@@ -1,0 +1,89 @@
+// A mail relay for the scenes. Unlike the scenes' own, it can refuse a message after its text, and
+// can hang up with or without keeping the message.
+import net
+import sim
+import streams
+import tasks
+
+pub const address = "127.0.0.1:2525"
+
+// What the relay does once it has a message's text.
+pub type Ending = accepts | refuses | keeps_and_hangs_up | loses_and_hangs_up
+
+// One contact's copy of a message.
+pub data Letter { to: Text, message: Text }
+
+pub port Mailroom {
+  knows(contact: Str) -> Bool
+  receive(to: [Text], message: Str) -> Ending
+}
+
+// In a simulation, it may also refuse any contact, and give any message any ending.
+pub shared type FakeMailroom {
+  pub unknown_user: Text = "",
+  pub ending: Ending = :accepts,
+  pub delivered: List<Letter> = [],
+}
+
+pub FakeMailroom is Mailroom {
+  fn knows(self, contact: Str) -> Bool {
+    not contact.equals_no_case_ascii(@unknown_user) and not sim.should_fail("refuse a contact")
+  }
+
+  fn receive(edit self, to: [Text], message: Str) -> Ending {
+    ending = Ending.all[1..].first_where(fault => sim.should_fail(fault.name)) else @ending
+    if ending is :accepts | :keeps_and_hangs_up {
+      for contact in to {
+        @delivered.push(Letter { to: contact.lower_ascii(), message })
+      }
+    }
+
+    ending
+  }
+}
+
+// Returns none if the connection closes before the message ends.
+fn read_message(connection: net.Conn, edit lines: streams.LineReader) -> Text? {
+  var message = ""
+  while connection.next_line(edit lines) {
+    line = lines.line().utf8_lossy()
+    if line == "." { return message }
+    message.add("{line}\n")
+  }
+
+  none
+}
+
+fn converse(connection: net.Conn) {
+  var lines = streams.LineReader.new(1000), to = List<Text>()
+  connection.add("220 relay.test\r\n")
+  while connection.next_line(edit lines) {
+    line = lines.line().utf8_lossy()
+    var reply = "250 ok"
+    if line.strip_prefix("RCPT TO:<") is some(rest) {
+      contact = rest.trim_suffix(">")
+      if Mailroom.knows(contact) { to.push(contact) } else { reply = "550 no such user" }
+    } else if line == "DATA" {
+      connection.add("354 go ahead\r\n")
+      message = read_message(connection, edit lines) else return
+      match Mailroom.receive(to, message) {
+        :accepts => {}
+        :refuses => reply = "554 spam"
+        :keeps_and_hangs_up | :loses_and_hangs_up => return
+      }
+    }
+
+    connection.add("{reply}\r\n")
+  }
+}
+
+// Pass this as a scene's `beside`.
+pub fn serve() {
+  listener = net.listen("127.0.0.1", 2525) catch e { panic("the relay's port is free: {e}") }
+  tasks.workers(
+    () => listener.next_client(),
+    connection => {
+      converse(connection) catch _ {}  // The program may be killed at any point.
+    },
+  )
+}

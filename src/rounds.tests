@@ -1,0 +1,101 @@
+// These tests follow a whole round of maintenance through the real commands, and compare what they
+// report with what the relay delivered.
+import server/scenarios { CommandResult, checkpoint, mail_relay_address, read_file, run_command }
+import ./fake_relay { FakeMailroom, Letter, Mailroom }
+import ./main
+import ./samples { alder, birch, cedar, site_list }
+
+with scenarios
+with Mailroom = FakeMailroom {}
+
+const send = "send sites.csv --horizon 1d --folder outage --relay {fake_relay.address} --tls off "
+  + "--from timing@net.test"
+
+const everyone: List<Text> = ["ann@alder.test", "al@alder.test", "cy@cedar.test"]
+
+fn with_relay(scene: fn()) {
+  list = site_list([alder, birch, cedar])
+  scenarios.run(
+    main.main,
+    autostart: false,
+    files: [("sites.csv", list.bytes)],
+    beside: fake_relay.serve,
+    scene,
+  )
+}
+
+fn letters_to(contact: Str) -> List<Letter> {
+  Mailroom.delivered.filter(letter => letter.to == contact)
+}
+
+// What the report says of a contact's notice.
+fn notice_of(contact: Str, result: CommandResult) -> Text? {
+  row = try result.stdout.lines().first_where(line => line.contains(" {contact} "))
+  Text((try row.cut_text(" {contact} ").1).trim())
+}
+
+fn unconfirmed_id(notice: Str) -> Text? {
+  Text((try notice.strip_prefix("UNCONFIRMED: message "))[..36])
+}
+
+// Does what README.md asks: looks for the message in the relay's log, and settles it.
+fn settle_truthfully(id: Str) {
+  has_arrived = Mailroom.delivered.any(letter => letter.message.contains("Message-ID: <{id}@"))
+  fate = if has_arrived { "arrived" } else { "lost" }
+  expect run_command("settle {id} --as {fate} --folder outage").exit_code == 0
+}
+
+test "a message whose text is refused is reported, and sent by the next run" {
+  with_relay(() => {
+    Mailroom.receive.answer_next(:refuses)
+    refused = run_command(send)
+    expect refused.exit_code == 3
+    expect everyone.map(contact => notice_of(contact, refused) else "")
+      == ["NOT SENT: the relay said 554 spam", "NOT SENT: the relay said 554 spam", "sent"]
+
+    expect run_command(send).exit_code == 1
+    expect Mailroom.delivered.map(letter => copy letter.to).sorted() == everyone.sorted()
+  })
+}
+
+test "whatever fails or is refused, the report is true and each contact ends with one copy" {
+  with_relay(() => {
+    first = simulate(() => run_command(send))
+    expect Mailroom.delivered.is_empty() or read_file("outage/plan.txt") is not none
+    for contact in everyone {
+      notice = notice_of(contact, first) else ""
+      if first.exit_code is 0 | 1 { expect notice == "sent" }
+      if notice == "sent" { expect letters_to(contact).size == 1 }
+      if notice.starts_with("NOT SENT") { expect letters_to(contact).is_empty() }
+    }
+
+    second = run_command(send)
+    notices = everyone.map(contact => notice_of(contact, second) else panic("it's reported"))
+    for id in Set.of(notices.filter_map(notice => unconfirmed_id(notice))) { settle_truthfully(id) }
+
+    expect run_command(send).exit_code == 1
+    expect Mailroom.delivered.map(letter => copy letter.to).sorted() == everyone.sorted()
+  })
+}
+
+// This uses the scenes' own relay, which has STARTTLS and faults of its own.
+test "whatever fails, each contact has one copy or is reported as unconfirmed" {
+  relay = mail_relay_address("smtp")
+  secure_send = send.replace("{fake_relay.address} --tls off", "{relay}")
+  with_relay(() => {
+    since = checkpoint()
+    _ = simulate(() => run_command(secure_send))
+    if not since.outgoing_calls("MAIL").is_empty() {
+      expect read_file("outage/plan.txt") is not none
+    }
+
+    report = run_command(secure_send).stdout.lines().map(line => Text(line))
+    for contact in ["ann@alder.test", "al@alder.test", "cy@cedar.test"] {
+      row = report.first_where(line => line.contains(contact)) else panic("it's reported")
+      copies = since.outgoing_calls("MAIL {contact}").size
+      expect copies == 1 or (copies == 0 and row.contains("UNCONFIRMED"))
+    }
+
+    expect since.outgoing_calls("MAIL bo@birch.test").is_empty()
+  })
+}
