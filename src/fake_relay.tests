@@ -7,6 +7,15 @@ import tasks
 
 pub const address = "127.0.0.1:2525"
 
+// The command that mails the sites in sites.csv through this relay.
+pub const send = "send sites.csv --horizon 1d --folder outage --relay {address} --tls off "
+  + "--from timing@net.test"
+
+// Reads the id from what a report says of a notice.
+pub fn unconfirmed_id(notice: Str) -> Text? {
+  Text((try notice.strip_prefix("UNCONFIRMED: message "))[..36])
+}
+
 // What the relay does once it has a message's text.
 pub type Ending = accepts | refuses | keeps_and_hangs_up | loses_and_hangs_up
 
@@ -23,6 +32,13 @@ pub shared type FakeMailroom {
   pub unknown_user: Text = "",
   pub ending: Ending = :accepts,
   pub delivered: List<Letter> = [],
+}
+
+// Sets how the next run goes, and forgets the earlier letters.
+pub fn FakeMailroom.prepare(edit self, ending: Ending, unknown_user: Str) {
+  @ending = ending
+  @unknown_user = unknown_user
+  @delivered.clear()
 }
 
 pub FakeMailroom is Mailroom {

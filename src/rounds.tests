@@ -1,15 +1,12 @@
 // These tests follow a whole round of maintenance through the real commands, and compare what they
 // report with what the relay delivered.
 import server/scenarios { CommandResult, checkpoint, mail_relay_address, read_file, run_command }
-import ./fake_relay { FakeMailroom, Letter, Mailroom }
+import ./fake_relay { FakeMailroom, Letter, Mailroom, send, unconfirmed_id }
 import ./main
 import ./samples { alder, birch, cedar, site_list }
 
 with scenarios
 with Mailroom = FakeMailroom {}
-
-const send = "send sites.csv --horizon 1d --folder outage --relay {fake_relay.address} --tls off "
-  + "--from timing@net.test"
 
 const everyone: List<Text> = ["ann@alder.test", "al@alder.test", "cy@cedar.test"]
 
@@ -32,10 +29,6 @@ fn letters_to(contact: Str) -> List<Letter> {
 fn notice_of(contact: Str, result: CommandResult) -> Text? {
   row = try result.stdout.lines().first_where(line => line.contains(" {contact} "))
   Text((try row.cut_text(" {contact} ").1).trim())
-}
-
-fn unconfirmed_id(notice: Str) -> Text? {
-  Text((try notice.strip_prefix("UNCONFIRMED: message "))[..36])
 }
 
 // Does what README.md asks: looks for the message in the relay's log, and settles it.
