@@ -1,7 +1,7 @@
 // The plan, which gives each site its restoration time or the reason that it's refused.
 import time { UnixSeconds }
 import unicode
-import ./sites { Site }
+import ./sites { Site, has_no_repeats }
 
 // `is_capped` means that the horizon ends the outage, and not the error.
 pub data Restoration { at: UnixSeconds, seconds: Int, is_capped: Bool }
@@ -23,6 +23,7 @@ pub spec fn Entry.is_right(self, horizon: Int) -> Bool {
 
 pub type Plan { pub readonly horizon: Size, pub readonly entries: List<Entry> }
   claim every entry in @entries { entry.is_right(@horizon) }
+  claim has_no_repeats(@entries.map(entry => entry.site))
 
 const last_second = 253_402_300_799  // This is the end of the year 9999.
 
@@ -47,6 +48,7 @@ fn plan_site(site: Site, horizon: Size) -> Entry {
 }
 
 pub fn Plan.new(sites: [Site], horizon: Size) -> Plan {
+  proved require has_no_repeats(sites)
   claim if succeeds {
     result.horizon == horizon and result.entries.map(entry => entry.site) == sites
   }

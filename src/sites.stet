@@ -14,6 +14,12 @@ pub fn name_key(name: Str) -> Text { unicode.name_key(name) }
 // Two addresses with the same key are the same contact.
 pub fn contact_key(contact: Address) -> Text { contact.as_str().lower_ascii() }
 
+// No site is listed twice, and nor is any contact of one site. Either would mean a second copy.
+pub spec fn has_no_repeats(sites: [Site]) -> Bool {
+  sites.all_distinct(site => name_key(site.name))
+    and every site in sites { site.contacts.all_distinct(contact => contact_key(contact)) }
+}
+
 pub data InvalidList { message: Text }
 
 fn invalid(line: Int, problem: Str) -> InvalidList {
@@ -36,8 +42,13 @@ data Row is csv.Csv {
 const contact_separators = ascii_set(" ;,\t\r\n")
 
 fn read_contacts(cell: Str, line: Int) -> Contacts {
+  claim if succeeds { result.all_distinct(contact => contact_key(contact)) }
+
   var contacts = List<Address>(), seen = Set<Text>()
   for word in cell.split_in(contact_separators) {
+    invariant contacts.all_distinct(contact => contact_key(contact))
+    invariant every contact in contacts { seen.has(contact_key(contact)) }
+
     if word.is_empty() { continue }
     contact = Address.parse(word) else fail invalid(line, "\"{word}\" isn't an email address")
     if seen.add(contact_key(contact)) { contacts.push(contact) }
@@ -75,11 +86,16 @@ fn Row.to_site(self, line: Int) -> Site {
 }
 
 fn read_rows(text: Str) -> List<Site> {
+  claim if succeeds { has_no_repeats(result) }
+
   var reader = csv.named_reader(text, ',')
   reader.rename_columns(name => name.trim())
 
   var sites = List<Site>(), names = Set<Text>()
   while reader.next() {
+    invariant has_no_repeats(sites)
+    invariant every site in sites { names.has(name_key(site.name)) }
+
     if reader.row.all(cell => cell.is_blank()) { continue }  // Spreadsheets leave such rows.
     site = reader.decode<Row>(csv.RecordOptions { trim_cells: true }).to_site(reader.line)
     if not names.add(name_key(site.name)) {
@@ -94,6 +110,8 @@ fn read_rows(text: Str) -> List<Site> {
 
 // One mistake rejects the whole list, so that nothing is mailed from a file that's being misread.
 pub fn read(text: Str) -> List<Site> {
+  claim if succeeds { has_no_repeats(result) }
+
   sites = read_rows(text) catch e {
     fail match e {
       InvalidList(problem) => problem
