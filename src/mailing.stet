@@ -18,16 +18,37 @@ pub data PlanChanged { record: Record }
 
 const no_answer = "no answer came in time"
 
+// Whether the archive was asked, and this is among the records that it gave.
+spec fn was_loaded(record: Record) -> Bool {
+  last Archive.load_records returned :loaded(records)
+    and any loaded in records { identical(loaded, record) }
+}
+
 // Returns the records of the sites that may have a notice, by `name_key`.
 fn load_records() -> Map<Text, Record> {
-  match Archive.load_records() {
-    :loaded(records) => Map.of(
-      records.filter(record => not record.contacts.is_empty()),
-      record => (name_key(record.site), copy record),
-    )
+  claim if succeeds {
+    last Archive.load_records returned :loaded(records) and every record in records {
+      record.contacts.is_empty()
+        or (result.get(name_key(record.site)) is some(found) and identical(found, record))
+    }
+  }
+
+  claim if succeeds {
+    every key, record in result {
+      was_loaded(record) and key == name_key(record.site) and not record.contacts.is_empty()
+    }
+  }
+
+  records = match Archive.load_records() {
+    :loaded(records) => records.filter(record => not record.contacts.is_empty())
     :failed(why) => fail ArchiveFailed { why }
     :timed_out | :canceled | :malformed => fail ArchiveFailed { why: no_answer }
   }
+
+  // Keeping only one of them could mail the other's contacts again.
+  by_site = Map.of(records, record => (name_key(record.site), copy record))
+  if by_site.size < records.size { fail ArchiveFailed { why: "a site has two records" } }
+  by_site
 }
 
 fn save_plan(text: Str) {
@@ -164,10 +185,44 @@ fn Mailer.notify(
   })
 }
 
+// Whether the record is this site's, and has the times that the site is given.
+spec fn agrees(record: Record, site: Site, restoration: Restoration) -> Bool {
+  name_key(record.site) == name_key(site.name)
+    and record.outage_start == site.outage_start
+    and record.restore_by == restoration.at
+}
+
+spec fn is_shown(record: Record, planned: Plan) -> Bool {
+  any entry in planned.entries {
+    entry.restoration is some(restoration) and agrees(record, entry.site, restoration)
+  }
+}
+
 // A list can be corrected and sent again, as long as it keeps every time that has been mailed.
 fn check_times_are_kept(planned: Plan, records: Map<Text, Record>) {
+  proved require every key, record in records { key == name_key(record.site) }
+  claim succeeds == every _, record in records { is_shown(record, planned) }
+  claim if fails changed {
+    not is_shown(changed.record, planned)
+      and any _, record in records { identical(record, changed.record) }
+  }
+
   var times = Map<Text, (UnixSeconds, UnixSeconds)>()
-  for entry in planned.entries {
+  for index, entry in planned.entries {
+    invariant every done in planned.entries[..index] {
+      if done.restoration is some(restoration) {
+        times.get(name_key(done.site.name)) == (done.site.outage_start, restoration.at)
+      }
+    }
+
+    invariant every key, time in times {
+      any done in planned.entries[..index] {
+        name_key(done.site.name) == key
+          and done.restoration is some(restoration)
+          and time == (done.site.outage_start, restoration.at)
+      }
+    }
+
     restoration = entry.restoration else continue
     times[name_key(entry.site.name)] = (entry.site.outage_start, restoration.at)
   }
@@ -187,6 +242,20 @@ pub fn send_notices(planned: Plan, sender: Address) -> List<Delivery> {
   claim before notice.write(site, restoration, _, _, _) {
     any entry in planned.entries { entry.site == site and entry.restoration == restoration }
   }
+
+  // A plan is only saved if it shows every time that may have been mailed, and only a plan that
+  // doesn't is turned down.
+  claim before Archive.save_plan(_) {
+    last Archive.load_records returned :loaded(records)
+      and every record in records { record.contacts.is_empty() or is_shown(record, planned) }
+  }
+
+  claim if fails PlanChanged { record } {
+    was_loaded(record) and not record.contacts.is_empty() and not is_shown(record, planned)
+  }
+
+  // The times that go on record are the plan's.
+  claim before Archive.save_record(record) { is_shown(record, planned) }
 
   records = load_records()
   check_times_are_kept(planned, records)

@@ -135,6 +135,14 @@ test "a plan that contradicts a notice is neither saved nor sent" {
   expect Archive.save_plan.calls.size == 1 and Relay.transmit.calls.size == 1
 }
 
+test "nothing is saved or sent if a site has two records" {
+  _ = send([alder])
+  record = copy Archive.records.values()[0]
+  Archive.load_records.answer_next(:loaded([Record { ..record, site: "ALDER" }, record]))
+  expect send() fails ArchiveFailed { why: "a site has two records" }
+  expect Archive.save_plan.calls.size == 1 and Relay.offer.calls.size == 1
+}
+
 test "a corrected list mails only those who have no notice" {
   Relay.unknown_user = "cy@cedar.test"
   _ = send()
