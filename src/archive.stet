@@ -3,8 +3,9 @@ import codec
 import io
 import json { Json }
 import sha256
+import smtp { Address }
 import time { UnixSeconds }
-import ./sites
+import ./sites { contact_key }
 
 // A contact is :unconfirmed from just before a message leaves until the relay has answered.
 pub type Status = sent | unconfirmed(message_id: Text)
@@ -22,6 +23,35 @@ pub data Record {
 }
 
 pub Record is Json { is_saved = true }
+
+// Returns a copy in which these contacts have this status.
+pub fn Record.with_status(self, to: [Address], status: Status) -> Record {
+  claim identical(result, Record { ..self, contacts: result.contacts })
+  claim every key: Text {
+    result.contacts.get(key)
+      == if to.any(contact => contact_key(contact) == key) {
+        some(status)
+      } else {
+        @contacts.get(key)
+      }
+  }
+
+  var contacts = copy @contacts
+  for index, contact in to {
+    invariant every key: Text {
+      contacts.get(key)
+        == if to[..index].any(done => contact_key(done) == key) {
+          some(status)
+        } else {
+          @contacts.get(key)
+        }
+    }
+
+    contacts[contact_key(contact)] = status
+  }
+
+  Record { ..self, contacts }
+}
 
 // Ends the doubt about a message. If it didn't arrive, its contacts are free to be mailed again.
 pub fn Record.settle(edit self, message_id: Str, arrived: Bool) {

@@ -78,13 +78,33 @@ fn refuse_all(to: [Address], why: Str) -> Answer {
   Answer { accepted: [], refusals: Map.of(to, contact => (contact_key(contact), Text(why))) }
 }
 
+// Whether these are just the contacts whom the relay has agreed to take the next message for.
+spec fn is_envelope(accepted: [Address]) -> Bool {
+  last Relay.offer(to) returned :ready(rejections)
+    and every contact in accepted { to.has(contact) }
+    and every index, contact in to {
+      accepted.has(contact) == every rejection in rejections { rejection.index != index }
+    }
+}
+
 fn Mailer.offer(edit self, to: [Address]) -> Answer {
+  proved require to.all_distinct(contact => contact_key(contact))
+  claim result.accepted.is_empty() or is_envelope(result.accepted)
+  claim every contact in result.accepted { to.has(contact) }
+
   if @outage is some(why) { return refuse_all(to, why) }
 
   why: Text = match Relay.offer(to) {
     :ready(rejections) => {
-      refusals =
-        Map.of(rejections, rejection => (contact_key(to[rejection.index]), copy rejection.why))
+      var refusals = Map<Text, Text>()
+      for at, rejection in rejections {
+        invariant every index, contact in to {
+          refusals.has(contact_key(contact)) == any done in rejections[..at] { done.index == index }
+        }
+
+        refusals[contact_key(to[rejection.index])] = rejection.why
+      }
+
       return Answer {
         accepted: to.filter(contact => not refusals.has(contact_key(contact))),
         refusals,
@@ -107,11 +127,27 @@ fn Mailer.transmit(
   site: Site,
   restoration: Restoration,
   to: [Address],
-  edit record: Record,
+  earlier: Record,
 ) -> Outcome {
   claim before Relay.transmit(_) {
     last Archive.save_record(saved) returned :saved
       and every contact in to { saved.contacts.has(contact_key(contact)) }
+  }
+
+  // They come off it only if the relay refuses the message, and are :sent only if it accepts it.
+  claim before Archive.save_record(saved) {
+    Relay.transmit returned :refused(_) or every contact in to {
+      saved.contacts.get(contact_key(contact)) is some(status)
+        and (status is :sent) == Relay.transmit returned :accepted
+    }
+  }
+
+  // Nobody else's status changes.
+  claim before Archive.save_record(saved) {
+    every key: Text {
+      to.any(contact => contact_key(contact) == key)
+        or saved.contacts.get(key) == earlier.contacts.get(key)
+    }
   }
 
   claim before Relay.transmit(message) {
@@ -122,13 +158,7 @@ fn Mailer.transmit(
 
   id = "{uuid.v4(Random.bytes(16))}"
   message = notice.write(site, restoration, @sender, Clock.now(), id)
-  for index, contact in to {
-    invariant every done in to[..index] { record.contacts.has(contact_key(done)) }
-
-    record.contacts[contact_key(contact)] = :unconfirmed(id)
-  }
-
-  save_record(record)
+  save_record(earlier.with_status(to, :unconfirmed(id)))
 
   outcome: Outcome = match Relay.transmit(message) {
     :accepted => :sent
@@ -139,8 +169,7 @@ fn Mailer.transmit(
     }
   }
 
-  record.settle(id, arrived: outcome is :sent)
-  save_record(record)
+  if outcome is :sent { save_record(earlier.with_status(to, :sent)) } else { save_record(earlier) }
   outcome
 }
 
@@ -150,6 +179,8 @@ fn Mailer.notify(
   restoration: Restoration,
   earlier: Record,
 ) -> List<Delivery> {
+  proved require site.contacts.all_distinct(contact => contact_key(contact))
+
   // Only this site's contacts are named to the relay, and none who may have the notice already.
   claim before Relay.offer(to) {
     every contact in to {
@@ -158,6 +189,7 @@ fn Mailer.notify(
   }
 
   claim Relay.transmit.calls.size <= 1
+  claim before Mailer.transmit(_, _, _, to, _) { is_envelope(to) }
 
   var outcomes = Map<Text, Outcome>()
   for key, status in earlier.contacts {
@@ -172,8 +204,7 @@ fn Mailer.notify(
     answer = @offer(waiting)
     for key, why in answer.refusals { outcomes[key] = :not_sent(why) }
     if not answer.accepted.is_empty() {
-      var record = copy earlier
-      outcome = @transmit(site, restoration, answer.accepted, edit record)
+      outcome = @transmit(site, restoration, answer.accepted, earlier)
       for contact in answer.accepted { outcomes[contact_key(contact)] = outcome }
     }
   }
@@ -257,12 +288,60 @@ pub fn send_notices(planned: Plan, sender: Address) -> List<Delivery> {
   // The times that go on record are the plan's.
   claim before Archive.save_record(record) { is_shown(record, planned) }
 
+  // Nobody gets a notice twice. A message goes only to its own site's contacts, and to none who is
+  // in a record of that site.
+  claim before Relay.transmit(message) {
+    last notice.write(site, _, _, _, _) returned written
+      and written == message
+      and last Relay.offer(to) returned :ready(_)
+      and last Archive.load_records returned :loaded(records)
+      and to.all_distinct(contact => contact_key(contact))
+      and every contact in to {
+        site.contacts.has(contact) and every record in records {
+          name_key(record.site) != name_key(site.name)
+            or not record.contacts.has(contact_key(contact))
+        }
+      }
+  }
+
+  // In one run, a site's notice is written at most once, and what's written is sent just once.
+  claim before notice.write(site, _, _, _, _) {
+    every notice.write(other, _, _, _, _) returned _ { name_key(other.name) != name_key(site.name) }
+  }
+
+  claim before Relay.transmit(_) { notice.write.calls.size == Relay.transmit.calls.size + 1 }
+
+  // Everyone whom a message may reach is first put in its site's record, and whoever was in that
+  // record stays there.
+  claim before Relay.transmit(_) {
+    last notice.write(site, restoration, _, _, _) returned _
+      and last Relay.offer(to) returned :ready(rejections)
+      and last Archive.save_record(saved) returned :saved
+      and agrees(saved, site, restoration)
+      and every index, contact in to {
+        saved.contacts.has(contact_key(contact))
+          or any rejection in rejections { rejection.index == index }
+      }
+  }
+
+  claim before Archive.save_record(saved) {
+    last Archive.load_records returned :loaded(records) and every record in records {
+      name_key(record.site) != name_key(saved.site)
+        or every key, status in record.contacts { saved.contacts.get(key) == status }
+    }
+  }
+
   records = load_records()
   check_times_are_kept(planned, records)
   save_plan(planned.text())
 
   var mailer = Mailer { sender }, deliveries = List<Delivery>()
-  for entry in planned.entries {
+  for index, entry in planned.entries {
+    invariant notice.write.calls.size == Relay.transmit.calls.size
+    invariant every notice.write(written, _, _, _, _) returned _ {
+      any done in planned.entries[..index] { done.site.name == written.name }
+    }
+
     restoration = entry.restoration else continue
     site = entry.site
     earlier = records.get(name_key(site.name)) else Record {
