@@ -9,7 +9,7 @@ import ./relay { Relay }
 import ./sites { Site, contact_key, name_key }
 
 pub type Outcome = sent | sent_earlier | not_sent(why: Text) | unconfirmed(message_id: Text)
-pub data Delivery { site: Text, contact: Text, outcome: Outcome }
+pub data Delivery { site: Text, contact: Address, outcome: Outcome }
 
 pub data ArchiveFailed { why: Text }
 
@@ -78,6 +78,12 @@ fn refuse_all(to: [Address], why: Str) -> Answer {
   Answer { accepted: [], refusals: Map.of(to, contact => (contact_key(contact), Text(why))) }
 }
 
+// Whether the relay has taken every contact and every message that it was given.
+spec fn is_relay_willing() -> Bool {
+  every Relay.offer(_) returned answer { answer is :ready(rejections) and rejections.is_empty() }
+    and every Relay.transmit(_) returned answer { answer is :accepted }
+}
+
 // Whether these are just the contacts whom the relay has agreed to take the next message for.
 spec fn is_envelope(accepted: [Address]) -> Bool {
   last Relay.offer(to) returned :ready(rejections)
@@ -91,6 +97,13 @@ fn Mailer.offer(edit self, to: [Address]) -> Answer {
   proved require to.all_distinct(contact => contact_key(contact))
   claim result.accepted.is_empty() or is_envelope(result.accepted)
   claim every contact in result.accepted { to.has(contact) }
+  claim every contact in to {
+    result.accepted.has(contact) != result.refusals.has(contact_key(contact))
+  }
+
+  claim if old @outage is none and is_relay_willing() {
+    @outage is none and result.refusals.is_empty()
+  }
 
   if @outage is some(why) { return refuse_all(to, why) }
 
@@ -154,7 +167,15 @@ fn Mailer.transmit(
     last notice.write(site, restoration) returned written and written == message
   }
 
-  claim if succeeds and result is :sent { Relay.transmit returned :accepted }
+  claim if succeeds {
+    match result {
+      :sent => Relay.transmit returned :accepted
+      :not_sent(_) => Relay.transmit returned :refused(_)
+      :unconfirmed(id) => last Archive.save_record(saved) returned :saved
+        and every contact in to { saved.contacts.get(contact_key(contact)) == :unconfirmed(id) }
+      :sent_earlier => false
+    }
+  }
 
   id = "{uuid.v4(Random.bytes(16))}"
   message = notice.write(site, restoration, @sender, Clock.now(), id)
@@ -171,6 +192,22 @@ fn Mailer.transmit(
 
   if outcome is :sent { save_record(earlier.with_status(to, :sent)) } else { save_record(earlier) }
   outcome
+}
+
+// Whether this run gave the relay the site's message for this contact, with this outcome.
+spec fn was_transmitted(delivery: Delivery) -> Bool {
+  any Mailer.transmit(_, site, _, to, _) returned outcome {
+    site.name == delivery.site and to.has(delivery.contact) and outcome == delivery.outcome
+  }
+}
+
+// Whether the record says what this delivery does.
+spec fn is_on_record(delivery: Delivery, record: Record) -> Bool {
+  match record.contacts.get(contact_key(delivery.contact)) {
+    some(:sent) => delivery.outcome is :sent_earlier
+    some(:unconfirmed(id)) => delivery.outcome == :unconfirmed(id)
+    none => false
+  }
 }
 
 fn Mailer.notify(
@@ -190,29 +227,47 @@ fn Mailer.notify(
 
   claim Relay.transmit.calls.size <= 1
   claim before Mailer.transmit(_, _, _, to, _) { is_envelope(to) }
-
-  var outcomes = Map<Text, Outcome>()
-  for key, status in earlier.contacts {
-    outcomes[key] = match status {
-      :sent => :sent_earlier
-      :unconfirmed(id) => :unconfirmed(id)
+  claim if succeeds {
+    result.size == site.contacts.size and every index, delivery in result {
+      delivery.site == site.name and delivery.contact == site.contacts[index]
     }
+  }
+
+  claim if succeeds {
+    every delivery in result {
+      delivery.outcome is :not_sent(_)
+        or was_transmitted(delivery)
+        or is_on_record(delivery, earlier)
+    }
+  }
+
+  claim if succeeds and old @outage is none and is_relay_willing() {
+    @outage is none and every delivery in result { delivery.outcome is not :not_sent(_) }
   }
 
   waiting = site.contacts.filter(contact => not earlier.contacts.has(contact_key(contact)))
-  if not waiting.is_empty() {
-    answer = @offer(waiting)
-    for key, why in answer.refusals { outcomes[key] = :not_sent(why) }
-    if not answer.accepted.is_empty() {
-      outcome = @transmit(site, restoration, answer.accepted, earlier)
-      for contact in answer.accepted { outcomes[contact_key(contact)] = outcome }
-    }
+  answer = if waiting.is_empty() {
+    Answer { accepted: [], refusals: Map() }
+  } else {
+    @offer(waiting)
   }
 
-  site.contacts.map(contact => Delivery {
-    site: site.name,
-    contact: contact.as_str(),
-    outcome: outcomes.get(contact_key(contact)) else panic("every contact has an outcome"),
+  transmitted: Outcome? = if answer.accepted.is_empty() {
+    none
+  } else {
+    @transmit(site, restoration, answer.accepted, earlier)
+  }
+
+  site.contacts.map(contact => {
+    key = contact_key(contact)
+    outcome: Outcome = match (earlier.contacts.get(key), answer.refusals.get(key)) {
+      (some(:sent), _) => :sent_earlier
+      (some(:unconfirmed(id)), _) => :unconfirmed(id)
+      (none, some(why)) => :not_sent(why)
+      (none, none) => transmitted else panic("a contact who isn't refused is accepted")
+    }
+
+    Delivery { site: site.name, contact, outcome }
   })
 }
 
@@ -261,6 +316,13 @@ fn check_times_are_kept(planned: Plan, records: Map<Text, Record>) {
   for key, record in records {
     if times.get(key) != (record.outage_start, record.restore_by) { fail PlanChanged { record } }
   }
+}
+
+spec fn is_vouched_for(delivery: Delivery) -> Bool {
+  was_transmitted(delivery)
+    or (last Archive.load_records returned :loaded(records) and any record in records {
+      name_key(record.site) == name_key(delivery.site) and is_on_record(delivery, record)
+    })
 }
 
 // Returns what became of the notice for each contact of each site that isn't refused.
@@ -331,6 +393,28 @@ pub fn send_notices(planned: Plan, sender: Address) -> List<Delivery> {
     }
   }
 
+  // Every contact of every planned site is reported.
+  claim if succeeds {
+    every entry in planned.entries {
+      entry.restoration is none or every contact in entry.site.contacts {
+        any delivery in result {
+          delivery.site == entry.site.name and delivery.contact == contact
+        }
+      }
+    }
+  }
+
+  // Nobody is reported as mailed, or perhaps mailed, unless this run did it or their site's record
+  // says so.
+  claim if succeeds {
+    every delivery in result { delivery.outcome is :not_sent(_) or is_vouched_for(delivery) }
+  }
+
+  // Nobody is left unsent unless the relay refuses something or fails.
+  claim if succeeds and is_relay_willing() {
+    every delivery in result { delivery.outcome is not :not_sent(_) }
+  }
+
   records = load_records()
   check_times_are_kept(planned, records)
   save_plan(planned.text())
@@ -340,6 +424,19 @@ pub fn send_notices(planned: Plan, sender: Address) -> List<Delivery> {
     invariant notice.write.calls.size == Relay.transmit.calls.size
     invariant every notice.write(written, _, _, _, _) returned _ {
       any done in planned.entries[..index] { done.site.name == written.name }
+    }
+
+    invariant every done in planned.entries[..index] {
+      done.restoration is none or every contact in done.site.contacts {
+        any delivery in deliveries {
+          delivery.site == done.site.name and delivery.contact == contact
+        }
+      }
+    }
+
+    invariant if is_relay_willing() {
+      mailer.outage is none
+        and every delivery in deliveries { delivery.outcome is not :not_sent(_) }
     }
 
     restoration = entry.restoration else continue

@@ -20,7 +20,7 @@ pub fn text(deliveries: [Delivery]) -> Text {
 
   var rows: List<List<Text>> = [["Site", "Contact", "Notice"]]
   for delivery in deliveries {
-    rows.push([delivery.site, delivery.contact, describe(delivery.outcome)])
+    rows.push([delivery.site, delivery.contact.as_str(), describe(delivery.outcome)])
   }
 
   // This also makes the relay's own words safe to print.
