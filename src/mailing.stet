@@ -347,6 +347,8 @@ pub fn send_notices(planned: Plan, sender: Address) -> List<Delivery> {
     was_loaded(record) and not record.contacts.is_empty() and not is_shown(record, planned)
   }
 
+  claim if fails PlanChanged { Mailer.transmit never called }
+
   // The times that go on record are the plan's.
   claim before Archive.save_record(record) { is_shown(record, planned) }
 

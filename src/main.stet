@@ -67,7 +67,7 @@ table Exit   | code: u8 {
 }
 
 // Ends a command early, with a message for the user.
-data Stop { exit: Exit, message: Text }
+data Stop { exit: Exit, message: Text } where exit is :invalid | :unfinished
 
 fn invalid(message: Str) -> Stop { Stop { exit: :invalid, message } }
 
@@ -83,7 +83,13 @@ fn print(text: Str) {
   io.write_stdout(text) catch e { fail unfinished("the output is incomplete: {e}") }
 }
 
+spec fn has_refusal(planned: Plan) -> Bool {
+  any entry in planned.entries { entry.restoration is none }
+}
+
 fn exit_for(planned: Plan) -> Exit {
+  claim result == if has_refusal(planned) { :refused } else { :done }
+
   if planned.refused_count() > 0 { :refused } else { :done }
 }
 
@@ -118,6 +124,8 @@ fn relay_settings(options: SendOptions) -> relay.Settings {
 }
 
 fn mail(planned: Plan, options: SendOptions) -> List<Delivery> {
+  claim if fails Stop { exit: :invalid, .. } { mailing.Mailer.transmit never called }
+
   access = relay_settings(options)
   sender = copy access.sender
   folder = Folder.create(options.folder.path()) catch e { fail unfinished("{e}") }
@@ -138,6 +146,12 @@ fn describe_change(record: archive.Record) -> Text {
 }
 
 fn send_plan(file: cli.File, options: SendOptions) -> Exit {
+  claim if succeeds {
+    last mailing.send_notices(planned, _) returned deliveries
+      and last io.write_stdout(printed) returned _
+      and printed == "{planned.text()}\n{report.text(deliveries)}"
+  }
+
   planned = read_plan(file, options.horizon)
   saved_plan = archive.plan_file(options.folder.path())
   if (io.is_same_file(file.path(), saved_plan) catch e { fail unfinished("{e}") }) {
@@ -173,6 +187,29 @@ fn run(command: Command) -> Exit {
 }
 
 fn main() -> u8 {
+  // What's mailed is the plan for the sites that were read, with the horizon that was asked for.
+  claim before mailing.send_notices(planned, _) {
+    last sites.read(_) returned listed
+      and planned.entries.map(entry => entry.site) == listed
+      and last cli.read<Command> returned :send(_, options)
+      and planned.horizon == options.horizon.seconds()
+  }
+
+  // `send` exits with 0 or 1 only if every notice is out, and then 1 means that a site is refused.
+  claim result > 1
+    or not cli.read<Command> returned :send(_, _)
+    or any mailing.send_notices(planned, _) returned deliveries {
+      (result == 1) == has_refusal(planned)
+        and every delivery in deliveries { delivery.outcome is :sent | :sent_earlier }
+    }
+
+  claim result > 1
+    or not cli.read<Command> returned :plan(_, _)
+    or any Plan.new(_, _) returned planned { (result == 1) == has_refusal(planned) }
+
+  // After 2, nothing was sent.
+  claim if result == 2 { mailing.Mailer.transmit never called }
+
   command = cli.read<Command>("holdover") catch e { return cli.report(e) }
   exit = run(command) catch stop {
     return io.report(stop.exit.code, "holdover: {system.unquoted_line(stop.message)}")

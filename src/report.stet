@@ -16,6 +16,15 @@ pub fn is_complete(deliveries: [Delivery]) -> Bool {
 }
 
 pub fn text(deliveries: [Delivery]) -> Text {
+  // Each delivery has a row.
+  claim deliveries.is_empty() or any unicode.format_table(rows, _) returned laid_out {
+    result.starts_with(laid_out)
+      and rows.size == deliveries.size + 1
+      and every index, delivery in deliveries {
+        rows[index + 1] == [delivery.site, delivery.contact.as_str(), describe(delivery.outcome)]
+      }
+  }
+
   if deliveries.is_empty() { return "There are no notices to send.\n" }
 
   var rows: List<List<Text>> = [["Site", "Contact", "Notice"]]
