@@ -3,6 +3,14 @@ import smtp { Address, Mail, Mailbox }
 import ./plan { Restoration, utc }
 import ./sites { Site }
 
+// Whether a mail gives the site's times, written as they are in the plan.
+spec fn gives_times(mail: Mail, site: Site, restoration: Restoration) -> Bool {
+  mail.subject == "{site.name}: restore the GNSS antenna by {utc(restoration.at)}"
+    and mail.text.contains("Outage starts:  {utc(site.outage_start)}\n")
+    and mail.text.contains("Restore by:     {utc(restoration.at)}\n")
+    and mail.text.contains("Time allowed:   {restoration.seconds} s\n")
+}
+
 fn subject(site: Site, restoration: Restoration) -> Text {
   "{site.name}: restore the GNSS antenna by {utc(restoration.at)}"
 }
@@ -38,6 +46,10 @@ fn body(site: Site, restoration: Restoration) -> Text {
 
 // Returns the whole message, with its headers. `id` has to be a UUID, and begins the Message-ID.
 pub fn write(site: Site, restoration: Restoration, sender: Address, now: Moment, id: Str) -> Text {
+  claim last Mail.write(mail, _, _, written) returned _
+    and written == result
+    and gives_times(mail, site, restoration)
+
   mail = Mail {
     sender: Mailbox { name: "", address: sender },
     to: site.contacts.map(address => Mailbox { name: "", address }),

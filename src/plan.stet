@@ -65,9 +65,26 @@ pub fn Plan.new(sites: [Site], horizon: Size) -> Plan {
 pub fn Plan.refused_count(self) -> Int { @entries.count(entry => entry.restoration is none) }
 
 // The plan and the notices both write their times with this.
-pub fn utc(second: UnixSeconds) -> Text { "{time.Timestamp.of(second.moment())}" }
+pub fn utc(second: UnixSeconds) -> Text {
+  claim time.Timestamp.parse(result).to_parts() == (Int(second), 0)
+
+  "{time.Timestamp.of(second.moment())}"
+}
+
+// Whether a row of the plan gives this site's name and times.
+spec fn Entry.is_shown_in(self, row: [Text]) -> Bool {
+  row.size == 5
+    and row[0] == @site.name
+    and row[1] == utc(@site.outage_start)
+    and match @restoration {
+      none => row[2] == "REFUSED"
+      some(restoration) => row[2] == utc(restoration.at) and row[3] == "{restoration.seconds}"
+    }
+}
 
 fn Entry.row(self) -> List<Text> {
+  claim @is_shown_in(result)
+
   start = utc(@site.outage_start)
   limit = "{@site.budget.limit.text().without_trailing_zeros()} ns"
   restoration = @restoration else {
@@ -81,6 +98,13 @@ fn Entry.row(self) -> List<Text> {
 }
 
 pub fn Plan.text(self) -> Text {
+  claim any unicode.format_table(rows, _) returned laid_out {
+    result.starts_with(laid_out)
+      and rows.size == @entries.size + 1
+      and rows[0] == ["Site", "Outage start", "Restore by", "Seconds", "Why"]
+      and every index, entry in @entries { entry.is_shown_in(rows[index + 1]) }
+  }
+
   var rows: List<List<Text>> = [["Site", "Outage start", "Restore by", "Seconds", "Why"]]
   for entry in @entries { rows.push(entry.row()) }
 

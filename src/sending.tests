@@ -1,6 +1,7 @@
 // These tests run the real send command against a simulated disk and mail relay.
 import codec
 import tasks
+import time { UnixSeconds }
 import server/scenarios {
   CommandResult, checkpoint, count_writes_containing, mail_relay_address, read_file, run_command,
   set_certificate_problem, set_peer, write_file,
@@ -49,12 +50,47 @@ test "each site is mailed the time that the plan shows" {
       ("Cedar", "cy@cedar.test"),
     ] {
       row = plan.lines().first_where(line => line.starts_with(site)) else panic("it's planned")
-      time = row.words().list()[2]
+      shown = row.words().list()[2]
       [mail] = since.outgoing_calls("MAIL {contact}") else panic("there's one message")
-      expect mail.header("subject") == "{site}: restore the GNSS antenna by {time}"
-      expect mail.body.contains("Restore by:     {time}")
+      expect mail.header("subject") == "{site}: restore the GNSS antenna by {shown}"
+      expect mail.body.contains("Restore by:     {shown}")
     }
   })
+}
+
+// The claims stop at the table's layout and the mail's encoding, which this covers.
+fn expect_same_time(name: Str, start: UnixSeconds, seconds: u16) {
+  with_relay(send => {
+    quoted = name.replace("\"", "\"\"")
+    row = "\"{quoted}\",ann@net.test,{time.format(start.moment())},0,1,0,0,0,{seconds}"
+    write_file("sites.csv", site_list([row]))
+    since = checkpoint()
+    expect run_command(send).exit_code == 0
+
+    plan = read_file("outage/plan.txt") else panic("it's saved")
+    cells = (plan.lines()[1].strip_prefix(name) else panic("it's planned")).words().list()
+    shown = cells[1]
+    expect time.parse(shown) == start.moment() + 1s * Int(seconds)
+
+    [mail] = since.outgoing_calls("MAIL") else panic("there's one message")
+    expect mail.header("subject") == "{name}: restore the GNSS antenna by {shown}"
+    expect mail.body.contains("Restore by:     {shown}\n")
+  })
+}
+
+test "the plan and the notice show the same time" (name: Text, start: i32, seconds: u16) {
+  // The list refuses control characters, and trims spaces from the ends of a name.
+  var printable = ""
+  for char in name.chars {
+    if not char.is_unsafe_to_print() { printable.push_char(char) }
+  }
+
+  expect_same_time("<{printable}>", UnixSeconds(Int(start)), seconds)
+}
+
+test "the time outlasts a name that has to be encoded or folded, in any year" {
+  name: Text = each("Tromsø ".repeat(200) + "x", "x".repeat(2000), ".", "=?utf-8?q?a?=", "a=3D")
+  expect_same_time(name, UnixSeconds(each(-62_167_219_200, 253_402_300_739)), 60)
 }
 
 test "the exit code says whether every notice is out" {
