@@ -53,8 +53,21 @@ pub fn Record.with_status(self, to: [Address], status: Status) -> Record {
   Record { ..self, contacts }
 }
 
+// Whether this is `earlier` with one message settled, and nothing else changed.
+pub spec fn Record.is_settled(self, earlier: Record, message_id: Str, arrived: Bool) -> Bool {
+  identical(self, Record { ..earlier, contacts: @contacts }) and every key: Text {
+    if earlier.contacts.get(key) is some(:unconfirmed(id)) and id == message_id {
+      if arrived { @contacts.get(key) == :sent } else { not @contacts.has(key) }
+    } else {
+      @contacts.get(key) == earlier.contacts.get(key)
+    }
+  }
+}
+
 // Ends the doubt about a message. If it didn't arrive, its contacts are free to be mailed again.
 pub fn Record.settle(edit self, message_id: Str, arrived: Bool) {
+  claim @is_settled(old self, message_id, arrived)
+
   if arrived {
     for _, edit status in @contacts {
       if status.awaits(message_id) { status = :sent }

@@ -34,6 +34,8 @@ pub shared type FakeMailroom {
   pub delivered: List<Letter> = [],
 }
 
+pub fn FakeMailroom.set_ending(edit self, ending: Ending) { @ending = ending }
+
 // Sets how the next run goes, and forgets the earlier letters.
 pub fn FakeMailroom.prepare(edit self, ending: Ending, unknown_user: Str) {
   @ending = ending

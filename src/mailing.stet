@@ -459,6 +459,13 @@ pub fn send_notices(planned: Plan, sender: Address) -> List<Delivery> {
 // Records whether an unconfirmed message arrived. Returns its site, or none if no contact is
 // waiting on that message.
 pub fn settle(message_id: Str, arrived: Bool) -> Text? {
+  claim before Archive.save_record(saved) {
+    last Archive.load_records returned :loaded(records)
+      and any record in records { saved.is_settled(record, message_id, arrived) }
+  }
+
+  claim if succeeds { (result is not none) == Archive.save_record returned :saved }
+
   for _, saved in load_records() {
     if not saved.contacts.any((_, status) => status.awaits(message_id)) { continue }
     var record = copy saved

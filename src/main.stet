@@ -16,6 +16,10 @@ import ./sites
 // The claims of send_notices cover all the mail, because nothing else can send any.
 claim never uses Relay except [mailing.send_notices]
 
+// Nor can anything else replace the plan, and only settle can also change a record.
+claim never uses Archive.save_plan except [mailing.send_notices]
+claim never uses Archive.save_record except [mailing.send_notices, mailing.settle]
+
 // Plans GNSS antenna outages, and mails each site its latest safe restoration time.
 type Command =
   | plan(sites: cli.File, PlanOptions)  // print the plan, and send nothing

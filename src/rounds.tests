@@ -1,5 +1,6 @@
 // These tests follow a whole round of maintenance through the real commands, and compare what they
 // report with what the relay delivered.
+import tasks
 import server/scenarios { CommandResult, checkpoint, mail_relay_address, read_file, run_command }
 import ./fake_relay { FakeMailroom, Letter, Mailroom, send, unconfirmed_id }
 import ./main
@@ -25,17 +26,25 @@ fn letters_to(contact: Str) -> List<Letter> {
   Mailroom.delivered.filter(letter => letter.to == contact)
 }
 
+fn has_one_copy_each() -> Bool {
+  Mailroom.delivered.map(letter => copy letter.to).sorted() == everyone.sorted()
+}
+
 // What the report says of a contact's notice.
 fn notice_of(contact: Str, result: CommandResult) -> Text? {
   row = try result.stdout.lines().first_where(line => line.contains(" {contact} "))
   Text((try row.cut_text(" {contact} ").1).trim())
 }
 
-// Does what README.md asks: looks for the message in the relay's log, and settles it.
-fn settle_truthfully(id: Str) {
+fn doubtful_id(result: CommandResult) -> Text {
+  unconfirmed_id(notice_of("ann@alder.test", result) else "") else panic("Ann's copy is in doubt")
+}
+
+// Looks for the message in the relay's log, as README.md asks, and returns the command to run.
+fn truthful_settling(id: Str) -> Text {
   has_arrived = Mailroom.delivered.any(letter => letter.message.contains("Message-ID: <{id}@"))
   fate = if has_arrived { "arrived" } else { "lost" }
-  expect run_command("settle {id} --as {fate} --folder outage").exit_code == 0
+  "settle {id} --as {fate} --folder outage"
 }
 
 test "a message whose text is refused is reported, and sent by the next run" {
@@ -47,7 +56,7 @@ test "a message whose text is refused is reported, and sent by the next run" {
       == ["NOT SENT: the relay said 554 spam", "NOT SENT: the relay said 554 spam", "sent"]
 
     expect run_command(send).exit_code == 1
-    expect Mailroom.delivered.map(letter => copy letter.to).sorted() == everyone.sorted()
+    expect has_one_copy_each()
   })
 }
 
@@ -64,10 +73,12 @@ test "whatever fails or is refused, the report is true and each contact ends wit
 
     second = run_command(send)
     notices = everyone.map(contact => notice_of(contact, second) else panic("it's reported"))
-    for id in Set.of(notices.filter_map(notice => unconfirmed_id(notice))) { settle_truthfully(id) }
+    for id in Set.of(notices.filter_map(notice => unconfirmed_id(notice))) {
+      expect run_command(truthful_settling(id)).exit_code == 0
+    }
 
     expect run_command(send).exit_code == 1
-    expect Mailroom.delivered.map(letter => copy letter.to).sorted() == everyone.sorted()
+    expect has_one_copy_each()
   })
 }
 
@@ -90,5 +101,43 @@ test "whatever fails, each contact has one copy or is reported as unconfirmed" {
     }
 
     expect since.outgoing_calls("MAIL bo@birch.test").is_empty()
+  })
+}
+
+test "whatever fails while a message is settled, each contact ends with one copy" {
+  with_relay(() => {
+    Mailroom.set_ending(each(:keeps_and_hangs_up, :loses_and_hangs_up))
+    settle = truthful_settling(doubtful_id(run_command(send)))
+    Mailroom.set_ending(:accepts)
+    first = simulate(() => run_command(settle))
+    if first.exit_code != 0 { _ = run_command(settle) }
+
+    expect run_command(send).exit_code == 1
+    expect has_one_copy_each()
+  })
+}
+
+test "settling a lost message while others send gives each contact one copy" {
+  with_relay(() => {
+    Mailroom.receive.answer_next(:loses_and_hangs_up)
+    settle = truthful_settling(doubtful_id(run_command(send)))
+    commands: List<Text> = [settle, send, settle, send]
+    results = simulate(only: [], () => tasks.map(commands, command => run_command(command)))
+    expect [results[0].exit_code, results[2].exit_code].sorted() == [0, 2]
+
+    expect run_command(send).exit_code == 1
+    expect has_one_copy_each()
+  })
+}
+
+test "of two different plans that are sent at once, only one is saved and mailed" {
+  with_relay(() => {
+    commands: List<Text> = [send, send.replace("1d", "1h")]
+    results = simulate(only: [], () => tasks.map(commands, command => run_command(command)))
+    expect results.map(result => result.exit_code).sorted() == [1, 2] and has_one_copy_each()
+
+    shown = if results[0].exit_code == 1 { "2027-03-03T10:00:00Z" } else { "2027-03-02T11:00:00Z" }
+    expect read_file("outage/plan.txt") is some(plan) and plan.contains(shown)
+    expect letters_to("cy@cedar.test")[0].message.contains("Restore by:     {shown}")
   })
 }
