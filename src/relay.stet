@@ -35,6 +35,11 @@ data Broken { why: Text, may_be_sent: Bool }
 
 type Session { connection: net.Conn, client: smtp.Client }
 
+// Whether the latest handshake succeeded, and was checked against the relay's name.
+spec fn is_secured(relay: Settings) -> Bool {
+  last Tls.connect(_, host, _, _, _) returned :secured and host == relay.peer.host
+}
+
 fn secure(connection: net.Conn, relay: Settings) {
   outcome = Tls.connect(connection, relay.peer.host, [], relay.roots, none)
   match outcome {
@@ -46,6 +51,13 @@ fn secure(connection: net.Conn, relay: Settings) {
 }
 
 fn Session.open(relay: Settings, to: [Address]) -> Session {
+  // The client only signs in once it's told that TLS is up, here or by `confirm_tls`.
+  claim before smtp.Client.new(_, _, _, options) { options.sign_in_without_tls is none }
+  claim if succeeds {
+    last smtp.Client.new(_, _, _, options) returned _
+      and (not options.implicit_tls or is_secured(relay))
+  }
+
   options = smtp.Options {
     start_tls: if relay.encryption is :off { :never } else { :required },
     implicit_tls: relay.encryption is :implicit,
@@ -93,6 +105,8 @@ fn Session.explain(self, failure: smtp.Failure) -> Broken {
 
 // Carries the conversation on until the relay asks for the message, or has accepted it.
 fn Session.converse(edit self, relay: Settings) {
+  claim before smtp.Client.confirm_tls(_, _) { is_secured(relay) }
+
   var step = smtp.Step.need_input
   loop {
     var out = List<u8>()

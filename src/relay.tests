@@ -117,6 +117,20 @@ test "one refused contact doesn't stop the others" {
   expect result.transmit == :accepted
 }
 
+test "the right contact is refused, also by a relay that takes commands in batches" {
+  greeting: Str = each("250 relay.test", "250-relay.test\r\n250 PIPELINING")
+  (index, contact) = each((0, "RCPT TO:<ann@"), (1, "RCPT TO:<al@"))
+  reply: Str = each("550 no such user", "450 mailbox busy")
+  result = exchange([("EHLO", greeting), (contact, reply)], :off)
+  expect result.offer == :ready([Rejection { index, why: "the relay said {reply}" }])
+  expect result.transmit == :accepted
+}
+
+test "a contact whom the relay had no room for isn't taken as accepted" {
+  result = exchange([("RCPT TO:<al@", each("452 4.5.3 too many", "552 5.5.3 too many"))])
+  expect result.offer is :ready([Rejection { index: 1, .. }]) and result.transmit == :accepted
+}
+
 test "a refusal of the message is told from a relay that's out of service" {
   expect exchange([(each("MAIL", "RCPT", "DATA"), "451 later")]).offer
     == :refused("the relay said 451 later")
@@ -125,7 +139,8 @@ test "a refusal of the message is told from a relay that's out of service" {
 }
 
 test "only a clear refusal of the text means that it wasn't sent" {
-  expect exchange([(".", "554 spam")]).transmit == :refused("the relay said 554 spam")
+  refusal: Str = each("554 spam", "451 try later", "421 closing")
+  expect exchange([(".", refusal)]).transmit == :refused("the relay said {refusal}")
   expect exchange([(".", each("hang up", "what?", "299 odd"))]).transmit is some(:unanswered)
   expect exchange([(".", "stall")]).transmit is some(:cut_short(:unanswered))
 }
@@ -153,4 +168,22 @@ test "a relay that repeats the password isn't quoted" {
     == :unavailable("the relay refused the sign-in with 535")
   expect exchange([("AUTH", "hunter2")], signs_in: true).offer
     == :unavailable("the relay's answer isn't valid SMTP")
+}
+
+test "nor is it quoted when the name and the password are sent apart" {
+  name = codec.base64("ops")
+  secret = codec.base64("hunter2")
+  refusal = "{each(535, 454, 421, 334)} hunter2 {secret}"
+  changes: [(Str, Str)] = [
+    ("EHLO", "250-relay.test\r\n250-AUTH LOGIN\r\n250 STARTTLS"),
+    ("AUTH", "334 VXNlcm5hbWU6"),
+    (name, "334 UGFzc3dvcmQ6"),
+    (secret, refusal),
+  ]
+
+  result = exchange(changes, signs_in: true)
+  expect result.heard.has(secret)
+  expect result.offer is :unavailable(why)
+    and not why.contains("hunter2")
+    and not why.contains(secret)
 }
