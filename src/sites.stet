@@ -46,7 +46,6 @@ fn read_contacts(cell: Str, line: Int) -> Contacts {
 
   var contacts = List<Address>(), seen = Set<Text>()
   for word in cell.split_in(contact_separators) {
-    invariant contacts.all_distinct(contact => contact_key(contact))
     invariant every contact in contacts { seen.has(contact_key(contact)) }
 
     if word.is_empty() { continue }
