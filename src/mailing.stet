@@ -18,7 +18,7 @@ pub data PlanChanged { record: Record }
 
 const no_answer = "no answer came in time"
 
-// Whether the archive was asked, and this is among the records that it gave.
+// Whether this is among the records that the archive gave.
 spec fn was_loaded(record: Record) -> Bool {
   last Archive.load_records returned :loaded(records)
     and any loaded in records { identical(loaded, record) }
@@ -149,9 +149,13 @@ fn Mailer.transmit(
 
   // They come off it only if the relay refuses the message, and are :sent only if it accepts it.
   claim before Archive.save_record(saved) {
-    Relay.transmit returned :refused(_) or every contact in to {
-      saved.contacts.get(contact_key(contact)) is some(status)
-        and (status is :sent) == Relay.transmit returned :accepted
+    if Relay.transmit returned :refused(_) {
+      saved.contacts == earlier.contacts
+    } else {
+      every contact in to {
+        saved.contacts.get(contact_key(contact)) is some(status)
+          and (status is :sent) == Relay.transmit returned :accepted
+      }
     }
   }
 
@@ -278,6 +282,7 @@ spec fn agrees(record: Record, site: Site, restoration: Restoration) -> Bool {
     and record.restore_by == restoration.at
 }
 
+// Whether the plan gives the record's site the times that it was told.
 spec fn is_shown(record: Record, planned: Plan) -> Bool {
   any entry in planned.entries {
     entry.restoration is some(restoration) and agrees(record, entry.site, restoration)
@@ -318,6 +323,7 @@ fn check_times_are_kept(planned: Plan, records: Map<Text, Record>) {
   }
 }
 
+// Whether this run, or a loaded record of the delivery's site, bears out its outcome.
 spec fn is_vouched_for(delivery: Delivery) -> Bool {
   was_transmitted(delivery)
     or (last Archive.load_records returned :loaded(records) and any record in records {
@@ -327,6 +333,11 @@ spec fn is_vouched_for(delivery: Delivery) -> Bool {
 
 // Returns what became of the notice for each contact of each site that isn't refused.
 pub fn send_notices(planned: Plan, sender: Address) -> List<Delivery> {
+  // Every message and every record goes through these two, and so is covered by their claims.
+  claim never uses Mailer.transmit except [Mailer.notify]
+  claim never uses Relay.transmit except [Mailer.transmit]
+  claim never uses Archive.save_record except [Mailer.transmit]
+
   claim before Relay.offer(_) { Archive.save_plan returned :saved }
   claim before Relay.transmit(_) { Archive.save_plan returned :saved }
   claim before Archive.save_plan(text) { text == planned.text() }
