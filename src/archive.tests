@@ -39,6 +39,12 @@ test "a record outlasts a power cut, even in a folder that a killed run has just
   with Archive = Folder.create("outage") { expect Archive.load_records() == :loaded([record]) }
 }
 
+// A change to this name would make the folders that are in use look damaged.
+test "a site has the same file however it's spelled" {
+  expect file_name(record_for(each("Ålesund", "ÅLESUND", "a\u{30a}lesund"), :sent))
+    == "baa791751de93e42d90e67fb42c9a3222cb71fa897ac551d39bca67d73177ad1.json"
+}
+
 test "a damaged or misplaced record is an error" {
   record = record_for("Alder", :sent)
   with Archive = Folder.create("outage") {

@@ -33,6 +33,21 @@ test "a contact who is listed twice counts once" {
     == ["ann@alder.test", "al@alder.test"]
 }
 
+// The claims use the same two keys as the code, so they can't tell if a key is wrong.
+test "addresses that differ in more than case are different contacts" {
+  others = "ann@birch.test ann@mail.alder.test ann+gnss@alder.test a.nn@alder.test"
+  expect read(site_list([alder.replace("al@alder.test", others)]))[0].contacts.size == 5
+}
+
+test "names that differ in more than case are different sites" {
+  names: List<Text> = ["Ålesund", "Alesund", "Ålesund 2", "Åle sund", "Ålesund-2"]
+  rows = names.map(name => alder.replace("Alder", name))
+  expect read(site_list(rows.map(row => row[..]))).map(site => site.name) == names
+
+  twice = site_list([rows[0], alder.replace("Alder", each("ålesund", "A\u{30a}LESUND"))])
+  expect problem(twice).ends_with("is listed twice, on line 3")
+}
+
 test "a mistake is reported with its line" {
   expect problem_with("Alder", "") == "the site has no name, on line 3"
   expect problem_with("Alder", "birch") == "birch is listed twice, on line 3"
