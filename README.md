@@ -61,6 +61,7 @@ the relay's log or ask the site, and then say whether it `arrived` or was `lost`
 | 3 | A notice is unsent or unconfirmed, or the folder or the output couldn't be used |
 
 ## What's proved
+**The times**
 - The plan has one entry for each site that was read. It refuses a site exactly when the offset is
   already over the limit.
 - By the formula above, the error is within the limit at every whole second up to the restoration
@@ -69,15 +70,43 @@ the relay's log or ask the site, and then say whether it `arrived` or was `lost`
   limit at a whole second.
 - No notice is sent until the folder has reported the plan saved. Each is written from its site's
   entry in that plan, and none for a refused site.
-- The relay is only given a site's own contacts, and none who is in the record that was found for
-  that site. Writing the folder's files and finding a record again are only tested.
+- A site's row in the plan and its notice give the same outage start, restoration time and number of
+  seconds, and each time reads back as the second that was worked out.
+- `send` only saves a plan that keeps the times in every record of a notice that may have been sent.
+  It doesn't turn down any other plan as changed.
 
-The compiler also checks that only src/password.stet can read the password.
+**One notice each**
+- A run sends a site at most one message. It goes only to that site's contacts, once each, and to
+  none who is in the site's record.
+- Everyone whom a message may reach is put in that record before it leaves. They come off it only if
+  the relay refuses the message, or it's settled as lost. Settling changes nothing else.
+- If `send` gets as far as its report, that has a row for every contact of every planned site.
+  Nobody is reported as sent unless the relay accepted their message in this run, or their record
+  says sent. Nobody is reported as not sent unless the relay refused something or failed.
+- `send` exits with 0 or 1 only if every one of those contacts is reported as sent. After `plan` or
+  `send`, it's 1 rather than 0 exactly when a site is refused. With 2, the run sent no message.
+
+**The password**
+- The SMTP client is only told that TLS is up after a successful handshake for the relay's name, and
+  is never allowed to sign in without it. The compiler checks that only src/password.stet can read
+  the password.
+
+The proofs are about one run, and take the folder's records and the relay's answers as given. They
+stop at the cells of a table, and at a mail's subject and text. They don't show that a run never
+crashes or gives up.
+
+That no site has two records is checked at the start of each `send` and `settle`.
 
 ## What's only tested
-- Reading the list, and the wording of the plan and the notices, including that both show the same
-  time. A script checks 20,000 sites against exact fractions.
-- That every contact gets exactly one copy or is reported, through crashes, power cuts, disk and
-  network faults, and two runs at once, and that a time which has been mailed can't be changed.
+- Reading the list, and which spellings count as the same site or the same address. A script checks
+  20,000 sites against exact fractions.
+- Laying out the tables and encoding the mail, with long and non-ASCII names, and the rest of their
+  wording.
+- That the folder gives back what was saved, and so that each contact ends with exactly one copy
+  over several runs. Simulations try crashes, power cuts, disk and network faults, a relay that
+  refuses a contact or a message's text, and several commands at once. They also check that `NOT
+  SENT` is true.
+- That corrected lists, relay faults and `settle` together give the report, mail and exit code of a
+  plain model.
 - The SMTP conversation, also with real TLS, and that the password isn't printed, saved or sent
   unencrypted.
