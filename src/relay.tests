@@ -187,3 +187,8 @@ test "nor is it quoted when the name and the password are sent apart" {
     and not why.contains("hunter2")
     and not why.contains(secret)
 }
+
+test "nor is it quoted after the sign-in" {
+  result = exchange([("MAIL", "550 5.7.1 ops:hunter2 may not send")], signs_in: true)
+  expect not "{result.offer}".contains("hunter2")
+}
