@@ -192,3 +192,14 @@ test "nor is it quoted after the sign-in" {
   result = exchange([("MAIL", "550 5.7.1 ops:hunter2 may not send")], signs_in: true)
   expect not "{result.offer}".contains("hunter2")
 }
+
+type ReplyCode = Int where 200 <= it <= 599
+
+test "with a sign-in, nothing depends on a relay's words" (code: ReplyCode, words: Text) {
+  command: Str = each("EHLO", "STARTTLS", "AUTH", "MAIL", "RCPT TO:<al@", "RCPT", "DATA", ".")
+  status: Str = each("", "5.7.1 ")
+  line = words.first_bytes(200).replace("\r", " ").replace("\n", " ")
+  wordy = exchange([(command, "{code}-{status}see {line}\r\n{code} see {line}")], signs_in: true)
+  terse = exchange([(command, "{code}-{status}no\r\n{code} no")], signs_in: true)
+  expect wordy.offer == terse.offer and wordy.transmit == terse.transmit
+}
