@@ -41,5 +41,6 @@
 - If the relay can't be reached, refuses the sign-in or leaves a message unanswered, the run tries
   no more sites. Nothing is retried within a run.
 - "Sent" means that the relay accepted the message. Bounces go to the `--from` address.
-- The text of the relay's reply to a sign-in is never shown, since it may repeat the password.
+- With `--user`, a refusal is reported by its codes alone, such as `550 5.1.1`, since the relay's
+  words may repeat the password.
 - A second run on the same folder waits for the first. A damaged record stops the run.

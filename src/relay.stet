@@ -87,13 +87,26 @@ fn Session.receive(self) -> List<u8> {
   received else fail Broken { why: "the relay closed the connection", may_be_sent: true }
 }
 
-fn reply_text(code: Int, text: Str) -> Text { "the relay said {code} {text.replace("\n", " ")}" }
+// Whether this is an enhanced status code (RFC 3463), such as 5.1.1.
+fn is_status(word: Str) -> Bool {
+  parts = word.split('.').list()
+  parts.size == 3 and parts.all(part => part.size <= 3 and part.parse_digits(10) is not none)
+}
 
-fn Session.explain(self, failure: smtp.Failure) -> Broken {
+// A relay that's given the password may repeat it in any reply, and in any form. So if there's a
+// login, only the reply's codes are kept.
+fn reply_text(relay: Settings, code: Int, text: Str) -> Text {
+  line = text.replace("\n", " ")
+  if relay.login is none { return "the relay said {code} {line}" }
+
+  first_word = line.cut(' ').0
+  if is_status(first_word) { "the relay said {code} {first_word}" } else { "the relay said {code}" }
+}
+
+fn Session.explain(self, failure: smtp.Failure, relay: Settings) -> Broken {
   why: Text = match failure {
-    // The reply's text is left out, since a relay may repeat the credentials in it.
     :refused if @client.stage() is :sign_in => "the relay refused the sign-in with {@client.code}"
-    :refused => reply_text(@client.code, @client.last_reply_text)
+    :refused => reply_text(relay, @client.code, @client.last_reply_text)
     :malformed => "the relay's answer isn't valid SMTP"
     :no_tls => "the relay doesn't offer STARTTLS"
     :no_auth_method => "the relay doesn't offer a sign-in by password"
@@ -121,7 +134,7 @@ fn Session.converse(edit self, relay: Settings) {
         step = login.sign_in(edit @client, @connection) catch e { fail broken(e) }
       }
       :send_body | :sent | :partly_sent => return
-      :failed(failure) => fail @explain(failure)
+      :failed(failure) => fail @explain(failure, relay)
     }
 
     // Once the outcome is known, only QUIT is left to send, and losing that changes nothing.
@@ -149,7 +162,7 @@ pub SmtpRelay is Relay {
 
     rejections = session.client.refusals.map(refusal => Rejection {
       index: refusal.index,
-      why: reply_text(refusal.raw_code, refusal.text),
+      why: reply_text(@settings, refusal.raw_code, refusal.text),
     })
 
     @session = session

@@ -188,9 +188,14 @@ test "nor is it quoted when the name and the password are sent apart" {
     and not why.contains(secret)
 }
 
-test "nor is it quoted after the sign-in" {
-  result = exchange([("MAIL", "550 5.7.1 ops:hunter2 may not send")], signs_in: true)
-  expect not "{result.offer}".contains("hunter2")
+test "nor is it quoted after the sign-in, though its codes are given" {
+  (reply, shown) = each(
+    ("550 5.7.1 ops:hunter2 may not send", "550 5.7.1"),
+    ("550 hunter2 may not send", "550"),
+    ("550 5.7.hunter2", "550"),
+    ("550", "550"),
+  )
+  expect exchange([("MAIL", reply)], signs_in: true).offer == :refused("the relay said {shown}")
 }
 
 type ReplyCode = Int where 200 <= it <= 599
