@@ -16,6 +16,8 @@ pub fn unconfirmed_id(notice: Str) -> Text? {
   Text((try notice.strip_prefix("UNCONFIRMED: message "))[..36])
 }
 
+const no_such_user = "550 no such user"
+
 // What the relay does once it has a message's text.
 pub type Ending = accepts | refuses | keeps_and_hangs_up | loses_and_hangs_up
 
@@ -23,29 +25,34 @@ pub type Ending = accepts | refuses | keeps_and_hangs_up | loses_and_hangs_up
 pub data Letter { to: Text, message: Text }
 
 pub port Mailroom {
-  knows(contact: Str) -> Bool
+  reply_to(contact: Str) -> Text
   receive(to: [Text], message: Str) -> Ending
 }
 
-// In a simulation, it may also refuse any contact, and give any message any ending.
+// `replies` has what it says to some contacts, in place of "250 ok". In a simulation, it may also
+// refuse any contact, and give any message any ending.
 pub shared type FakeMailroom {
-  pub unknown_user: Text = "",
+  pub replies: Map<Text, Text> = Map(),
   pub ending: Ending = :accepts,
   pub delivered: List<Letter> = [],
 }
 
 pub fn FakeMailroom.set_ending(edit self, ending: Ending) { @ending = ending }
 
+pub fn FakeMailroom.set_reply(edit self, contact: Str, reply: Str) { @replies[contact] = reply }
+
 // Sets how the next run goes, and forgets the earlier letters.
 pub fn FakeMailroom.prepare(edit self, ending: Ending, unknown_user: Str) {
   @ending = ending
-  @unknown_user = unknown_user
+  @replies.clear()
+  @set_reply(unknown_user, no_such_user)
   @delivered.clear()
 }
 
 pub FakeMailroom is Mailroom {
-  fn knows(self, contact: Str) -> Bool {
-    not contact.equals_no_case_ascii(@unknown_user) and not sim.should_fail("refuse a contact")
+  fn reply_to(self, contact: Str) -> Text {
+    if sim.should_fail("refuse a contact") { return no_such_user }
+    @replies.get(contact.lower_ascii()) else "250 ok"
   }
 
   fn receive(edit self, to: [Text], message: Str) -> Ending {
@@ -80,7 +87,8 @@ fn converse(connection: net.Conn) {
     var reply = "250 ok"
     if line.strip_prefix("RCPT TO:<") is some(rest) {
       contact = rest.trim_suffix(">")
-      if Mailroom.knows(contact) { to.push(contact) } else { reply = "550 no such user" }
+      reply = Mailroom.reply_to(contact)
+      if reply.starts_with("2") { to.push(contact) }
     } else if line == "DATA" {
       connection.add("354 go ahead\r\n")
       message = read_message(connection, edit lines) else return

@@ -60,6 +60,16 @@ test "a message whose text is refused is reported, and sent by the next run" {
   })
 }
 
+test "a contact who is accepted with an unusual code isn't mailed again" {
+  with_relay(() => {
+    Mailroom.set_reply("ann@alder.test", "253 ok")
+    _ = run_command(send)
+
+    Mailroom.prepare(:accepts, "")
+    expect run_command(send).exit_code == 1 and Mailroom.delivered.is_empty()
+  })
+}
+
 test "whatever fails or is refused, the report is true and each contact ends with one copy" {
   with_relay(() => {
     first = simulate(() => run_command(send))
