@@ -16,6 +16,8 @@ pub fn unconfirmed_id(notice: Str) -> Text? {
   Text((try notice.strip_prefix("UNCONFIRMED: message "))[..36])
 }
 
+pub type ReplyCode = Int where 200 <= it <= 599
+
 const no_such_user = "550 no such user"
 
 // What the relay does once it has a message's text.

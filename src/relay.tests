@@ -3,6 +3,7 @@ import codec
 import fake_net
 import system { FakeEnv }
 import test_peers { Step, with_peers }
+import ./fake_relay { ReplyCode }
 import ./password
 
 with fake_net
@@ -197,8 +198,6 @@ test "nor is it quoted after the sign-in, though its codes are given" {
   )
   expect exchange([("MAIL", reply)], signs_in: true).offer == :refused("the relay said {shown}")
 }
-
-type ReplyCode = Int where 200 <= it <= 599
 
 test "with a sign-in, nothing depends on a relay's words" (code: ReplyCode, words: Text) {
   command: Str = each("EHLO", "STARTTLS", "AUTH", "MAIL", "RCPT TO:<al@", "RCPT", "DATA", ".")

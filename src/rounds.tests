@@ -2,7 +2,7 @@
 // report with what the relay delivered.
 import tasks
 import server/scenarios { CommandResult, checkpoint, mail_relay_address, read_file, run_command }
-import ./fake_relay { FakeMailroom, Letter, Mailroom, send, unconfirmed_id }
+import ./fake_relay { FakeMailroom, Letter, Mailroom, ReplyCode, send, unconfirmed_id }
 import ./main
 import ./samples { alder, birch, cedar, site_list }
 
@@ -67,6 +67,24 @@ test "a contact who is accepted with an unusual code isn't mailed again" {
 
     Mailroom.prepare(:accepts, "")
     expect run_command(send).exit_code == 1 and Mailroom.delivered.is_empty()
+  })
+}
+
+test "whatever the relay says of the contacts, each ends with one copy" (
+  to_ann: ReplyCode,
+  to_al: ReplyCode?,
+) {
+  with_relay(() => {
+    Mailroom.set_reply("ann@alder.test", "{to_ann} for Ann")
+    Mailroom.set_reply("al@alder.test", "{to_al else 250} for Al")
+    first = run_command(send)
+    for contact in everyone {
+      expect (notice_of(contact, first) == "sent") == (letters_to(contact).size == 1)
+    }
+
+    for contact in everyone { Mailroom.set_reply(contact, "250 ok") }
+    expect run_command(send).exit_code == 1
+    expect has_one_copy_each()
   })
 }
 
