@@ -160,7 +160,9 @@ pub SmtpRelay is Relay {
       }
     }
 
-    rejections = session.client.refusals.map(refusal => Rejection {
+    // The client only takes 250 to 252 for a yes, but a relay delivers after any 2xx.
+    refusals = session.client.refusals.filter(refusal => refusal.raw_code >= 300)
+    rejections = refusals.map(refusal => Rejection {
       index: refusal.index,
       why: reply_text(@settings, refusal.raw_code, refusal.text),
     })
