@@ -70,6 +70,16 @@ test "a contact who is accepted with an unusual code isn't mailed again" {
   })
 }
 
+test "an unknown contact isn't reported as merely delayed" {
+  with_relay(() => {
+    Mailroom.set_reply("ann@alder.test", "550 no such user")
+    Mailroom.set_reply("al@alder.test", "450 try later")
+    result = run_command(send)
+    expect notice_of("ann@alder.test", result) == "NOT SENT: the relay said 550 no such user"
+    expect notice_of("al@alder.test", result) == "NOT SENT: the relay said 450 try later"
+  })
+}
+
 test "whatever the relay says of the contacts, each ends with one copy" (
   to_ann: ReplyCode,
   to_al: ReplyCode?,
