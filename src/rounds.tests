@@ -2,7 +2,7 @@
 // report with what the relay delivered.
 import tasks
 import server/scenarios { CommandResult, checkpoint, mail_relay_address, read_file, run_command }
-import ./fake_relay { FakeMailroom, Letter, Mailroom, ReplyCode, send, unconfirmed_id }
+import ./fake_relay { Ending, FakeMailroom, Letter, Mailroom, ReplyCode, send, unconfirmed_id }
 import ./main
 import ./samples { alder, birch, cedar, site_list }
 
@@ -77,6 +77,27 @@ test "an unknown contact isn't reported as merely delayed" {
     result = run_command(send)
     expect notice_of("ann@alder.test", result) == "NOT SENT: the relay said 550 no such user"
     expect notice_of("al@alder.test", result) == "NOT SENT: the relay said 450 try later"
+  })
+}
+
+type RefusalCode = Int where 400 <= it <= 599
+
+test "a refused contact is reported with the reply that it got" (
+  to_ann: RefusalCode?,
+  to_al: RefusalCode?,
+  ending: Ending,
+) {
+  with_relay(() => {
+    codes: [(Str, RefusalCode?)] = [("ann@alder.test", to_ann), ("al@alder.test", to_al)]
+    for (contact, code) in codes { Mailroom.set_reply(contact, "{code else 250} for {contact}") }
+    Mailroom.set_ending(ending)
+
+    result = run_command(send)
+    for (contact, code) in codes {
+      refusal = code else continue
+      expect notice_of(contact, result) == "NOT SENT: the relay said {refusal} for {contact}"
+      if refusal == 421 { break }  // This ends the session, so the next contact gets no reply.
+    }
   })
 }
 
