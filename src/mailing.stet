@@ -124,7 +124,14 @@ fn Mailer.offer(edit self, to: [Address]) -> Answer {
       }
     }
     // A relay that stalls on one site's address mustn't hold up the later sites in every run.
-    :refused(why) | :cut_short(:refused(why)) => return refuse_all(to, why)
+    :refused(why, rejections) | :cut_short(:refused(why, rejections)) => {
+      var answer = refuse_all(to, why)
+      for rejection in rejections {
+        answer.refusals[contact_key(to[rejection.index])] = rejection.why
+      }
+
+      return answer
+    }
     :unavailable(why) => why
     :timed_out | :canceled | :malformed | :cut_short(_) => no_answer
   }

@@ -37,7 +37,7 @@ FakeRelay is Relay {
       }
     }
 
-    if @envelope.is_empty() { :refused("no such user") } else { :ready(rejections) }
+    if @envelope.is_empty() { :refused("no such user", rejections) } else { :ready(rejections) }
   }
 
   fn transmit(edit self, _message: Str) -> Relay.transmit {
@@ -93,7 +93,7 @@ test "a later run mails only the contact who was refused" {
 
 test "a refused message doesn't hold up other sites, and is sent again later" {
   if each(true, false) {
-    Relay.offer.answer_next(:refused("later"))
+    Relay.offer.answer_next(:refused("later", []))
   } else {
     Relay.transmit.answer_next(:refused("later"))
   }
@@ -109,7 +109,7 @@ test "a relay that's out of service is tried only once" {
 }
 
 test "a relay that stalls on one site's address is still tried for the next" {
-  Relay.offer.answer_next(:cut_short(:refused("timed out")))
+  Relay.offer.answer_next(:cut_short(:refused("timed out", [])))
   expect send() == [:not_sent("timed out"), :not_sent("timed out"), :sent]
 }
 

@@ -13,8 +13,10 @@ pub data Rejection { index: Int, why: Text }
 // The time limits are RFC 5321's.
 pub port Relay {
   // Names the recipients. Nothing can be delivered yet. :refused is about this message, and
-  // :unavailable would be the answer for any other too.
-  offer(to: [Address]) within 5m -> ready(List<Rejection>) | refused(Text) | unavailable(Text)
+  // :unavailable would be the answer for any other too. The rejections in a :refused are those
+  // that came before the message was given up.
+  offer(to: [Address]) within 5m
+    -> ready(List<Rejection>) | refused(Text, List<Rejection>) | unavailable(Text)
 
   // Sends the message after a :ready. Only :refused means that it certainly won't be delivered.
   transmit(message: Str) within 10m -> accepted | refused(Text) | unanswered
@@ -116,6 +118,15 @@ fn Session.explain(self, failure: smtp.Failure, relay: Settings) -> Broken {
   Broken { why, may_be_sent: not (failure is :refused and @client.code >= 400) }
 }
 
+fn Session.rejections(self, relay: Settings) -> List<Rejection> {
+  // The client only takes 250 to 252 for a yes, but a relay delivers after any 2xx.
+  refusals = @client.refusals.filter(refusal => refusal.raw_code >= 300)
+  refusals.map(refusal => Rejection {
+    index: refusal.index,
+    why: reply_text(relay, refusal.raw_code, refusal.text),
+  })
+}
+
 // Carries the conversation on until the relay asks for the message, or has accepted it.
 fn Session.converse(edit self, relay: Settings) {
   claim before smtp.Client.confirm_tls(_, _) { is_secured(relay) }
@@ -154,19 +165,13 @@ pub SmtpRelay is Relay {
     var session = Session.open(@settings, to) catch e { return :unavailable(e.why) }
     session.converse(@settings) catch e {
       return if session.client.has_sent_mail_command {
-        :refused(e.why)
+        :refused(e.why, session.rejections(@settings))
       } else {
         :unavailable(e.why)
       }
     }
 
-    // The client only takes 250 to 252 for a yes, but a relay delivers after any 2xx.
-    refusals = session.client.refusals.filter(refusal => refusal.raw_code >= 300)
-    rejections = refusals.map(refusal => Rejection {
-      index: refusal.index,
-      why: reply_text(@settings, refusal.raw_code, refusal.text),
-    })
-
+    rejections = session.rejections(@settings)
     @session = session
     :ready(rejections)
   }

@@ -133,10 +133,19 @@ test "a contact whom the relay had no room for isn't taken as accepted" {
 }
 
 test "a refusal of the message is told from a relay that's out of service" {
-  expect exchange([(each("MAIL", "RCPT", "DATA"), "451 later")]).offer
-    == :refused("the relay said 451 later")
+  why = "the relay said 451 later"
+  expect exchange([(each("MAIL", "DATA"), "451 later")]).offer == :refused(why, [])
+  expect exchange([("RCPT", "451 later")]).offer
+    == :refused(why, [Rejection { index: 0, why }, Rejection { index: 1, why }])
   expect exchange([("EHLO", "421 closing")]).offer == :unavailable("the relay said 421 closing")
   expect exchange([("EHLO", "stall")]).offer is :cut_short(:unavailable(_))
+}
+
+test "a contact's refusal is kept if the message is then given up" {
+  unknown = Rejection { index: 0, why: "the relay said 550 no such user" }
+  later: (Str, Str) = each(("DATA", "451 later"), ("RCPT TO:<al@", "hang up"))
+  expect exchange([("RCPT TO:<ann@", "550 no such user"), later]).offer is :refused(_, rejections)
+    and rejections == [unknown]
 }
 
 test "only a clear refusal of the text means that it wasn't sent" {
@@ -196,7 +205,7 @@ test "nor is it quoted after the sign-in, though its codes are given" {
     ("550 5.7.hunter2", "550"),
     ("550", "550"),
   )
-  expect exchange([("MAIL", reply)], signs_in: true).offer == :refused("the relay said {shown}")
+  expect exchange([("MAIL", reply)], signs_in: true).offer == :refused("the relay said {shown}", [])
 }
 
 test "with a sign-in, nothing depends on a relay's words" (code: ReplyCode, words: Text) {
