@@ -1,7 +1,9 @@
 // These tests follow a whole round of maintenance through the real commands, and compare what they
 // report with what the relay delivered.
 import tasks
-import server/scenarios { CommandResult, checkpoint, mail_relay_address, read_file, run_command }
+import server/scenarios {
+  CommandResult, checkpoint, mail_relay_address, main_host, read_file, run_command,
+}
 import ./fake_relay { Ending, FakeMailroom, Letter, Mailroom, ReplyCode, send, unconfirmed_id }
 import ./main
 import ./samples { alder, birch, cedar, site_list }
@@ -160,6 +162,17 @@ test "whatever fails, each contact has one copy or is reported as unconfirmed" {
     }
 
     expect since.outgoing_calls("MAIL bo@birch.test").is_empty()
+  })
+}
+
+test "settle tells a failing disk from a mistyped folder" {
+  with_relay(() => {
+    Mailroom.receive.answer_next(:loses_and_hangs_up)
+    settle = truthful_settling(doubtful_id(run_command(send)))
+    expect run_command(settle.replace("outage", "other")).exit_code == 2
+
+    main_host().edit_disk(disk => { disk.failing_syncs = 1 })
+    expect run_command(settle).exit_code == 3
   })
 }
 
