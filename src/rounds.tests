@@ -182,6 +182,7 @@ test "whatever fails while a message is settled, each contact ends with one copy
     settle = truthful_settling(doubtful_id(run_command(send)))
     Mailroom.set_ending(:accepts)
     first = simulate(() => run_command(settle))
+    expect first.exit_code != 2  // Nothing is wrong with the command.
     if first.exit_code != 0 { _ = run_command(settle) }
 
     expect run_command(send).exit_code == 1
