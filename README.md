@@ -57,7 +57,7 @@ the relay's log or ask the site, and then say whether it `arrived` or was `lost`
 |-|-|
 | 0 | Every site has a time, and after `send`, the relay has accepted every notice |
 | 1 | The same, except that some sites are refused |
-| 2 | The list or an option is wrong, and nothing was sent |
+| 2 | The list is wrong or can't be read, or an option is wrong, and nothing was sent |
 | 3 | A notice is unsent or unconfirmed, or the folder or the output couldn't be used |
 
 ## What's proved

@@ -168,7 +168,10 @@ fn send_plan(file: cli.File, options: SendOptions) -> Exit {
 }
 
 fn settle_message(id: Str, options: SettleOptions) -> Exit {
-  folder = Folder.open(options.folder.path()) catch e { fail invalid("{e}") }
+  folder = Folder.open(options.folder.path()) catch e {
+    fail if e.reason is :missing | :not_folder { invalid("{e}") } else { unfinished("{e}") }
+  }
+
   settled = with Archive = folder {
     mailing.settle(id, arrived: options.fate is :arrived) catch e { fail unfinished(e.why) }
   }
