@@ -150,6 +150,17 @@ test "nothing is sent with unsafe or mistaken settings" {
   })
 }
 
+test "a sender that no relay could be greeted with is a wrong option" {
+  with_relay(send => {
+    expect run_command(send.replace("@net.test", "@my_net.test")) == CommandResult {
+      exit_code: 2,
+      stderr: "holdover: --from needs a domain that's a valid host name\n",
+    }
+
+    expect read_file("outage/plan.txt") is none
+  })
+}
+
 test "two people who send at once mail each contact once" {
   with_relay(send => {
     since = checkpoint()
