@@ -161,6 +161,16 @@ test "a sender that no relay could be greeted with is a wrong option" {
   })
 }
 
+const domain_parts: List<Text> = ["a", "0", ".", "-", "_", "[1.2.3.4]", "x".repeat(63)]
+
+test "any sender is either a wrong option or good enough to send with" (picks: List<u8>) {
+  domain = picks.map(pick => domain_parts[Int(pick) % domain_parts.size]).join("")
+  with_relay(send => {
+    exit_code = run_command(send.replace("@net.test", "@{domain}")).exit_code
+    expect exit_code == if read_file("outage/plan.txt") is none { 2 } else { 1 }
+  })
+}
+
 test "two people who send at once mail each contact once" {
   with_relay(send => {
     since = checkpoint()
