@@ -117,7 +117,9 @@ fn load_roots(file: cli.File) -> tls.TrustStore {
 }
 
 fn relay_settings(options: SendOptions) -> relay.Settings {
-  sender = smtp.Address.parse(options.sender) else fail invalid("--from isn't an email address")
+  address = smtp.Address.parse(options.sender) else fail invalid("--from isn't an email address")
+  sender =
+    relay.Sender.of(address) else fail invalid("--from needs a domain that's a valid host name")
   relay.Settings {
     peer: options.relay,
     sender,

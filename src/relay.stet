@@ -24,9 +24,18 @@ pub port Relay {
 
 pub type Encryption = starttls | implicit | off
 
+// The sender's domain stands for this machine, which may have no name that the relay knows.
+fn new_client(sender: Address, to: [Address], options: smtp.Options) -> smtp.Client? {
+  domain = try sender.as_str().cut_last('@').1
+  smtp.Client.new(domain, sender, to, options)
+}
+
+// An address whose domain can greet a relay.
+pub type Sender = Address where new_client(it, [it], smtp.Options {}) is not none
+
 pub data Settings {
   peer: Peer,
-  sender: Address,
+  sender: Sender,
   encryption: Encryption = :starttls,
   roots: tls.TrustStore? = none,
   login: Login? = none,
@@ -66,11 +75,7 @@ fn Session.open(relay: Settings, to: [Address]) -> Session {
     sign_in: if relay.login is none { :never } else { :password },
   }
 
-  // The sender's domain stands for this machine, which may have no name that the relay knows.
-  domain = relay.sender.as_str().cut_last('@').1 else panic("an address has a domain")
-  client = smtp.Client.new(domain, relay.sender, to, options)
-    else fail Broken { why: "{domain} can't be used to greet a relay", may_be_sent: false }
-
+  client = new_client(relay.sender, to, options) else panic("a message has a recipient")
   connection = net.connect(relay.peer.host, relay.peer.port) catch e { fail broken(e) }
   if relay.encryption is :implicit { secure(connection, relay) }
   Session { connection, client }
