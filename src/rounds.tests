@@ -2,7 +2,7 @@
 // report with what the relay delivered.
 import tasks
 import server/scenarios {
-  CommandResult, checkpoint, mail_relay_address, main_host, read_file, run_command,
+  CommandResult, checkpoint, mail_relay_address, main_host, read_file, run_command, write_file,
 }
 import ./fake_relay { Ending, FakeMailroom, Letter, Mailroom, ReplyCode, send, unconfirmed_id }
 import ./main
@@ -162,6 +162,22 @@ test "whatever fails, each contact has one copy or is reported as unconfirmed" {
     }
 
     expect since.outgoing_calls("MAIL bo@birch.test").is_empty()
+  })
+}
+
+test "a changed time that only an unconfirmed message holds up is told to settle it" {
+  with_relay(() => {
+    Mailroom.receive.answer_next(:loses_and_hangs_up)
+    id = doubtful_id(run_command(send))
+    write_file("sites.csv", site_list([alder.replace(",1000", ",900"), birch, cedar]))
+    expect run_command(send) == CommandResult {
+      exit_code: 2,
+      stderr: "holdover: Alder may have been mailed an outage from 2027-03-02T08:00:00Z to "
+        + "2027-03-02T08:20:00Z, which this plan doesn't show. First settle {id}\n",
+    }
+
+    expect run_command(truthful_settling(id)).exit_code == 0
+    expect run_command(send).exit_code == 1 and has_one_copy_each()
   })
 }
 
