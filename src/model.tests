@@ -72,11 +72,23 @@ fn Model.csv(self) -> Text {
   site_list(rows.map(row => row[..]))
 }
 
+fn Model.contradicts(self, station: Station, told: Told) -> Bool {
+  listing = @listings[Int(station)]
+  not listing.is_listed or listing.limit != told.limit
+}
+
 fn Model.contradicts_a_notice(self) -> Bool {
-  @told.any(((station, _), told) => {
-    listing = @listings[Int(station)]
-    not listing.is_listed or listing.limit != told.limit
-  })
+  @told.any(((station, _), told) => @contradicts(station, told))
+}
+
+// Whether the error is true of a notice that's in the way, and names the message if it's in doubt.
+fn Model.is_explained_by(self, error: Str) -> Bool {
+  @told.any(
+    ((station, _), told) => @contradicts(station, told) and match told.doubt {
+      some(id) => error.contains(id)
+      none => error.contains("was mailed an outage from {station.hour}")
+    }
+  )
 }
 
 // What the report should say of a contact who has no notice yet, if the relay gets their message.
@@ -94,6 +106,7 @@ fn Model.send(edit self, ending: Ending, unknown_user: Person?) {
   var letters = Deque.of(Mailroom.delivered)
   if @listed().is_empty() or @contradicts_a_notice() {
     expect result.exit_code == 2 and letters.is_empty()
+    expect @listed().is_empty() or @is_explained_by(result.stderr)
     expect read_file("outage/plan.txt") == earlier_plan
     return
   }
