@@ -147,8 +147,19 @@ fn mail(planned: Plan, options: SendOptions) -> List<Delivery> {
 }
 
 fn describe_change(record: archive.Record) -> Text {
-  "{record.site} was mailed an outage from {utc(record.outage_start)} to {utc(record.restore_by)}, "
-    + "which this plan doesn't show. To mail a new plan to every site, use a new --folder"
+  outage = "an outage from {utc(record.outage_start)} to {utc(record.restore_by)}, "
+    + "which this plan doesn't show"
+
+  if record.contacts.any((_, status) => status is :sent) {
+    return "{record.site} was mailed {outage}. To mail a new plan to every site, use a new --folder"
+  }
+
+  var ids = List<Text>()
+  for _, status in record.contacts {
+    if status is :unconfirmed(id) { ids.push_unique(id) }
+  }
+
+  "{record.site} may have been mailed {outage}. First settle {ids.join(" and ")}"
 }
 
 fn send_plan(file: cli.File, options: SendOptions) -> Exit {
