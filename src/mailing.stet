@@ -181,7 +181,11 @@ fn Mailer.transmit(
   claim if succeeds {
     match result {
       :sent => Relay.transmit returned :accepted
+        and last Archive.save_record(saved) returned :saved
+        and every contact in to { saved.contacts.get(contact_key(contact)) == :sent }
       :not_sent(_) => Relay.transmit returned :refused(_)
+        and last Archive.save_record(saved) returned :saved
+        and saved.contacts == earlier.contacts
       :unconfirmed(id) => last Archive.save_record(saved) returned :saved
         and every contact in to { saved.contacts.get(contact_key(contact)) == :unconfirmed(id) }
       :sent_earlier => false
@@ -212,6 +216,14 @@ spec fn was_transmitted(delivery: Delivery) -> Bool {
   }
 }
 
+// Whether the relay refused every message that this run gave it for the delivery's site and
+// contact.
+spec fn was_never_taken(delivery: Delivery) -> Bool {
+  every Mailer.transmit(_, site, _, to, _) returned outcome {
+    site.name != delivery.site or not to.has(delivery.contact) or outcome is :not_sent(_)
+  }
+}
+
 // Whether the record says what this delivery does.
 spec fn is_on_record(delivery: Delivery, record: Record) -> Bool {
   match record.contacts.get(contact_key(delivery.contact)) {
@@ -238,6 +250,7 @@ fn Mailer.notify(
 
   claim Relay.transmit.calls.size <= 1
   claim before Mailer.transmit(_, _, _, to, _) { is_envelope(to) }
+  claim every Mailer.transmit(_, mailed, _, _, _) returned _ { mailed.name == site.name }
   claim if succeeds {
     result.size == site.contacts.size and every index, delivery in result {
       delivery.site == site.name and delivery.contact == site.contacts[index]
@@ -249,6 +262,13 @@ fn Mailer.notify(
       delivery.outcome is :not_sent(_)
         or was_transmitted(delivery)
         or is_on_record(delivery, earlier)
+    }
+  }
+
+  claim if succeeds {
+    every delivery in result {
+      delivery.outcome is not :not_sent(_)
+        or (was_never_taken(delivery) and not earlier.contacts.has(contact_key(delivery.contact)))
     }
   }
 
@@ -348,6 +368,7 @@ pub fn send_notices(planned: Plan, sender: Address) -> List<Delivery> {
   claim before Relay.offer(_) { Archive.save_plan returned :saved }
   claim before Relay.transmit(_) { Archive.save_plan returned :saved }
   claim before Archive.save_plan(text) { text == planned.text() }
+  claim if succeeds { Archive.save_plan returned :saved }
 
   // A notice is only written for a site that isn't refused, and with the time in the plan.
   claim before notice.write(site, restoration, _, _, _) {
@@ -430,6 +451,24 @@ pub fn send_notices(planned: Plan, sender: Address) -> List<Delivery> {
     every delivery in result { delivery.outcome is :not_sent(_) or is_vouched_for(delivery) }
   }
 
+  // Nobody who may have the notice, from this run or by their site's record, is reported as not
+  // sent.
+  claim if succeeds {
+    every delivery in result {
+      delivery.outcome is not :not_sent(_) or was_never_taken(delivery)
+    }
+  }
+
+  claim if succeeds {
+    last Archive.load_records returned :loaded(records) and every record in records {
+      every delivery in result {
+        delivery.outcome is not :not_sent(_)
+          or name_key(record.site) != name_key(delivery.site)
+          or not record.contacts.has(contact_key(delivery.contact))
+      }
+    }
+  }
+
   // Nobody is left unsent unless the relay refuses something or fails.
   claim if succeeds and is_relay_willing() {
     every delivery in result { delivery.outcome is not :not_sent(_) }
@@ -454,6 +493,24 @@ pub fn send_notices(planned: Plan, sender: Address) -> List<Delivery> {
       }
     }
 
+    invariant every Mailer.transmit(_, mailed, _, _, _) returned _ {
+      any done in planned.entries[..index] { done.site.name == mailed.name }
+    }
+
+    invariant every delivery in deliveries {
+      any done in planned.entries[..index] { done.site.name == delivery.site }
+    }
+
+    invariant every delivery in deliveries {
+      delivery.outcome is not :not_sent(_) or was_never_taken(delivery)
+    }
+
+    invariant every delivery in deliveries {
+      if delivery.outcome is :not_sent(_) and records.get(name_key(delivery.site)) is some(record) {
+        not record.contacts.has(contact_key(delivery.contact))
+      }
+    }
+
     invariant if is_relay_willing() {
       mailer.outage is none
         and every delivery in deliveries { delivery.outcome is not :not_sent(_) }
@@ -468,6 +525,9 @@ pub fn send_notices(planned: Plan, sender: Address) -> List<Delivery> {
       contacts: Map(),
     }
 
+    // This site hasn't come up before, so its message can't make an earlier report untrue.
+    prove every delivery in deliveries { delivery.site != site.name }
+    prove every Mailer.transmit(_, mailed, _, _, _) returned _ { mailed.name != site.name }
     deliveries.append(mailer.notify(site, restoration, earlier))
   }
 

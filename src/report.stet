@@ -3,6 +3,9 @@ import unicode
 import ./mailing { Delivery, Outcome }
 
 fn describe(outcome: Outcome) -> Text {
+  claim result.starts_with("sent") == (outcome is :sent | :sent_earlier)
+  claim result.starts_with("NOT SENT") == (outcome is :not_sent(_))
+
   match outcome {
     :sent => "sent"
     :sent_earlier => "sent earlier"
