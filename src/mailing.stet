@@ -538,11 +538,20 @@ pub fn send_notices(planned: Plan, sender: Address) -> List<Delivery> {
 // waiting on that message.
 pub fn settle(message_id: Str, arrived: Bool) -> Text? {
   claim before Archive.save_record(saved) {
-    last Archive.load_records returned :loaded(records)
-      and any record in records { saved.is_settled(record, message_id, arrived) }
+    last Archive.load_records returned :loaded(records) and any record in records {
+      saved.is_settled(record, message_id, arrived)
+        and any _, status in record.contacts { status.awaits(message_id) }
+    }
   }
 
   claim if succeeds { (result is not none) == Archive.save_record returned :saved }
+
+  // It finds the message if any contact is waiting on it.
+  claim if succeeds and result is none {
+    last Archive.load_records returned :loaded(records) and every record in records {
+      every _, status in record.contacts { not status.awaits(message_id) }
+    }
+  }
 
   for _, saved in load_records() {
     if not saved.contacts.any((_, status) => status.awaits(message_id)) { continue }

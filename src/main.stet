@@ -167,6 +167,8 @@ fn send_plan(file: cli.File, options: SendOptions) -> Exit {
     last mailing.send_notices(planned, _) returned deliveries
       and last io.write_stdout(printed) returned _
       and printed == "{planned.text()}\n{report.text(deliveries)}"
+      and (result is :unfinished)
+        == any delivery in deliveries { delivery.outcome is :not_sent(_) | :unconfirmed(_) }
   }
 
   planned = read_plan(file, options.horizon)
@@ -215,6 +217,16 @@ fn main() -> u8 {
       and planned.horizon == options.horizon.seconds()
   }
 
+  // What's settled is the message that was named, in the way that was asked for.
+  claim before mailing.settle(id, arrived) {
+    last cli.read<Command> returned :settle(named, options)
+      and id == named
+      and arrived == (options.fate is :arrived)
+  }
+
+  // The claims below can't be met by ignoring the command line.
+  claim cli.read<Command> called
+
   // `send` exits with 0 or 1 only if every notice is out, and then 1 means that a site is refused.
   claim result > 1
     or not cli.read<Command> returned :send(_, _)
@@ -223,9 +235,18 @@ fn main() -> u8 {
         and every delivery in deliveries { delivery.outcome is :sent | :sent_earlier }
     }
 
+  // `plan` does so only if it has printed the plan for the sites and the horizon that it was given.
   claim result > 1
     or not cli.read<Command> returned :plan(_, _)
-    or any Plan.new(_, _) returned planned { (result == 1) == has_refusal(planned) }
+    or any Plan.new(_, _) returned planned {
+      (result == 1) == has_refusal(planned)
+        and last sites.read(_) returned listed
+        and planned.entries.map(entry => entry.site) == listed
+        and last cli.read<Command> returned :plan(_, options)
+        and planned.horizon == options.horizon.seconds()
+        and last io.write_stdout(printed) returned _
+        and printed == planned.text()
+    }
 
   // After 2, nothing was sent.
   claim if result == 2 { mailing.Mailer.transmit never called }
