@@ -20,6 +20,10 @@ claim never uses Relay except [mailing.send_notices]
 claim never uses Archive.save_plan except [mailing.send_notices]
 claim never uses Archive.save_record except [mailing.send_notices, mailing.settle]
 
+// The claims about TLS cover every SMTP client, apart from the one that can_greet throws away.
+claim never uses smtp.Client.new except [relay.Session.open, relay.can_greet]
+claim never uses smtp.Client.confirm_tls except [relay.Session.converse]
+
 // Plans GNSS antenna outages, and mails each site its latest safe restoration time.
 type Command =
   | plan(sites: cli.File, PlanOptions)  // print the plan, and send nothing

@@ -30,8 +30,9 @@ fn new_client(sender: Address, to: [Address], options: smtp.Options) -> smtp.Cli
   smtp.Client.new(domain, sender, to, options)
 }
 
-// An address whose domain can greet a relay.
-pub type Sender = Address where new_client(it, [it], smtp.Options {}) is not none
+fn can_greet(sender: Address) -> Bool { new_client(sender, [sender], smtp.Options {}) is not none }
+
+pub type Sender = Address where can_greet(it)
 
 pub data Settings {
   peer: Peer,
