@@ -26,8 +26,10 @@
 6. The relay's password is never printed, logged, saved or sent unencrypted.
 
 ## Other rules
-- One mistake in the list rejects all of it. Every column is required, a number with too many
-  decimal places isn't rounded, and extra columns and empty rows are ignored.
+- One mistake in the list rejects all of it. Every column is required, and a number with too many
+  decimal places isn't rounded.
+- Extra columns, empty lines and rows of empty cells are ignored. But no two columns can have the
+  same name, and any line that isn't empty needs a cell for each column.
 - Site names and addresses are compared without regard to case. An address that's listed twice for a
   site counts once. Someone who's a contact for two sites gets a notice for each.
 - Addresses have to be ASCII. A site's name can have any text but control characters.

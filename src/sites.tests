@@ -27,6 +27,13 @@ test "spaces, empty rows and a byte-order mark are ignored" {
   expect read(untidy).map(site => site.name) == ["Alder", "Cedar"]
 }
 
+test "extra columns are ignored, but the table has to be regular" {
+  expect read("{header},note,,\n{alder},x,y,z\n")[0].budget == read(site_list([alder]))[0].budget
+  expect problem("{header},note,note\n{alder},x,y\n") == "two columns have the same name, on line 1"
+  expect problem(site_list([alder, each(" ", ",,")]))
+    == "a row has a different number of cells than the header, on line 3"
+}
+
 test "a contact who is listed twice counts once" {
   sites = read(site_list([alder.replace(";", "; ANN@Alder.test ")]))
   expect sites[0].contacts.map(contact => "{contact.as_str()}")
