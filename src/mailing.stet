@@ -248,7 +248,26 @@ fn Mailer.notify(
     }
   }
 
+  // The message is this site's, and follows an envelope whose contacts have been put on record.
+  claim before Relay.transmit(message) {
+    last notice.write(written_for, given, _, _, _) returned written
+      and written_for == site
+      and given == restoration
+      and written == message
+      and last Relay.offer(to) returned :ready(rejections)
+      and last Archive.save_record(saved) returned :saved
+      and identical(saved, Record { ..earlier, contacts: saved.contacts })
+      and to.all_distinct(contact => contact_key(contact))
+      and every index, contact in to {
+        site.contacts.has(contact)
+          and not earlier.contacts.has(contact_key(contact))
+          and (saved.contacts.has(contact_key(contact))
+            or any rejection in rejections { rejection.index == index })
+      }
+  }
+
   claim Relay.transmit.calls.size <= 1
+  claim before Relay.transmit(_) { notice.write.calls.size == Relay.transmit.calls.size + 1 }
   claim before Mailer.transmit(_, _, _, to, _) { is_envelope(to) }
   claim every Mailer.transmit(_, mailed, _, _, _) returned _ { mailed.name == site.name }
   claim if succeeds {
@@ -277,6 +296,7 @@ fn Mailer.notify(
   }
 
   waiting = site.contacts.filter(contact => not earlier.contacts.has(contact_key(contact)))
+  prove waiting.all_distinct(contact => contact_key(contact))
   answer = if waiting.is_empty() {
     Answer { accepted: [], refusals: Map() }
   } else {
@@ -524,6 +544,9 @@ pub fn send_notices(planned: Plan, sender: Address) -> List<Delivery> {
       restore_by: restoration.at,
       contacts: Map(),
     }
+
+    prove site.contacts.all_distinct(contact => contact_key(contact))
+    prove agrees(earlier, site, restoration)
 
     // This site hasn't come up before, so its message can't make an earlier report untrue.
     prove every delivery in deliveries { delivery.site != site.name }
