@@ -14,6 +14,18 @@
   until a person says that it was lost.
 - **Is a refused site "in the plan"?** It's listed there, but "exactly one message" is taken to mean
   the sites that have a restoration time.
+- **May a relay's words be shown after a sign-in?** They could repeat the password, so with `--user`
+  a refusal is reported by its codes alone, such as `550 5.1.1`. Showing the words with the password
+  blanked out would explain more, but would miss a partial or encoded copy.
+- **Do leap seconds matter?** They aren't counted, and a start at 23:59:60 is read as the next
+  second. So across one, the UTC time that's given is a second too late, though the number of
+  seconds is right. Counting them would need a table that's kept up to date.
+- **Should a relay that keeps stalling end the run?** One that greets, and then stalls on the sender
+  or a contact, gets five minutes for each site, with nothing printed until the end. Stopping at the
+  first stall would let one slow address hold up every later site.
+- **May a cell in an extra column span lines?** It may, as in any CSV. So a lone `"` in that column
+  on two rows makes one cell of all that's between them, and those sites aren't in the plan.
+  Rejecting such a cell would catch that, but would also reject notes of several lines.
 
 ## Rules that must always hold
 1. My clock is within its limit at every second up to the time that I'm given.
@@ -35,7 +47,7 @@
 - Addresses have to be ASCII. A site's name can have any text but control characters.
 - A time is only called capped if the error would still be within the limit a second later.
 - The plan doesn't depend on today's date, so an outage in the past is planned and mailed as usual.
-- Times are shown in UTC, and counted without leap seconds. One after the year 9999 is an error.
+- Times are shown in UTC. One after the year 9999 is an error.
 - Once a site may have its notice, `send` refuses a list that drops or renames that site, or changes
   its outage start or restoration time. A new folder starts afresh, and mails every site again.
 - A contact whom the relay refuses doesn't hold up the site's other contacts, and is tried again by
@@ -43,6 +55,7 @@
 - If the relay can't be reached, refuses the sign-in or leaves a message unanswered, the run tries
   no more sites. Nothing is retried within a run.
 - "Sent" means that the relay accepted the message. Bounces go to the `--from` address.
-- With `--user`, a refusal is reported by its codes alone, such as `550 5.1.1`, since the relay's
-  words may repeat the password.
+- The domain of `--from` has to be a valid host name, since the relay is greeted with it.
+- The report only covers the contacts who are listed now. An unconfirmed message to one who has been
+  removed isn't shown, but still holds the site's times until it's settled.
 - A second run on the same folder waits for the first. A damaged record stops the run.

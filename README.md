@@ -63,7 +63,7 @@ the relay's log or ask the site, and then say whether it `arrived` or was `lost`
 ## What's proved
 **The times**
 - The plan has one entry for each site that was read. It refuses a site exactly when the offset is
-  already over the limit.
+  already over the limit. `plan` exits with 0 or 1 only after printing that plan.
 - By the formula above, the error is within the limit at every whole second up to the restoration
   time. It's over the limit one second later, unless the time is capped at the horizon.
 - Up to that time, no course of the temperature within the swing puts the modeled clock over its
@@ -79,17 +79,20 @@ the relay's log or ask the site, and then say whether it `arrived` or was `lost`
 - A run sends a site at most one message. It goes only to that site's contacts, once each, and to
   none who is in the site's record.
 - Everyone whom a message may reach is put in that record before it leaves. They come off it only if
-  the relay refuses the message, or it's settled as lost. Settling changes nothing else.
+  the relay refuses the message, or it's settled as lost.
+- Settling finds the message if any record is waiting on it, marks it as `--as` says, and changes
+  nothing else.
 - If `send` gets as far as its report, that has a row for every contact of every planned site.
   Nobody is reported as sent unless the relay accepted their message in this run, or their record
-  says sent. Nobody is reported as not sent unless the relay refused something or failed.
+  says sent. Nobody is reported as not sent if they're in that record, or if the relay may have
+  taken their message in this run. If the relay takes all that it's given, nobody is left unsent.
 - `send` exits with 0 or 1 only if every one of those contacts is reported as sent. After `plan` or
   `send`, it's 1 rather than 0 exactly when a site is refused. With 2, the run sent no message.
 
 **The password**
 - The SMTP client is only told that TLS is up after a successful handshake for the relay's name, and
   is never allowed to sign in without it. The compiler checks that only src/password.stet can read
-  the password.
+  the password, and that its two functions can't print, log or save anything.
 
 The proofs are about one run, and take the folder's records and the relay's answers as given. They
 stop at the cells of a table, and at a mail's subject and text. They don't show that a run never
@@ -104,9 +107,10 @@ That no site has two records is checked at the start of each `send` and `settle`
   wording.
 - That the folder gives back what was saved, and so that each contact ends with exactly one copy
   over several runs. Simulations try crashes, power cuts, disk and network faults, a relay that
-  refuses a contact or a message's text, and several commands at once. They also check that `NOT
-  SENT` is true.
+  refuses a contact or a message's text, and several commands at once. They also check the
+  report against what the relay delivered.
 - That corrected lists, relay faults and `settle` together give the report, mail and exit code of a
   plain model.
-- The SMTP conversation, also with real TLS, and that the password isn't printed, saved or sent
-  unencrypted.
+- The SMTP conversation, also with real TLS. That includes which replies count as accepting a
+  contact or a message, and the reason that's given for each refusal.
+- That the password isn't sent unencrypted, and isn't printed or saved even if the relay repeats it.
