@@ -87,3 +87,104 @@ test "a damaged list is read or rejected, without a crash" (position: u16, new_b
   if new_byte is some(byte) { input[index] = byte } else { input.truncate(index) }
   _ = problem(input.utf8_lossy())
 }
+
+// A list as it was typed, with an extra column at each end. Row 0 has the headings.
+data Typed { rows: List<List<Text>>, line_end: Text }
+
+type RowIndex = Int where 0 <= it <= 3
+type ColumnIndex = Int where 0 <= it <= 10
+
+const contacts_column = 2
+const typed_names: List<Text> = ["Alder", "Birch", "Cedar"]
+
+fn Typed.new(line_end: Str) -> Typed {
+  lines: List<Text> = ["notes,{header},more", "x,{alder},y", ",{birch},", "x,{cedar},y"]
+  Typed { rows: lines.map(line => line.split(',').map(cell => Text(cell))), line_end }
+}
+
+fn Typed.text(self) -> Text { @rows.map(row => row.join(",") + @line_end).join("") }
+
+type Stray = alone | before | after | inside
+
+fn Typed.add_quote(edit self, row: RowIndex, column: ColumnIndex, stray: Stray) {
+  edit cell = @rows[row][column]
+  cell = match stray {
+    :alone => "\""
+    :before => "\"{cell}"
+    :after => "{cell}\""
+    :inside => "{cell}\" wide"
+  }
+}
+
+fn Typed.expect_no_site_is_lost(self) {
+  sites = read(@text()) catch _ { return }
+  expect sites.size == typed_names.size
+  for index, name in typed_names { expect sites[index].name.contains(name) }
+}
+
+test "wherever quotes stray, each site is read or the list is rejected" (
+  quotes: List<(RowIndex, ColumnIndex, Stray)>,
+) {
+  var typed = Typed.new(each("\n", "\r\n"))
+  for (row, column, stray) in quotes {
+    typed.add_quote(row, column, stray)
+    typed.expect_no_site_is_lost()
+  }
+}
+
+fn line_break_on(line: Int) -> Text {
+  "a cell has a line break, on line {line} (look for a stray quote)"
+}
+
+test "two stray quotes on different lines are reported at the first, in any columns" {
+  for first in 0..=10 {
+    for second in 0..=10 {
+      for (row, later_row) in [(0, 1), (1, 2), (1, 3)] {
+        for stray in Stray.all {
+          var typed = Typed.new("\n")
+          typed.add_quote(row, first, :before)
+          typed.add_quote(later_row, second, stray)
+          if row > 0 and first == contacts_column {
+            expect read(typed.text()) fails InvalidList { .. }
+          } else {
+            expect problem(typed.text()) == line_break_on(row + 1)
+          }
+        }
+      }
+    }
+  }
+}
+
+test "only a contacts cell may have a line break" (
+  row: RowIndex,
+  column: ColumnIndex,
+  has_long_contacts: Bool,
+  has_empty_first_line: Bool,
+) {
+  var typed = Typed.new(each("\n", "\r\n"))
+  line_break: Str = each("\n", "\r\n", "\r")
+  edit cell = typed.rows[row][column]
+  cell = "\"{cell}{line_break}\""
+
+  var line = row + 1
+  if has_long_contacts and row > 1 {
+    typed.rows[1][contacts_column] = "\"ann@alder.test{typed.line_end}al@alder.test\""
+    line += 1
+  }
+
+  var text = typed.text()
+  if has_empty_first_line {
+    text.insert(0, typed.line_end)
+    line += 1
+  }
+
+  if row > 0 and column == contacts_column {
+    expect read(text).map(site => site.contacts.size) == [2, 1, 1]
+  } else {
+    expect problem(text) == line_break_on(line)
+  }
+}
+
+test "a line break is also rejected in a row that's otherwise empty" {
+  expect problem(site_list([alder, "\"\n\",,,,,,,,"])) == line_break_on(3)
+}
