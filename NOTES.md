@@ -23,9 +23,6 @@
 - **Should a relay that keeps stalling end the run?** One that greets, and then stalls on the sender
   or a contact, gets five minutes for each site, with nothing printed until the end. Stopping at the
   first stall would let one slow address hold up every later site.
-- **May a cell in an extra column span lines?** It may, as in any CSV. So a lone `"` in that column
-  on two rows makes one cell of all that's between them, and those sites aren't in the plan.
-  Rejecting such a cell would catch that, but would also reject notes of several lines.
 
 ## Rules that must always hold
 1. My clock is within its limit at every second up to the time that I'm given.
@@ -36,12 +33,15 @@
    often the command is run.
 5. The time in my notice is the time in the plan, and the plan is saved before any notice is sent.
 6. The relay's password is never printed, logged, saved or sent unencrypted.
+7. Every site that I typed on a line of its own is in the plan, or the list is rejected.
 
 ## Other rules
 - One mistake in the list rejects all of it. Every column is required, and a number with too many
   decimal places isn't rounded.
 - Extra columns, empty lines and rows of empty cells are ignored. But no two columns can have the
   same name, and any line that isn't empty needs a cell for each column.
+- A line break is an LF or a CR. Its error names the line on which the row begins, and comes ahead of
+  any mistake in the rows' values. A quote that's never closed is reported as that instead.
 - Site names and addresses are compared without regard to case. An address that's listed twice for a
   site counts once. Someone who's a contact for two sites gets a notice for each.
 - Addresses have to be ASCII. A site's name can have any text but control characters.

@@ -30,6 +30,11 @@ The horizon is the longest outage that any site is given. The list is a CSV file
 | `swing_c` | How far the temperature may move from where it starts, either way |
 | `limit_ns` | The allowed time error |
 
+Other columns, such as notes, are ignored. **Only a `contacts` cell may take several lines.** A line
+break in any other cell or in a heading rejects the whole list, since it may be a stray quote that
+has swallowed some sites. A note on one line may hold commas and doubled quotes if it's quoted, as in
+`"cable, mast and 2"" mount"`.
+
 Nanoseconds and degrees can have 3 decimal places, and ppb 9. The error after t seconds is
 
     |offset + rate·t + ½·(aging / 86400)·t²| + |sensitivity|·swing·t
@@ -101,8 +106,8 @@ crashes or gives up.
 That no site has two records is checked at the start of each `send` and `settle`.
 
 ## What's only tested
-- Reading the list, and which spellings count as the same site or the same address. A script checks
-  20,000 sites against exact fractions.
+- Reading the list, and which spellings count as the same site or the same address. That includes
+  that no stray quote loses a site. A script checks 20,000 sites against exact fractions.
 - Laying out the tables and encoding the mail, with long and non-ASCII names, and the rest of their
   wording.
 - That the folder gives back what was saved, and so that each contact ends with exactly one copy

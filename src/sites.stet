@@ -84,9 +84,44 @@ fn Row.to_site(self, line: Int) -> Site {
   }
 }
 
+fn has_line_break(cell: Str) -> Bool { cell.has('\n') or cell.has('\r') }
+
+// Finds the first row with a line break outside its contacts, and returns the line that it begins
+// on. A named reader wouldn't do, since such a row may also have the wrong number of cells.
+fn find_line_break(text: Str) -> Int? {
+  var reader = csv.reader(text, ',')
+  if not reader.next() { return none }
+  if reader.row.any(heading => has_line_break(heading)) { return reader.line }
+
+  contacts_column = reader.row.find_where(heading => heading.trim() == "contacts")
+  while reader.next() {
+    for column, cell in reader.row {
+      if column != contacts_column and has_line_break(cell) { return reader.line }
+    }
+  }
+
+  none
+}
+
+// Two stray quotes make one cell of all the lines between them, which would hide those sites. They
+// can't hide in a contacts cell, where every word has to be an address.
+fn check_line_breaks(text: Str) {
+  found = find_line_break(text) catch problem {
+    // The quote at fault may only be closing a stray one, so close that on the same line and look
+    // again. Any other mistake is left for the reading of the rows to report.
+    earlier_lines = text.lines().first_items(problem.line - 1).join("\n")
+    find_line_break("{earlier_lines}\n\"") catch _ { none }
+  }
+
+  if found is some(line) {
+    fail InvalidList { message: "a cell has a line break, on line {line} (look for a stray quote)" }
+  }
+}
+
 fn read_rows(text: Str) -> List<Site> {
   claim if succeeds { has_no_repeats(result) }
 
+  check_line_breaks(text)
   var reader = csv.named_reader(text, ',')
   reader.rename_columns(name => name.trim())
 

@@ -58,8 +58,8 @@ test "names that differ in more than case are different sites" {
 test "a mistake is reported with its line" {
   expect problem_with("Alder", "") == "the site has no name, on line 3"
   expect problem_with("Alder", "birch") == "birch is listed twice, on line 3"
-  expect problem_with("Alder", "\"A\nBcc: x\"")
-    == "the site's name has a control character, on line 3"
+  expect problem_with("Alder", "\"A\nBcc: x\"") == line_break_on(3)
+  expect problem_with("Alder", "A\u{1b}[2J") == "the site's name has a control character, on line 3"
   expect problem_with("al@alder.test", "al") == `"al" isn't an email address, on line 3`
   expect problem_with("ann@alder.test;al@alder.test", ";") == "the site has no contacts, on line 3"
   expect problem_with(":00Z", ":00.5Z") == "the outage has to start on a whole second, on line 3"
@@ -187,4 +187,16 @@ test "only a contacts cell may have a line break" (
 
 test "a line break is also rejected in a row that's otherwise empty" {
   expect problem(site_list([alder, "\"\n\",,,,,,,,"])) == line_break_on(3)
+}
+
+test "a quote that takes in no other line keeps its own error" {
+  expect problem_with(",1000", ",\"") == "a quote isn't closed, on line 3"
+  expect problem_with(",1000", ",2\"").starts_with("an unquoted cell contains a quote, on line 3")
+  expect problem_with("Alder", "\"A\"lder")
+    .starts_with("there's text after a cell's closing quote, on line 3")
+}
+
+test "the contacts' heading may have spaces around it" {
+  list = site_list(["Oak,\"a@oak.test\nb@oak.test\",2027-03-02T08:00:00Z,0,0,0,0,0,1"])
+  expect read(list.replace("contacts", " contacts "))[0].contacts.size == 2
 }
