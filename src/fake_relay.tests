@@ -1,5 +1,5 @@
-// A mail relay for the scenes. Unlike the scenes' own, it can refuse a message after its text, and
-// can hang up with or without keeping the message.
+// A mail relay for the scenes. Unlike the scenes' own, it can stall at any command, refuse a message
+// after its text, and hang up with or without keeping the message.
 import net
 import sim
 import streams
@@ -23,10 +23,23 @@ const no_such_user = "550 no such user"
 // What the relay does once it has a message's text.
 pub type Ending = accepts | refuses | keeps_and_hangs_up | loses_and_hangs_up
 
+pub table Command | word: Str {
+  hello           | "EHLO"
+  sender          | "MAIL"
+  contact         | "RCPT"
+  message         | "DATA"
+}
+
+pub type Reaction = stalls | refuses | hangs_up
+
+// What goes wrong on one connection, after the greeting and before the message's text.
+pub data Trouble { reaction: Reaction, at: Command }
+
 // One contact's copy of a message.
 pub data Letter { to: Text, message: Text }
 
 pub port Mailroom {
+  connect() -> Trouble?
   reply_to(contact: Str) -> Text
   receive(to: [Text], message: Str) -> Ending
 }
@@ -52,6 +65,8 @@ pub fn FakeMailroom.prepare(edit self, ending: Ending, unknown_user: Str) {
 }
 
 pub FakeMailroom is Mailroom {
+  fn connect(self) -> Trouble? { none }
+
   fn reply_to(self, contact: Str) -> Text {
     if sim.should_fail("refuse a contact") { return no_such_user }
     @replies.get(contact.lower_ascii()) else "250 ok"
@@ -83,11 +98,18 @@ fn read_message(connection: net.Conn, edit lines: streams.LineReader) -> Text? {
 
 fn converse(connection: net.Conn) {
   var lines = streams.LineReader.new(1000), to = List<Text>()
+  planned_trouble = Mailroom.connect()
   connection.add("220 relay.test\r\n")
   while connection.next_line(edit lines) {
     line = lines.line().utf8_lossy()
     var reply = "250 ok"
-    if line.strip_prefix("RCPT TO:<") is some(rest) {
+    if planned_trouble is some(trouble) and line.starts_with(trouble.at.word) {
+      match trouble.reaction {
+        :stalls => continue
+        :refuses => reply = "451 later"
+        :hangs_up => return
+      }
+    } else if line.strip_prefix("RCPT TO:<") is some(rest) {
       contact = rest.trim_suffix(">")
       reply = Mailroom.reply_to(contact)
       if reply.starts_with("2") { to.push(contact) }
