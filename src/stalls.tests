@@ -1,6 +1,6 @@
 // These tests run the real send command against a relay that stalls.
 import server/scenarios { CommandResult, read_file, run_command, write_file }
-import ./fake_relay { FakeMailroom, Mailroom, Trouble }
+import ./fake_relay { Command, FakeMailroom, Mailroom, Trouble }
 import ./main
 import ./samples { site_list }
 
@@ -59,4 +59,100 @@ test "stalls that aren't three in a row don't stop the run" {
     expect send_to([1, 2, 3, 4, 5, 6]).exit_code == 3
     expect mailed() == [contact_of(3), contact_of(6)]
   })
+}
+
+// How a site stands before a run, and what the relay does if it's tried.
+type Site =
+  | stalls(Command)
+  | refuses(Command)
+  | hangs_up(Command)
+  | accepts
+  | has_notice
+  | over_limit
+
+type Sites = List<Site> where 1 <= it.size <= 12
+
+fn Site.trouble(self) -> Trouble? {
+  match self {
+    :stalls(at) => Trouble { reaction: :stalls, at }
+    :refuses(at) => Trouble { reaction: :refuses, at }
+    :hangs_up(at) => Trouble { reaction: :hangs_up, at }
+    :accepts | :has_notice | :over_limit => none
+  }
+}
+
+// What the report says of a site that's tried.
+table reported(site: Site) -> Str {
+  :stalls(_)   => "NOT SENT: the peer timed out"
+  :refuses(_)  => "NOT SENT: the relay said 451 later"
+  :hangs_up(_) => "NOT SENT: the relay closed the connection"
+  else         => "sent"
+}
+
+// A plain model: after these sites have been tried, why is no other?
+fn reason_to_stop(tried: [Site]) -> Str? {
+  if tried.last() is some(last) and last is :refuses(:hello) | :hangs_up(:hello) {
+    return reported(last)
+  }
+
+  if tried.last_items(3) is [:stalls(_), :stalls(_), :stalls(_)] { untried } else { none }
+}
+
+fn expect_run_follows_model(sites: [Site]) {
+  var rows = List<Text>(), earlier_rows = List<Text>(), contacts = List<Text>()
+  var tried = List<Site>(), report = List<Text>()
+  for index, site in sites {
+    if site is :over_limit {
+      rows.push(row_of(index).replace("Z,0,", "Z,101,"))
+      continue
+    }
+
+    rows.push(row_of(index))
+    contacts.push(contact_of(index))
+    if site is :has_notice {
+      earlier_rows.push(row_of(index))
+      report.push("sent earlier")
+    } else if reason_to_stop(tried) is some(reason) {
+      report.push(Text(reason))
+    } else {
+      tried.push(site)
+      report.push(reported(site))
+    }
+  }
+
+  with_relay(() => {
+    if not earlier_rows.is_empty() { expect send(earlier_rows).exit_code == 0 }
+    for site in tried { Mailroom.connect.answer_next(site.trouble()) }
+    result = send(rows)
+    expect Mailroom.connect.calls.size == earlier_rows.size + tried.size
+    expect notices(result) == report
+
+    final_code = if sites.has(:over_limit) { 1 } else { 0 }
+    is_complete = report.all(notice => notice.starts_with("sent"))
+    expect result.exit_code == if is_complete { final_code } else { 3 }
+    expect mailed().size == report.count(notice => notice.starts_with("sent"))
+
+    // Once the relay is well again, everyone ends with one copy.
+    expect send(rows).exit_code == final_code
+    expect mailed().sorted() == contacts.sorted()
+  })
+}
+
+test "whichever sites stall, the run agrees with a plain model" (sites: Sites) {
+  expect_run_follows_model(sites)
+}
+
+// Drawn lists seldom have long rows of stalls, so this puts each kind of site among some.
+test "only a site that's tried and doesn't stall starts the count again" (between: Site) {
+  stalled = Site.stalls(each(Command.all))
+  expect_run_follows_model([
+    stalled,
+    stalled,
+    between,
+    stalled,
+    :accepts,
+    :has_notice,
+    :over_limit,
+    :accepts,
+  ])
 }
