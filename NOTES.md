@@ -20,9 +20,9 @@
 - **Do leap seconds matter?** They aren't counted, and a start at 23:59:60 is read as the next
   second. So across one, the UTC time that's given is a second too late, though the number of
   seconds is right. Counting them would need a table that's kept up to date.
-- **Should a relay that keeps stalling end the run?** One that greets, and then stalls on the sender
-  or a contact, gets five minutes for each site, with nothing printed until the end. Stopping at the
-  first stall would let one slow address hold up every later site.
+- **Is silence at EHLO, STARTTLS or the sign-in a stall?** It's taken to be one, since the relay has
+  greeted, and so is a STARTTLS handshake that times out. So such a relay is tried for three sites.
+  Calling it out of service would stop the run at the first, and save ten minutes.
 
 ## Rules that must always hold
 1. My clock is within its limit at every second up to the time that I'm given.
@@ -34,6 +34,7 @@
 5. The time in my notice is the time in the plan, and the plan is saved before any notice is sent.
 6. The relay's password is never printed, logged, saved or sent unencrypted.
 7. Every site that I typed on a line of its own is in the plan, or the list is rejected.
+8. A stall never causes a second copy, and every contact who went without a notice is reported.
 
 ## Other rules
 - One mistake in the list rejects all of it. Every column is required, and a number with too many
@@ -52,8 +53,10 @@
   its outage start or restoration time. A new folder starts afresh, and mails every site again.
 - A contact whom the relay refuses doesn't hold up the site's other contacts, and is tried again by
   the next run, as is a contact who's added to the list.
-- If the relay can't be reached, refuses the sign-in or leaves a message unanswered, the run tries
-  no more sites. Nothing is retried within a run.
+- If the relay can't be reached, doesn't greet, refuses the sign-in or leaves a message unanswered,
+  the run tries no more sites. Nothing is retried within a run.
+- A site that's tried and doesn't stall starts the count of stalls again, whether the relay accepts
+  it, refuses it or hangs up. A site that needs no message neither counts nor restarts it.
 - "Sent" means that the relay accepted the message. Bounces go to the `--from` address.
 - The domain of `--from` has to be a valid host name, since the relay is greeted with it.
 - The report only covers the contacts who are listed now. An unconfirmed message to one who has been

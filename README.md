@@ -52,6 +52,11 @@ certificate is a private one.
 The folder records who has been mailed, so **use one folder for each round of maintenance.** Running
 the command again, even with a corrected list, mails only those who have no notice yet.
 
+A relay *stalls* on a site if it greets, and then doesn't answer in time before the message itself is
+sent. That can take five minutes a site. **After three stalls in a row, the run tries no more sites.**
+It reports the contacts who are still waiting as `NOT SENT`, and the next run tries them as usual.
+If the same sites are always slow, move them to the end of the list, so that the others go first.
+
 If the relay never answers a message, or the program is killed while it sends one, that notice is
 reported as `UNCONFIRMED`, with an id, and isn't sent again. The id begins its Message-ID. Look in
 the relay's log or ask the site, and then say whether it `arrived` or was `lost`:

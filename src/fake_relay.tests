@@ -1,5 +1,5 @@
-// A mail relay for the scenes. Unlike the scenes' own, it can stall at any command, refuse a message
-// after its text, and hang up with or without keeping the message.
+// A mail relay for the scenes. Unlike the scenes' own, it can stall at any command, refuse a
+// message after its text, and hang up with or without keeping the message.
 import net
 import sim
 import streams

@@ -72,7 +72,13 @@ data Answer { accepted: List<Address>, refusals: Map<Text, Text> }
 
 // `outage` is set once the relay is out of service. The other sites aren't tried after that, since
 // each could wait minutes, count as another failed sign-in, or be left in doubt.
-type Mailer { sender: Address, outage: Text? = none }
+type Mailer { sender: Address, outage: Text? = none, stalls_in_a_row: Int = 0 }
+
+// One slow address mustn't hold up the later sites in every run, so a stall or two isn't an outage.
+fn Mailer.count_stall(edit self, has_stalled: Bool) {
+  @stalls_in_a_row = if has_stalled { @stalls_in_a_row + 1 } else { 0 }
+  if @stalls_in_a_row == 3 { @outage = "the relay stalled on three sites in a row" }
+}
 
 fn refuse_all(to: [Address], why: Str) -> Answer {
   Answer { accepted: [], refusals: Map.of(to, contact => (contact_key(contact), Text(why))) }
@@ -107,7 +113,9 @@ fn Mailer.offer(edit self, to: [Address]) -> Answer {
 
   if @outage is some(why) { return refuse_all(to, why) }
 
-  why: Text = match Relay.offer(to) {
+  reply = Relay.offer(to)
+  @count_stall(reply is :stalled(_, _) | :cut_short(:stalled(_, _)))
+  why: Text = match reply {
     :ready(rejections) => {
       var refusals = Map<Text, Text>()
       for at, rejection in rejections {
@@ -123,8 +131,9 @@ fn Mailer.offer(edit self, to: [Address]) -> Answer {
         refusals,
       }
     }
-    // A relay that stalls on one site's address mustn't hold up the later sites in every run.
-    :refused(why, rejections) | :cut_short(:refused(why, rejections)) => {
+    :refused(why, rejections)
+        | :stalled(why, rejections)
+        | :cut_short(:refused(why, rejections) | :stalled(why, rejections)) => {
       var answer = refuse_all(to, why)
       for rejection in rejections {
         answer.refusals[contact_key(to[rejection.index])] = rejection.why

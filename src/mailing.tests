@@ -109,7 +109,13 @@ test "a relay that's out of service is tried only once" {
 }
 
 test "a relay that stalls on one site's address is still tried for the next" {
-  Relay.offer.answer_next(:cut_short(:refused("timed out", [])))
+  Relay.offer.answer_next(
+    each(
+      :cut_short(:stalled("timed out", [])),
+      :stalled("timed out", []),
+      :cut_short(:refused("timed out", [])),
+    )
+  )
   expect send() == [:not_sent("timed out"), :not_sent("timed out"), :sent]
 }
 

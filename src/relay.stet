@@ -13,10 +13,14 @@ pub data Rejection { index: Int, why: Text }
 // The time limits are RFC 5321's.
 pub port Relay {
   // Names the recipients. Nothing can be delivered yet. :refused is about this message, and
-  // :unavailable would be the answer for any other too. The rejections in a :refused are those
-  // that came before the message was given up.
+  // :unavailable would be the answer for any other too. :stalled means that the relay greeted, and
+  // then didn't answer in time. The rejections in a :refused or a :stalled are those that came
+  // before the message was given up.
   offer(to: [Address]) within 5m
-    -> ready(List<Rejection>) | refused(Text, List<Rejection>) | unavailable(Text)
+    -> ready(List<Rejection>)
+      | refused(Text, List<Rejection>)
+      | stalled(Text, List<Rejection>)
+      | unavailable(Text)
 
   // Sends the message after a :ready. Only :refused means that it certainly won't be delivered.
   transmit(message: Str) within 10m -> accepted | refused(Text) | unanswered
@@ -43,7 +47,7 @@ pub data Settings {
 }
 
 // `may_be_sent` is false only if the relay can't have taken the message.
-data Broken { why: Text, may_be_sent: Bool }
+data Broken { why: Text, may_be_sent: Bool, is_timeout: Bool = false }
 
 type Session { connection: net.Conn, client: smtp.Client }
 
@@ -57,7 +61,11 @@ fn secure(connection: net.Conn, relay: Settings) {
   match outcome {
     :secured => {}
     :refused(_) | :timed_out | :canceled | :malformed => {
-      fail Broken { why: "TLS failed: {tls.describe_connect(outcome)}", may_be_sent: false }
+      fail Broken {
+        why: "TLS failed: {tls.describe_connect(outcome)}",
+        may_be_sent: false,
+        is_timeout: outcome is :timed_out,
+      }
     }
   }
 }
@@ -82,7 +90,9 @@ fn Session.open(relay: Settings, to: [Address]) -> Session {
   Session { connection, client }
 }
 
-fn broken(e: error.Error) -> Broken { Broken { why: e.operator_message(), may_be_sent: true } }
+fn broken(e: error.Error) -> Broken {
+  Broken { why: e.operator_message(), may_be_sent: true, is_timeout: e.cause is :timed_out }
+}
 
 fn Session.send(self, bytes: [u8]) {
   if not bytes.is_empty() {
@@ -170,7 +180,9 @@ pub SmtpRelay is Relay {
     @session = none
     var session = Session.open(@settings, to) catch e { return :unavailable(e.why) }
     session.converse(@settings) catch e {
-      return if session.client.has_sent_mail_command {
+      return if e.is_timeout and session.client.stage() is not :greeting {
+        :stalled(e.why, session.rejections(@settings))
+      } else if session.client.has_sent_mail_command {
         :refused(e.why, session.rejections(@settings))
       } else {
         :unavailable(e.why)

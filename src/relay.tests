@@ -26,8 +26,11 @@ fn test_settings(encryption: Encryption, signs_in: Bool) -> Settings {
   }
 }
 
+const connecting = "(connecting)"  // This stands for a line, to which the greeting is the reply.
+
 // How a relay answers on a good day, by the start of each line. "." ends the message.
 const usual_replies: [(Str, Str)] = [
+  (connecting, "220 relay.test"),
   ("EHLO", "250-relay.test\r\n250-AUTH PLAIN\r\n250 STARTTLS"),
   ("AUTH", "235 welcome"),
   ("STARTTLS", "220 go ahead"),
@@ -66,7 +69,7 @@ fn exchange(
     [test_peers.Server { port: 587 }],
     [],
     (event, edit received) => {
-      if event.kind is :opened { return [test_peers.send(1, "220 relay.test\r\n")] }
+      if event.kind is :opened { return reply_to(connecting, changes) }
       var steps = List<Step>()
       while test_peers.read_line(edit received) is some(bytes) {
         line = bytes.trim().utf8_lossy()
@@ -138,7 +141,28 @@ test "a refusal of the message is told from a relay that's out of service" {
   expect exchange([("RCPT", "451 later")]).offer
     == :refused(why, [Rejection { index: 0, why }, Rejection { index: 1, why }])
   expect exchange([("EHLO", "421 closing")]).offer == :unavailable("the relay said 421 closing")
-  expect exchange([("EHLO", "stall")]).offer is :cut_short(:unavailable(_))
+}
+
+test "silence at any command before the text is a stall" {
+  command: Str = each("EHLO", "STARTTLS", "AUTH", "MAIL", "RCPT", "DATA")
+  expect exchange([(command, "stall")], signs_in: true).offer
+    == :cut_short(:stalled("the peer timed out", []))
+}
+
+test "a relay that never greets is out of service" {
+  expect exchange([(connecting, each("stall", "220-relay.test"))]).offer
+    is :cut_short(:unavailable(_))
+}
+
+test "a handshake that times out is a stall only if the relay has greeted" {
+  Tls.connect.answer_next(:timed_out)
+  expect exchange([], :starttls).offer is :stalled(_, [])
+
+  Tls.connect.answer_next(:timed_out)
+  expect exchange([], :implicit).offer is :unavailable(_)
+
+  Tls.connect.answer_next(:refused(:peer))
+  expect exchange([], :starttls).offer is :unavailable(_)
 }
 
 test "a contact's refusal is kept if the message is then given up" {
@@ -146,6 +170,8 @@ test "a contact's refusal is kept if the message is then given up" {
   later: (Str, Str) = each(("DATA", "451 later"), ("RCPT TO:<al@", "hang up"))
   expect exchange([("RCPT TO:<ann@", "550 no such user"), later]).offer is :refused(_, rejections)
     and rejections == [unknown]
+  expect exchange([("RCPT TO:<ann@", "550 no such user"), (later.0, "stall")]).offer
+    == :cut_short(:stalled("the peer timed out", [unknown]))
 }
 
 test "only a clear refusal of the text means that it wasn't sent" {

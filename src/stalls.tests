@@ -61,6 +61,20 @@ test "stalls that aren't three in a row don't stop the run" {
   })
 }
 
+test "moving slow sites to the end of the list lets the others go first" {
+  with_relay(() => {
+    for site in 1..=4 {
+      Mailroom.connect.answer_next(if site == 1 { none } else { stall })
+    }
+
+    expect notices(send_to([1, 2, 3, 4, 5])).last() == untried
+
+    Mailroom.connect.answer_next(none)
+    for _ in 0..3 { Mailroom.connect.answer_next(stall) }
+    expect notices(send_to([1, 5, 2, 3, 4]))[..2] == ["sent earlier", "sent"]
+  })
+}
+
 // How a site stands before a run, and what the relay does if it's tried.
 type Site =
   | stalls(Command)
