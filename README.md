@@ -96,6 +96,8 @@ the relay's log or ask the site, and then say whether it `arrived` or was `lost`
   Nobody is reported as sent unless the relay accepted their message in this run, or their record
   says sent. Nobody is reported as not sent if they're in that record, or if the relay may have
   taken their message in this run. If the relay takes all that it's given, nobody is left unsent.
+- No site is tried after three stalls in a row. Telling a stall from other trouble, and going on
+  after fewer, are only tested.
 - `send` exits with 0 or 1 only if every one of those contacts is reported as sent. After `plan` or
   `send`, it's 1 rather than 0 exactly when a site is refused. With 2, the run sent no message.
 
@@ -121,6 +123,7 @@ That no site has two records is checked at the start of each `send` and `settle`
   report against what the relay delivered.
 - That corrected lists, relay faults and `settle` together give the report, mail and exit code of a
   plain model.
+- That stalls at any command give the report of a plain model, and one copy each after the next run.
 - The SMTP conversation, also with real TLS. That includes which replies count as accepting a
   contact or a message, and the reason that's given for each refusal.
 - That the password isn't sent unencrypted, and isn't printed or saved even if the relay repeats it.

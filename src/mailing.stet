@@ -72,7 +72,7 @@ data Answer { accepted: List<Address>, refusals: Map<Text, Text> }
 
 // `outage` is set once the relay is out of service. The other sites aren't tried after that, since
 // each could wait minutes, count as another failed sign-in, or be left in doubt.
-type Mailer { sender: Address, outage: Text? = none, stalls_in_a_row: Int = 0 }
+type Mailer { sender: Address, outage: Text? = none, stalls_in_a_row: Size = 0 }
 
 // One slow address mustn't hold up the later sites in every run, so a stall or two isn't an outage.
 fn Mailer.count_stall(edit self, has_stalled: Bool) {
@@ -88,6 +88,14 @@ fn refuse_all(to: [Address], why: Str) -> Answer {
 spec fn is_relay_willing() -> Bool {
   every Relay.offer(_) returned answer { answer is :ready(rejections) and rejections.is_empty() }
     and every Relay.transmit(_) returned answer { answer is :accepted }
+}
+
+// Whether each of the latest `count` sites that were tried was a stall.
+spec fn ends_in_stalls(count: Int) -> Bool {
+  calls = Relay.offer.calls
+  calls.size >= count and every index in calls.size - count..calls.size {
+    calls[index].result is :stalled(_, _) | :cut_short(:stalled(_, _))
+  }
 }
 
 // Whether these are just the contacts whom the relay has agreed to take the next message for.
@@ -503,6 +511,9 @@ pub fn send_notices(planned: Plan, sender: Address) -> List<Delivery> {
     every delivery in result { delivery.outcome is not :not_sent(_) }
   }
 
+  // No site is tried after three stalls in a row.
+  claim before Relay.offer(_) { not ends_in_stalls(3) }
+
   records = load_records()
   check_times_are_kept(planned, records)
   save_plan(planned.text())
@@ -538,6 +549,10 @@ pub fn send_notices(planned: Plan, sender: Address) -> List<Delivery> {
       if delivery.outcome is :not_sent(_) and records.get(name_key(delivery.site)) is some(record) {
         not record.contacts.has(contact_key(delivery.contact))
       }
+    }
+
+    invariant if mailer.outage is none {
+      mailer.stalls_in_a_row < 3 and not ends_in_stalls(mailer.stalls_in_a_row + 1)
     }
 
     invariant if is_relay_willing() {
