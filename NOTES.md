@@ -1,25 +1,6 @@
 # Notes
 
 ## Open questions about the spec
-- **Which way does the temperature go?** A forecast swing has no direction or timing, so the error
-  assumes the worst: the whole swing, from the first second, in whichever direction hurts. The
-  offset, rate and aging keep their signs, and may cancel each other.
-- **What if the error passes the limit only between two whole seconds?** "The first moment" would
-  stop there, but then the error at the next second would be within the limit, which the spec
-  forbids. So the error is judged at whole seconds. What that can miss is at most an eighth of the
-  aging per second, or 0.15 femtoseconds for 0.1 ppb a day. For the same reason, an error that's
-  exactly at the limit is within it.
-- **What if the relay never answers a message?** SMTP can't say whether it was taken, so "exactly
-  one" can't be had by a program alone. The notice is reported as unconfirmed, and isn't sent again
-  until a person says that it was lost.
-- **Is a refused site "in the plan"?** It's listed there, but "exactly one message" is taken to mean
-  the sites that have a restoration time.
-- **May a relay's words be shown after a sign-in?** They could repeat the password, so with `--user`
-  a refusal is reported by its codes alone, such as `550 5.1.1`. Showing the words with the password
-  blanked out would explain more, but would miss a partial or encoded copy.
-- **Do leap seconds matter?** They aren't counted, and a start at 23:59:60 is read as the next
-  second. So across one, the UTC time that's given is a second too late, though the number of
-  seconds is right. Counting them would need a table that's kept up to date.
 - **Is silence at EHLO, STARTTLS or the sign-in a stall?** It's taken to be one, since the relay has
   greeted, and so is a STARTTLS handshake that times out. So such a relay is tried for three sites.
   Calling it out of service would stop the run at the first, and save ten minutes.
@@ -37,6 +18,18 @@
 8. A stall never causes a second copy, and every contact who went without a notice is reported.
 
 ## Other rules
+- A forecast swing has no direction or timing, so the error assumes the worst: the whole swing, from
+  the first second, in whichever direction hurts. The offset, rate and aging keep their signs, and
+  may cancel each other.
+- The error is judged at whole seconds, and one that's exactly at the limit is within it. What that
+  can miss between two seconds is at most an eighth of the aging per second.
+- A message that the relay never answers is unconfirmed, and isn't sent again until a person says
+  that it was lost.
+- A refused site is listed in the plan, but gets no message. The spec's "exactly one message" is for
+  the sites that have a restoration time.
+- With `--user`, a refusal is reported by its codes alone, such as `550 5.1.1`, since the relay's
+  words could repeat the password.
+- Leap seconds aren't counted, and a start at 23:59:60 is read as the next second.
 - One mistake in the list rejects all of it. Every column is required, and a number with too many
   decimal places isn't rounded.
 - Extra columns, empty lines and rows of empty cells are ignored. But no two columns can have the

@@ -39,6 +39,9 @@ Nanoseconds and degrees can have 3 decimal places, and ppb 9. The error after t 
 
     |offset + rate·t + ½·(aging / 86400)·t²| + |sensitivity|·swing·t
 
+Leap seconds aren't counted. **Across a leap second, the UTC time that's given is a second late,**
+though the number of seconds is right.
+
 ## Sending
 
     RELAY_PASSWORD=secret holdover send examples/sites.csv --horizon 1d --folder march \
