@@ -73,11 +73,12 @@ data Answer { accepted: List<Address>, refusals: Map<Text, Text> }
 // `outage` is set once the relay is out of service. The other sites aren't tried after that, since
 // each could wait minutes, count as another failed sign-in, or be left in doubt.
 type Mailer { sender: Address, outage: Text? = none, stalls_in_a_row: Size = 0 }
+  claim @stalls_in_a_row < 3 or @outage is not none
 
 // One slow address mustn't hold up the later sites in every run, so a stall or two isn't an outage.
 fn Mailer.count_stall(edit self, has_stalled: Bool) {
   @stalls_in_a_row = if has_stalled { @stalls_in_a_row + 1 } else { 0 }
-  if @stalls_in_a_row == 3 { @outage = "the relay stalled on three sites in a row" }
+  if @stalls_in_a_row >= 3 { @outage = "the relay stalled on three sites in a row" }
 }
 
 fn refuse_all(to: [Address], why: Str) -> Answer {
@@ -551,9 +552,7 @@ pub fn send_notices(planned: Plan, sender: Address) -> List<Delivery> {
       }
     }
 
-    invariant if mailer.outage is none {
-      mailer.stalls_in_a_row < 3 and not ends_in_stalls(mailer.stalls_in_a_row + 1)
-    }
+    invariant if mailer.outage is none { not ends_in_stalls(mailer.stalls_in_a_row + 1) }
 
     invariant if is_relay_willing() {
       mailer.outage is none
