@@ -34,8 +34,8 @@
   decimal places isn't rounded.
 - Extra columns, empty lines and rows of empty cells are ignored. But no two columns can have the
   same name, and any line that isn't empty needs a cell for each column.
-- A line break is an LF or a CR. Its error names the line on which the row begins, and comes ahead of
-  any mistake in the rows' values. A quote that's never closed is reported as that instead.
+- A line break is an LF or a CR. Its error names the line on which the row begins, and comes ahead
+  of any mistake in the rows' values. A quote that's never closed is reported as that instead.
 - Site names and addresses are compared without regard to case. An address that's listed twice for a
   site counts once. Someone who's a contact for two sites gets a notice for each.
 - Addresses have to be ASCII. A site's name can have any text but control characters.

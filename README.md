@@ -32,8 +32,8 @@ The horizon is the longest outage that any site is given. The list is a CSV file
 
 Other columns, such as notes, are ignored. **Only a `contacts` cell may take several lines.** A line
 break in any other cell or in a heading rejects the whole list, since it may be a stray quote that
-has swallowed some sites. A note on one line may hold commas and doubled quotes if it's quoted, as in
-`"cable, mast and 2"" mount"`.
+has swallowed some sites. A note on one line may hold commas and doubled quotes if it's quoted, as
+in `"cable, mast and 2"" mount"`.
 
 Nanoseconds and degrees can have 3 decimal places, and ppb 9. The error after t seconds is
 
@@ -55,10 +55,11 @@ certificate is a private one.
 The folder records who has been mailed, so **use one folder for each round of maintenance.** Running
 the command again, even with a corrected list, mails only those who have no notice yet.
 
-A relay *stalls* on a site if it greets, and then doesn't answer in time before the message itself is
-sent. That can take five minutes a site. **After three stalls in a row, the run tries no more sites.**
-It reports the contacts who are still waiting as `NOT SENT`, and the next run tries them as usual.
-If the same sites are always slow, move them to the end of the list, so that the others go first.
+A relay *stalls* on a site if it greets, and then doesn't answer in time before the message itself
+is sent. That can take five minutes a site. **After three stalls in a row, the run tries no more
+sites.** It reports the contacts who are still waiting as `NOT SENT`, and the next run tries them as
+usual. If the same sites are always slow, move them to the end of the list, so that the others go
+first.
 
 If the relay never answers a message, or the program is killed while it sends one, that notice is
 reported as `UNCONFIRMED`, with an id, and isn't sent again. The id begins its Message-ID. Look in
