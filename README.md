@@ -128,6 +128,7 @@ That no site has two records is checked at the start of each `send` and `settle`
 - That corrected lists, relay faults and `settle` together give the report, mail and exit code of a
   plain model.
 - That stalls at any command give the report of a plain model, and one copy each after the next run.
+  slow/stalled_relay.py waits out the real time limits, and is run by hand.
 - The SMTP conversation, also with real TLS. That includes which replies count as accepting a
   contact or a message, and the reason that's given for each refusal.
 - That the password isn't sent unencrypted, and isn't printed or saved even if the relay repeats it.
