@@ -1,21 +1,31 @@
 # Notes
 
 ## Open questions about the spec
-- **Is silence at EHLO, STARTTLS or the sign-in a stall?** It's taken to be one, since the relay has
-  greeted, and so is a STARTTLS handshake that times out. So such a relay is tried for three sites.
-  Calling it out of service would stop the run at the first, and save ten minutes.
+- **Should `send` without `--revise` go ahead while a revision or a withdrawal is unconfirmed?** It's
+  taken not to, if the contact may still hold times that the plan doesn't give. It exits with 2, and
+  asks for the message to be settled. Its report leaves out removed contacts, so going ahead could
+  look like success.
+- **Should the withdrawals for dropped sites go first?** They go last, as in the report. So three
+  listed sites in a row that always stall would hold them up. If they went first, three that always
+  stall would hold up the whole list.
 
 ## Rules that must always hold
 1. My clock is within its limit at every second up to the time that I'm given.
 2. I get all the time there is: one second more is over the limit, or past the horizon.
-3. A site that's already over its limit is refused in the plan and gets no mail. No other site is
-   refused.
-4. Every other site gets its notice, or the run says that it didn't. Nobody gets it twice, however
-   often the command is run.
-5. The time in my notice is the time in the plan, and the plan is saved before any notice is sent.
+3. A site that's already over its limit is refused in the plan, and gets no mail but the withdrawal
+   of a time that it was given. No other site is refused.
+4. Every other site gets its notice, or the run says that it didn't. Nobody is sent what they already
+   hold, however often runs are repeated, killed or refused partway.
+5. The time in my notice or revision is the time in the plan, and the plan is saved before any
+   message is sent.
 6. The relay's password is never printed, logged, saved or sent unencrypted.
 7. Every site that I typed on a line of its own is in the plan, or the list is rejected.
 8. A stall never causes a second copy, and every contact who went without a notice is reported.
+9. When `send` exits with 0 or 1, nobody holds times that the saved plan doesn't give their site, and
+   every listed contact of a planned site holds the plan's.
+
+A contact *holds* the last message that reached them about a site. *Times* are the outage start and
+the restoration time.
 
 ## Other rules
 - A forecast swing has no direction or timing, so the error assumes the worst: the whole swing, from
@@ -24,9 +34,10 @@
 - The error is judged at whole seconds, and one that's exactly at the limit is within it. What that
   can miss between two seconds is at most an eighth of the aging per second.
 - A message that the relay never answers is unconfirmed, and isn't sent again until a person says
-  that it was lost.
-- A refused site is listed in the plan, but gets no message. The spec's "exactly one message" is for
-  the sites that have a restoration time.
+  that it was lost. Until it's settled, its contacts get nothing more about that site. After a
+  message is refused or lost, they hold what they held before.
+- A refused site is listed in the plan, but gets no notice. The spec's "exactly one message" is for
+  each contact of a site that has a restoration time, for as long as its times stay the same.
 - With `--user`, a refusal is reported by its codes alone, such as `550 5.1.1`, since the relay's
   words could repeat the password.
 - Leap seconds aren't counted, and a start at 23:59:60 is read as the next second.
@@ -42,16 +53,32 @@
 - A time is only called capped if the error would still be within the limit a second later.
 - The plan doesn't depend on today's date, so an outage in the past is planned and mailed as usual.
 - Times are shown in UTC. One after the year 9999 is an error.
-- Once a site may have its notice, `send` refuses a list that drops or renames that site, or changes
-  its outage start or restoration time. A new folder starts afresh, and mails every site again.
+- With `--revise`, a listed contact of a planned site gets a first notice if they hold nothing, and a
+  revision if they hold other times or a withdrawal. Anyone else who holds times that the plan
+  doesn't give that site gets a withdrawal. Nobody else is mailed, even if the figures changed. So a
+  removed contact hears nothing until the site's times change.
+- A site's contacts share a message if they hold the same thing and are due the same thing. The To
+  line of a revision or a withdrawal has only those who get it.
+- A withdrawal goes to the address in lower case. If the site is refused or unlisted, that's the
+  reason given, even to a contact who was also removed.
+- An unlisted site is named as it was spelled when it was first mailed.
+- Sites are tried in the list's order, each with its withdrawals, and then the unlisted ones by name.
+- Without `--revise`, `send` refuses a list if anyone may hold times that it doesn't give their site,
+  or if a listed contact of a planned site holds a withdrawal. A new folder starts afresh: it mails
+  every site again, and withdraws nothing.
+- `plan --folder` takes a folder that `send` has never used as one in which nobody holds anything.
 - A contact whom the relay refuses doesn't hold up the site's other contacts, and is tried again by
   the next run, as is a contact who's added to the list.
 - If the relay can't be reached, doesn't greet, refuses the sign-in or leaves a message unanswered,
-  the run tries no more sites. Nothing is retried within a run.
+  the run sends no more messages. Nothing is retried within a run.
+- Silence at EHLO, STARTTLS or the sign-in is a stall, and so is a STARTTLS handshake that times out.
+- A site that stalls is given up for the run, and counts once, even if another of its messages had
+  gone through.
 - A site that's tried and doesn't stall starts the count of stalls again, whether the relay accepts
   it, refuses it or hangs up. A site that needs no message neither counts nor restarts it.
 - "Sent" means that the relay accepted the message. Bounces go to the `--from` address.
 - The domain of `--from` has to be a valid host name, since the relay is greeted with it.
-- The report only covers the contacts who are listed now. An unconfirmed message to one who has been
-  removed isn't shown, but still holds the site's times until it's settled.
-- A second run on the same folder waits for the first. A damaged record stops the run.
+- Without `--revise`, the report only covers the contacts who are listed now. An unconfirmed message
+  to one who has been removed isn't shown, but still holds the site's times until it's settled.
+- A second run on the same folder waits for the first, and `plan --folder` waits for a `send`. A
+  damaged record stops the run.
