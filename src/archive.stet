@@ -1,28 +1,77 @@
-// Keeps the plan, and a record of who has been mailed, so that a later run doesn't mail them again.
+// Keeps the plan, and a record of what each contact was mailed, so that no run mails it again.
 import codec
 import io
 import json { Json }
 import sha256
 import smtp { Address }
 import time { UnixSeconds }
+import ./plan { Times }
 import ./sites { contact_key }
 
-// A contact is :unconfirmed from just before a message leaves until the relay has answered.
-pub type Status = sent | unconfirmed(message_id: Text)
+// What a message says of a site.
+pub type Told = times(Times) | withdrawal
+
+// A contact is :unconfirmed from just before a message leaves until the relay has answered. `held`
+// is what they still have if it never reaches them.
+pub type Status = sent(Told) | unconfirmed(message_id: Text, told: Told, held: Told?)
 
 pub fn Status.awaits(self, message_id: Str) -> Bool {
-  self is :unconfirmed(id) and id == message_id
+  self is :unconfirmed(id, _, _) and id == message_id
 }
 
-// What a site was told. `contacts` has everyone who may have the notice, by `sites.contact_key`.
-pub data Record {
+pub spec fn Status.may_hold(self, times: Times) -> Bool {
+  match self {
+    :sent(told) => told == :times(times)
+    :unconfirmed(_, told, held) => told == :times(times) or held == some(:times(times))
+  }
+}
+
+// Returns times that the contact may hold, and that aren't the ones given.
+pub fn Status.other_times(self, given: Times?) -> Times? {
+  claim match result {
+    some(times) => @may_hold(times) and given != times
+    none => every times: Times { not @may_hold(times) or given == times }
+  }
+
+  match self {
+    :sent(:times(times)) | :unconfirmed(_, :times(times), _) if given != times => times
+    :unconfirmed(_, _, some(:times(times))) if given != times => times
+    else => none
+  }
+}
+
+// `contacts` has everyone who may have had a message about the site, by `sites.contact_key`.
+pub data Record { site: Text, contacts: Map<Text, Status> }
+
+pub Record is Json {
+  is_saved = true
+  version = 2
+
+  fn upgrade(take old: RecordV1) -> Record {
+    told = Told.times(Times { outage_start: old.outage_start, restore_by: old.restore_by })
+    var contacts = Map<Text, Status>()
+    for key, status in old.contacts {
+      contacts[key] = match status {
+        :sent => :sent(told)
+        :unconfirmed(message_id) => :unconfirmed(message_id, told, none)
+      }
+    }
+
+    Record { site: old.site, contacts }
+  }
+}
+
+// Before times could be revised, all of a site's contacts had the same ones.
+data RecordV1 {
   site: Text,
   outage_start: UnixSeconds,
   restore_by: UnixSeconds,
-  contacts: Map<Text, Status>,
+  contacts: Map<Text, StatusV1>,
 }
 
-pub Record is Json { is_saved = true }
+type StatusV1 = sent | unconfirmed(message_id: Text)
+
+pub RecordV1 is Json
 
 // Returns a copy in which these contacts have this status.
 pub fn Record.with_status(self, to: [Address], status: Status) -> Record {
@@ -56,25 +105,28 @@ pub fn Record.with_status(self, to: [Address], status: Status) -> Record {
 // Whether this is `earlier` with one message settled, and nothing else changed.
 pub spec fn Record.is_settled(self, earlier: Record, message_id: Str, arrived: Bool) -> Bool {
   identical(self, Record { ..earlier, contacts: @contacts }) and every key: Text {
-    if earlier.contacts.get(key) is some(:unconfirmed(id)) and id == message_id {
-      if arrived { @contacts.get(key) == :sent } else { not @contacts.has(key) }
+    if earlier.contacts.get(key) is some(:unconfirmed(id, told, held)) and id == message_id {
+      match if arrived { some(told) } else { held } {
+        some(kept) => @contacts.get(key) == :sent(kept)
+        none => not @contacts.has(key)
+      }
     } else {
       @contacts.get(key) == earlier.contacts.get(key)
     }
   }
 }
 
-// Ends the doubt about a message. If it didn't arrive, its contacts are free to be mailed again.
+// Ends the doubt about a message. If it didn't arrive, its contacts hold what they did before.
 pub fn Record.settle(edit self, message_id: Str, arrived: Bool) {
   claim @is_settled(old self, message_id, arrived)
 
-  if arrived {
-    for _, edit status in @contacts {
-      if status.awaits(message_id) { status = :sent }
+  for _, edit status in @contacts {
+    if status is :unconfirmed(id, told, held) and id == message_id {
+      if arrived { status = :sent(told) } else if held is some(kept) { status = :sent(kept) }
     }
-  } else {
-    @contacts.retain((_, status) => not status.awaits(message_id))
   }
+
+  @contacts.retain((_, status) => not status.awaits(message_id))
 }
 
 pub port Archive {

@@ -1,10 +1,9 @@
 // Saves a plan, and mails its notices to the contacts who haven't had them yet.
 import smtp { Address }
-import time { UnixSeconds }
 import uuid
 import ./archive { Archive, Record }
 import ./notice
-import ./plan { Plan, Restoration }
+import ./plan { Plan, Restoration, Times, times_of }
 import ./relay { Relay }
 import ./sites { Site, contact_key, name_key }
 
@@ -13,8 +12,8 @@ pub data Delivery { site: Text, contact: Address, outcome: Outcome }
 
 pub data ArchiveFailed { why: Text }
 
-// The plan no longer shows the times in this record.
-pub data PlanChanged { record: Record }
+// The plan no longer shows some times in this record. `given` has the ones that it gives the site.
+pub data PlanChanged { record: Record, given: Times? }
 
 const no_answer = "no answer came in time"
 
@@ -179,7 +178,7 @@ fn Mailer.transmit(
     } else {
       every contact in to {
         saved.contacts.get(contact_key(contact)) is some(status)
-          and (status is :sent) == Relay.transmit returned :accepted
+          and (status is :sent(_)) == Relay.transmit returned :accepted
       }
     }
   }
@@ -200,19 +199,24 @@ fn Mailer.transmit(
     match result {
       :sent => Relay.transmit returned :accepted
         and last Archive.save_record(saved) returned :saved
-        and every contact in to { saved.contacts.get(contact_key(contact)) == :sent }
+        and every contact in to {
+          saved.contacts.get(contact_key(contact)) == :sent(:times(times_of(site, restoration)))
+        }
       :not_sent(_) => Relay.transmit returned :refused(_)
         and last Archive.save_record(saved) returned :saved
         and saved.contacts == earlier.contacts
-      :unconfirmed(id) => last Archive.save_record(saved) returned :saved
-        and every contact in to { saved.contacts.get(contact_key(contact)) == :unconfirmed(id) }
+      :unconfirmed(id) => last Archive.save_record(saved) returned :saved and every contact in to {
+        saved.contacts.get(contact_key(contact))
+          == :unconfirmed(id, :times(times_of(site, restoration)), none)
+      }
       :sent_earlier => false
     }
   }
 
   id = "{uuid.v4(Random.bytes(16))}"
   message = notice.write(site, restoration, @sender, Clock.now(), id)
-  save_record(earlier.with_status(to, :unconfirmed(id)))
+  told = archive.Told.times(times_of(site, restoration))
+  save_record(earlier.with_status(to, :unconfirmed(id, told, none)))
 
   outcome: Outcome = match Relay.transmit(message) {
     :accepted => :sent
@@ -223,7 +227,12 @@ fn Mailer.transmit(
     }
   }
 
-  if outcome is :sent { save_record(earlier.with_status(to, :sent)) } else { save_record(earlier) }
+  if outcome is :sent {
+    save_record(earlier.with_status(to, :sent(told)))
+  } else {
+    save_record(earlier)
+  }
+
   outcome
 }
 
@@ -245,8 +254,8 @@ spec fn was_never_taken(delivery: Delivery) -> Bool {
 // Whether the record says what this delivery does.
 spec fn is_on_record(delivery: Delivery, record: Record) -> Bool {
   match record.contacts.get(contact_key(delivery.contact)) {
-    some(:sent) => delivery.outcome is :sent_earlier
-    some(:unconfirmed(id)) => delivery.outcome == :unconfirmed(id)
+    some(:sent(_)) => delivery.outcome is :sent_earlier
+    some(:unconfirmed(id, _, _)) => delivery.outcome == :unconfirmed(id)
     none => false
   }
 }
@@ -330,8 +339,8 @@ fn Mailer.notify(
   site.contacts.map(contact => {
     key = contact_key(contact)
     outcome: Outcome = match (earlier.contacts.get(key), answer.refusals.get(key)) {
-      (some(:sent), _) => :sent_earlier
-      (some(:unconfirmed(id)), _) => :unconfirmed(id)
+      (some(:sent(_)), _) => :sent_earlier
+      (some(:unconfirmed(id, _, _)), _) => :unconfirmed(id)
       (none, some(why)) => :not_sent(why)
       (none, none) => transmitted else panic("a contact who isn't refused is accepted")
     }
@@ -342,9 +351,9 @@ fn Mailer.notify(
 
 // Whether the record is this site's, and has the times that the site is given.
 spec fn agrees(record: Record, site: Site, restoration: Restoration) -> Bool {
-  name_key(record.site) == name_key(site.name)
-    and record.outage_start == site.outage_start
-    and record.restore_by == restoration.at
+  name_key(record.site) == name_key(site.name) and every _, status in record.contacts {
+    status.other_times(times_of(site, restoration)) is none
+  }
 }
 
 // Whether the plan gives the record's site the times that it was told.
@@ -363,11 +372,11 @@ fn check_times_are_kept(planned: Plan, records: Map<Text, Record>) {
       and any _, record in records { identical(record, changed.record) }
   }
 
-  var times = Map<Text, (UnixSeconds, UnixSeconds)>()
+  var times = Map<Text, Times>()
   for index, entry in planned.entries {
     invariant every done in planned.entries[..index] {
       if done.restoration is some(restoration) {
-        times.get(name_key(done.site.name)) == (done.site.outage_start, restoration.at)
+        times.get(name_key(done.site.name)) == times_of(done.site, restoration)
       }
     }
 
@@ -375,16 +384,19 @@ fn check_times_are_kept(planned: Plan, records: Map<Text, Record>) {
       any done in planned.entries[..index] {
         name_key(done.site.name) == key
           and done.restoration is some(restoration)
-          and time == (done.site.outage_start, restoration.at)
+          and time == times_of(done.site, restoration)
       }
     }
 
     restoration = entry.restoration else continue
-    times[name_key(entry.site.name)] = (entry.site.outage_start, restoration.at)
+    times[name_key(entry.site.name)] = times_of(entry.site, restoration)
   }
 
   for key, record in records {
-    if times.get(key) != (record.outage_start, record.restore_by) { fail PlanChanged { record } }
+    given = times.get(key)
+    if record.contacts.any((_, status) => status.other_times(given) is not none) {
+      fail PlanChanged { record, given }
+    }
   }
 }
 
@@ -420,7 +432,7 @@ pub fn send_notices(planned: Plan, sender: Address) -> List<Delivery> {
       and every record in records { record.contacts.is_empty() or is_shown(record, planned) }
   }
 
-  claim if fails PlanChanged { record } {
+  claim if fails PlanChanged { record, .. } {
     was_loaded(record) and not record.contacts.is_empty() and not is_shown(record, planned)
   }
 
@@ -561,12 +573,7 @@ pub fn send_notices(planned: Plan, sender: Address) -> List<Delivery> {
 
     restoration = entry.restoration else continue
     site = entry.site
-    earlier = records.get(name_key(site.name)) else Record {
-      site: site.name,
-      outage_start: site.outage_start,
-      restore_by: restoration.at,
-      contacts: Map(),
-    }
+    earlier = records.get(name_key(site.name)) else Record { site: site.name, contacts: Map() }
 
     prove site.contacts.all_distinct(contact => contact_key(contact))
     prove agrees(earlier, site, restoration)

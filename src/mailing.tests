@@ -137,7 +137,7 @@ test "a plan that contradicts a notice is neither saved nor sent" {
     alder.replace("08:00:00Z,400", "08:10:00Z,700"),  // Only the start has moved.
     birch,                                            // The site is gone.
   )
-  expect send([changed, cedar]) fails PlanChanged { record } and record.site == "Alder"
+  expect send([changed, cedar]) fails PlanChanged { record, .. } and record.site == "Alder"
   expect Archive.save_plan.calls.size == 1 and Relay.transmit.calls.size == 1
 }
 

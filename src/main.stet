@@ -8,7 +8,7 @@ import tls
 import ./archive { Archive, Folder }
 import ./mailing { Delivery }
 import ./password { Login }
-import ./plan { Plan, utc }
+import ./plan { Plan, Times, utc }
 import ./relay { Encryption, Relay, SmtpRelay }
 import ./report
 import ./sites
@@ -144,26 +144,31 @@ fn mail(planned: Plan, options: SendOptions) -> List<Delivery> {
       fail match e {
         mailing.ArchiveFailed(failed) =>
           unfinished("stopped, perhaps with notices left to send: {failed.why}")
-        mailing.PlanChanged(changed) => invalid(describe_change(changed.record))
+        mailing.PlanChanged(changed) => invalid(describe_change(changed))
       }
     }
   }
 }
 
-fn describe_change(record: archive.Record) -> Text {
-  outage = "an outage from {utc(record.outage_start)} to {utc(record.restore_by)}, "
+fn describe_outage(times: Times) -> Text {
+  "an outage from {utc(times.outage_start)} to {utc(times.restore_by)}, "
     + "which this plan doesn't show"
+}
 
-  if record.contacts.any((_, status) => status is :sent) {
-    return "{record.site} was mailed {outage}. To mail a new plan to every site, use a new --folder"
+fn describe_change(changed: mailing.PlanChanged) -> Text {
+  site = changed.record.site
+  var doubted: Times? = none, ids = List<Text>()
+  for _, status in changed.record.contacts {
+    times = status.other_times(changed.given) else continue
+    :unconfirmed(id, _, _) = status
+      else return "{site} was mailed {describe_outage(times)}. To mail a new plan to every site, use a new --folder"
+
+    doubted = times
+    ids.push_unique(id)
   }
 
-  var ids = List<Text>()
-  for _, status in record.contacts {
-    if status is :unconfirmed(id) { ids.push_unique(id) }
-  }
-
-  "{record.site} may have been mailed {outage}. First settle {ids.join(" and ")}"
+  times = doubted else panic("some times aren't shown")
+  "{site} may have been mailed {describe_outage(times)}. First settle {ids.join(" and ")}"
 }
 
 fn send_plan(file: cli.File, options: SendOptions) -> Exit {

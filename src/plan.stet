@@ -6,6 +6,13 @@ import ./sites { Site, has_no_repeats }
 // `is_capped` means that the horizon ends the outage, and not the error.
 pub data Restoration { at: UnixSeconds, seconds: Int, is_capped: Bool }
 
+// When an outage starts, and when it has to end.
+pub data Times { outage_start: UnixSeconds, restore_by: UnixSeconds }
+
+pub fn times_of(site: Site, restoration: Restoration) -> Times {
+  Times { outage_start: site.outage_start, restore_by: restoration.at }
+}
+
 // `restoration` is none if the site is refused.
 pub data Entry { site: Site, restoration: Restoration? }
 
