@@ -136,7 +136,7 @@ pub port Archive {
 }
 
 // The plan is plan.txt, and each site has a file in sent/. Other runs wait while a Folder is open.
-pub type Folder { path: Path, _lock: io.Lock }
+pub type Folder { path: Path, _lock: io.Lock, is_unused: Bool = false }
 
 pub fn Folder.open(path: Path) -> Folder {
   lock = io.lock("{path}/")
@@ -149,6 +149,12 @@ pub fn Folder.open(path: Path) -> Folder {
 pub fn Folder.create(path: Path) -> Folder {
   io.make_folders("{path}/sent")
   Folder.open(path)
+}
+
+// This changes nothing, so it's only for loading the records.
+pub fn Folder.open_to_read(path: Path) -> Folder {
+  lock = io.lock("{path}/", shared: true)
+  Folder { path, _lock: lock, is_unused: not io.exists("{path}/sent") }
 }
 
 pub fn plan_file(folder: Path) -> Path { "{folder}/plan.txt" }
@@ -165,11 +171,16 @@ fn Folder.read_record(self, name: Str) -> Record {
   contents = io.read("{@path}/sent/{name}")
   record = json.decode_saved<Record>(contents) catch e { fail Damaged { file: name, why: "{e}" } }
   if name != file_name(record) { fail Damaged { file: name, why: "it has the wrong name" } }
+  if record.contacts.any((key, _) => sites.contact_with_key(key) is none) {
+    fail Damaged { file: name, why: "a contact isn't an address in lower case" }
+  }
+
   record
 }
 
 fn Folder.read_records(self) -> List<Record> {
   var records = List<Record>()
+  if @is_unused { return records }
   for name in io.list_names("{@path}/sent") {
     // An interrupted save leaves a hidden file behind.
     if not name.starts_with(".") { records.push(@read_record(name)) }

@@ -88,3 +88,12 @@ test "a contact holds a message that arrived, and otherwise what they held befor
   kept = if arrived { some(told) } else { held }
   expect record.contacts.get("ann@alder.test") == kept.map(message => Status.sent(message))
 }
+
+test "a record is damaged if one of its contacts can't be mailed, or can't be looked up" {
+  var record = record_for("Alder", :sent(minute))
+  record.contacts[each("al", "Al@alder.test")] = :sent(minute)
+  with Archive = Folder.create("outage") {
+    expect Archive.save_record(record) == :saved
+    expect Archive.load_records() is :failed(why) and why.contains("is damaged")
+  }
+}

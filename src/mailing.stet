@@ -6,9 +6,7 @@ import ./notice
 import ./plan { Plan, Restoration, Times, times_of }
 import ./relay { Relay }
 import ./sites { Site, contact_key, name_key }
-
-pub type Outcome = sent | sent_earlier | not_sent(why: Text) | unconfirmed(message_id: Text)
-pub data Delivery { site: Text, contact: Address, outcome: Outcome }
+import ./standing { Delivery, Outcome, standings }
 
 pub data ArchiveFailed { why: Text }
 
@@ -209,7 +207,7 @@ fn Mailer.transmit(
         saved.contacts.get(contact_key(contact))
           == :unconfirmed(id, :times(times_of(site, restoration)), none)
       }
-      :sent_earlier => false
+      :due | :sent_earlier => false
     }
   }
 
@@ -345,7 +343,7 @@ fn Mailer.notify(
       (none, none) => transmitted else panic("a contact who isn't refused is accepted")
     }
 
-    Delivery { site: site.name, contact, outcome }
+    Delivery { site: site.name, contact, is_listed: true, message: none, outcome }
   })
 }
 
@@ -573,7 +571,7 @@ pub fn send_notices(planned: Plan, sender: Address) -> List<Delivery> {
 
     restoration = entry.restoration else continue
     site = entry.site
-    earlier = records.get(name_key(site.name)) else Record { site: site.name, contacts: Map() }
+    earlier = record_of(site.name, records)
 
     prove site.contacts.all_distinct(contact => contact_key(contact))
     prove agrees(earlier, site, restoration)
@@ -582,6 +580,21 @@ pub fn send_notices(planned: Plan, sender: Address) -> List<Delivery> {
     prove every delivery in deliveries { delivery.site != site.name }
     prove every Mailer.transmit(_, mailed, _, _, _) returned _ { mailed.name != site.name }
     deliveries.append(mailer.notify(site, restoration, earlier))
+  }
+
+  deliveries
+}
+
+fn record_of(name: Str, records: Map<Text, Record>) -> Record {
+  records.get(name_key(name)) else Record { site: name, contacts: Map() }
+}
+
+// Returns the messages that are due, with the rest of the report, and sends nothing.
+pub fn preview(planned: Plan) -> List<Delivery> {
+  records = load_records()
+  var deliveries = List<Delivery>()
+  for _, site in standings(planned, records) {
+    deliveries.append(site.deliveries(record_of(site.name(), records)))
   }
 
   deliveries

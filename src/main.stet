@@ -6,12 +6,13 @@ import smtp
 import system
 import tls
 import ./archive { Archive, Folder }
-import ./mailing { Delivery }
+import ./mailing
 import ./password { Login }
 import ./plan { Plan, Times, utc }
 import ./relay { Encryption, Relay, SmtpRelay }
 import ./report
 import ./sites
+import ./standing { Delivery }
 
 // The claims of send_notices cover all the mail, because nothing else can send any.
 claim never uses Relay except [mailing.send_notices]
@@ -36,7 +37,8 @@ type Horizon = Duration
     "must be a whole number of seconds, and at least 1s"
 
 data PlanOptions {
-  horizon: Horizon,  // the longest outage to allow, such as 90m or 3d
+  horizon: Horizon,   // the longest outage to allow, such as 90m or 3d
+  folder: cli.File?,  // also show who is due a message, by the record in this folder
 }
 
 data SendOptions {
@@ -57,6 +59,7 @@ data SettleOptions {
 }
 
 Command is cli.Cli
+PlanOptions is cli.Cli { folder as "--folder DIR" }
 SettleOptions is cli.Cli { fate as "--as", folder as "--folder DIR" }
 
 SendOptions is cli.Cli {
@@ -101,9 +104,26 @@ fn exit_for(planned: Plan) -> Exit {
   if planned.refused_count() > 0 { :refused } else { :done }
 }
 
+fn folder_problem(e: io.Error) -> Stop {
+  if e.reason is :missing | :not_folder { invalid("{e}") } else { unfinished("{e}") }
+}
+
+fn preview(planned: Plan, path: Path) -> List<Delivery> {
+  folder = Folder.open_to_read(path) catch e { fail folder_problem(e) }
+  with Archive = folder {
+    mailing.preview(planned) catch e { fail unfinished(e.why) }
+  }
+}
+
 fn show_plan(file: cli.File, options: PlanOptions) -> Exit {
   planned = read_plan(file, options.horizon)
-  print(planned.text())
+  if options.folder is some(folder) {
+    deliveries = preview(planned, folder.path())
+    print("{planned.text()}\n{report.listing(deliveries, shows_messages: true)}")
+  } else {
+    print(planned.text())
+  }
+
   exit_for(planned)
 }
 
@@ -192,10 +212,7 @@ fn send_plan(file: cli.File, options: SendOptions) -> Exit {
 }
 
 fn settle_message(id: Str, options: SettleOptions) -> Exit {
-  folder = Folder.open(options.folder.path()) catch e {
-    fail if e.reason is :missing | :not_folder { invalid("{e}") } else { unfinished("{e}") }
-  }
-
+  folder = Folder.open(options.folder.path()) catch e { fail folder_problem(e) }
   settled = with Archive = folder {
     mailing.settle(id, arrived: options.fate is :arrived) catch e { fail unfinished(e.why) }
   }
@@ -254,7 +271,13 @@ fn main() -> u8 {
         and last cli.read<Command> returned :plan(_, options)
         and planned.horizon == options.horizon.seconds()
         and last io.write_stdout(printed) returned _
-        and printed == planned.text()
+        and if options.folder is none {
+          printed == planned.text()
+        } else {
+          last mailing.preview(previewed) returned deliveries
+            and previewed == planned
+            and printed == "{planned.text()}\n{report.listing(deliveries, true)}"
+        }
     }
 
   // After 2, nothing was sent.

@@ -1,12 +1,14 @@
 // Tells the user what became of the notices.
 import unicode
-import ./mailing { Delivery, Outcome }
+import ./sites { contact_key, name_key }
+import ./standing { Delivery, Message, Outcome }
 
 fn describe(outcome: Outcome) -> Text {
   claim result.starts_with("sent") == (outcome is :sent | :sent_earlier)
   claim result.starts_with("NOT SENT") == (outcome is :not_sent(_))
 
   match outcome {
+    :due => "due"
     :sent => "sent"
     :sent_earlier => "sent earlier"
     :not_sent(why) => "NOT SENT: {why}"
@@ -18,25 +20,61 @@ pub fn is_complete(deliveries: [Delivery]) -> Bool {
   deliveries.all(delivery => delivery.outcome is :sent | :sent_earlier)
 }
 
-pub fn text(deliveries: [Delivery]) -> Text {
+table kind_of(message: Message?) -> Str {
+  some(:first(_))       => "first"
+  some(:revision(_, _)) => "revision"
+  some(:withdrawal(_))  => "withdrawal"
+  none                  => "-"
+}
+
+fn row(delivery: Delivery, shows_messages: Bool) -> List<Text> {
+  contact = delivery.contact
+  address = if delivery.is_listed { Text(contact.as_str()) } else { contact_key(contact) }
+  if shows_messages {
+    [delivery.site, address, kind_of(delivery.message), describe(delivery.outcome)]
+  } else {
+    [delivery.site, address, describe(delivery.outcome)]
+  }
+}
+
+// The listed contacts keep their order, and everyone else comes after them.
+fn in_order(deliveries: [Delivery]) -> List<Delivery> {
+  others = deliveries.filter(delivery => not delivery.is_listed)
+  deliveries.filter(delivery => delivery.is_listed)
+    + others.sorted_by(delivery => (name_key(delivery.site), contact_key(delivery.contact)))
+}
+
+// The report without its advice.
+pub fn listing(deliveries: [Delivery], shows_messages: Bool) -> Text {
   // Each delivery has a row.
   claim deliveries.is_empty() or any unicode.format_table(rows, _) returned laid_out {
-    result.starts_with(laid_out)
+    result == laid_out
       and rows.size == deliveries.size + 1
-      and every index, delivery in deliveries {
-        rows[index + 1] == [delivery.site, delivery.contact.as_str(), describe(delivery.outcome)]
+      and every index, delivery in in_order(deliveries) {
+        rows[index + 1] == row(delivery, shows_messages)
       }
   }
 
   if deliveries.is_empty() { return "There are no notices to send.\n" }
 
-  var rows: List<List<Text>> = [["Site", "Contact", "Notice"]]
-  for delivery in deliveries {
-    rows.push([delivery.site, delivery.contact.as_str(), describe(delivery.outcome)])
+  var rows: List<List<Text>> = if shows_messages {
+    [["Site", "Contact", "Message", "Notice"]]
+  } else {
+    [["Site", "Contact", "Notice"]]
   }
 
+  for delivery in in_order(deliveries) { rows.push(row(delivery, shows_messages)) }
+
   // This also makes the relay's own words safe to print.
-  var report = unicode.format_table(rows, [])
+  unicode.format_table(rows, [])
+}
+
+pub fn text(deliveries: [Delivery]) -> Text {
+  claim last listing(given, false) returned listed
+    and given == deliveries
+    and result.starts_with(listed)
+
+  var report = listing(deliveries, shows_messages: false)
   if deliveries.any(delivery => delivery.outcome is :not_sent(_)) {
     report.add("\nRun this command again to send what wasn't sent. Nobody gets a second copy.\n")
   }

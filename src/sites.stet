@@ -14,6 +14,15 @@ pub fn name_key(name: Str) -> Text { unicode.name_key(name) }
 // Two addresses with the same key are the same contact.
 pub fn contact_key(contact: Address) -> Text { contact.as_str().lower_ascii() }
 
+// Returns an address that has this key, to reach someone who's no longer listed.
+pub fn contact_with_key(key: Str) -> Address? {
+  claim if result is some(contact) { contact_key(contact) == key }
+
+  // This tag is the one part of an address that can't be in lower case.
+  contact = try Address.parse(key.replace("@[ipv6:", "@[IPv6:"))
+  if contact_key(contact) == key { contact } else { none }
+}
+
 // No site is listed twice, and nor is any contact of one site. Either would mean a second copy.
 pub spec fn has_no_repeats(sites: [Site]) -> Bool {
   sites.all_distinct(site => name_key(site.name))

@@ -200,3 +200,9 @@ test "the contacts' heading may have spaces around it" {
   list = site_list(["Oak,\"a@oak.test\nb@oak.test\",2027-03-02T08:00:00Z,0,0,0,0,0,1"])
   expect read(list.replace("contacts", " contacts "))[0].contacts.size == 2
 }
+
+test "any address can be reached by its key" (local_part: Text) {
+  domain: Str = each("Alder.Test", "[192.0.2.1]", "[IPv6:2001:DB8::1]")
+  contact = Address.parse("{each("Ann", local_part)}@{domain}") else return
+  expect contact_with_key(contact_key(contact)) is not none
+}

@@ -1,0 +1,89 @@
+// Decides which message each contact is due, from the plan and from what they already hold.
+import smtp { Address }
+import ./archive { Record, Status, Told }
+import ./plan { Entry, Plan, Restoration, Times, times_of }
+import ./sites { Site, contact_key, name_key }
+
+// What a plan says of a site that's listed in it, or that was mailed before.
+pub type Standing = planned(Site, Restoration) | refused(name: Text) | unlisted(name: Text)
+
+pub fn Standing.name(self) -> Str {
+  match self {
+    :planned(site, _) => site.name
+    :refused(name) | :unlisted(name) => name
+  }
+}
+
+pub fn Standing.times(self) -> Times? {
+  if self is :planned(site, restoration) { times_of(site, restoration) } else { none }
+}
+
+// The contacts who should hold the site's times.
+pub fn Standing.contacts(self) -> [Address] {
+  if self is :planned(site, _) { site.contacts } else { [] }
+}
+
+fn standing_of(entry: Entry) -> Standing {
+  restoration = entry.restoration else return :refused(entry.site.name)
+  :planned(entry.site, restoration)
+}
+
+// Returns the listed sites in order, and then the others that have a record, all by `name_key`.
+pub fn standings(planned: Plan, records: Map<Text, Record>) -> Map<Text, Standing> {
+  var by_site = Map.of(planned.entries, entry => (name_key(entry.site.name), standing_of(entry)))
+  for key in records.keys().sorted() {
+    if not by_site.has(key) { by_site[key] = :unlisted(records[key].site) }
+  }
+
+  by_site
+}
+
+pub type Message = first(Times) | revision(Times, replaces: Told) | withdrawal(Times)
+
+// `given` is what the plan gives the site. `is_listed` is only true for a planned site's contact.
+fn message_due(status: Status?, given: Times?, is_listed: Bool) -> Message? {
+  match (status, if is_listed { given } else { none }) {
+    (none, some(times)) => :first(times)
+    (some(:sent(held)), some(times)) if held != :times(times) => :revision(times, held)
+    (some(:sent(:times(held))), none) if given != held => :withdrawal(held)
+    else => none
+  }
+}
+
+pub type Outcome = due | sent | sent_earlier | not_sent(why: Text) | unconfirmed(message_id: Text)
+
+// A row of the report. `message` is the one that the contact was due when the run began.
+pub data Delivery {
+  site: Text,
+  contact: Address,
+  is_listed: Bool,
+  message: Message?,
+  outcome: Outcome,
+}
+
+fn Standing.delivery(self, contact: Address, is_listed: Bool, record: Record) -> Delivery {
+  status = record.contacts.get(contact_key(contact))
+  message = message_due(status, @times(), is_listed)
+  outcome: Outcome = match (message, status) {
+    (some(_), _) => :due
+    (none, some(:unconfirmed(id, _, _))) => :unconfirmed(id)
+    (none, _) => :sent_earlier
+  }
+
+  Delivery { site: @name(), contact, is_listed, message, outcome }
+}
+
+// Returns how things stand before anything is sent: first for the site's listed contacts, and then
+// for anyone else who's due a withdrawal or is unconfirmed.
+pub fn Standing.deliveries(self, record: Record) -> List<Delivery> {
+  var deliveries = @contacts().map(contact => @delivery(contact, true, record))
+  listed = Set.of(@contacts().map(contact => contact_key(contact)))
+  for key, _ in record.contacts {
+    if listed.has(key) { continue }
+    contact = sites.contact_with_key(key) else panic("a record that's read has only addresses")
+    delivery = @delivery(contact, false, record)
+    if delivery.outcome is not :sent_earlier { deliveries.push(delivery) }
+  }
+
+  deliveries
+}
