@@ -190,7 +190,9 @@ fn Mailer.transmit(
   }
 
   claim before Relay.transmit(message) {
-    last notice.write(site, restoration) returned written and written == message
+    last notice.write(written_for) returned written
+      and written_for == :planned(site, restoration)
+      and written == message
   }
 
   claim if succeeds {
@@ -212,7 +214,14 @@ fn Mailer.transmit(
   }
 
   id = "{uuid.v4(Random.bytes(16))}"
-  message = notice.write(site, restoration, @sender, Clock.now(), id)
+  message = notice.write(
+    :planned(site, restoration),
+    :first(times_of(site, restoration)),
+    to,
+    @sender,
+    Clock.now(),
+    id,
+  )
   told = archive.Told.times(times_of(site, restoration))
   save_record(earlier.with_status(to, :unconfirmed(id, told, none)))
 
@@ -275,9 +284,8 @@ fn Mailer.notify(
 
   // The message is this site's, and follows an envelope whose contacts have been put on record.
   claim before Relay.transmit(message) {
-    last notice.write(written_for, given, _, _, _) returned written
-      and written_for == site
-      and given == restoration
+    last notice.write(written_for) returned written
+      and written_for == :planned(site, restoration)
       and written == message
       and last Relay.offer(to) returned :ready(rejections)
       and last Archive.save_record(saved) returned :saved
@@ -419,8 +427,9 @@ pub fn send_notices(planned: Plan, sender: Address) -> List<Delivery> {
   claim if succeeds { Archive.save_plan returned :saved }
 
   // A notice is only written for a site that isn't refused, and with the time in the plan.
-  claim before notice.write(site, restoration, _, _, _) {
-    any entry in planned.entries { entry.site == site and entry.restoration == restoration }
+  claim before notice.write(standing) {
+    standing is :planned(site, restoration)
+      and any entry in planned.entries { entry.site == site and entry.restoration == restoration }
   }
 
   // A plan is only saved if it shows every time that may have been mailed, and only a plan that
@@ -442,7 +451,8 @@ pub fn send_notices(planned: Plan, sender: Address) -> List<Delivery> {
   // Nobody gets a notice twice. A message goes only to its own site's contacts, and to none who is
   // in a record of that site.
   claim before Relay.transmit(message) {
-    last notice.write(site, _, _, _, _) returned written
+    last notice.write(written_for) returned written
+      and written_for is :planned(site, _)
       and written == message
       and last Relay.offer(to) returned :ready(_)
       and last Archive.load_records returned :loaded(records)
@@ -456,8 +466,8 @@ pub fn send_notices(planned: Plan, sender: Address) -> List<Delivery> {
   }
 
   // In one run, a site's notice is written at most once, and what's written is sent just once.
-  claim before notice.write(site, _, _, _, _) {
-    every notice.write(other, _, _, _, _) returned _ { name_key(other.name) != name_key(site.name) }
+  claim before notice.write(site) {
+    every notice.write(other) returned _ { name_key(other.name()) != name_key(site.name()) }
   }
 
   claim before Relay.transmit(_) { notice.write.calls.size == Relay.transmit.calls.size + 1 }
@@ -465,7 +475,8 @@ pub fn send_notices(planned: Plan, sender: Address) -> List<Delivery> {
   // Everyone whom a message may reach is first put in its site's record, and whoever was in that
   // record stays there.
   claim before Relay.transmit(_) {
-    last notice.write(site, restoration, _, _, _) returned _
+    last notice.write(written_for) returned _
+      and written_for is :planned(site, restoration)
       and last Relay.offer(to) returned :ready(rejections)
       and last Archive.save_record(saved) returned :saved
       and agrees(saved, site, restoration)
@@ -532,8 +543,8 @@ pub fn send_notices(planned: Plan, sender: Address) -> List<Delivery> {
   var mailer = Mailer { sender }, deliveries = List<Delivery>()
   for index, entry in planned.entries {
     invariant notice.write.calls.size == Relay.transmit.calls.size
-    invariant every notice.write(written, _, _, _, _) returned _ {
-      any done in planned.entries[..index] { done.site.name == written.name }
+    invariant every notice.write(written) returned _ {
+      any done in planned.entries[..index] { done.site.name == written.name() }
     }
 
     invariant every done in planned.entries[..index] {
