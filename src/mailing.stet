@@ -1,16 +1,16 @@
-// Saves a plan, and mails its notices to the contacts who haven't had them yet.
+// Saves a plan, and mails each contact the message that they're due.
 import smtp { Address }
 import uuid
-import ./archive { Archive, Record }
+import ./archive { Archive, Record, Status }
 import ./notice
-import ./plan { Plan, Restoration, Times, times_of }
+import ./plan { Plan, Times }
 import ./relay { Relay }
-import ./sites { Site, contact_key, name_key }
-import ./standing { Delivery, Outcome, standings }
+import ./sites { contact_key, name_key }
+import ./standing { Delivery, Message, Outcome, Standing, standings }
 
 pub data ArchiveFailed { why: Text }
 
-// The plan no longer shows some times in this record. `given` has the ones that it gives the site.
+// The plan doesn't agree with this record. `given` has the times that it gives the site.
 pub data PlanChanged { record: Record, given: Times? }
 
 const no_answer = "no answer came in time"
@@ -64,17 +64,23 @@ fn save_record(record: Record) {
   }
 }
 
-// What the relay said to one site's envelope. `refusals` has the reasons, by `contact_key`.
+// What the relay said to one message's envelope. `refusals` has the reasons, by `contact_key`.
 data Answer { accepted: List<Address>, refusals: Map<Text, Text> }
 
 // `outage` is set once the relay is out of service. The other sites aren't tried after that, since
 // each could wait minutes, count as another failed sign-in, or be left in doubt.
-type Mailer { sender: Address, outage: Text? = none, stalls_in_a_row: Size = 0 }
+// `stall` is set if the current site has stalled, and its other messages aren't tried either.
+type Mailer {
+  sender: Address,
+  outage: Text? = none,
+  stall: Text? = none,
+  stalls_in_a_row: Size = 0,
+}
   claim @stalls_in_a_row < 3 or @outage is not none
 
 // One slow address mustn't hold up the later sites in every run, so a stall or two isn't an outage.
-fn Mailer.count_stall(edit self, has_stalled: Bool) {
-  @stalls_in_a_row = if has_stalled { @stalls_in_a_row + 1 } else { 0 }
+fn Mailer.finish_site(edit self) {
+  @stalls_in_a_row = if @stall.take() is none { 0 } else { @stalls_in_a_row + 1 }
   if @stalls_in_a_row >= 3 { @outage = "the relay stalled on three sites in a row" }
 }
 
@@ -88,7 +94,7 @@ spec fn is_relay_willing() -> Bool {
     and every Relay.transmit(_) returned answer { answer is :accepted }
 }
 
-// Whether each of the latest `count` sites that were tried was a stall.
+// Whether each of the latest `count` envelopes was a stall.
 spec fn ends_in_stalls(count: Int) -> Bool {
   calls = Relay.offer.calls
   calls.size >= count and every index in calls.size - count..calls.size {
@@ -113,14 +119,14 @@ fn Mailer.offer(edit self, to: [Address]) -> Answer {
     result.accepted.has(contact) != result.refusals.has(contact_key(contact))
   }
 
-  claim if old @outage is none and is_relay_willing() {
-    @outage is none and result.refusals.is_empty()
+  claim if old @outage is none and old @stall is none and is_relay_willing() {
+    @outage is none and @stall is none and result.refusals.is_empty()
   }
 
-  if @outage is some(why) { return refuse_all(to, why) }
+  if (@outage else @stall) is some(why) { return refuse_all(to, why) }
 
   reply = Relay.offer(to)
-  @count_stall(reply is :stalled(_, _) | :cut_short(:stalled(_, _)))
+  if reply is :stalled(why, _) | :cut_short(:stalled(why, _)) { @stall = why }
   why: Text = match reply {
     :ready(rejections) => {
       var refusals = Map<Text, Text>()
@@ -156,97 +162,176 @@ fn Mailer.offer(edit self, to: [Address]) -> Answer {
 }
 
 // The contacts go on record before the message leaves, so that a crash at any point can't make a
-// later run send it again.
+// later run send it again. `record` is left as it was last saved.
 fn Mailer.transmit(
   edit self,
-  site: Site,
-  restoration: Restoration,
+  site: Standing,
+  message: Message,
   to: [Address],
-  earlier: Record,
+  edit record: Record,
 ) -> Outcome {
   claim before Relay.transmit(_) {
     last Archive.save_record(saved) returned :saved
-      and every contact in to { saved.contacts.has(contact_key(contact)) }
+      and every contact in to { is_in_doubt(saved, contact, message) }
   }
 
-  // They come off it only if the relay refuses the message, and are :sent only if it accepts it.
+  // They go back to what they held only if the relay refuses the message, and are :sent only if it
+  // accepts it.
   claim before Archive.save_record(saved) {
     if Relay.transmit returned :refused(_) {
-      saved.contacts == earlier.contacts
-    } else {
+      saved.contacts == (old record).contacts
+    } else if Relay.transmit returned :accepted {
       every contact in to {
-        saved.contacts.get(contact_key(contact)) is some(status)
-          and (status is :sent(_)) == Relay.transmit returned :accepted
+        saved.contacts.get(contact_key(contact)) == :sent(message.told())
       }
+    } else {
+      every contact in to { is_in_doubt(saved, contact, message) }
     }
   }
 
   // Nobody else's status changes.
   claim before Archive.save_record(saved) {
-    every key: Text {
+    saved.site == (old record).site and every key: Text {
       to.any(contact => contact_key(contact) == key)
-        or saved.contacts.get(key) == earlier.contacts.get(key)
+        or saved.contacts.get(key) == (old record).contacts.get(key)
     }
   }
 
-  claim before Relay.transmit(message) {
-    last notice.write(written_for) returned written
-      and written_for == :planned(site, restoration)
-      and written == message
+  claim before Relay.transmit(text) {
+    last notice.write(site, message) returned written and written == text
   }
 
   claim if succeeds {
-    match result {
-      :sent => Relay.transmit returned :accepted
-        and last Archive.save_record(saved) returned :saved
-        and every contact in to {
-          saved.contacts.get(contact_key(contact)) == :sent(:times(times_of(site, restoration)))
-        }
-      :not_sent(_) => Relay.transmit returned :refused(_)
-        and last Archive.save_record(saved) returned :saved
-        and saved.contacts == earlier.contacts
-      :unconfirmed(id) => last Archive.save_record(saved) returned :saved and every contact in to {
-        saved.contacts.get(contact_key(contact))
-          == :unconfirmed(id, :times(times_of(site, restoration)), none)
+    last Archive.save_record(saved) returned :saved and identical(saved, record) and match result {
+      :sent => Relay.transmit returned :accepted and every contact in to {
+        record.contacts.get(contact_key(contact)) == :sent(message.told())
+      }
+      :not_sent(_) => Relay.transmit returned :refused(_) and identical(record, old record)
+      :unconfirmed(id) => every contact in to {
+        record.contacts.get(contact_key(contact))
+          == :unconfirmed(id, message.told(), message.replaces())
       }
       :due | :sent_earlier => false
     }
   }
 
   id = "{uuid.v4(Random.bytes(16))}"
-  message = notice.write(
-    :planned(site, restoration),
-    :first(times_of(site, restoration)),
-    to,
-    @sender,
-    Clock.now(),
-    id,
-  )
-  told = archive.Told.times(times_of(site, restoration))
-  save_record(earlier.with_status(to, :unconfirmed(id, told, none)))
+  text = notice.write(site, message, to, @sender, Clock.now(), id)
+  in_doubt = record.with_status(to, :unconfirmed(id, message.told(), message.replaces()))
+  save_record(in_doubt)
 
-  outcome: Outcome = match Relay.transmit(message) {
+  outcome: Outcome = match Relay.transmit(text) {
     :accepted => :sent
     :refused(why) => :not_sent(why)
     :unanswered | :timed_out | :canceled | :malformed | :cut_short(_) => {
-      @outage = "the relay didn't answer the message for {site.name}"
+      @outage = "the relay didn't answer the message for {site.name()}"
+      record = in_doubt
       return :unconfirmed(id)
     }
   }
 
-  if outcome is :sent {
-    save_record(earlier.with_status(to, :sent(told)))
-  } else {
-    save_record(earlier)
-  }
-
+  if outcome is :sent { record = record.with_status(to, :sent(message.told())) }
+  save_record(record)
   outcome
 }
 
-// Whether this run gave the relay the site's message for this contact, with this outcome.
+// Whether the record says that the contact has either this message or what it replaces.
+spec fn is_in_doubt(record: Record, contact: Address, message: Message) -> Bool {
+  record.contacts.get(contact_key(contact)) is some(:unconfirmed(_, told, held))
+    and told == message.told()
+    and held == message.replaces()
+}
+
+// Sends one message to everyone who's due it, and fills in what became of their copies.
+fn Mailer.deliver(
+  edit self,
+  site: Standing,
+  message: Message,
+  edit deliveries: List<Delivery>,
+  edit record: Record,
+) {
+  waiting = deliveries.filter(delivery => delivery.message == message)
+  answer = @offer(waiting.map(delivery => delivery.contact))
+  transmitted: Outcome? = if answer.accepted.is_empty() {
+    none
+  } else {
+    @transmit(site, message, answer.accepted, edit record)
+  }
+
+  for edit delivery in deliveries {
+    if delivery.message != message { continue }
+    delivery.outcome = match answer.refusals.get(contact_key(delivery.contact)) {
+      some(why) => :not_sent(why)
+      none => transmitted else panic("a contact who isn't refused is accepted")
+    }
+  }
+}
+
+// Sends each of the messages that a site's contacts are due.
+fn Mailer.notify(edit self, site: Standing, earlier: Record, may_revise: Bool) -> List<Delivery> {
+  var deliveries = site.deliveries(earlier), record = copy earlier
+  if not may_revise { deliveries.retain(delivery => delivery.is_listed) }
+
+  messages = Set.of(deliveries.filter_map(delivery => delivery.message))
+  for message in messages { @deliver(site, message, edit deliveries, edit record) }
+  if not messages.is_empty() { @finish_site() }
+  deliveries
+}
+
+// Whether the plan gives the site these times.
+spec fn gives(planned: Plan, name: Str, times: Times) -> Bool {
+  any entry in planned.entries {
+    name_key(entry.site.name) == name_key(name)
+      and entry.restoration is some(restoration)
+      and times == Times { outage_start: entry.site.outage_start, restore_by: restoration.at }
+  }
+}
+
+// Whether the plan gives the record's site all the times that anyone may hold, and none for a
+// contact who holds a withdrawal.
+spec fn is_shown(record: Record, planned: Plan) -> Bool {
+  every _, status in record.contacts {
+    every times: Times {
+      not status.may_hold(times) or gives(planned, record.site, times)
+    }
+  }
+    and every entry in planned.entries {
+      entry.restoration is none
+        or name_key(entry.site.name) != name_key(record.site)
+        or every contact in entry.site.contacts {
+          record.contacts.get(contact_key(contact)) != :sent(:withdrawal)
+        }
+    }
+}
+
+// Without revising, a list can be corrected and sent again as long as all that was mailed stands.
+fn check_times_are_kept(by_site: Map<Text, Standing>, records: Map<Text, Record>) {
+  for key, record in records {
+    site = by_site[key]
+    if not site.agrees_with(record) { fail PlanChanged { record, given: site.times() } }
+  }
+}
+
+fn record_of(name: Str, records: Map<Text, Record>) -> Record {
+  records.get(name_key(name)) else Record { site: name, contacts: Map() }
+}
+
+// What the records said of a contact when the run began.
+spec fn status_in(records: Map<Text, Record>, name: Str, contact: Address) -> Status? {
+  if records.get(name_key(name)) is some(record) {
+    record.contacts.get(contact_key(contact))
+  } else {
+    none
+  }
+}
+
+// Whether this run gave the relay the delivery's message for its contact, with its outcome.
 spec fn was_transmitted(delivery: Delivery) -> Bool {
-  any Mailer.transmit(_, site, _, to, _) returned outcome {
-    site.name == delivery.site and to.has(delivery.contact) and outcome == delivery.outcome
+  any Mailer.transmit(_, site, message, to, _) returned outcome {
+    site.name() == delivery.site
+      and delivery.message == message
+      and to.has(delivery.contact)
+      and outcome == delivery.outcome
   }
 }
 
@@ -254,243 +339,97 @@ spec fn was_transmitted(delivery: Delivery) -> Bool {
 // contact.
 spec fn was_never_taken(delivery: Delivery) -> Bool {
   every Mailer.transmit(_, site, _, to, _) returned outcome {
-    site.name != delivery.site or not to.has(delivery.contact) or outcome is :not_sent(_)
+    site.name() != delivery.site or not to.has(delivery.contact) or outcome is :not_sent(_)
   }
 }
 
-// Whether the record says what this delivery does.
-spec fn is_on_record(delivery: Delivery, record: Record) -> Bool {
-  match record.contacts.get(contact_key(delivery.contact)) {
-    some(:sent(_)) => delivery.outcome is :sent_earlier
-    some(:unconfirmed(id, _, _)) => delivery.outcome == :unconfirmed(id)
-    none => false
+// Whether this run, or the contact's status before it, bears out the delivery's outcome.
+spec fn is_vouched_for(delivery: Delivery, status: Status?, planned: Plan) -> Bool {
+  match delivery.outcome {
+    :due => false
+    :sent => was_transmitted(delivery)
+    :sent_earlier => status is some(:sent(:times(times))) and gives(planned, delivery.site, times)
+    :unconfirmed(id) => was_transmitted(delivery) or (status is some(known) and known.awaits(id))
+    :not_sent(_) =>
+      was_never_taken(delivery) and delivery.message is some(message) and is_news(message, status)
   }
 }
 
-fn Mailer.notify(
-  edit self,
-  site: Site,
-  restoration: Restoration,
-  earlier: Record,
-) -> List<Delivery> {
-  proved require site.contacts.all_distinct(contact => contact_key(contact))
-
-  // Only this site's contacts are named to the relay, and none who may have the notice already.
-  claim before Relay.offer(to) {
-    every contact in to {
-      site.contacts.has(contact) and not earlier.contacts.has(contact_key(contact))
-    }
-  }
-
-  // The message is this site's, and follows an envelope whose contacts have been put on record.
-  claim before Relay.transmit(message) {
-    last notice.write(written_for) returned written
-      and written_for == :planned(site, restoration)
-      and written == message
-      and last Relay.offer(to) returned :ready(rejections)
-      and last Archive.save_record(saved) returned :saved
-      and identical(saved, Record { ..earlier, contacts: saved.contacts })
-      and to.all_distinct(contact => contact_key(contact))
-      and every index, contact in to {
-        site.contacts.has(contact)
-          and not earlier.contacts.has(contact_key(contact))
-          and (saved.contacts.has(contact_key(contact))
-            or any rejection in rejections { rejection.index == index })
-      }
-  }
-
-  claim Relay.transmit.calls.size <= 1
-  claim before Relay.transmit(_) { notice.write.calls.size == Relay.transmit.calls.size + 1 }
-  claim before Mailer.transmit(_, _, _, to, _) { is_envelope(to) }
-  claim every Mailer.transmit(_, mailed, _, _, _) returned _ { mailed.name == site.name }
-  claim if succeeds {
-    result.size == site.contacts.size and every index, delivery in result {
-      delivery.site == site.name and delivery.contact == site.contacts[index]
-    }
-  }
-
-  claim if succeeds {
-    every delivery in result {
-      delivery.outcome is :not_sent(_)
-        or was_transmitted(delivery)
-        or is_on_record(delivery, earlier)
-    }
-  }
-
-  claim if succeeds {
-    every delivery in result {
-      delivery.outcome is not :not_sent(_)
-        or (was_never_taken(delivery) and not earlier.contacts.has(contact_key(delivery.contact)))
-    }
-  }
-
-  claim if succeeds and old @outage is none and is_relay_willing() {
-    @outage is none and every delivery in result { delivery.outcome is not :not_sent(_) }
-  }
-
-  waiting = site.contacts.filter(contact => not earlier.contacts.has(contact_key(contact)))
-  prove waiting.all_distinct(contact => contact_key(contact))
-  answer = if waiting.is_empty() {
-    Answer { accepted: [], refusals: Map() }
-  } else {
-    @offer(waiting)
-  }
-
-  transmitted: Outcome? = if answer.accepted.is_empty() {
-    none
-  } else {
-    @transmit(site, restoration, answer.accepted, earlier)
-  }
-
-  site.contacts.map(contact => {
-    key = contact_key(contact)
-    outcome: Outcome = match (earlier.contacts.get(key), answer.refusals.get(key)) {
-      (some(:sent(_)), _) => :sent_earlier
-      (some(:unconfirmed(id, _, _)), _) => :unconfirmed(id)
-      (none, some(why)) => :not_sent(why)
-      (none, none) => transmitted else panic("a contact who isn't refused is accepted")
-    }
-
-    Delivery { site: site.name, contact, is_listed: true, message: none, outcome }
-  })
+// Whether a contact with this status certainly doesn't hold what the message says.
+spec fn is_news(message: Message, status: Status?) -> Bool {
+  status is none or (status is some(:sent(held)) and held != message.told())
 }
 
-// Whether the record is this site's, and has the times that the site is given.
-spec fn agrees(record: Record, site: Site, restoration: Restoration) -> Bool {
-  name_key(record.site) == name_key(site.name) and every _, status in record.contacts {
-    status.other_times(times_of(site, restoration)) is none
-  }
-}
-
-// Whether the plan gives the record's site the times that it was told.
-spec fn is_shown(record: Record, planned: Plan) -> Bool {
-  any entry in planned.entries {
-    entry.restoration is some(restoration) and agrees(record, entry.site, restoration)
-  }
-}
-
-// A list can be corrected and sent again, as long as it keeps every time that has been mailed.
-fn check_times_are_kept(planned: Plan, records: Map<Text, Record>) {
-  proved require every key, record in records { key == name_key(record.site) }
-  claim succeeds == every _, record in records { is_shown(record, planned) }
-  claim if fails changed {
-    not is_shown(changed.record, planned)
-      and any _, record in records { identical(record, changed.record) }
-  }
-
-  var times = Map<Text, Times>()
-  for index, entry in planned.entries {
-    invariant every done in planned.entries[..index] {
-      if done.restoration is some(restoration) {
-        times.get(name_key(done.site.name)) == times_of(done.site, restoration)
-      }
-    }
-
-    invariant every key, time in times {
-      any done in planned.entries[..index] {
-        name_key(done.site.name) == key
-          and done.restoration is some(restoration)
-          and time == times_of(done.site, restoration)
-      }
-    }
-
-    restoration = entry.restoration else continue
-    times[name_key(entry.site.name)] = times_of(entry.site, restoration)
-  }
-
-  for key, record in records {
-    given = times.get(key)
-    if record.contacts.any((_, status) => status.other_times(given) is not none) {
-      fail PlanChanged { record, given }
-    }
-  }
-}
-
-// Whether this run, or a loaded record of the delivery's site, bears out its outcome.
-spec fn is_vouched_for(delivery: Delivery) -> Bool {
-  was_transmitted(delivery)
-    or (last Archive.load_records returned :loaded(records) and any record in records {
-      name_key(record.site) == name_key(delivery.site) and is_on_record(delivery, record)
-    })
-}
-
-// Returns what became of the notice for each contact of each site that isn't refused.
-pub fn send_notices(planned: Plan, sender: Address) -> List<Delivery> {
+// Returns what became of the message for each contact of each site that isn't refused. With
+// `may_revise`, that's also for anyone else who's due a withdrawal or is unconfirmed.
+pub fn send_notices(planned: Plan, sender: Address, may_revise: Bool) -> List<Delivery> {
   // Every message and every record goes through these two, and so is covered by their claims.
   claim never uses Mailer.transmit except [Mailer.notify]
   claim never uses Relay.transmit except [Mailer.transmit]
   claim never uses Archive.save_record except [Mailer.transmit]
+
+  // The records are loaded once, by a function whose claims say that it loses none.
+  claim never uses Archive.load_records except [load_records]
+  claim load_records.calls.size <= 1
 
   claim before Relay.offer(_) { Archive.save_plan returned :saved }
   claim before Relay.transmit(_) { Archive.save_plan returned :saved }
   claim before Archive.save_plan(text) { text == planned.text() }
   claim if succeeds { Archive.save_plan returned :saved }
 
-  // A notice is only written for a site that isn't refused, and with the time in the plan.
-  claim before notice.write(standing) {
-    standing is :planned(site, restoration)
-      and any entry in planned.entries { entry.site == site and entry.restoration == restoration }
+  // A message is written from what the plan says of its site, and is only a revision or a
+  // withdrawal if those were asked for.
+  claim before notice.write(site, message) {
+    site.is_in(planned) and (may_revise or message is :first(_))
   }
 
-  // A plan is only saved if it shows every time that may have been mailed, and only a plan that
-  // doesn't is turned down.
+  // Without revising, a plan is only saved if it shows all that may have been mailed. No other plan
+  // is turned down.
   claim before Archive.save_plan(_) {
-    last Archive.load_records returned :loaded(records)
-      and every record in records { record.contacts.is_empty() or is_shown(record, planned) }
+    may_revise
+      or (last Archive.load_records returned :loaded(records)
+        and every record in records { is_shown(record, planned) })
   }
 
   claim if fails PlanChanged { record, .. } {
-    was_loaded(record) and not record.contacts.is_empty() and not is_shown(record, planned)
+    not may_revise and was_loaded(record) and not is_shown(record, planned)
   }
 
   claim if fails PlanChanged { Mailer.transmit never called }
 
-  // The times that go on record are the plan's.
-  claim before Archive.save_record(record) { is_shown(record, planned) }
-
-  // Nobody gets a notice twice. A message goes only to its own site's contacts, and to none who is
-  // in a record of that site.
-  claim before Relay.transmit(message) {
-    last notice.write(written_for) returned written
-      and written_for is :planned(site, _)
-      and written == message
+  // A message goes only to those who are due it, once each. So it goes to nobody who's unconfirmed,
+  // or who holds what it says.
+  claim before Relay.transmit(text) {
+    last notice.write(site, message) returned written
+      and written == text
       and last Relay.offer(to) returned :ready(_)
-      and last Archive.load_records returned :loaded(records)
+      and last load_records returned records
       and to.all_distinct(contact => contact_key(contact))
       and every contact in to {
-        site.contacts.has(contact) and every record in records {
-          name_key(record.site) != name_key(site.name)
-            or not record.contacts.has(contact_key(contact))
-        }
+        site.owes(message, contact, status_in(records, site.name(), contact))
+          and is_news(message, status_in(records, site.name(), contact))
       }
   }
 
-  // In one run, a site's notice is written at most once, and what's written is sent just once.
-  claim before notice.write(site) {
-    every notice.write(other) returned _ { name_key(other.name()) != name_key(site.name()) }
+  // In one run, each of a site's messages is written at most once, and is sent just once.
+  claim before notice.write(site, message) {
+    every notice.write(other, sent) returned _ {
+      name_key(other.name()) != name_key(site.name()) or sent != message
+    }
   }
 
   claim before Relay.transmit(_) { notice.write.calls.size == Relay.transmit.calls.size + 1 }
 
-  // Everyone whom a message may reach is first put in its site's record, and whoever was in that
-  // record stays there.
+  // Everyone whom a message may reach is first put in its site's record.
   claim before Relay.transmit(_) {
-    last notice.write(written_for) returned _
-      and written_for is :planned(site, restoration)
+    last notice.write(site, message) returned _
       and last Relay.offer(to) returned :ready(rejections)
       and last Archive.save_record(saved) returned :saved
-      and agrees(saved, site, restoration)
+      and name_key(saved.site) == name_key(site.name())
       and every index, contact in to {
-        saved.contacts.has(contact_key(contact))
+        is_in_doubt(saved, contact, message)
           or any rejection in rejections { rejection.index == index }
       }
-  }
-
-  claim before Archive.save_record(saved) {
-    last Archive.load_records returned :loaded(records) and every record in records {
-      name_key(record.site) != name_key(saved.site)
-        or every key, status in record.contacts { saved.contacts.get(key) == status }
-    }
   }
 
   // Every contact of every planned site is reported.
@@ -505,26 +444,10 @@ pub fn send_notices(planned: Plan, sender: Address) -> List<Delivery> {
   }
 
   // Nobody is reported as mailed, or perhaps mailed, unless this run did it or their site's record
-  // says so.
+  // says so. Nobody who may have their message is reported as not sent.
   claim if succeeds {
-    every delivery in result { delivery.outcome is :not_sent(_) or is_vouched_for(delivery) }
-  }
-
-  // Nobody who may have the notice, from this run or by their site's record, is reported as not
-  // sent.
-  claim if succeeds {
-    every delivery in result {
-      delivery.outcome is not :not_sent(_) or was_never_taken(delivery)
-    }
-  }
-
-  claim if succeeds {
-    last Archive.load_records returned :loaded(records) and every record in records {
-      every delivery in result {
-        delivery.outcome is not :not_sent(_)
-          or name_key(record.site) != name_key(delivery.site)
-          or not record.contacts.has(contact_key(delivery.contact))
-      }
+    last load_records returned records and every delivery in result {
+      is_vouched_for(delivery, status_in(records, delivery.site, delivery.contact), planned)
     }
   }
 
@@ -537,67 +460,16 @@ pub fn send_notices(planned: Plan, sender: Address) -> List<Delivery> {
   claim before Relay.offer(_) { not ends_in_stalls(3) }
 
   records = load_records()
-  check_times_are_kept(planned, records)
+  by_site = standings(planned, records)
+  if not may_revise { check_times_are_kept(by_site, records) }
   save_plan(planned.text())
 
   var mailer = Mailer { sender }, deliveries = List<Delivery>()
-  for index, entry in planned.entries {
-    invariant notice.write.calls.size == Relay.transmit.calls.size
-    invariant every notice.write(written) returned _ {
-      any done in planned.entries[..index] { done.site.name == written.name() }
-    }
-
-    invariant every done in planned.entries[..index] {
-      done.restoration is none or every contact in done.site.contacts {
-        any delivery in deliveries {
-          delivery.site == done.site.name and delivery.contact == contact
-        }
-      }
-    }
-
-    invariant every Mailer.transmit(_, mailed, _, _, _) returned _ {
-      any done in planned.entries[..index] { done.site.name == mailed.name }
-    }
-
-    invariant every delivery in deliveries {
-      any done in planned.entries[..index] { done.site.name == delivery.site }
-    }
-
-    invariant every delivery in deliveries {
-      delivery.outcome is not :not_sent(_) or was_never_taken(delivery)
-    }
-
-    invariant every delivery in deliveries {
-      if delivery.outcome is :not_sent(_) and records.get(name_key(delivery.site)) is some(record) {
-        not record.contacts.has(contact_key(delivery.contact))
-      }
-    }
-
-    invariant if mailer.outage is none { not ends_in_stalls(mailer.stalls_in_a_row + 1) }
-
-    invariant if is_relay_willing() {
-      mailer.outage is none
-        and every delivery in deliveries { delivery.outcome is not :not_sent(_) }
-    }
-
-    restoration = entry.restoration else continue
-    site = entry.site
-    earlier = record_of(site.name, records)
-
-    prove site.contacts.all_distinct(contact => contact_key(contact))
-    prove agrees(earlier, site, restoration)
-
-    // This site hasn't come up before, so its message can't make an earlier report untrue.
-    prove every delivery in deliveries { delivery.site != site.name }
-    prove every Mailer.transmit(_, mailed, _, _, _) returned _ { mailed.name != site.name }
-    deliveries.append(mailer.notify(site, restoration, earlier))
+  for _, site in by_site {
+    deliveries.append(mailer.notify(site, record_of(site.name(), records), may_revise))
   }
 
   deliveries
-}
-
-fn record_of(name: Str, records: Map<Text, Record>) -> Record {
-  records.get(name_key(name)) else Record { site: name, contacts: Map() }
 }
 
 // Returns the messages that are due, with the rest of the report, and sends nothing.

@@ -50,10 +50,10 @@ with Archive = FakeArchive {}, Relay = FakeRelay {}
 
 const everyone: List<Text> = ["ann@alder.test", "al@alder.test", "cy@cedar.test"]
 
-fn send(rows: [Str] = [alder, birch, cedar]) -> List<Outcome> {
+fn send(rows: [Str] = [alder, birch, cedar], may_revise: Bool = false) -> List<Outcome> {
   planned = Plan.new(sites.read(site_list(rows)), 86_400)
   sender = Address.parse("timing@net.test") else panic("that's an address")
-  send_notices(planned, sender).map(delivery => copy delivery.outcome)
+  send_notices(planned, sender, may_revise).map(delivery => copy delivery.outcome)
 }
 
 test "each planned site gets one message, and a refused site gets none" {
@@ -183,4 +183,44 @@ test "settling one message leaves the others in doubt" {
   expect settle(second, arrived: false) == "Alder"
   expect send([alder]) == [:sent_earlier, :sent]
   expect Relay.delivered == ["al@alder.test"]
+}
+
+// Ann is due a revision, Amy a first notice and Al a withdrawal.
+const changed_alder = alder.replace("al@", "amy@").replace(",1000", ",900")
+
+test "the new plan is saved before any revision or withdrawal is sent" {
+  _ = send()
+  Archive.save_plan.answer_next(:failed("full"))
+  expect send([changed_alder], may_revise: true) fails ArchiveFailed { .. }
+  expect Relay.offer.calls.size == 2
+
+  expect send([changed_alder], may_revise: true) == [:sent, :sent, :sent, :sent]
+  expect send([changed_alder], may_revise: each(true, false)) == [:sent_earlier, :sent_earlier]
+  expect Relay.transmit.calls.size == 6
+}
+
+test "a refused message doesn't hold up the site's others, or undo them" {
+  _ = send([alder])
+  Relay.transmit.answer_next(:accepted)
+  Relay.transmit.answer_next(:refused("later"))
+  expect send([changed_alder], may_revise: true) == [:sent, :not_sent("later"), :sent]
+  expect send([changed_alder], may_revise: true) == [:sent_earlier, :sent]
+}
+
+test "a message with no answer holds up the site's others until the next run" {
+  _ = send([alder])
+  Relay.transmit.answer_next(:unanswered)
+  expect send([changed_alder], may_revise: true) is [:unconfirmed(_), :not_sent(_), :not_sent(_)]
+  expect send([changed_alder], may_revise: true) is [:unconfirmed(_), :sent, :sent]
+}
+
+test "without revising, a withdrawal that may not have arrived is in the way" {
+  _ = send()
+  Relay.transmit.answer_next(:unanswered)
+  [_, _, :unconfirmed(id)] = send([alder], may_revise: true) else panic("Cy's copy is in doubt")
+  expect send([alder]) fails PlanChanged { .. }
+
+  expect settle(id, arrived: true) == "Cedar"
+  expect send([alder]) == [:sent_earlier, :sent_earlier]
+  expect send() fails PlanChanged { .. }
 }

@@ -49,6 +49,7 @@ data SendOptions {
   user: Text?,  // sign in with this name, and the password in RELAY_PASSWORD
   encryption: Encryption = :starttls,  // implicit is for port 465
   roots: cli.File?,  // trust the certificates in this PEM file, and not the system's
+  revise: Bool,  // revise or withdraw any mailed times that the plan no longer gives
 }
 
 type Fate = arrived | lost
@@ -160,7 +161,7 @@ fn mail(planned: Plan, options: SendOptions) -> List<Delivery> {
   sender = copy access.sender
   folder = Folder.create(options.folder.path()) catch e { fail unfinished("{e}") }
   with Archive = folder, Relay = SmtpRelay.new(access) {
-    mailing.send_notices(planned, sender) catch e {
+    mailing.send_notices(planned, sender, may_revise: options.revise) catch e {
       fail match e {
         mailing.ArchiveFailed(failed) =>
           unfinished("stopped, perhaps with notices left to send: {failed.why}")
@@ -181,13 +182,15 @@ fn describe_change(changed: mailing.PlanChanged) -> Text {
   for _, status in changed.record.contacts {
     times = status.other_times(changed.given) else continue
     :unconfirmed(id, _, _) = status
-      else return "{site} was mailed {describe_outage(times)}. To mail a new plan to every site, use a new --folder"
+      else return "{site} was mailed {describe_outage(times)}. To revise or withdraw it, use --revise"
 
     doubted = times
     ids.push_unique(id)
   }
 
-  times = doubted else panic("some times aren't shown")
+  times = doubted
+    else return "{site} was mailed a withdrawal, and this plan gives it a time. To send that, use --revise"
+
   "{site} may have been mailed {describe_outage(times)}. First settle {ids.join(" and ")}"
 }
 
@@ -195,9 +198,9 @@ fn send_plan(file: cli.File, options: SendOptions) -> Exit {
   claim if succeeds {
     last mailing.send_notices(planned, _) returned deliveries
       and last io.write_stdout(printed) returned _
-      and printed == "{planned.text()}\n{report.text(deliveries)}"
+      and printed == "{planned.text()}\n{report.text(deliveries, options.revise)}"
       and (result is :unfinished)
-        == any delivery in deliveries { delivery.outcome is :not_sent(_) | :unconfirmed(_) }
+        == any delivery in deliveries { delivery.outcome is not :sent | :sent_earlier }
   }
 
   planned = read_plan(file, options.horizon)
@@ -207,7 +210,7 @@ fn send_plan(file: cli.File, options: SendOptions) -> Exit {
   }
 
   deliveries = mail(planned, options)
-  print("{planned.text()}\n{report.text(deliveries)}")
+  print("{planned.text()}\n{report.text(deliveries, shows_messages: options.revise)}")
   if report.is_complete(deliveries) { exit_for(planned) } else { :unfinished }
 }
 
@@ -236,11 +239,12 @@ fn run(command: Command) -> Exit {
 
 fn main() -> u8 {
   // What's mailed is the plan for the sites that were read, with the horizon that was asked for.
-  claim before mailing.send_notices(planned, _) {
+  claim before mailing.send_notices(planned, _, may_revise) {
     last sites.read(_) returned listed
       and planned.entries.map(entry => entry.site) == listed
       and last cli.read<Command> returned :send(_, options)
       and planned.horizon == options.horizon.seconds()
+      and may_revise == options.revise
   }
 
   // What's settled is the message that was named, in the way that was asked for.

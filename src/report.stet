@@ -69,12 +69,12 @@ pub fn listing(deliveries: [Delivery], shows_messages: Bool) -> Text {
   unicode.format_table(rows, [])
 }
 
-pub fn text(deliveries: [Delivery]) -> Text {
-  claim last listing(given, false) returned listed
+pub fn text(deliveries: [Delivery], shows_messages: Bool) -> Text {
+  claim last listing(given, shows_messages) returned listed
     and given == deliveries
     and result.starts_with(listed)
 
-  var report = listing(deliveries, shows_messages: false)
+  var report = listing(deliveries, shows_messages)
   if deliveries.any(delivery => delivery.outcome is :not_sent(_)) {
     report.add("\nRun this command again to send what wasn't sent. Nobody gets a second copy.\n")
   }

@@ -112,8 +112,8 @@ test "a changed time is refused, and the saved plan stays" {
     expect run_command(send.replace("1d", "1h")) == CommandResult {
       exit_code: 2,
       stderr: "holdover: Cedar was mailed an outage from 2027-03-02T10:00:00Z to "
-        + "2027-03-03T10:00:00Z, which this plan doesn't show. To mail a new plan to every site, "
-        + "use a new --folder\n",
+        + "2027-03-03T10:00:00Z, which this plan doesn't show. To revise or withdraw it, "
+        + "use --revise\n",
     }
 
     expect read_file("outage/plan.txt") == plan

@@ -23,6 +23,27 @@ pub fn Standing.contacts(self) -> [Address] {
   if self is :planned(site, _) { site.contacts } else { [] }
 }
 
+// Whether this is what the plan says of the site.
+pub spec fn Standing.is_in(self, planned: Plan) -> Bool {
+  match self {
+    :planned(site, restoration) => any entry in planned.entries {
+      entry.site == site and entry.restoration == restoration
+    }
+    :refused(name) => any entry in planned.entries {
+      entry.site.name == name and entry.restoration is none
+    }
+    :unlisted(name) => every entry in planned.entries {
+      name_key(entry.site.name) != name_key(name)
+    }
+  }
+}
+
+// Whether nobody may hold other times than the site's, and none of its contacts has a withdrawal.
+pub fn Standing.agrees_with(self, record: Record) -> Bool {
+  record.contacts.all((_, status) => status.other_times(@times()) is none)
+    and @contacts().all(contact => record.contacts.get(contact_key(contact)) != :sent(:withdrawal))
+}
+
 fn standing_of(entry: Entry) -> Standing {
   restoration = entry.restoration else return :refused(entry.site.name)
   :planned(entry.site, restoration)
@@ -39,6 +60,36 @@ pub fn standings(planned: Plan, records: Map<Text, Record>) -> Map<Text, Standin
 }
 
 pub type Message = first(Times) | revision(Times, replaces: Told) | withdrawal(Times)
+
+pub fn Message.told(self) -> Told {
+  match self {
+    :first(times) | :revision(times, _) => :times(times)
+    :withdrawal(_) => :withdrawal
+  }
+}
+
+// What those who are due the message hold.
+pub fn Message.replaces(self) -> Told? {
+  match self {
+    :first(_) => none
+    :revision(_, held) => held
+    :withdrawal(times) => :times(times)
+  }
+}
+
+// Whether a contact with this status is due this message.
+pub spec fn Standing.owes(self, message: Message, contact: Address, status: Status?) -> Bool {
+  match message {
+    :first(times) => @times() == times and @contacts().has(contact) and status is none
+    :revision(times, held) => @times() == times
+      and @contacts().has(contact)
+      and status == :sent(held)
+      and held != :times(times)
+    :withdrawal(times) => @times() != times
+      and every listed in @contacts() { contact_key(listed) != contact_key(contact) }
+      and status == :sent(:times(times))
+  }
+}
 
 // `given` is what the plan gives the site. `is_listed` is only true for a planned site's contact.
 fn message_due(status: Status?, given: Times?, is_listed: Bool) -> Message? {
