@@ -11,6 +11,8 @@ pub const address = "127.0.0.1:2525"
 pub const send = "send sites.csv --horizon 1d --folder outage --relay {address} --tls off "
   + "--from timing@net.test"
 
+pub const revise = send + " --revise"
+
 // Reads the id from what a report says of a notice.
 pub fn unconfirmed_id(notice: Str) -> Text? {
   Text((try notice.strip_prefix("UNCONFIRMED: message "))[..36])

@@ -1,7 +1,7 @@
 // Compares the real commands with a plain model of the rules in NOTES.md, while the list is edited
 // and the relay misbehaves.
-import server/scenarios { read_file, run_command, write_file }
-import ./fake_relay { Ending, FakeMailroom, Mailroom }
+import server/scenarios { CommandResult, read_file, run_command, write_file }
+import ./fake_relay { Ending, FakeMailroom, Letter, Mailroom }
 import ./main
 import ./samples { site_list }
 
@@ -29,6 +29,7 @@ table Person | address: Str {
 
 type Step =
   | send(Ending, unknown_user: Person?)
+  | revise(Ending, unknown_user: Person?)
   | settle(Station, Person, arrived: Bool)
   | set_limit(Station, Limit)
   | set_contacts(Station, only: Person?)
@@ -43,13 +44,15 @@ fn Listing.contacts(self) -> List<Person> {
   Person.all.filter(person => person == (@only else person))
 }
 
-// `doubt` has the message's id while it's unconfirmed.
-data Told { limit: Limit, doubt: Text? }
+// A message is known by the limit that its times came from, and a withdrawal by :refused.
+data Doubt { id: Text, told: Limit }
 
 data Model {
   listings: List<Listing> = [Listing {}, Listing {}],
   is_respelled: Bool = false,
-  told: Map<(Station, Person), Told> = Map(),
+  held: Map<(Station, Person), Limit> = Map(),
+  doubts: Map<(Station, Person), Doubt> = Map(),
+  mailed_as: Map<Station, Text> = Map(),
 }
 
 fn Model.listed(self) -> List<Station> {
@@ -72,110 +75,237 @@ fn Model.csv(self) -> Text {
   site_list(rows.map(row => row[..]))
 }
 
-fn Model.contradicts(self, station: Station, told: Told) -> Bool {
+fn Model.name(self, station: Station) -> Text {
+  if not @listings[Int(station)].is_listed { return @mailed_as.get(station) else "" }
+  if @is_respelled { station.respelled } else { station.spelled }
+}
+
+fn Model.given(self, station: Station) -> Limit {
   listing = @listings[Int(station)]
-  not listing.is_listed or listing.limit != told.limit
+  if listing.is_listed { listing.limit } else { :refused }
 }
 
-fn Model.contradicts_a_notice(self) -> Bool {
-  @told.any(((station, _), told) => @contradicts(station, told))
+fn Model.is_contact(self, station: Station, person: Person) -> Bool {
+  @given(station) is not :refused and @listings[Int(station)].contacts().has(person)
 }
 
-// Whether the error is true of a notice that's in the way, and names the message if it's in doubt.
-fn Model.is_explained_by(self, error: Str) -> Bool {
-  @told.any(
-    ((station, _), told) => @contradicts(station, told) and match told.doubt {
-      some(id) => error.contains(id)
-      none => error.contains("was mailed an outage from {station.hour}")
+fn Model.is_stale(self, station: Station, told: Limit?) -> Bool {
+  told is some(limit) and limit is not :refused and limit != @given(station)
+}
+
+fn Model.due(self, station: Station, person: Person) -> Str {
+  held = @held.get((station, person))
+  if @doubts.has((station, person)) { return "-" }
+  if not @is_contact(station, person) {
+    return if @is_stale(station, held) { "withdrawal" } else { "-" }
+  }
+
+  if held is none { "first" } else if held != @given(station) { "revision" } else { "-" }
+}
+
+// What an error could truly say, for each contact who's in the way of a send that doesn't revise.
+fn Model.objections(self) -> List<Text> {
+  var objections = List<Text>()
+  for station in Station.all {
+    for person in Person.all {
+      held = @held.get((station, person))
+      if @doubts.get((station, person)) is some(doubt) {
+        if @is_stale(station, held) or @is_stale(station, doubt.told) { objections.push(doubt.id) }
+      } else if @is_stale(station, held) {
+        objections.push("was mailed an outage from {station.hour}")
+      } else if @due(station, person) == "revision" {
+        objections.push("was mailed a withdrawal")
+      }
     }
-  )
+  }
+
+  objections
 }
 
-// What the report should say of a contact who has no notice yet, if the relay gets their message.
+// Who has a row in the report, in order. Bern sorts before Ålesund.
+fn Model.rows(self, shows_others: Bool) -> List<(Station, Person)> {
+  var rows = List<(Station, Person)>()
+  for station in Station.all {
+    for person in Person.all {
+      if @is_contact(station, person) { rows.push((station, person)) }
+    }
+  }
+
+  for station in Station.all.reversed() {
+    for person in Person.all {
+      is_owed = @doubts.has((station, person)) or @due(station, person) == "withdrawal"
+      if shows_others and is_owed and not @is_contact(station, person) {
+        rows.push((station, person))
+      }
+    }
+  }
+
+  rows
+}
+
+// Each message's site and people, in the order that they're tried.
+fn Model.messages(self) -> List<(Station, List<Person>)> {
+  var messages = List<(Station, List<Person>)>()
+  for station in @listed() + Station.all.filter(station => not @listed().has(station)) {
+    people = @rows(true).filter(row => row.0 == station).map(row => row.1)
+    waiting = people.filter(person => @due(station, person) != "-")
+    for group in waiting.chunks_by(
+      person => (@due(station, person), @held.get((station, person)))
+    ) {
+      messages.push((station, copy group))
+    }
+  }
+
+  messages
+}
+
+fn Model.expect_letter(self, letter: Letter, station: Station, person: Person) {
+  text = letter.message.replace("=\n", "")
+  due = @due(station, person)
+  expect letter.to == person.address
+  expect text.contains("Restore by:") == (due != "withdrawal")
+  if due != "withdrawal" {
+    expect text.contains("Restore by:     {station.hour}{@given(station).restore_by}\n")
+  } else if not @listed().has(station) {
+    expect text.contains("no longer listed")
+  } else {
+    expect text.contains(
+      if @given(station) is :refused { "refused" } else { "no longer its contact" }
+    )
+  }
+
+  match @held.get((station, person)) {
+    none => expect not text.contains("replaces")
+    some(:refused) => expect text.contains("replaces the withdrawal")
+    some(held) => expect text.contains("Old deadline:   {station.hour}{held.restore_by}\n")
+  }
+}
+
+// Checks each row but for its Notice, and returns those.
+fn Model.notices(
+  self,
+  result: CommandResult,
+  shows_messages: Bool,
+) -> Map<(Station, Person), Text> {
+  lines = result.stdout.lines().filter(line => line.contains("@"))
+  rows = @rows(shows_messages)
+  expect lines.size == rows.size
+
+  var notices = Map<(Station, Person), Text>()
+  for index, (station, person) in rows {
+    cells = lines[index].words().list()
+    is_capitals = @is_respelled and @is_contact(station, person)
+    expect cells[0] == @name(station)
+    expect cells[1] == if is_capitals { person.address.upper_ascii() } else { Text(person.address) }
+    expect not shows_messages or cells[2] == @due(station, person)
+    notice = cells[if shows_messages { 3 } else { 2 }..].join(" ")
+    if @due(station, person) == "-" {
+      expect fake_relay.unconfirmed_id(notice) == @doubts.get((station, person))?.id
+      expect @doubts.has((station, person)) or notice == "sent earlier"
+    }
+
+    notices[(station, person)] = notice
+  }
+
+  notices
+}
+
+fn Model.plan_exit_code(self) -> u8 {
+  if @listed().any(station => @given(station) is :refused) { 1 } else { 0 }
+}
+
+fn Model.preview(self) {
+  if @listed().is_empty() or read_file("outage/plan.txt") is none { return }
+  result = run_command("plan sites.csv --horizon 1d --folder outage")
+  expect result.exit_code == @plan_exit_code()
+  for (station, person), notice in @notices(result, true) {
+    expect (notice == "due") == (@due(station, person) != "-")
+  }
+}
+
+// What the report should say of a contact who's due a message, if the relay gets it.
 table reported(ending: Ending) -> Str {
   :accepts                                   => "sent"
   :refuses                                   => "NOT SENT"
   :keeps_and_hangs_up or :loses_and_hangs_up => "UNCONFIRMED"
 }
 
-fn Model.send(edit self, ending: Ending, unknown_user: Person?) {
+fn Model.send(edit self, ending: Ending, unknown_user: Person?, may_revise: Bool) {
   write_file("sites.csv", @csv())
   Mailroom.prepare(ending, unknown_user?.address else "")
   earlier_plan = read_file("outage/plan.txt")
-  result = run_command(fake_relay.send)
+  @preview()
+  result = run_command(if may_revise { fake_relay.revise } else { fake_relay.send })
   var letters = Deque.of(Mailroom.delivered)
-  if @listed().is_empty() or @contradicts_a_notice() {
+  if @listed().is_empty() or (not may_revise and not @objections().is_empty()) {
     expect result.exit_code == 2 and letters.is_empty()
-    expect @listed().is_empty() or @is_explained_by(result.stderr)
+    expect @listed().is_empty() or @objections().any(words => result.stderr.contains(words))
     expect read_file("outage/plan.txt") == earlier_plan
     return
   }
 
   plan = read_file("outage/plan.txt") else panic("the plan is saved")
   expect result.stdout.starts_with(plan)
-  var report = Deque.of(result.stdout.lines().filter(line => line.contains("@")))
-  var exit_code = 0, has_hung_up = false
   for index, station in @listed() {
-    listing = @listings[Int(station)]
     shown = plan.lines()[index + 1].words().list()[2]
-    if listing.limit is :refused {
-      expect shown == "REFUSED"
-      exit_code = max(exit_code, 1)
-      continue
-    }
+    limit = @given(station)
+    expect shown == if limit is :refused { "REFUSED" } else { "{station.hour}{limit.restore_by}" }
+  }
 
-    expect shown == "{station.hour}{listing.limit.restore_by}"
+  notices = @notices(result, may_revise)
+  var has_hung_up = false
+  for (station, people) in @messages() {
     is_tried = not has_hung_up
-    for person in listing.contacts() {
-      row = (report.pop_front() else panic("every contact is reported")).words().list()
-      expect row[0] == if @is_respelled { station.respelled } else { station.spelled }
-      expect row[1].lower_ascii() == person.address
-      notice = row[2..].join(" ")
-      if not notice.starts_with("sent") { exit_code = 3 }
-
-      if @told.get((station, person)) is some(told) {
-        expect fake_relay.unconfirmed_id(notice) == told.doubt
-        expect told.doubt is not none or notice == "sent earlier"
-      } else if not is_tried or unknown_user == person {
+    for person in people {
+      notice = notices[(station, person)]
+      if not is_tried or unknown_user == person {
         expect notice.starts_with("NOT SENT")
-      } else {
-        expect notice.cut(':').0 == reported(ending)
-        if ending is :keeps_and_hangs_up | :loses_and_hangs_up { has_hung_up = true }
-        if ending is not :refuses {
-          doubt = fake_relay.unconfirmed_id(notice)
-          @told[(station, person)] = Told { limit: listing.limit, doubt }
-        }
+        continue
+      }
 
-        if ending is :accepts | :keeps_and_hangs_up {
-          letter = letters.pop_front() else panic("the contact has a copy")
-          expect letter.to == person.address
-            and letter.message.contains("Restore by:     {shown}\n")
-        }
+      expect notice.cut(':').0 == reported(ending)
+      if ending is :accepts | :keeps_and_hangs_up {
+        @expect_letter(letters.pop_front() else panic("the contact has a copy"), station, person)
+      }
+
+      told = if @is_contact(station, person) { @given(station) } else { Limit.refused }
+      if ending is not :refuses and not @has_mail(station) { @mailed_as[station] = @name(station) }
+      if ending is :accepts { @held[(station, person)] = told }
+      if fake_relay.unconfirmed_id(notice) is some(id) {
+        @doubts[(station, person)] = Doubt { id, told }
+        has_hung_up = true
       }
     }
   }
 
-  expect report.is_empty() and letters.is_empty() and result.exit_code == exit_code
+  is_complete = notices.all((_, notice) => notice.starts_with("sent"))
+  expect letters.is_empty() and result.exit_code == if is_complete { @plan_exit_code() } else { 3 }
+}
+
+fn Model.has_mail(self, station: Station) -> Bool {
+  Person.all.any(person => @held.has((station, person)) or @doubts.has((station, person)))
 }
 
 fn Model.settle(edit self, station: Station, person: Person, arrived: Bool) {
-  id = copy @told.get((station, person))?.doubt else return
+  id = copy @doubts.get((station, person))?.id else return
   fate = if arrived { "arrived" } else { "lost" }
   expect run_command("settle {id} --as {fate} --folder outage").exit_code == 0
 
-  @told.retain((_, told) => arrived or told.doubt != id)
-  for _, edit told in @told {
-    if told.doubt == id { told.doubt = none }
+  for who, doubt in @doubts {
+    if arrived and doubt.id == id { @held[who] = doubt.told }
   }
+
+  @doubts.retain((_, doubt) => doubt.id != id)
 }
 
-// A last run, on a good day, shows what the steps left in the folder.
+// The last runs, on a good day, show what the steps left in the folder.
 fn follow(steps: [Step]) {
   scenarios.run(main.main, autostart: false, beside: fake_relay.serve, () => {
     var model = Model {}
     for step in steps {
       match step {
-        :send(ending, unknown_user) => model.send(ending, unknown_user)
+        :send(ending, unknown_user) => model.send(ending, unknown_user, may_revise: false)
+        :revise(ending, unknown_user) => model.send(ending, unknown_user, may_revise: true)
         :settle(station, person, arrived) => model.settle(station, person, arrived)
         :set_limit(station, limit) => model.listings[Int(station)].limit = limit
         :set_contacts(station, only) => model.listings[Int(station)].only = only
@@ -187,7 +317,8 @@ fn follow(steps: [Step]) {
       }
     }
 
-    model.send(:accepts, none)
+    model.send(:accepts, none, may_revise: false)
+    model.send(:accepts, none, may_revise: true)
   })
 }
 
@@ -206,5 +337,43 @@ test "a message that's settled frees its time only if it was lost" {
     :send(each(Ending.all), each(none, some(Person.bo))),
     :settle(:alesund, :ann, each(true, false)),
     :set_limit(:alesund, each(Limit.all)),
+  ])
+}
+
+// Drawn steps often change nothing that was mailed, so this starts with everyone holding times.
+test "revisions agree with a plain model" (steps: Steps) {
+  follow([Step.send(:accepts, none), :set_limit(:bern, :hour)] + steps)
+}
+
+test "going back to earlier times is a revision, however the one between them ended" {
+  follow([
+    :send(:accepts, none),
+    :set_limit(:alesund, each(:hour, :refused)),
+    :revise(each(Ending.all), :bo),
+    :send(:accepts, none),
+    :settle(:alesund, :ann, each(true, false)),
+    :set_limit(:alesund, :minute),
+  ])
+}
+
+test "contacts who hold different times are each told what's replaced for them" {
+  follow([
+    :send(:accepts, none),
+    :set_limit(:bern, :hour),
+    :revise(:accepts, :ann),
+    each(:set_limit(:bern, :no_time), :set_limit(:bern, :refused), :drop_or_restore(:bern)),
+    :respell,
+  ])
+}
+
+test "a removed contact hears nothing until the times change" {
+  follow([
+    :send(:accepts, none),
+    :set_contacts(:bern, :bo),
+    :revise(:accepts, none),
+    :set_limit(:bern, :hour),
+    :revise(each(Ending.all), each(none, some(Person.bo))),
+    :send(:accepts, none),
+    :set_contacts(:bern, none),
   ])
 }

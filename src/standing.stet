@@ -129,7 +129,7 @@ fn Standing.delivery(self, contact: Address, is_listed: Bool, record: Record) ->
 pub fn Standing.deliveries(self, record: Record) -> List<Delivery> {
   var deliveries = @contacts().map(contact => @delivery(contact, true, record))
   listed = Set.of(@contacts().map(contact => contact_key(contact)))
-  for key, _ in record.contacts {
+  for key in record.contacts.keys().sorted() {
     if listed.has(key) { continue }
     contact = sites.contact_with_key(key) else panic("a record that's read has only addresses")
     delivery = @delivery(contact, false, record)
