@@ -20,9 +20,9 @@ fn row_of(site: Int) -> Text {
   "S{site},{contact_of(site)},2027-03-02T08:00:00Z,0,1,0,0,0,100"
 }
 
-fn send(rows: [Text]) -> CommandResult {
+fn send(rows: [Text], command: Str = fake_relay.send) -> CommandResult {
   write_file("sites.csv", site_list(rows.map(row => row[..])))
-  run_command(fake_relay.send)
+  run_command(command)
 }
 
 fn send_to(sites: [Int]) -> CommandResult { send(sites.map(site => row_of(site))) }
@@ -169,4 +169,59 @@ test "only a site that's tried and doesn't stall starts the count again" (betwee
     :over_limit,
     :accepts,
   ])
+}
+
+// Each of these sites needs two messages: a first notice for a new contact, and a withdrawal for
+// the one who's replaced. The relay may stall on either.
+type StallPoint = first_notice | withdrawal
+type StallPoints = List<StallPoint?> where 1 <= it.size <= 6
+
+fn expect_each_site_counts_once(points: [StallPoint?]) {
+  sites = List.filled_by(points.size, site => site)
+  rows = sites.map(site => row_of(site).replace(",s", ",new").replace(",100", ",90"))
+  with_relay(() => {
+    expect send_to(sites).exit_code == 0
+
+    var firsts = List<Text>(), withdrawals = List<Text>(), connections = points.size
+    timed_out = reported(:stalls(:contact))
+    var stalled = List<Bool>()
+    for point in points {
+      if stalled.last_items(3) == [true, true, true] {
+        firsts.push(untried)
+        withdrawals.push(untried)
+        continue
+      }
+
+      stalled.push(point is not none)
+      firsts.push(if point == :first_notice { timed_out } else { "sent" })
+      withdrawals.push(if point is none { "sent" } else { timed_out })
+      troubles: List<Trouble?> = match point {
+        some(:first_notice) => [stall]
+        some(:withdrawal) => [none, stall]
+        none => [none, none]
+      }
+
+      for trouble in troubles { Mailroom.connect.answer_next(trouble) }
+      connections += troubles.size
+    }
+
+    result = send(rows, fake_relay.revise)
+    expect notices(result).map(cells => Text((cells.cut(' ').1 else "").trim()))
+      == firsts + withdrawals
+    expect Mailroom.connect.calls.size == connections
+
+    // Once the relay is well again, each old contact ends with two messages, and each new one with
+    // one.
+    expect send(rows, fake_relay.revise).exit_code == 0
+    expect mailed().size == 3 * points.size and Set.of(mailed()).size == 2 * points.size
+  })
+}
+
+test "a site that stalls is given up for the run, and counts once" (points: StallPoints) {
+  expect_each_site_counts_once(points)
+}
+
+test "a message that goes through doesn't start the count again if its site then stalls" {
+  point: StallPoint = each(:first_notice, :withdrawal)
+  expect_each_site_counts_once([point, point, each(some(point), none), :withdrawal, none])
 }
