@@ -4,7 +4,9 @@ import tasks
 import server/scenarios {
   CommandResult, checkpoint, mail_relay_address, main_host, read_file, run_command, write_file,
 }
-import ./fake_relay { Ending, FakeMailroom, Letter, Mailroom, ReplyCode, send, unconfirmed_id }
+import ./fake_relay {
+  Ending, FakeMailroom, Letter, Mailroom, ReplyCode, revise, send, unconfirmed_id,
+}
 import ./main
 import ./samples { alder, birch, cedar, site_list }
 
@@ -228,5 +230,88 @@ test "of two different plans that are sent at once, only one is saved and mailed
     shown = if results[0].exit_code == 1 { "2027-03-03T10:00:00Z" } else { "2027-03-02T11:00:00Z" }
     expect read_file("outage/plan.txt") is some(plan) and plan.contains(shown)
     expect letters_to("cy@cedar.test")[0].message.contains("Restore by:     {shown}")
+  })
+}
+
+// Alder's time is earlier and Amy replaces Al, and Cedar is dropped.
+fn write_changed_list() {
+  write_file("sites.csv", site_list([alder.replace("al@", "amy@").replace(",1000", ",900"), birch]))
+}
+
+// The restoration time in each of a contact's letters, in order, or none for a withdrawal.
+fn times_told(contact: Str) -> List<Text?> {
+  letters_to(contact).map(letter => {
+    letter.message.cut_text("Restore by:     ").1.map(rest => Text(rest[..20]))
+  })
+}
+
+const old_time = "2027-03-02T08:20:00Z"
+const new_time = "2027-03-02T08:16:40Z"
+const cedar_time = "2027-03-03T10:00:00Z"
+
+// Whether everyone has had just the messages that the changed list calls for.
+fn is_revised_once() -> Bool {
+  times_told("ann@alder.test") == [old_time, new_time]
+    and times_told("amy@alder.test") == [new_time]
+    and times_told("al@alder.test") == [old_time, none]
+    and times_told("cy@cedar.test") == [cedar_time, none]
+}
+
+fn settle_all_truthfully() {
+  for line in run_command("plan sites.csv --horizon 1d --folder outage").stdout.lines() {
+    at = line.find_bytes("UNCONFIRMED") else continue
+    _ = run_command(truthful_settling(unconfirmed_id(line[at..]) else panic("it has an id")))
+  }
+}
+
+test "whatever fails while times are revised, everyone ends with just what they were due" {
+  with_relay(() => {
+    expect run_command(send).exit_code == 1
+    write_changed_list()
+    first = simulate(() => run_command(revise))
+    if first.exit_code is 0 | 1 { expect is_revised_once() }
+    if Mailroom.delivered.size > everyone.size {
+      expect read_file("outage/plan.txt") is some(plan) and plan.contains(new_time)
+    }
+
+    // A run that doesn't revise can't pass off unfinished work as done.
+    if run_command(send).exit_code is 0 | 1 { expect is_revised_once() }
+
+    _ = run_command(revise)
+    settle_all_truthfully()
+    expect run_command(revise).exit_code == 1 and is_revised_once()
+  })
+}
+
+test "whatever fails, going back to the old list sends nobody what they hold" {
+  with_relay(() => {
+    expect run_command(send).exit_code == 1
+    write_changed_list()
+    _ = simulate(() => run_command(revise))
+
+    write_file("sites.csv", site_list([alder, birch, cedar]))
+    if run_command(each(send, revise)).exit_code is not 0 | 1 {
+      settle_all_truthfully()
+      expect run_command(revise).exit_code == 1
+    }
+
+    expect times_told("ann@alder.test") is [_]
+      or times_told("ann@alder.test") == [old_time, new_time, old_time]
+    expect times_told("amy@alder.test") is [] | [some(_), none]
+    for (contact, time) in [("al@alder.test", old_time), ("cy@cedar.test", cedar_time)] {
+      expect times_told(contact) == [time] or times_told(contact) == [time, none, time]
+    }
+  })
+}
+
+test "people who revise and look at once send each message once, and see none in doubt" {
+  with_relay(() => {
+    expect run_command(send).exit_code == 1
+    write_changed_list()
+    commands: List<Text> = [revise, "plan sites.csv --horizon 1d --folder outage", revise]
+    results = simulate(only: [], () => tasks.map(commands, command => run_command(command)))
+    expect results.all(result => result.exit_code == 1) and is_revised_once()
+    expect results[1].stdout.count(" due\n") is 0 | 4
+    expect not results[1].stdout.contains("UNCONFIRMED")
   })
 }
