@@ -86,20 +86,20 @@ def send(options, exit_code, password=PASSWORD):
     return result.stdout
 
 
-def write_sites(count):
+def write_sites(count, swing=3):
     with open("sites.csv", "w", encoding="utf-8") as sites:
         sites.write(HEADER + "Late,late@net.test,2027-03-02T08:00:00Z,101,0,0,0,0,100\n")
         for n in range(count):
             sites.write(f"Tromsø-{n},a{n}@net.test;b{n}@net.test,2027-03-02T08:00:00Z,"
-                        f"{n},0.01,0.1,0.002,3,1500\n")
+                        f"{n},0.01,0.1,0.002,{swing},1500\n")
 
 
-def check_inbox(plan, count):
+def check_inbox(plan, count, label=""):
     assert len(inbox) == count, len(inbox)
     rows = [line.split() for line in plan.splitlines()[2:2 + count]]
     for n, ((recipients, message), row) in enumerate(zip(inbox, rows, strict=True)):
         assert recipients == [f"a{n}@net.test", f"b{n}@net.test"], recipients
-        assert message["subject"] == f"Tromsø-{n}: restore the GNSS antenna by {row[2]}"
+        assert message["subject"] == f"Tromsø-{n}: {label}restore the GNSS antenna by {row[2]}"
         assert f"Restore by:     {row[2]}" in message.get_content()
     inbox.clear()
 
@@ -115,6 +115,21 @@ with open("network/plan.txt", encoding="utf-8") as saved:
     assert plan.startswith(saved.read())
 check_inbox(plan, 500)
 assert send(f"{starttls} --ca cert.pem", 1).count("sent earlier") == 1000 and not inbox
+
+# The forecast changes, and 100 sites are dropped.
+write_sites(400, swing=8)
+preview = subprocess.run(
+    [os.environ["PROGRAM"], *"plan sites.csv --horizon 1d --folder network".split()],
+    capture_output=True, text=True)
+revised = send(f"{starttls} --ca cert.pem --revise", 1)
+assert preview.returncode == 1 and revised == preview.stdout.replace(" due\n", " sent\n"), preview
+for n in reversed(range(400, 500)):
+    recipients, message = inbox.pop()
+    assert recipients == [f"a{n}@net.test", f"b{n}@net.test"], recipients
+    assert message["subject"] == f"Tromsø-{n}: WITHDRAWN: do not rely on your restoration time"
+    assert plan.splitlines()[2 + n].split()[2] in message.get_content()
+check_inbox(revised, 400, "REVISED: ")
+assert send(f"{starttls} --ca cert.pem", 1).count("sent earlier") == 800 and not inbox
 
 write_sites(2)
 check_inbox(send(f"--relay {start_relay(True)} --folder pair --tls implicit --ca cert.pem", 1), 2)
