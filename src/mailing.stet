@@ -6,7 +6,7 @@ import ./notice
 import ./plan { Plan, Times }
 import ./relay { Relay }
 import ./sites { contact_key, name_key }
-import ./standing { Delivery, Message, Outcome, Standing, standings }
+import ./standing { Delivery, Message, Outcome, Standing, standing_of, standings }
 
 pub data ArchiveFailed { why: Text }
 
@@ -80,6 +80,10 @@ type Mailer {
 
 // One slow address mustn't hold up the later sites in every run, so a stall or two isn't an outage.
 fn Mailer.finish_site(edit self) {
+  claim @stall is none
+    and @stalls_in_a_row == if old @stall is none { 0 } else { old @stalls_in_a_row + 1 }
+  claim (@outage is none) == (old @outage is none and @stalls_in_a_row < 3)
+
   @stalls_in_a_row = if @stall.take() is none { 0 } else { @stalls_in_a_row + 1 }
   if @stalls_in_a_row >= 3 { @outage = "the relay stalled on three sites in a row" }
 }
@@ -118,6 +122,13 @@ fn Mailer.offer(edit self, to: [Address]) -> Answer {
   claim every contact in to {
     result.accepted.has(contact) != result.refusals.has(contact_key(contact))
   }
+
+  // Nothing is tried after an outage or the site's stall, and just a stall is noted as one.
+  claim Relay.offer.calls.size <= 1
+  claim before Relay.offer(_) { old @outage is none and old @stall is none }
+  claim (@stall is not none) == (old @stall is not none or ends_in_stalls(1))
+  claim Relay.offer.calls.size == if old @outage is none and old @stall is none { 1 } else { 0 }
+  claim @stalls_in_a_row == old @stalls_in_a_row and (old @outage is none or @outage is not none)
 
   claim if old @outage is none and old @stall is none and is_relay_willing() {
     @outage is none and @stall is none and result.refusals.is_empty()
@@ -202,6 +213,14 @@ fn Mailer.transmit(
   }
 
   claim if succeeds {
+    @stall == old @stall
+      and @stalls_in_a_row == old @stalls_in_a_row
+      and record.site == (old record).site
+      and (@outage == old @outage
+        or (@outage is not none and not Relay.transmit returned :accepted))
+  }
+
+  claim if succeeds {
     last Archive.save_record(saved) returned :saved and identical(saved, record) and match result {
       :sent => Relay.transmit returned :accepted and every contact in to {
         record.contacts.get(contact_key(contact)) == :sent(message.told())
@@ -242,6 +261,29 @@ spec fn is_in_doubt(record: Record, contact: Address, message: Message) -> Bool 
     and held == message.replaces()
 }
 
+spec fn is_waiting(contact: Address, message: Message, deliveries: [Delivery]) -> Bool {
+  any delivery in deliveries { delivery.contact == contact and delivery.message == message }
+}
+
+// Whether the outcome is what became of the delivery's message in this run.
+spec fn is_as_it_went(delivery: Delivery) -> Bool {
+  match delivery.outcome {
+    :sent | :unconfirmed(_) => was_transmitted(delivery)
+    :not_sent(_) => was_never_taken(delivery)
+    :due | :sent_earlier => false
+  }
+}
+
+// Whether this is the record that was saved last, or else the earlier one if none has been saved.
+spec fn is_latest(record: Record, earlier: Record) -> Bool {
+  (Archive.save_record never called and identical(record, earlier))
+    or (last Archive.save_record(saved) returned :saved and identical(saved, record))
+}
+
+spec fn is_none_unsent(deliveries: [Delivery]) -> Bool {
+  every delivery in deliveries { delivery.outcome is not :not_sent(_) }
+}
+
 // Sends one message to everyone who's due it, and fills in what became of their copies.
 fn Mailer.deliver(
   edit self,
@@ -250,7 +292,79 @@ fn Mailer.deliver(
   edit deliveries: List<Delivery>,
   edit record: Record,
 ) {
+  proved require deliveries.all_distinct(delivery => contact_key(delivery.contact))
+  proved require every delivery in deliveries { delivery.site == site.name() }
+
+  // The relay is tried at most once, and not after an outage or the site's stall.
+  claim before Relay.offer(_) {
+    old @outage is none and old @stall is none and Relay.offer.calls.size == 0
+  }
+
+  // Only those who are due the message are named to the relay.
+  claim before Relay.offer(to) {
+    every contact in to { is_waiting(contact, message, old deliveries) }
+  }
+
+  // The message follows an envelope whose contacts have been put on record.
+  claim before Relay.transmit(text) {
+    last notice.write(site, message) returned written
+      and written == text
+      and last Relay.offer(to) returned :ready(rejections)
+      and last Archive.save_record(saved) returned :saved
+      and saved.site == (old record).site
+      and to.all_distinct(contact => contact_key(contact))
+      and every index, contact in to {
+        is_waiting(contact, message, old deliveries)
+          and (is_in_doubt(saved, contact, message)
+            or any rejection in rejections { rejection.index == index })
+      }
+  }
+
+  claim before Relay.transmit(_) { notice.write.calls.size == Relay.transmit.calls.size + 1 }
+  claim if succeeds { notice.write.calls.size == Relay.transmit.calls.size }
+  claim before Mailer.transmit(_, _, _, _, given) {
+    identical(given, old record) and Archive.save_record never called
+  }
+
+  claim if succeeds { is_latest(record, old record) }
+  claim before Mailer.transmit(_, _, _, to, _) { is_envelope(to) }
+  claim every notice.write(written_for, written) returned _ {
+    written_for == site and written == message
+  }
+
+  claim every Mailer.transmit(_, mailed, sent, to, _) returned _ {
+    mailed == site
+      and sent == message
+      and every contact in to { is_waiting(contact, message, old deliveries) }
+  }
+
+  claim if succeeds {
+    deliveries.size == old deliveries.size and every index, delivery in deliveries {
+      if (old deliveries)[index].message == message {
+        delivery == Delivery { ..(old deliveries)[index], outcome: delivery.outcome }
+          and is_as_it_went(delivery)
+      } else {
+        delivery == (old deliveries)[index]
+      }
+    }
+  }
+
+  claim if succeeds and old @outage is none and old @stall is none and is_relay_willing() {
+    @outage is none
+      and @stall is none
+      and (is_none_unsent(deliveries) or not is_none_unsent(old deliveries))
+  }
+
+  claim if succeeds {
+    record.site == (old record).site
+      and @stalls_in_a_row == old @stalls_in_a_row
+      and (old @outage is none or @outage is not none)
+      and (@stall is not none) == (old @stall is not none or ends_in_stalls(1))
+      and Relay.offer.calls.size == if old @outage is none and old @stall is none { 1 } else { 0 }
+  }
+
   waiting = deliveries.filter(delivery => delivery.message == message)
+  prove waiting.all_distinct(delivery => contact_key(delivery.contact))
   answer = @offer(waiting.map(delivery => delivery.contact))
   transmitted: Outcome? = if answer.accepted.is_empty() {
     none
@@ -267,13 +381,190 @@ fn Mailer.deliver(
   }
 }
 
+// Whether the relay accepted a message about the site for the contact who has this key.
+spec fn was_mailed(name: Str, key: Str) -> Bool {
+  any Mailer.transmit(_, site, _, to, _) returned :sent {
+    site.name() == name and any contact in to { contact_key(contact) == key }
+  }
+}
+
+// Whether this run has mailed everyone who may have held other times than the site's, and each of
+// its contacts who didn't hold the site's.
+spec fn is_up_to_date(site: Standing, earlier: Record) -> Bool {
+  every key, status in earlier.contacts {
+    status.other_times(site.times()) is none or was_mailed(site.name(), key)
+  }
+    and every contact in site.contacts() {
+      (earlier.contacts.get(contact_key(contact)) is some(:sent(:times(times)))
+          and site.times() == times)
+        or was_mailed(site.name(), contact_key(contact))
+    }
+}
+
+spec fn is_all_sent(deliveries: [Delivery]) -> Bool {
+  every delivery in deliveries { delivery.outcome is :sent | :sent_earlier }
+}
+
+// Whether this run, or else the site's earlier record, bears out what the delivery says.
+spec fn is_vouched_for(delivery: Delivery, site: Standing, earlier: Record) -> Bool {
+  if delivery.message is none {
+    site.explains(delivery, earlier)
+  } else {
+    site.explains(Delivery { ..delivery, outcome: :due }, earlier) and is_as_it_went(delivery)
+  }
+}
+
 // Sends each of the messages that a site's contacts are due.
 fn Mailer.notify(edit self, site: Standing, earlier: Record, may_revise: Bool) -> List<Delivery> {
+  proved require site.contacts().all_distinct(contact => contact_key(contact))
+  proved require may_revise or site.agrees_with(earlier)
+  proved require @stall is none
+
+  claim before notice.write(written_for, message) {
+    written_for == site
+      and (may_revise or message is :first(_))
+      and every notice.write(_, sent) returned _ { sent != message }
+  }
+
+  claim before Mailer.deliver(_, mailed, message, deliveries, record) {
+    mailed == site and record.site == earlier.site and every delivery in deliveries {
+      delivery.message != message
+        or site.owes(message, delivery.contact, earlier.contacts.get(contact_key(delivery.contact)))
+    }
+  }
+
+  // Each message's record is made from the one before it, so that none undoes another.
+  claim before Mailer.transmit(_, _, _, _, record) { is_latest(record, earlier) }
+
+  claim before Relay.transmit(_) { notice.write.calls.size == Relay.transmit.calls.size + 1 }
+  claim if succeeds { notice.write.calls.size == Relay.transmit.calls.size }
+  claim every notice.write(written_for) returned _ { written_for == site }
+  claim every Mailer.transmit(_, mailed, _, _, _) returned _ { mailed == site }
+  claim if succeeds {
+    every contact in site.contacts() {
+      any delivery in result { delivery.contact == contact }
+    }
+  }
+
+  claim if succeeds {
+    every delivery in result { is_vouched_for(delivery, site, earlier) }
+  }
+
+  claim if succeeds and is_all_sent(result) { is_up_to_date(site, earlier) }
+  claim if succeeds and old @outage is none and is_relay_willing() {
+    @outage is none and is_none_unsent(result)
+  }
+
+  // A site that stalls is given up, and counts once, however its earlier messages went.
+  claim before Relay.offer(_) { old @outage is none and not ends_in_stalls(1) }
+  claim if succeeds {
+    @stall is none
+      and not ends_in_stalls(2)
+      and (old @outage is none or @outage is not none)
+      and (old @outage is not none
+        or @stalls_in_a_row
+          == if ends_in_stalls(1) {
+            old @stalls_in_a_row + 1
+          } else if Relay.offer.calls.size > 0 {
+            0
+          } else {
+            old @stalls_in_a_row
+          })
+  }
+
   var deliveries = site.deliveries(earlier), record = copy earlier
   if not may_revise { deliveries.retain(delivery => delivery.is_listed) }
+  spec due = deliveries
+  prove every delivery in due { site.explains(delivery, earlier) }
+  prove due.all_distinct(delivery => contact_key(delivery.contact))
+  prove every contact in site.contacts() {
+    any delivery in due { delivery.contact == contact }
+  }
+
+  prove every key, status in earlier.contacts {
+    status.other_times(site.times()) is none
+      or any delivery in due { contact_key(delivery.contact) == key }
+  }
+
+  prove every delivery in due { may_revise or delivery.message is none | some(:first(_)) }
 
   messages = Set.of(deliveries.filter_map(delivery => delivery.message))
-  for message in messages { @deliver(site, message, edit deliveries, edit record) }
+  prove every delivery in due {
+    if delivery.message is some(message) { messages.has(message) }
+  }
+
+  prove every message in messages {
+    any delivery in due { delivery.message == message }
+  }
+
+  for message in messages {
+    invariant deliveries.size == due.size and every index, delivery in deliveries {
+      delivery == Delivery { ..due[index], outcome: delivery.outcome }
+    }
+
+    invariant every index, delivery in deliveries {
+      if delivery.message is some(sent) and not _rest.has(sent) {
+        is_as_it_went(delivery)
+      } else {
+        delivery.outcome == due[index].outcome
+      }
+    }
+
+    invariant record.site == earlier.site and is_latest(record, earlier)
+    invariant notice.write.calls.size == Relay.transmit.calls.size
+    invariant every notice.write(written_for, sent) returned _ {
+      written_for == site and not _rest.has(sent)
+    }
+
+    invariant every Mailer.transmit(_, mailed, _, _, _) returned _ { mailed == site }
+    invariant every Mailer.transmit(_, _, sent, to, _) returned _ {
+      not _rest.has(sent) and every contact in to { is_waiting(contact, sent, due) }
+    }
+
+    invariant if old @outage is none and is_relay_willing() {
+      @outage is none and @stall is none and is_none_unsent(deliveries)
+    }
+
+    invariant @stalls_in_a_row == old @stalls_in_a_row
+      and (old @outage is none or @outage is not none)
+    invariant (@stall is not none) == ends_in_stalls(1) and not ends_in_stalls(2)
+    invariant Relay.offer.calls.size == 0 or not messages.is_empty()
+    invariant every sent in messages {
+      old @outage is not none or _rest.has(sent) or Relay.offer.calls.size > 0
+    }
+
+    invariant old @outage is not none or @outage is none or Relay.offer.calls.size > 0
+
+    // Each contact is due just one message, so no other can make their outcome untrue.
+    prove every delivery in deliveries {
+      is_waiting(delivery.contact, message, deliveries) == (delivery.message == message)
+    }
+
+    prove every Mailer.transmit(_, _, _, to, _) returned _ {
+      every delivery in deliveries { delivery.message != message or not to.has(delivery.contact) }
+    }
+
+    prove old @outage is not none
+      or Relay.offer.calls.size > 0
+      or (@outage is none and @stall is none)
+    @deliver(site, message, edit deliveries, edit record)
+    prove old @outage is not none or Relay.offer.calls.size > 0
+  }
+
+  prove every delivery in deliveries { is_vouched_for(delivery, site, earlier) }
+  prove every delivery in deliveries {
+    delivery.outcome is not :sent or was_mailed(site.name(), contact_key(delivery.contact))
+  }
+
+  prove every contact in site.contacts() {
+    any delivery in deliveries { delivery.contact == contact }
+  }
+
+  prove every key, status in earlier.contacts {
+    status.other_times(site.times()) is none
+      or any delivery in deliveries { contact_key(delivery.contact) == key }
+  }
+
   if not messages.is_empty() { @finish_site() }
   deliveries
 }
@@ -287,25 +578,59 @@ spec fn gives(planned: Plan, name: Str, times: Times) -> Bool {
   }
 }
 
-// Whether the plan gives the record's site all the times that anyone may hold, and none for a
-// contact who holds a withdrawal.
-spec fn is_shown(record: Record, planned: Plan) -> Bool {
-  every _, status in record.contacts {
-    every times: Times {
-      not status.may_hold(times) or gives(planned, record.site, times)
-    }
+// Whether the plan gives the site all the times that a contact with this status may hold.
+spec fn is_current(status: Status, name: Str, planned: Plan) -> Bool {
+  every times: Times { not status.may_hold(times) or gives(planned, name, times) }
+}
+
+// Whether a listed contact of a planned site holds a withdrawal, by that site's record.
+spec fn has_withdrawn_contact(record: Record, planned: Plan) -> Bool {
+  any entry in planned.entries {
+    entry.restoration is not none
+      and name_key(entry.site.name) == name_key(record.site)
+      and any contact in entry.site.contacts {
+        record.contacts.get(contact_key(contact)) == :sent(:withdrawal)
+      }
   }
-    and every entry in planned.entries {
-      entry.restoration is none
-        or name_key(entry.site.name) != name_key(record.site)
-        or every contact in entry.site.contacts {
-          record.contacts.get(contact_key(contact)) != :sent(:withdrawal)
-        }
-    }
+}
+
+// Whether all that the record's contacts may have been told still stands.
+spec fn is_shown(record: Record, planned: Plan) -> Bool {
+  not has_withdrawn_contact(record, planned)
+    and every _, status in record.contacts { is_current(status, record.site, planned) }
+}
+
+proof fn agreeing_is_being_shown(site: Standing, record: Record, planned: Plan) {
+  require site.is_in(planned), name_key(site.name()) == name_key(record.site)
+  claim site.agrees_with(record) == is_shown(record, planned)
+
+  prove every entry in planned.entries {
+    name_key(entry.site.name) != name_key(record.site) or site == standing_of(entry)
+  }
+
+  prove every times: Times {
+    gives(planned, record.site, times) == (site.times() == times)
+  }
+
+  prove has_withdrawn_contact(record, planned) == any contact in site.contacts() {
+    record.contacts.get(contact_key(contact)) == :sent(:withdrawal)
+  }
+
+  prove every _, status in record.contacts {
+    is_current(status, record.site, planned) == (status.other_times(site.times()) is none)
+  }
 }
 
 // Without revising, a list can be corrected and sent again as long as all that was mailed stands.
 fn check_times_are_kept(by_site: Map<Text, Standing>, records: Map<Text, Record>) {
+  proved require every key, _ in records { by_site.has(key) }
+  claim succeeds == every key, record in records { by_site[key].agrees_with(record) }
+  claim if fails changed {
+    any key, record in records {
+      identical(record, changed.record) and not by_site[key].agrees_with(record)
+    }
+  }
+
   for key, record in records {
     site = by_site[key]
     if not site.agrees_with(record) { fail PlanChanged { record, given: site.times() } }
@@ -344,14 +669,15 @@ spec fn was_never_taken(delivery: Delivery) -> Bool {
 }
 
 // Whether this run, or the contact's status before it, bears out the delivery's outcome.
-spec fn is_vouched_for(delivery: Delivery, status: Status?, planned: Plan) -> Bool {
-  match delivery.outcome {
-    :due => false
-    :sent => was_transmitted(delivery)
-    :sent_earlier => status is some(:sent(:times(times))) and gives(planned, delivery.site, times)
-    :unconfirmed(id) => was_transmitted(delivery) or (status is some(known) and known.awaits(id))
-    :not_sent(_) =>
-      was_never_taken(delivery) and delivery.message is some(message) and is_news(message, status)
+spec fn is_true(delivery: Delivery, status: Status?, planned: Plan) -> Bool {
+  match delivery.message {
+    some(message) => is_news(message, status) and is_as_it_went(delivery)
+    none => match status {
+      some(:sent(:times(times))) =>
+        delivery.outcome is :sent_earlier and gives(planned, delivery.site, times)
+      some(:unconfirmed(id, _, _)) => delivery.outcome == :unconfirmed(id)
+      else => false
+    }
   }
 }
 
@@ -363,8 +689,10 @@ spec fn is_news(message: Message, status: Status?) -> Bool {
 // Returns what became of the message for each contact of each site that isn't refused. With
 // `may_revise`, that's also for anyone else who's due a withdrawal or is unconfirmed.
 pub fn send_notices(planned: Plan, sender: Address, may_revise: Bool) -> List<Delivery> {
-  // Every message and every record goes through these two, and so is covered by their claims.
-  claim never uses Mailer.transmit except [Mailer.notify]
+  // Every message and every record goes through these three, and so is covered by their claims.
+  claim never uses Mailer.deliver except [Mailer.notify]
+  claim never uses Relay.offer except [Mailer.deliver]
+  claim never uses Mailer.transmit except [Mailer.deliver]
   claim never uses Relay.transmit except [Mailer.transmit]
   claim never uses Archive.save_record except [Mailer.transmit]
 
@@ -397,17 +725,15 @@ pub fn send_notices(planned: Plan, sender: Address, may_revise: Bool) -> List<De
 
   claim if fails PlanChanged { Mailer.transmit never called }
 
-  // A message goes only to those who are due it, once each. So it goes to nobody who's unconfirmed,
-  // or who holds what it says.
-  claim before Relay.transmit(text) {
-    last notice.write(site, message) returned written
-      and written == text
-      and last Relay.offer(to) returned :ready(_)
-      and last load_records returned records
-      and to.all_distinct(contact => contact_key(contact))
-      and every contact in to {
-        site.owes(message, contact, status_in(records, site.name(), contact))
-          and is_news(message, status_in(records, site.name(), contact))
+  // A message is only for those who are due it, and goes in their site's record. So it's for nobody
+  // who's unconfirmed, or who holds what it says.
+  claim before Mailer.deliver(_, site, message, deliveries, record) {
+    last load_records returned records
+      and name_key(record.site) == name_key(site.name())
+      and every delivery in deliveries {
+        status = status_in(records, site.name(), delivery.contact)
+        delivery.message != message
+          or (site.owes(message, delivery.contact, status) and is_news(message, status))
       }
   }
 
@@ -420,15 +746,12 @@ pub fn send_notices(planned: Plan, sender: Address, may_revise: Bool) -> List<De
 
   claim before Relay.transmit(_) { notice.write.calls.size == Relay.transmit.calls.size + 1 }
 
-  // Everyone whom a message may reach is first put in its site's record.
-  claim before Relay.transmit(_) {
-    last notice.write(site, message) returned _
-      and last Relay.offer(to) returned :ready(rejections)
-      and last Archive.save_record(saved) returned :saved
-      and name_key(saved.site) == name_key(site.name())
-      and every index, contact in to {
-        is_in_doubt(saved, contact, message)
-          or any rejection in rejections { rejection.index == index }
+  // A site's saves begin from the record that was loaded, and it has no others in the run.
+  claim before Mailer.notify(_, site, earlier, _) {
+    last load_records returned records
+      and identical(earlier, record_of(site.name(), records))
+      and every Mailer.notify(_, other, _, _) returned _ {
+        name_key(other.name()) != name_key(site.name())
       }
   }
 
@@ -447,28 +770,78 @@ pub fn send_notices(planned: Plan, sender: Address, may_revise: Bool) -> List<De
   // says so. Nobody who may have their message is reported as not sent.
   claim if succeeds {
     last load_records returned records and every delivery in result {
-      is_vouched_for(delivery, status_in(records, delivery.site, delivery.contact), planned)
+      is_true(delivery, status_in(records, delivery.site, delivery.contact), planned)
     }
   }
 
-  // Nobody is left unsent unless the relay refuses something or fails.
-  claim if succeeds and is_relay_willing() {
-    every delivery in result { delivery.outcome is not :not_sent(_) }
+  // If all of them are reported as sent, nobody is left with times that the plan doesn't give, and
+  // no planned site's contact is left without the ones that it does.
+  claim if succeeds and is_all_sent(result) {
+    last load_records returned records
+      and last standings(planned, given) returned by_site
+      and identical(given, records)
+      and every _, site in by_site { is_up_to_date(site, record_of(site.name(), records)) }
   }
+
+  // Nobody is left unsent unless the relay refuses something or fails.
+  claim if succeeds and is_relay_willing() { is_none_unsent(result) }
 
   // No site is tried after three stalls in a row.
   claim before Relay.offer(_) { not ends_in_stalls(3) }
 
   records = load_records()
   by_site = standings(planned, records)
+  prove every key, record in records {
+    by_site[key].agrees_with(record) == is_shown(record, planned)
+  } by {
+    agreeing_is_being_shown(by_site[key], record, planned)
+  }
+
   if not may_revise { check_times_are_kept(by_site, records) }
   save_plan(planned.text())
 
   var mailer = Mailer { sender }, deliveries = List<Delivery>()
   for _, site in by_site {
-    deliveries.append(mailer.notify(site, record_of(site.name(), records), may_revise))
+    invariant mailer.stall is none
+    invariant notice.write.calls.size == Relay.transmit.calls.size
+    invariant every notice.write(written) returned _ { not _rest.has(name_key(written.name())) }
+    invariant every Mailer.notify(_, done, _, _) returned _ { not _rest.has(name_key(done.name())) }
+    invariant every Mailer.transmit(_, mailed, _, _, _) returned _ {
+      not _rest.has(name_key(mailed.name()))
+    }
+
+    invariant every delivery in deliveries { not _rest.has(name_key(delivery.site)) }
+    invariant every key, done in by_site {
+      _rest.has(key) or every contact in done.contacts() {
+        any delivery in deliveries { delivery.site == done.name() and delivery.contact == contact }
+      }
+    }
+
+    invariant every delivery in deliveries {
+      is_true(delivery, status_in(records, delivery.site, delivery.contact), planned)
+    }
+
+    invariant if is_all_sent(deliveries) {
+      every key, done in by_site {
+        _rest.has(key) or is_up_to_date(done, record_of(done.name(), records))
+      }
+    }
+
+    invariant if mailer.outage is none { not ends_in_stalls(mailer.stalls_in_a_row + 1) }
+    invariant if is_relay_willing() { mailer.outage is none and is_none_unsent(deliveries) }
+
+    earlier = record_of(site.name(), records)
+    prove site.is_in(planned)
+    prove site.contacts().all_distinct(contact => contact_key(contact))
+    prove name_key(earlier.site) == name_key(site.name())
+
+    // This site hasn't come up before, so its messages can't make an earlier report untrue.
+    prove every delivery in deliveries { delivery.site != site.name() }
+    prove every Mailer.transmit(_, mailed, _, _, _) returned _ { mailed.name() != site.name() }
+    deliveries.append(mailer.notify(site, earlier, may_revise))
   }
 
+  prove last load_records returned loaded and identical(loaded, records)
   deliveries
 }
 

@@ -34,6 +34,8 @@ spec fn says(mail: Mail, standing: Standing, message: Message) -> Bool {
 }
 
 fn body(site: Site, restoration: Restoration) -> Text {
+  claim gives_times(result, site, restoration)
+
   budget = site.budget
   why = if restoration.is_capped {
     "This is the plan's horizon. The predicted error is still within the limit."
@@ -70,6 +72,9 @@ fn old_times(times: Times) -> Text {
 }
 
 fn revision_body(site: Site, restoration: Restoration, replaces: Told) -> Text {
+  claim gives_times(result, site, restoration)
+  claim if replaces is :times(held) { names_old_times(result, held) }
+
   replaced: Text = match replaces {
     :times(held) => "This replaces the times that you were sent earlier:\n\n{old_times(held)}"
     :withdrawal => "This replaces the withdrawal that you were sent earlier.\n"
@@ -85,6 +90,8 @@ table withdrawal_reason(standing: Standing) -> Str {
 }
 
 fn withdrawal_body(standing: Standing, held: Times) -> Text {
+  claim names_old_times(result, held)
+
   """
     Do not rely on the times that you were sent for the GNSS antenna at {standing.name()}.
     These times, in UTC, are withdrawn:

@@ -28,6 +28,17 @@ table kind_of(message: Message?) -> Str {
 }
 
 fn row(delivery: Delivery, shows_messages: Bool) -> List<Text> {
+  claim result.size == (if shows_messages { 4 } else { 3 })
+    and result[0] == delivery.site
+    and result[1]
+      == (if delivery.is_listed {
+        Text(delivery.contact.as_str())
+      } else {
+        contact_key(delivery.contact)
+      })
+    and (not shows_messages or result[2] == kind_of(delivery.message))
+    and result.last() == describe(delivery.outcome)
+
   contact = delivery.contact
   address = if delivery.is_listed { Text(contact.as_str()) } else { contact_key(contact) }
   if shows_messages {
@@ -39,6 +50,9 @@ fn row(delivery: Delivery, shows_messages: Bool) -> List<Text> {
 
 // The listed contacts keep their order, and everyone else comes after them.
 fn in_order(deliveries: [Delivery]) -> List<Delivery> {
+  claim result.size == deliveries.size and every delivery in deliveries { result.has(delivery) }
+  claim if deliveries.all(delivery => delivery.is_listed) { result == deliveries }
+
   others = deliveries.filter(delivery => not delivery.is_listed)
   deliveries.filter(delivery => delivery.is_listed)
     + others.sorted_by(delivery => (name_key(delivery.site), contact_key(delivery.contact)))

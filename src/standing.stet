@@ -44,15 +44,36 @@ pub fn Standing.agrees_with(self, record: Record) -> Bool {
     and @contacts().all(contact => record.contacts.get(contact_key(contact)) != :sent(:withdrawal))
 }
 
-fn standing_of(entry: Entry) -> Standing {
+pub fn standing_of(entry: Entry) -> Standing {
   restoration = entry.restoration else return :refused(entry.site.name)
   :planned(entry.site, restoration)
 }
 
 // Returns the listed sites in order, and then the others that have a record, all by `name_key`.
 pub fn standings(planned: Plan, records: Map<Text, Record>) -> Map<Text, Standing> {
+  proved require every key, record in records { key == name_key(record.site) }
+  claim every key, site in result { key == name_key(site.name()) and site.is_in(planned) }
+  claim every entry in planned.entries {
+    result.get(name_key(entry.site.name)) == standing_of(entry)
+  }
+
+  claim every key, _ in records { result.has(key) }
+
   var by_site = Map.of(planned.entries, entry => (name_key(entry.site.name), standing_of(entry)))
-  for key in records.keys().sorted() {
+  keys = records.keys().sorted()
+  prove every key, _ in records { keys.has(key) }
+  prove every key in keys { records.has(key) }
+  for index, key in keys {
+    invariant every known, site in by_site {
+      known == name_key(site.name()) and site.is_in(planned)
+    }
+
+    invariant every entry in planned.entries {
+      by_site.get(name_key(entry.site.name)) == standing_of(entry)
+    }
+
+    invariant every done in keys[..index] { by_site.has(done) }
+
     if not by_site.has(key) { by_site[key] = :unlisted(records[key].site) }
   }
 
@@ -112,7 +133,33 @@ pub data Delivery {
   outcome: Outcome,
 }
 
+// Whether the contact is due the delivery's message, or else is rightly reported as needing none.
+pub spec fn Standing.explains(self, delivery: Delivery, record: Record) -> Bool {
+  status = record.contacts.get(contact_key(delivery.contact))
+  delivery.site == @name()
+    and delivery.is_listed == @contacts().has(delivery.contact)
+    and match (delivery.message, delivery.outcome) {
+      (some(message), :due) => @owes(message, delivery.contact, status)
+      (none, :sent_earlier) => status is some(:sent(:times(times))) and @times() == times
+      (none, :unconfirmed(id)) => status is some(known) and known.awaits(id)
+      else => false
+    }
+}
+
 fn Standing.delivery(self, contact: Address, is_listed: Bool, record: Record) -> Delivery {
+  claim result.contact == contact and result.is_listed == is_listed
+  claim if is_listed and @contacts().has(contact) { @explains(result, record) }
+  claim if not is_listed
+      and every listed in @contacts() { contact_key(listed) != contact_key(contact) } {
+    if result.outcome is :sent_earlier {
+      if record.contacts.get(contact_key(contact)) is some(known) {
+        known.other_times(@times()) is none
+      }
+    } else {
+      @explains(result, record)
+    }
+  }
+
   status = record.contacts.get(contact_key(contact))
   message = message_due(status, @times(), is_listed)
   outcome: Outcome = match (message, status) {
@@ -127,9 +174,37 @@ fn Standing.delivery(self, contact: Address, is_listed: Bool, record: Record) ->
 // Returns how things stand before anything is sent: first for the site's listed contacts, and then
 // for anyone else who's due a withdrawal or is unconfirmed.
 pub fn Standing.deliveries(self, record: Record) -> List<Delivery> {
+  proved require @contacts().all_distinct(contact => contact_key(contact))
+  claim result.all_distinct(delivery => contact_key(delivery.contact))
+  claim every delivery in result { @explains(delivery, record) }
+
+  // No listed contact is left out, and nor is anyone who may hold other times than the site's.
+  claim every contact in @contacts() {
+    any delivery in result { delivery.contact == contact }
+  }
+
+  claim every key, status in record.contacts {
+    status.other_times(@times()) is none
+      or any delivery in result { contact_key(delivery.contact) == key }
+  }
+
   var deliveries = @contacts().map(contact => @delivery(contact, true, record))
   listed = Set.of(@contacts().map(contact => contact_key(contact)))
-  for key in record.contacts.keys().sorted() {
+  keys = record.contacts.keys().sorted()
+  prove every key, _ in record.contacts { keys.has(key) }
+  prove keys.all_distinct(key => key)
+  for index, key in keys {
+    invariant deliveries.all_distinct(delivery => contact_key(delivery.contact))
+    invariant every delivery in deliveries {
+      listed.has(contact_key(delivery.contact)) or keys[..index].has(contact_key(delivery.contact))
+    }
+
+    invariant every done in keys[..index] {
+      if record.contacts.get(done) is some(status) and status.other_times(@times()) is not none {
+        any delivery in deliveries { contact_key(delivery.contact) == done }
+      }
+    }
+
     if listed.has(key) { continue }
     contact = sites.contact_with_key(key) else panic("a record that's read has only addresses")
     delivery = @delivery(contact, false, record)
