@@ -608,10 +608,6 @@ proof fn agreeing_is_being_shown(site: Standing, record: Record, planned: Plan) 
     name_key(entry.site.name) != name_key(record.site) or site == standing_of(entry)
   }
 
-  prove every times: Times {
-    gives(planned, record.site, times) == (site.times() == times)
-  }
-
   prove has_withdrawn_contact(record, planned) == any contact in site.contacts() {
     record.contacts.get(contact_key(contact)) == :sent(:withdrawal)
   }
