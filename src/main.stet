@@ -178,20 +178,20 @@ fn describe_outage(times: Times) -> Text {
 
 fn describe_change(changed: mailing.PlanChanged) -> Text {
   site = changed.record.site
-  var doubted: Times? = none, ids = List<Text>()
+  var doubt: Text? = none, ids = List<Text>()
   for _, status in changed.record.contacts {
     times = status.other_times(changed.given) else continue
-    :unconfirmed(id, _, _) = status
-      else return "{site} was mailed {describe_outage(times)}. To revise or withdraw it, use --revise"
+    outage = describe_outage(times)
+    :unconfirmed(id, told, _) =
+      status else return "{site} was mailed {outage}. To revise or withdraw it, use --revise"
 
-    doubted = times
+    how = if told == :times(times) { "may have been mailed" } else { "may still hold" }
+    doubt = "{how} {outage}"
     ids.push_unique(id)
   }
 
-  times = doubted
-    else return "{site} was mailed a withdrawal, and this plan gives it a time. To send that, use --revise"
-
-  "{site} may have been mailed {describe_outage(times)}. First settle {ids.join(" and ")}"
+  if doubt is some(why) { return "{site} {why}. First settle {ids.join(" and ")}" }
+  "{site} was mailed a withdrawal, and this plan gives it a time. To send that, use --revise"
 }
 
 fn send_plan(file: cli.File, options: SendOptions) -> Exit {

@@ -315,3 +315,27 @@ test "people who revise and look at once send each message once, and see none in
     expect not results[1].stdout.contains("UNCONFIRMED")
   })
 }
+
+test "a send that doesn't revise says whether to settle a withdrawal or to revise it" {
+  with_relay(() => {
+    expect run_command(send).exit_code == 1
+    write_file("sites.csv", site_list([birch, cedar]))
+    Mailroom.set_ending(:keeps_and_hangs_up)
+    expect run_command(revise).exit_code == 3
+
+    doubtful = run_command(send)
+    expect doubtful.exit_code == 2
+      and doubtful.stderr.starts_with(
+        "holdover: Alder may still hold an outage from 2027-03-02T08:00:00Z to {old_time}, "
+          + "which this plan doesn't show. First settle "
+      )
+
+    settle_all_truthfully()
+    write_file("sites.csv", site_list([alder, birch, cedar]))
+    expect run_command(send) == CommandResult {
+      exit_code: 2,
+      stderr: "holdover: Alder was mailed a withdrawal, and this plan gives it a time. "
+        + "To send that, use --revise\n",
+    }
+  })
+}
