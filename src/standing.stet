@@ -112,6 +112,21 @@ pub spec fn Standing.owes(self, message: Message, contact: Address, status: Stat
   }
 }
 
+// What goes on record with a message is what it says, and what its contact held.
+pub proof fn is_recorded_truly(
+  site: Standing,
+  message: Message,
+  contact: Address,
+  status: Status?,
+) {
+  require site.owes(message, contact, status)
+  claim if message.replaces() is some(held) { status == :sent(held) } else { status is none }
+  claim match message.told() {
+    :times(times) => message is not :withdrawal(_) and site.times() == times
+    :withdrawal => message is :withdrawal(_)
+  }
+}
+
 // `given` is what the plan gives the site. `is_listed` is only true for a planned site's contact.
 fn message_due(status: Status?, given: Times?, is_listed: Bool) -> Message? {
   match (status, if is_listed { given } else { none }) {
