@@ -14,7 +14,8 @@ fn record_file(folder: Str, site: Str) -> Text {
 fn write_old_record(folder: Str, site: Str, start: Int, end: Int, contacts: Str) {
   write_file(
     record_file(folder, site),
-    "\{\"site\": \"{site}\", \"outage_start\": {start}, \"restore_by\": {end}, \"contacts\": {contacts}}",
+    "\{\"site\": \"{site}\", \"outage_start\": {start}, \"restore_by\": {end}, "
+      + "\"contacts\": {contacts}}",
   )
 }
 
@@ -119,9 +120,8 @@ test "nobody holds anything in a folder that has never been used" {
 
 // Nothing listens at this relay's address.
 fn send(list: Str, folder: Str, flag: Str = "") -> CommandResult {
-  run_command(
-    "send {list} --horizon 1d --folder {folder} --relay 127.0.0.1:1 --tls off --from timing@net.test {flag}"
-  )
+  relay = "--relay 127.0.0.1:1 --tls off --from timing@net.test"
+  run_command("send {list} --horizon 1d --folder {folder} {relay} {flag}")
 }
 
 const unsent = "NOT SENT: 127.0.0.1:1: refused"
