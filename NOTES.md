@@ -1,10 +1,10 @@
 # Notes
 
 ## Open questions about the spec
-- **Should `send` without `--revise` go ahead while a revision or a withdrawal is unconfirmed?** It's
-  taken not to, if the contact may still hold times that the plan doesn't give. It exits with 2, and
-  asks for the message to be settled. Its report leaves out removed contacts, so going ahead could
-  look like success.
+- **Should `send` without `--revise` go ahead while a revision or a withdrawal is unconfirmed?**
+  It's taken not to, if the contact may still hold times that the plan doesn't give. It exits with
+  2, and asks for the message to be settled. Its report leaves out removed contacts, so going ahead
+  could look like success.
 - **Should the withdrawals for dropped sites go first?** They go last, as in the report. So three
   listed sites in a row that always stall would hold them up. If they went first, three that always
   stall would hold up the whole list.
@@ -14,15 +14,15 @@
 2. I get all the time there is: one second more is over the limit, or past the horizon.
 3. A site that's already over its limit is refused in the plan, and gets no mail but the withdrawal
    of a time that it was given. No other site is refused.
-4. Every other site gets its notice, or the run says that it didn't. Nobody is sent what they already
-   hold, however often runs are repeated, killed or refused partway.
+4. Every other site gets its notice, or the run says that it didn't. Nobody is sent what they
+   already hold, however often runs are repeated, killed or refused partway.
 5. The time in my notice or revision is the time in the plan, and the plan is saved before any
    message is sent.
 6. The relay's password is never printed, logged, saved or sent unencrypted.
 7. Every site that I typed on a line of its own is in the plan, or the list is rejected.
 8. A stall never causes a second copy, and every contact who went without a notice is reported.
-9. When `send` exits with 0 or 1, nobody holds times that the saved plan doesn't give their site, and
-   every listed contact of a planned site holds the plan's.
+9. When `send` exits with 0 or 1, nobody holds times that the saved plan doesn't give their site,
+   and every listed contact of a planned site holds the plan's.
 
 A contact *holds* the last message that reached them about a site. *Times* are the outage start and
 the restoration time.
@@ -53,25 +53,28 @@ the restoration time.
 - A time is only called capped if the error would still be within the limit a second later.
 - The plan doesn't depend on today's date, so an outage in the past is planned and mailed as usual.
 - Times are shown in UTC. One after the year 9999 is an error.
-- With `--revise`, a listed contact of a planned site gets a first notice if they hold nothing, and a
-  revision if they hold other times or a withdrawal. Anyone else who holds times that the plan
+- With `--revise`, a listed contact of a planned site gets a first notice if they hold nothing, and
+  a revision if they hold other times or a withdrawal. Anyone else who holds times that the plan
   doesn't give that site gets a withdrawal. Nobody else is mailed, even if the figures changed. So a
   removed contact hears nothing until the site's times change.
 - A site's contacts share a message if they hold the same thing and are due the same thing. The To
   line of a revision or a withdrawal has only those who get it.
 - A withdrawal goes to the address in lower case. If the site is refused or unlisted, that's the
   reason given, even to a contact who was also removed.
-- An unlisted site is named as it was spelled when it was first mailed.
-- Sites are tried in the list's order, each with its withdrawals, and then the unlisted ones by name.
-- Without `--revise`, `send` refuses a list if anyone may hold times that it doesn't give their site,
-  or if a listed contact of a planned site holds a withdrawal. A new folder starts afresh: it mails
-  every site again, and withdraws nothing.
+- An unlisted site is named as it was spelled when it was first mailed. A record whose contact isn't
+  an address in lower case is damaged.
+- Sites are tried in the list's order, each with its withdrawals, and then the unlisted ones by
+  name.
+- Without `--revise`, `send` refuses a list if anyone may hold times that it doesn't give their
+  site, or if a listed contact of a planned site holds a withdrawal. A new folder starts afresh: it
+  mails every site again, and withdraws nothing.
 - `plan --folder` takes a folder that `send` has never used as one in which nobody holds anything.
 - A contact whom the relay refuses doesn't hold up the site's other contacts, and is tried again by
   the next run, as is a contact who's added to the list.
 - If the relay can't be reached, doesn't greet, refuses the sign-in or leaves a message unanswered,
   the run sends no more messages. Nothing is retried within a run.
-- Silence at EHLO, STARTTLS or the sign-in is a stall, and so is a STARTTLS handshake that times out.
+- Silence at EHLO, STARTTLS or the sign-in is a stall, and so is a STARTTLS handshake that times
+  out.
 - A site that stalls is given up for the run, and counts once, even if another of its messages had
   gone through.
 - A site that's tried and doesn't stall starts the count of stalls again, whether the relay accepts

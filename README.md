@@ -1,7 +1,8 @@
 # holdover
 
 Plans GNSS antenna maintenance. It works out how long each site's clock can run on its own
-oscillator, and mails the site's contacts the latest safe time to restore the antenna.
+oscillator, and mails the site's contacts the latest safe time to restore the antenna. If that time
+changes, it revises or withdraws what they were sent.
 
 Build it with `stet release -o out/holdover`. Keep the files in out/ together, and put that folder
 on your PATH.
@@ -53,13 +54,14 @@ what became of each contact's notice. It requires STARTTLS, unless you give `--t
 certificate is a private one.
 
 The folder records who has been mailed, so **use one folder for each round of maintenance.** Running
-the command again, even with a corrected list, mails only those who have no notice yet.
+the command again, even with a corrected list, mails only those who have no notice yet. A list that
+changes what was mailed needs `--revise`.
 
 A relay *stalls* on a site if it greets, and then doesn't answer in time before the message itself
-is sent. That can take five minutes a site. **After three stalls in a row, the run tries no more
-sites.** It reports the contacts who are still waiting as `NOT SENT`, and the next run tries them as
-usual. If the same sites are always slow, move them to the end of the list, so that the others go
-first.
+is sent. That can take five minutes a site. The site is then given up for the run. **After three
+such sites in a row, the run tries no more.** It reports the contacts who are still waiting as
+`NOT SENT`, and the next run tries them as usual. If the same sites are always slow, move them to
+the end of the list, so that the others go first.
 
 If the relay never answers a message, or the program is killed while it sends one, that notice is
 reported as `UNCONFIRMED`, with an id, and isn't sent again. The id begins its Message-ID. Look in
@@ -67,12 +69,60 @@ the relay's log or ask the site, and then say whether it `arrived` or was `lost`
 
     holdover settle ID --as lost --folder march
 
+## Revising
+
+Say that March's notices are out. Then Alder's swing rises from 4 to 8 C, Amy takes over from Al,
+and Cedar's outage is called off. Edit your list, and look at who would be mailed. This changes
+nothing:
+
+    $ holdover plan sites.csv --horizon 1d --folder march
+    Site   Outage start          Restore by            Seconds  Why
+    Alder  2027-03-02T08:00:00Z  2027-03-02T11:45:39Z    13539  reaches the 1500 ns limit
+    Birch  2027-03-02T09:00:00Z  REFUSED                     -  its offset of -120.5 ns is already over the 100 ns limit
+
+    1 planned, 1 refused, with a horizon of 86400 s
+
+    Site   Contact            Message     Notice
+    Alder  ann@alder.example  revision    due
+    Alder  amy@alder.example  first       due
+    Alder  al@alder.example   withdrawal  due
+    Cedar  cy@cedar.example   withdrawal  due
+
+That exits as `plan` does, or with 2 if the folder is missing and 3 if a record is damaged. Then
+send with the same folder, and add `--revise`:
+
+    RELAY_PASSWORD=secret holdover send sites.csv --horizon 1d --folder march --revise \
+      --relay smtp.example:587 --user ops --from timing@network.example
+
+This saves the new plan, and prints the same tables with `sent` in place of `due`. Each contact
+*holds* the last message that reached them about a site, and that decides what they get:
+
+| Who | What they get |
+|-|-|
+| Ann, who holds other times | `Alder: REVISED: restore the GNSS antenna by 2027-03-02T11:45:39Z` |
+| Amy, who holds nothing | `Alder: restore the GNSS antenna by 2027-03-02T11:45:39Z` |
+| Al, who's no longer a contact | `Alder: WITHDRAWN: do not rely on your restoration time` |
+| Cy, whose site is dropped | `Cedar: WITHDRAWN: do not rely on your restoration time` |
+
+A revision says what it replaces, and a withdrawal names the old times and says why. The times of a
+site that's now refused or renamed are withdrawn too. Nobody is mailed if their outage start and
+restoration time still stand, even if the figures changed.
+
+If the run exits with 3, settle whatever is `UNCONFIRMED`, and run it again with `--revise`. An
+unconfirmed contact gets nothing more about that site until then. After 0 or 1, everyone is up to
+date.
+
+Folders from before `--revise` still work. But once this version has mailed from a folder or settled
+a message in it, older versions call it damaged.
+
+## Exit codes
+
 | Exit code | Meaning |
 |-|-|
-| 0 | Every site has a time, and after `send`, the relay has accepted every notice |
+| 0 | Every site has a time, and after `send`, the relay has accepted every message |
 | 1 | The same, except that some sites are refused |
-| 2 | The list is wrong or can't be read, or an option is wrong, and nothing was sent |
-| 3 | A notice is unsent or unconfirmed, or the folder or the output couldn't be used |
+| 2 | The list is wrong, can't be read or needs `--revise`, or an option is wrong. Nothing was sent |
+| 3 | A message is unsent or unconfirmed, or the folder or the output couldn't be used |
 
 ## What's proved
 **The times**
@@ -82,28 +132,37 @@ the relay's log or ask the site, and then say whether it `arrived` or was `lost`
   time. It's over the limit one second later, unless the time is capped at the horizon.
 - Up to that time, no course of the temperature within the swing puts the modeled clock over its
   limit at a whole second.
-- No notice is sent until the folder has reported the plan saved. Each is written from its site's
-  entry in that plan, and none for a refused site.
-- A site's row in the plan and its notice give the same outage start, restoration time and number of
-  seconds, and each time reads back as the second that was worked out.
-- `send` only saves a plan that keeps the times in every record of a notice that may have been sent.
-  It doesn't turn down any other plan as changed.
+- No message is sent until the folder has reported the plan saved. Each notice or revision is
+  written from its site's entry in that plan, and a refused or unlisted site only gets withdrawals.
+- A site's row in the plan and its notice or revision give the same outage start, restoration time
+  and number of seconds, and each time reads back as the second that was worked out.
+- A withdrawal names the times that its contacts hold by the record, and so does a revision that
+  replaces times.
+- Without `--revise`, `send` only mails first notices. It only saves a plan that gives every site
+  the times that anyone may hold, and that lists nobody who holds a withdrawal as a planned site's
+  contact. It doesn't turn down any other plan as changed, and with `--revise` it turns down none.
 
-**One notice each**
-- A run sends a site at most one message. It goes only to that site's contacts, once each, and to
-  none who is in the site's record.
-- Everyone whom a message may reach is put in that record before it leaves. They come off it only if
-  the relay refuses the message, or it's settled as lost.
+**Who gets what**
+- A message only goes to those who are due it, by the plan and the site's record. So it goes to
+  nobody who's unconfirmed, or who holds what it says. A run sends each message at most once, and
+  names each of its contacts once.
+- Everyone whom a message may reach is put in that record as unconfirmed before it leaves, with what
+  they held. They go back to that only if the relay refuses the message, or it's settled as lost.
+  Nobody else's record changes.
 - Settling finds the message if any record is waiting on it, marks it as `--as` says, and changes
   nothing else.
 - If `send` gets as far as its report, that has a row for every contact of every planned site.
   Nobody is reported as sent unless the relay accepted their message in this run, or their record
-  says sent. Nobody is reported as not sent if they're in that record, or if the relay may have
-  taken their message in this run. If the relay takes all that it's given, nobody is left unsent.
-- No site is tried after three stalls in a row. Telling a stall from other trouble, and going on
-  after fewer, are only tested.
-- `send` exits with 0 or 1 only if every one of those contacts is reported as sent. After `plan` or
-  `send`, it's 1 rather than 0 exactly when a site is refused. With 2, the run sent no message.
+  says that they hold the plan's times. Nobody is reported as not sent if by that record they may
+  have their message, or if the relay may have taken it in this run. If the relay takes all that
+  it's given, nobody is left unsent.
+- A site that stalls is given up, and counts once. No site is tried after three in a row. Telling a
+  stall from other trouble, and going on after fewer, are only tested.
+- `send` exits with 0 or 1 only if everyone in the report is reported as sent. By then the relay has
+  accepted a message for everyone who by the records held times that the plan doesn't give their
+  site, and for every contact of a planned site who didn't hold the plan's.
+- After `plan` or `send`, the code is 1 rather than 0 exactly when a site is refused. With 2, the
+  run sent no message.
 
 **The password**
 - The SMTP client is only told that TLS is up after a successful handshake for the relay's name, and
@@ -114,19 +173,20 @@ The proofs are about one run, and take the folder's records and the relay's answ
 stop at the cells of a table, and at a mail's subject and text. They don't show that a run never
 crashes or gives up.
 
-That no site has two records is checked at the start of each `send` and `settle`.
+That no site has two records is checked at the start of each command that reads them.
 
 ## What's only tested
 - Reading the list, and which spellings count as the same site or the same address. That includes
   that no stray quote loses a site. A script checks 20,000 sites against exact fractions.
 - Laying out the tables and encoding the mail, with long and non-ASCII names, and the rest of their
-  wording.
-- That the folder gives back what was saved, and so that each contact ends with exactly one copy
-  over several runs. Simulations try crashes, power cuts, disk and network faults, a relay that
-  refuses a contact or a message's text, and several commands at once. They also check the
-  report against what the relay delivered.
-- That corrected lists, relay faults and `settle` together give the report, mail and exit code of a
-  plain model.
+  wording. That includes the order of the report, and the reason that a withdrawal gives.
+- That the folder gives back what was saved, also by older versions, and so that over several runs
+  each contact gets exactly one copy of each message that they're due. Simulations try crashes,
+  power cuts, disk and network faults, a relay that refuses a contact or a message's text, and
+  several commands at once. They also check the report against what the relay delivered.
+- That corrected lists, revisions, relay faults and `settle` together give the report, mail and exit
+  code of a plain model.
+- That `plan --folder` shows what `send --revise` would do, and changes nothing.
 - That stalls at any command give the report of a plain model, and one copy each after the next run.
   slow/stalled_relay.py waits out the real time limits, and is run by hand.
 - The SMTP conversation, also with real TLS. That includes which replies count as accepting a
