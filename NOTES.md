@@ -1,13 +1,10 @@
 # Notes
 
 ## Open questions about the spec
-- **Should `send` without `--revise` go ahead while a revision or a withdrawal is unconfirmed?**
-  It's taken not to, if the contact may still hold times that the plan doesn't give. It exits with
-  2, and asks for the message to be settled. Its report leaves out removed contacts, so going ahead
-  could look like success.
-- **Should the withdrawals for dropped sites go first?** They go last, as in the report. So three
-  listed sites in a row that always stall would hold them up. If they went first, three that always
-  stall would hold up the whole list.
+- **Should `send --only` exit with 0 or 1 once the named sites are done, while others still wait?**
+  It's taken not to. The saved plan has every site, and by rule 9 those codes say that everyone
+  holds its times. So it exits with 3, and names those who wait on standard error, for rules 4 and
+  8. A script can't tell that from a failure by the code alone.
 
 ## Rules that must always hold
 1. My clock is within its limit at every second up to the time that I'm given.
@@ -23,6 +20,7 @@
 8. A stall never causes a second copy, and every contact who went without a notice is reported.
 9. When `send` exits with 0 or 1, nobody holds times that the saved plan doesn't give their site,
    and every listed contact of a planned site holds the plan's.
+10. With `--only`, nobody is mailed about a site that I didn't name.
 
 A contact *holds* the last message that reached them about a site. *Times* are the outage start and
 the restoration time.
@@ -64,10 +62,21 @@ the restoration time.
 - An unlisted site is named as it was spelled when it was first mailed. A record whose contact isn't
   an address in lower case is damaged.
 - Sites are tried in the list's order, each with its withdrawals, and then the unlisted ones by
-  name.
+  name. The owner has settled that the withdrawals for dropped sites go last, though stalls can hold
+  them up. `--only` gets one out early.
 - Without `--revise`, `send` refuses a list if anyone may hold times that it doesn't give their
   site, or if a listed contact of a planned site holds a withdrawal. A new folder starts afresh: it
   mails every site again, and withdraws nothing.
+- The owner has settled that this also holds for an unconfirmed revision or withdrawal. If its
+  contact may still hold other times, a plain `send` exits with 2, and asks for it to be settled.
+- `--only` doesn't narrow that check. Without `--revise`, a change to a site that isn't named still
+  refuses the list.
+- `--only` can name an unlisted site if anyone holds a message about it, even a withdrawal, or is
+  unconfirmed. One whose messages were all refused or lost was never mailed. A renamed site's two
+  names are two sites. Of several unknown names, the first is reported.
+- With `--only`, a contact of another site *waits* if they're due a message, or if the report
+  without `--only` would show them as unconfirmed. `send` then exits with 3, but `plan` doesn't. A
+  refused site gives 1 whether or not it's named.
 - `plan --folder` takes a folder that `send` has never used as one in which nobody holds anything.
 - A contact whom the relay refuses doesn't hold up the site's other contacts, and is tried again by
   the next run, as is a contact who's added to the list.
@@ -78,7 +87,8 @@ the restoration time.
 - A site that stalls is given up for the run, and counts once, even if another of its messages had
   gone through.
 - A site that's tried and doesn't stall starts the count of stalls again, whether the relay accepts
-  it, refuses it or hangs up. A site that needs no message neither counts nor restarts it.
+  it, refuses it or hangs up. A site that needs no message, or that `--only` leaves out, neither
+  counts nor restarts it.
 - "Sent" means that the relay accepted the message. Bounces go to the `--from` address.
 - The domain of `--from` has to be a valid host name, since the relay is greeted with it.
 - Without `--revise`, the report only covers the contacts who are listed now. An unconfirmed message
