@@ -5,6 +5,7 @@ import ./archive { Archive, Record, Status }
 import ./notice
 import ./plan { Plan, Times }
 import ./relay { Relay }
+import ./selection { Selection }
 import ./sites { contact_key, name_key }
 import ./standing { Delivery, Message, Outcome, Standing, standing_of, standings }
 
@@ -842,14 +843,17 @@ pub fn send_notices(planned: Plan, sender: Address, may_revise: Bool) -> List<De
 }
 
 // Returns the messages that are due, with the rest of the report, and sends nothing.
-pub fn preview(planned: Plan) -> List<Delivery> {
+pub fn preview(planned: Plan, only: Selection) -> List<Delivery> {
   records = load_records()
+  by_site = standings(planned, records)
+  only.check(by_site)
+
   var deliveries = List<Delivery>()
-  for _, site in standings(planned, records) {
+  for _, site in by_site {
     deliveries.append(site.deliveries(record_of(site.name(), records)))
   }
 
-  deliveries
+  only.rows(deliveries)
 }
 
 // Records whether an unconfirmed message arrived. Returns its site, or none if no contact is

@@ -11,6 +11,7 @@ import ./password { Login }
 import ./plan { Plan, Times, utc }
 import ./relay { Encryption, Relay, SmtpRelay }
 import ./report
+import ./selection { NoSuchSite, Selection }
 import ./sites
 import ./standing { Delivery }
 
@@ -39,6 +40,7 @@ type Horizon = Duration
 data PlanOptions {
   horizon: Horizon,   // the longest outage to allow, such as 90m or 3d
   folder: cli.File?,  // also show who is due a message, by the record in this folder
+  only: List<Text>,   // show that just for this site, and for any others that are named
 }
 
 data SendOptions {
@@ -60,7 +62,7 @@ data SettleOptions {
 }
 
 Command is cli.Cli
-PlanOptions is cli.Cli { folder as "--folder DIR" }
+PlanOptions is cli.Cli { folder as "--folder DIR", only as "--only SITE" }
 SettleOptions is cli.Cli { fate as "--as", folder as "--folder DIR" }
 
 SendOptions is cli.Cli {
@@ -109,17 +111,26 @@ fn folder_problem(e: io.Error) -> Stop {
   if e.reason is :missing | :not_folder { invalid("{e}") } else { unfinished("{e}") }
 }
 
-fn preview(planned: Plan, path: Path) -> List<Delivery> {
+fn preview(planned: Plan, path: Path, only: Selection) -> List<Delivery> {
   folder = Folder.open_to_read(path) catch e { fail folder_problem(e) }
   with Archive = folder {
-    mailing.preview(planned) catch e { fail unfinished(e.why) }
+    mailing.preview(planned, only) catch e {
+      fail match e {
+        mailing.ArchiveFailed(failed) => unfinished(failed.why)
+        NoSuchSite(unknown) => invalid("{unknown}")
+      }
+    }
   }
 }
 
 fn show_plan(file: cli.File, options: PlanOptions) -> Exit {
+  if options.folder is none and not options.only.is_empty() {
+    fail invalid("--only needs --folder")
+  }
+
   planned = read_plan(file, options.horizon)
   if options.folder is some(folder) {
-    deliveries = preview(planned, folder.path())
+    deliveries = preview(planned, folder.path(), Selection.new(options.only))
     print("{planned.text()}\n{report.listing(deliveries, shows_messages: true)}")
   } else {
     print(planned.text())
@@ -278,7 +289,7 @@ fn main() -> u8 {
         and if options.folder is none {
           printed == planned.text()
         } else {
-          last mailing.preview(previewed) returned deliveries
+          last mailing.preview(previewed, _) returned deliveries
             and previewed == planned
             and printed == "{planned.text()}\n{report.listing(deliveries, true)}"
         }

@@ -1,23 +1,9 @@
 // These tests run the real commands on folders that were written before times could be revised.
-import codec
-import sha256
 import server/scenarios { CommandResult, read_file, run_command, write_file }
 import ./main
-import ./samples { birch, header, site_list }
+import ./samples { birch, header, record_file, site_list, write_old_record }
 
 with scenarios
-
-fn record_file(folder: Str, site: Str) -> Text {
-  "{folder}/sent/{codec.hex(sha256.sha256(site.lower_ascii()))}.json"
-}
-
-fn write_old_record(folder: Str, site: Str, start: Int, end: Int, contacts: Str) {
-  write_file(
-    record_file(folder, site),
-    "\{\"site\": \"{site}\", \"outage_start\": {start}, \"restore_by\": {end}, "
-      + "\"contacts\": {contacts}}",
-  )
-}
 
 // Alder's swing has risen, Birch is over its limit, Dale is dropped and Elm is new.
 const march_list = """

@@ -1,4 +1,7 @@
-// Lists of sites for the tests of other modules.
+// Lists of sites, and records, for the tests of other modules.
+import codec
+import sha256
+import server/scenarios { write_file }
 
 pub const header = "site,contacts,outage_start,offset_ns,rate_ppb,aging_ppb_per_day,"
   + "sensitivity_ppb_per_c,swing_c,limit_ns"
@@ -13,3 +16,15 @@ pub const birch = "Birch,bo@birch.test,2027-03-02T09:00:00Z,-120.5,0,0,0,0,100"
 
 // This is safe for over a day.
 pub const cedar = "Cedar,cy@cedar.test,2027-03-02T11:00:00+01:00,0,0.001,0,0,0,1500"
+
+pub fn record_file(folder: Str, site: Str) -> Text {
+  "{folder}/sent/{codec.hex(sha256.sha256(site.lower_ascii()))}.json"
+}
+
+pub fn write_old_record(folder: Str, site: Str, start: Int, end: Int, contacts: Str) {
+  write_file(
+    record_file(folder, site),
+    "\{\"site\": \"{site}\", \"outage_start\": {start}, \"restore_by\": {end}, "
+      + "\"contacts\": {contacts}}",
+  )
+}
