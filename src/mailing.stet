@@ -415,6 +415,15 @@ spec fn is_vouched_for(delivery: Delivery, site: Standing, earlier: Record) -> B
   }
 }
 
+// Returns a site's part of the report, as it stands before anything is sent.
+fn outlook(site: Standing, earlier: Record, may_revise: Bool) -> List<Delivery> {
+  proved require site.contacts().all_distinct(contact => contact_key(contact))
+
+  var deliveries = site.deliveries(earlier)
+  if not may_revise { deliveries.retain(delivery => delivery.is_listed) }
+  deliveries
+}
+
 // Sends each of the messages that a site's contacts are due.
 fn Mailer.notify(edit self, site: Standing, earlier: Record, may_revise: Bool) -> List<Delivery> {
   proved require site.contacts().all_distinct(contact => contact_key(contact))
@@ -473,8 +482,7 @@ fn Mailer.notify(edit self, site: Standing, earlier: Record, may_revise: Bool) -
           })
   }
 
-  var deliveries = site.deliveries(earlier), record = copy earlier
-  if not may_revise { deliveries.retain(delivery => delivery.is_listed) }
+  var deliveries = outlook(site, earlier, may_revise), record = copy earlier
   spec due = deliveries
   prove every delivery in due { site.explains(delivery, earlier) }
   prove due.all_distinct(delivery => contact_key(delivery.contact))
@@ -684,8 +692,14 @@ spec fn is_news(message: Message, status: Status?) -> Bool {
 }
 
 // Returns what became of the message for each contact of each site that isn't refused. With
-// `may_revise`, that's also for anyone else who's due a withdrawal or is unconfirmed.
-pub fn send_notices(planned: Plan, sender: Address, may_revise: Bool) -> List<Delivery> {
+// `may_revise`, that's also for anyone else who's due a withdrawal or is unconfirmed. The sites
+// that `only` leaves out are returned too, with their messages still :due.
+pub fn send_notices(
+  planned: Plan,
+  sender: Address,
+  may_revise: Bool,
+  only: Selection,
+) -> List<Delivery> {
   // Every message and every record goes through these three, and so is covered by their claims.
   claim never uses Mailer.deliver except [Mailer.notify]
   claim never uses Relay.offer except [Mailer.deliver]
@@ -788,6 +802,7 @@ pub fn send_notices(planned: Plan, sender: Address, may_revise: Bool) -> List<De
 
   records = load_records()
   by_site = standings(planned, records)
+  only.check(by_site)
   prove every key, record in records {
     by_site[key].agrees_with(record) == is_shown(record, planned)
   } by {
@@ -835,7 +850,11 @@ pub fn send_notices(planned: Plan, sender: Address, may_revise: Bool) -> List<De
     // This site hasn't come up before, so its messages can't make an earlier report untrue.
     prove every delivery in deliveries { delivery.site != site.name() }
     prove every Mailer.transmit(_, mailed, _, _, _) returned _ { mailed.name() != site.name() }
-    deliveries.append(mailer.notify(site, earlier, may_revise))
+    if only.has(site.name()) {
+      deliveries.append(mailer.notify(site, earlier, may_revise))
+    } else {
+      deliveries.append(outlook(site, earlier, may_revise))
+    }
   }
 
   prove last load_records returned loaded and identical(loaded, records)

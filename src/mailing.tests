@@ -53,7 +53,8 @@ const everyone: List<Text> = ["ann@alder.test", "al@alder.test", "cy@cedar.test"
 fn send(rows: [Str] = [alder, birch, cedar], may_revise: Bool = false) -> List<Outcome> {
   planned = Plan.new(sites.read(site_list(rows)), 86_400)
   sender = Address.parse("timing@net.test") else panic("that's an address")
-  send_notices(planned, sender, may_revise).map(delivery => copy delivery.outcome)
+  send_notices(planned, sender, may_revise, Selection.new([]))
+    .map(delivery => copy delivery.outcome)
 }
 
 test "each planned site gets one message, and a refused site gets none" {

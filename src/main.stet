@@ -52,6 +52,7 @@ data SendOptions {
   encryption: Encryption = :starttls,  // implicit is for port 465
   roots: cli.File?,  // trust the certificates in this PEM file, and not the system's
   revise: Bool,  // revise or withdraw any mailed times that the plan no longer gives
+  only: List<Text>,  // mail just this site, and any others that are named
 }
 
 type Fate = arrived | lost
@@ -70,7 +71,8 @@ SendOptions is cli.Cli {
   sender as "--from ADDRESS",
   user as "--user NAME",
   encryption as "--tls",
-  roots as "--ca"
+  roots as "--ca",
+  only as "--only SITE"
 }
 
 table Exit   | code: u8 {
@@ -165,18 +167,19 @@ fn relay_settings(options: SendOptions) -> relay.Settings {
   }
 }
 
-fn mail(planned: Plan, options: SendOptions) -> List<Delivery> {
+fn mail(planned: Plan, only: Selection, options: SendOptions) -> List<Delivery> {
   claim if fails Stop { exit: :invalid, .. } { mailing.Mailer.transmit never called }
 
   access = relay_settings(options)
   sender = copy access.sender
   folder = Folder.create(options.folder.path()) catch e { fail unfinished("{e}") }
   with Archive = folder, Relay = SmtpRelay.new(access) {
-    mailing.send_notices(planned, sender, may_revise: options.revise) catch e {
+    mailing.send_notices(planned, sender, options.revise, only) catch e {
       fail match e {
         mailing.ArchiveFailed(failed) =>
           unfinished("stopped, perhaps with notices left to send: {failed.why}")
         mailing.PlanChanged(changed) => invalid(describe_change(changed))
+        NoSuchSite(unknown) => invalid("{unknown}")
       }
     }
   }
@@ -207,9 +210,9 @@ fn describe_change(changed: mailing.PlanChanged) -> Text {
 
 fn send_plan(file: cli.File, options: SendOptions) -> Exit {
   claim if succeeds {
-    last mailing.send_notices(planned, _) returned deliveries
+    last mailing.send_notices(planned, _, _, only) returned deliveries
       and last io.write_stdout(printed) returned _
-      and printed == "{planned.text()}\n{report.text(deliveries, options.revise)}"
+      and printed == "{planned.text()}\n{report.text(only.rows(deliveries), options.revise)}"
       and (result is :unfinished)
         == any delivery in deliveries { delivery.outcome is not :sent | :sent_earlier }
   }
@@ -220,8 +223,13 @@ fn send_plan(file: cli.File, options: SendOptions) -> Exit {
     fail invalid("{file.text()} is where the plan is saved, so give the list another name")
   }
 
-  deliveries = mail(planned, options)
-  print("{planned.text()}\n{report.text(deliveries, shows_messages: options.revise)}")
+  only = Selection.new(options.only)
+  deliveries = mail(planned, only, options)
+  print("{planned.text()}\n{report.text(only.rows(deliveries), shows_messages: options.revise)}")
+
+  // The saved plan has every site, so the work isn't finished while any of them waits.
+  waiting = only.left_waiting(deliveries)
+  if not waiting.is_empty() { io.print_error("holdover: {report.reminder(waiting)}") }
   if report.is_complete(deliveries) { exit_for(planned) } else { :unfinished }
 }
 

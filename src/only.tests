@@ -1,12 +1,16 @@
 // These tests run the real commands with --only.
-import server/scenarios { CommandResult, run_command, write_file }
+import server/scenarios { CommandResult, read_file, run_command, write_file }
+import ./fake_relay { FakeMailroom, Mailroom }
 import ./main
 import ./samples { site_list, write_old_record }
 
 with scenarios
+with Mailroom = FakeMailroom {}
 
+const alder = "Alder,ann@alder.test;al@alder.test,2027-03-02T08:00:00Z,40,0.02,0.1,0.01,4,1500"
 const birch = "Birch,bo@birch.test,2027-03-02T09:00:00Z,-120.5,0.002,0.001,0.003,2,100"
 const cedar = "Cedar,cy@cedar.test,2027-03-09T10:00:00Z,5,-0.001,0.0005,0.002,1.5,1000"
+const dale = "Dale Hill,di@dale.test;dan@dale.test,2027-03-10T12:00:00Z,0,0.1,0,0,0,360"
 
 // Since they were mailed, Alder's swing has risen, Amy has replaced Al, and Cedar starts later.
 const new_alder = "Alder,ann@alder.test;amy@alder.test,2027-03-02T08:00:00Z,40,0.02,0.1,0.01,8,1500"
@@ -42,7 +46,7 @@ const no_notices = "There are no notices to send.\n"
 
 // Alder, Cedar and Dale Hill have been mailed, and the list now drops Dale Hill.
 fn in_march(scene: fn()) {
-  scenarios.run(main.main, autostart: false, () => {
+  scenarios.run(main.main, autostart: false, beside: fake_relay.serve, () => {
     write_file("sites.csv", site_list([new_cedar, birch, new_alder]))
     to_alder = `{"ann@alder.test": "sent", "al@alder.test": "sent"}`
     to_dale = `{"di@dale.test": "sent", "dan@dale.test": "sent"}`
@@ -54,6 +58,12 @@ fn in_march(scene: fn()) {
 }
 
 const preview = "plan sites.csv --horizon 1d --folder march"
+const send = fake_relay.send.replace("outage", "march")
+const revise = send + " --revise"
+
+fn mailed() -> List<Text> { Mailroom.delivered.map(letter => copy letter.to) }
+
+fn is_untouched() -> Bool { mailed().is_empty() and read_file("march/plan.txt") is none }
 
 fn rejection(message: Str) -> CommandResult {
   CommandResult { exit_code: 2, stderr: "holdover: {message}\n" }
@@ -79,11 +89,114 @@ test "plan needs a folder for --only" {
   })
 }
 
-test "plan rejects a name that's neither listed nor mailed" {
+test "a name that's neither listed nor mailed is rejected" {
   name: Str = each("Aldr", "Dale", "", "Elm")
+  command: Str = each(preview, send, revise)
   in_march(() => {
     write_old_record("march", "Elm", 1804680000, 1804683600, "\{}")  // Its message was refused.
-    expect run_command("{preview} --only Alder --only \"{name}\" --only Fir")
+    expect run_command("{command} --only Alder --only \"{name}\" --only Fir")
       == rejection("no site is named {name}")
+    expect is_untouched()
+  })
+}
+
+test "the whole list is still checked" {
+  in_march(() => {
+    // Alder is as it was mailed, but the other sites need --revise.
+    write_file("sites.csv", site_list([alder, new_cedar, dale]))
+    changed = run_command("{send} --only Alder")
+    expect changed.exit_code == 2 and changed == run_command(send)
+
+    write_file("sites.csv", site_list([new_alder, cedar.replace("@cedar.test", ""), dale]))
+    expect run_command("{revise} --only Alder")
+      == rejection(`sites.csv: "cy" isn't an email address, on line 3`)
+    expect is_untouched()
+  })
+}
+
+const unchanged_output = """
+  Site       Outage start          Restore by            Seconds  Why
+  Alder      2027-03-02T08:00:00Z  2027-03-02T13:39:02Z    20342  reaches the 1500 ns limit
+  Birch      2027-03-02T09:00:00Z  REFUSED                     -  its offset of -120.5 ns is already over the 100 ns limit
+  Cedar      2027-03-09T10:00:00Z  2027-03-10T10:00:00Z    86400  capped at the horizon
+  Dale Hill  2027-03-10T12:00:00Z  2027-03-10T13:00:00Z     3600  reaches the 360 ns limit
+
+  3 planned, 1 refused, with a horizon of 86400 s
+
+  Site       Contact        Notice
+  Dale Hill  di@dale.test   sent earlier
+  Dale Hill  dan@dale.test  sent earlier
+
+  """
+
+test "if nobody waits, send exits as it does without --only" {
+  in_march(() => {
+    write_file("sites.csv", site_list([alder, birch, cedar, dale]))
+    expect run_command(send + ` --only "Dale Hill"`)
+      == CommandResult { exit_code: 1, stdout: unchanged_output }
+  })
+}
+
+const unsent_output = """
+  Site       Outage start          Restore by            Seconds  Why
+  Alder      2027-03-02T08:00:00Z  2027-03-02T11:45:39Z    13539  reaches the 1500 ns limit
+  Cedar      2027-03-09T10:00:00Z  2027-03-10T10:00:00Z    86400  capped at the horizon
+  Dale Hill  2027-03-10T12:00:00Z  2027-03-10T13:00:00Z     3600  reaches the 360 ns limit
+
+  3 planned, 0 refused, with a horizon of 86400 s
+
+  Site   Contact         Message     Notice
+  Alder  ann@alder.test  revision    NOT SENT: 127.0.0.1:1: refused
+  Alder  amy@alder.test  first       NOT SENT: 127.0.0.1:1: refused
+  Alder  al@alder.test   withdrawal  NOT SENT: 127.0.0.1:1: refused
+
+  Run this command again to send what wasn't sent. Nobody gets a second copy.
+
+  """
+
+test "a named site's messages that aren't sent are reported as usual" {
+  in_march(() => {
+    write_file("sites.csv", site_list([new_alder, cedar, dale]))
+    expect run_command(revise.replace(fake_relay.address, "127.0.0.1:1") + " --only alder")
+      == CommandResult { exit_code: 3, stdout: unsent_output }
+  })
+}
+
+const reminder = "holdover: these sites weren't named, and their contacts are still waiting:\n"
+
+test "one site can be revised ahead of the others, and send exits with 3 until none waits" {
+  in_march(() => {
+    expect run_command("{revise} --only Alder") == CommandResult {
+      exit_code: 3,
+      stdout: "{new_plan}\n{alder_preview.replace("due", "sent")}",
+      stderr: "{reminder}  Cedar: cy@cedar.test\n  Dale Hill: dan@dale.test, di@dale.test\n",
+    }
+
+    expect read_file("march/plan.txt") == new_plan
+    expect mailed() == ["ann@alder.test", "amy@alder.test", "al@alder.test"]
+
+    // The saved plan has Cedar's new times, but Cy doesn't.
+    expect run_command(send).exit_code == 2
+
+    expect run_command(revise + ` --only "dale hill" --only cedar --only Cedar`) == CommandResult {
+      exit_code: 1,
+      stdout: "{new_plan}\n{cedar_and_dale_preview.replace("due", "sent")}",
+    }
+
+    expect mailed()[3..] == ["cy@cedar.test", "dan@dale.test", "di@dale.test"]
+    expect run_command(revise + ` --only "Dale Hill"`)
+      == CommandResult { exit_code: 1, stdout: "{new_plan}\n{no_notices}" }
+  })
+}
+
+test "a site that's waiting for its first notice makes send exit with 3, even with no rows" {
+  in_march(() => {
+    expect run_command("{fake_relay.send} --only Birch") == CommandResult {
+      exit_code: 3,
+      stdout: "{new_plan}\n{no_notices}",
+      stderr: "{reminder}  Cedar: cy@cedar.test\n  Alder: ann@alder.test, amy@alder.test\n",
+    }
+
+    expect mailed().is_empty() and read_file("outage/plan.txt") == new_plan
   })
 }

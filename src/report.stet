@@ -102,3 +102,13 @@ pub fn text(deliveries: [Delivery], shows_messages: Bool) -> Text {
 
   report
 }
+
+// Names the contacts whom --only has left waiting, with a line for each site.
+pub fn reminder(waiting: [Delivery]) -> Text {
+  var lines: List<Text> = ["these sites weren't named, and their contacts are still waiting:"]
+  for site in waiting.chunks_by(delivery => delivery.site) {
+    lines.push("  {site[0].site}: {site.map(delivery => contact_key(delivery.contact)).join(", ")}")
+  }
+
+  lines.join("\n")
+}

@@ -28,3 +28,8 @@ pub fn Selection.check(self, by_site: Map<Text, Standing>) {
 pub fn Selection.rows(self, deliveries: [Delivery]) -> List<Delivery> {
   deliveries.filter(delivery => @has(delivery.site))
 }
+
+// The other rows, where a message is still due or is unconfirmed.
+pub fn Selection.left_waiting(self, deliveries: [Delivery]) -> List<Delivery> {
+  deliveries.filter(delivery => not @has(delivery.site) and delivery.outcome is not :sent_earlier)
+}
