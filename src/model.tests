@@ -35,6 +35,8 @@ type Step =
   | set_contacts(Station, only: Person?)
   | drop_or_restore(Station)
   | respell
+  | name(Station)
+  | name_none
 
 type Steps = List<Step> where it.size <= 12
 
@@ -53,6 +55,18 @@ data Model {
   held: Map<(Station, Person), Limit> = Map(),
   doubts: Map<(Station, Person), Doubt> = Map(),
   mailed_as: Map<Station, Text> = Map(),
+  named: List<Station> = [],  // what each command is given as --only
+}
+
+fn Model.is_named(self, station: Station) -> Bool { @named.is_empty() or @named.has(station) }
+
+fn Model.run(self, command: Str) -> CommandResult {
+  run_command(command + @named.map(station => " --only {station.respelled}").join(""))
+}
+
+fn Model.name_error(self) -> Text? {
+  unknown = try @named.first_where(station => not @listed().has(station) and not @has_mail(station))
+  "holdover: no site is named {unknown.respelled}\n"
 }
 
 fn Model.listed(self) -> List<Station> {
@@ -122,7 +136,7 @@ fn Model.objections(self) -> List<Text> {
   objections
 }
 
-// Who has a row in the report, in order. Bern sorts before Ålesund.
+// Who has a row in the report without --only, in order. Bern sorts before Ålesund.
 fn Model.rows(self, shows_others: Bool) -> List<(Station, Person)> {
   var rows = List<(Station, Person)>()
   for station in Station.all {
@@ -147,6 +161,7 @@ fn Model.rows(self, shows_others: Bool) -> List<(Station, Person)> {
 fn Model.messages(self) -> List<(Station, List<Person>)> {
   var messages = List<(Station, List<Person>)>()
   for station in @listed() + Station.all.filter(station => not @listed().has(station)) {
+    if not @is_named(station) { continue }
     people = @rows(true).filter(row => row.0 == station).map(row => row.1)
     waiting = people.filter(person => @due(station, person) != "-")
     for group in waiting.chunks_by(
@@ -188,7 +203,7 @@ fn Model.notices(
   shows_messages: Bool,
 ) -> Map<(Station, Person), Text> {
   lines = result.stdout.lines().filter(line => line.contains("@"))
-  rows = @rows(shows_messages)
+  rows = @rows(shows_messages).filter(row => @is_named(row.0))
   expect lines.size == rows.size
 
   var notices = Map<(Station, Person), Text>()
@@ -216,7 +231,12 @@ fn Model.plan_exit_code(self) -> u8 {
 
 fn Model.preview(self) {
   if @listed().is_empty() or read_file("outage/plan.txt") is none { return }
-  result = run_command("plan sites.csv --horizon 1d --folder outage")
+  result = @run("plan sites.csv --horizon 1d --folder outage")
+  if @name_error() is some(stderr) {
+    expect result == CommandResult { exit_code: 2, stderr }
+    return
+  }
+
   expect result.exit_code == @plan_exit_code()
   for (station, person), notice in @notices(result, true) {
     expect (notice == "due") == (@due(station, person) != "-")
@@ -235,11 +255,16 @@ fn Model.send(edit self, ending: Ending, unknown_user: Person?, may_revise: Bool
   Mailroom.prepare(ending, unknown_user?.address else "")
   earlier_plan = read_file("outage/plan.txt")
   @preview()
-  result = run_command(if may_revise { fake_relay.revise } else { fake_relay.send })
+  result = @run(if may_revise { fake_relay.revise } else { fake_relay.send })
   var letters = Deque.of(Mailroom.delivered)
-  if @listed().is_empty() or (not may_revise and not @objections().is_empty()) {
+  errors: List<Text> = match @name_error() {
+    some(error) => [error]
+    none => if may_revise { [] } else { @objections() }
+  }
+
+  if @listed().is_empty() or not errors.is_empty() {
     expect result.exit_code == 2 and letters.is_empty()
-    expect @listed().is_empty() or @objections().any(words => result.stderr.contains(words))
+    expect @listed().is_empty() or errors.any(words => result.stderr.contains(words))
     expect read_file("outage/plan.txt") == earlier_plan
     return
   }
@@ -278,8 +303,30 @@ fn Model.send(edit self, ending: Ending, unknown_user: Person?, may_revise: Bool
     }
   }
 
-  is_complete = notices.all((_, notice) => notice.starts_with("sent"))
+  left_waiting = @rows(may_revise).filter(row => {
+    not @is_named(row.0) and (@doubts.has(row) or @due(row.0, row.1) != "-")
+  })
+
+  expect result.stderr.count("@") == left_waiting.size
+  for (station, person) in left_waiting {
+    expect result.stderr.contains(@name(station)) and result.stderr.contains(person.address)
+  }
+
+  is_complete = left_waiting.is_empty() and notices.all((_, notice) => notice.starts_with("sent"))
   expect letters.is_empty() and result.exit_code == if is_complete { @plan_exit_code() } else { 3 }
+  if result.exit_code is 0 | 1 { @expect_everyone_up_to_date() }
+}
+
+// This is rule 9, whichever sites were named.
+fn Model.expect_everyone_up_to_date(self) {
+  for station in Station.all {
+    for person in Person.all {
+      held = @held.get((station, person))
+      expect not @is_stale(station, held)
+      expect not @is_stale(station, @doubts.get((station, person))?.told)
+      expect not @is_contact(station, person) or held == @given(station)
+    }
+  }
 }
 
 fn Model.has_mail(self, station: Station) -> Bool {
@@ -314,9 +361,12 @@ fn follow(steps: [Step]) {
           listing.is_listed = not listing.is_listed
         }
         :respell => model.is_respelled = not model.is_respelled
+        :name(station) => model.named.push(station)
+        :name_none => model.named.clear()
       }
     }
 
+    model.named.clear()
     model.send(:accepts, none, may_revise: false)
     model.send(:accepts, none, may_revise: true)
   })
@@ -375,5 +425,34 @@ test "a removed contact hears nothing until the times change" {
     :revise(each(Ending.all), each(none, some(Person.bo))),
     :send(:accepts, none),
     :set_contacts(:bern, none),
+  ])
+}
+
+// Drawn steps seldom name a site before they send, so this starts with one named and both changed.
+test "runs with --only agree with a plain model" (named: Station, steps: Steps) {
+  changes = Station.all.map(station => Step.set_limit(station, :hour))
+  follow([Step.send(:accepts, none), :name(named)] + changes + steps)
+}
+
+test "a site that isn't named is waiting until its message is known to have arrived" {
+  follow([
+    :name(:bern),
+    :send(each(Ending.all), none),
+    :name_none,
+    :name(:alesund),
+    each(:set_limit(:bern, :minute), :set_contacts(:bern, :bo), :drop_or_restore(:bern)),
+    :send(:accepts, none),
+    :revise(:accepts, none),
+  ])
+}
+
+test "a dropped site can be named only if it may have been mailed" {
+  follow([
+    :send(each(Ending.all), none),
+    :drop_or_restore(:alesund),
+    :name(:alesund),
+    :revise(:accepts, none),
+    :settle(:alesund, :ann, each(true, false)),
+    :revise(:accepts, none),
   ])
 }
