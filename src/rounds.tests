@@ -339,3 +339,31 @@ test "a send that doesn't revise says whether to settle a withdrawal or to revis
     }
   })
 }
+
+test "whatever fails while one site is revised, nobody is mailed about another" {
+  with_relay(() => {
+    expect run_command(send).exit_code == 1
+    write_changed_list()
+    (named, other) = each(("Alder", "Cedar"), ("Cedar", "Alder"))
+    expect simulate(() => run_command("{revise} --only {named}")).exit_code is not 0 | 1
+    expect Mailroom.delivered[everyone.size..].all(letter => {
+      letter.message.contains("Subject: {named}: ")
+    })
+
+    // This syncs the records, so that a power cut can't bring back a doubt after the settling.
+    expect run_command("{revise} --only {named}").exit_code == 3
+    settle_all_truthfully()
+    expect run_command("{revise} --only {named}").exit_code == 3
+    expect run_command("{revise} --only {other}").exit_code == 1 and is_revised_once()
+  })
+}
+
+test "of two people who each revise a site at once, only the later one finds the work done" {
+  with_relay(() => {
+    expect run_command(send).exit_code == 1
+    write_changed_list()
+    commands: List<Text> = ["{revise} --only Alder", "{revise} --only Cedar"]
+    results = simulate(only: [], () => tasks.map(commands, command => run_command(command)))
+    expect results.map(result => result.exit_code).sorted() == [1, 3] and is_revised_once()
+  })
+}

@@ -225,3 +225,25 @@ test "a message that goes through doesn't start the count again if its site then
   point: StallPoint = each(:first_notice, :withdrawal)
   expect_each_site_counts_once([point, point, each(some(point), none), :withdrawal, none])
 }
+
+test "a site that --only leaves out doesn't start the count again" {
+  with_relay(() => {
+    for _ in 0..3 { Mailroom.connect.answer_next(stall) }
+    rows = [1, 2, 3, 4, 5].map(site => row_of(site))
+    result = send(rows, fake_relay.send + " --only S5 --only S4 --only S2 --only S1")
+    expect notices(result).map(notice => notice == untried) == [false, false, false, true]
+    expect Mailroom.connect.calls.size == 3
+  })
+}
+
+test "--only gets out a withdrawal that three slow sites hold up" {
+  with_relay(() => {
+    expect send_to([4]).exit_code == 0
+    rows = [1, 2, 3].map(site => row_of(site))
+    for _ in 0..3 { Mailroom.connect.answer_next(stall) }
+    expect notices(send(rows, fake_relay.revise)).last() == "withdrawal  {untried}"
+
+    expect notices(send(rows, fake_relay.revise + " --only S4")) == ["withdrawal  sent"]
+    expect mailed() == [contact_of(4), contact_of(4)]
+  })
+}
