@@ -5,7 +5,7 @@ import ./archive { Archive, Record, Status }
 import ./notice
 import ./plan { Plan, Times }
 import ./relay { Relay }
-import ./selection { Selection }
+import ./selection { NoSuchSite, Selection }
 import ./sites { contact_key, name_key }
 import ./standing { Delivery, Message, Outcome, Standing, standing_of, standings }
 
@@ -418,6 +418,20 @@ spec fn is_vouched_for(delivery: Delivery, site: Standing, earlier: Record) -> B
 // Returns a site's part of the report, as it stands before anything is sent.
 fn outlook(site: Standing, earlier: Record, may_revise: Bool) -> List<Delivery> {
   proved require site.contacts().all_distinct(contact => contact_key(contact))
+  proved require may_revise or site.agrees_with(earlier)
+  claim every delivery in result { site.explains(delivery, earlier) }
+  claim result.all_distinct(delivery => contact_key(delivery.contact))
+  claim every contact in site.contacts() {
+    any delivery in result { delivery.contact == contact }
+  }
+
+  claim every key, status in earlier.contacts {
+    status.other_times(site.times()) is none
+      or any delivery in result { contact_key(delivery.contact) == key }
+  }
+
+  claim every delivery in result { may_revise or delivery.message is none | some(:first(_)) }
+  claim if is_all_sent(result) { is_up_to_date(site, earlier) }
 
   var deliveries = site.deliveries(earlier)
   if not may_revise { deliveries.retain(delivery => delivery.is_listed) }
@@ -484,19 +498,6 @@ fn Mailer.notify(edit self, site: Standing, earlier: Record, may_revise: Bool) -
 
   var deliveries = outlook(site, earlier, may_revise), record = copy earlier
   spec due = deliveries
-  prove every delivery in due { site.explains(delivery, earlier) }
-  prove due.all_distinct(delivery => contact_key(delivery.contact))
-  prove every contact in site.contacts() {
-    any delivery in due { delivery.contact == contact }
-  }
-
-  prove every key, status in earlier.contacts {
-    status.other_times(site.times()) is none
-      or any delivery in due { contact_key(delivery.contact) == key }
-  }
-
-  prove every delivery in due { may_revise or delivery.message is none | some(:first(_)) }
-
   messages = Set.of(deliveries.filter_map(delivery => delivery.message))
   prove every delivery in due {
     if delivery.message is some(message) { messages.has(message) }
@@ -674,9 +675,14 @@ spec fn was_never_taken(delivery: Delivery) -> Bool {
 }
 
 // Whether this run, or the contact's status before it, bears out the delivery's outcome.
-spec fn is_true(delivery: Delivery, status: Status?, planned: Plan) -> Bool {
+spec fn is_true(delivery: Delivery, status: Status?, planned: Plan, only: Selection) -> Bool {
   match delivery.message {
-    some(message) => is_news(message, status) and is_as_it_went(delivery)
+    some(message) => is_news(message, status)
+      and if only.covers(delivery.site) {
+        is_as_it_went(delivery)
+      } else {
+        delivery.outcome is :due
+      }
     none => match status {
       some(:sent(:times(times))) =>
         delivery.outcome is :sent_earlier and gives(planned, delivery.site, times)
@@ -689,6 +695,12 @@ spec fn is_true(delivery: Delivery, status: Status?, planned: Plan) -> Bool {
 // Whether a contact with this status certainly doesn't hold what the message says.
 spec fn is_news(message: Message, status: Status?) -> Bool {
   status is none or (status is some(:sent(held)) and held != message.told())
+}
+
+// Whether a site with this name is listed, or may have been mailed.
+spec fn is_known(name: Str, planned: Plan, records: Map<Text, Record>) -> Bool {
+  records.has(name_key(name))
+    or any entry in planned.entries { name_key(entry.site.name) == name_key(name) }
 }
 
 // Returns what became of the message for each contact of each site that isn't refused. With
@@ -720,6 +732,23 @@ pub fn send_notices(
   // withdrawal if those were asked for.
   claim before notice.write(site, message) {
     site.is_in(planned) and (may_revise or message is :first(_))
+  }
+
+  // Nobody is mailed about a site that isn't selected, and its record doesn't change.
+  claim before Mailer.deliver(_, site, _, _, _) { only.covers(site.name()) }
+  claim before notice.write(site, _) { only.covers(site.name()) }
+
+  // A plan is only saved if each name is a site's. No other name is turned down.
+  claim before Archive.save_plan(_) {
+    last load_records returned records
+      and every name in only.names { is_known(name, planned, records) }
+  }
+
+  claim if fails NoSuchSite {
+    Archive.save_plan never called
+      and Mailer.transmit never called
+      and last load_records returned records
+      and any name in only.names { not is_known(name, planned, records) }
   }
 
   // Without revising, a plan is only saved if it shows all that may have been mailed. No other plan
@@ -781,7 +810,7 @@ pub fn send_notices(
   // says so. Nobody who may have their message is reported as not sent.
   claim if succeeds {
     last load_records returned records and every delivery in result {
-      is_true(delivery, status_in(records, delivery.site, delivery.contact), planned)
+      is_true(delivery, status_in(records, delivery.site, delivery.contact), planned, only)
     }
   }
 
@@ -794,7 +823,7 @@ pub fn send_notices(
       and every _, site in by_site { is_up_to_date(site, record_of(site.name(), records)) }
   }
 
-  // Nobody is left unsent unless the relay refuses something or fails.
+  // Nobody at a selected site is left unsent unless the relay refuses something or fails.
   claim if succeeds and is_relay_willing() { is_none_unsent(result) }
 
   // No site is tried after three stalls in a row.
@@ -830,7 +859,7 @@ pub fn send_notices(
     }
 
     invariant every delivery in deliveries {
-      is_true(delivery, status_in(records, delivery.site, delivery.contact), planned)
+      is_true(delivery, status_in(records, delivery.site, delivery.contact), planned, only)
     }
 
     invariant if is_all_sent(deliveries) {
@@ -863,6 +892,10 @@ pub fn send_notices(
 
 // Returns the messages that are due, with the rest of the report, and sends nothing.
 pub fn preview(planned: Plan, only: Selection) -> List<Delivery> {
+  claim if succeeds {
+    every delivery in result { only.covers(delivery.site) }
+  }
+
   records = load_records()
   by_site = standings(planned, records)
   only.check(by_site)

@@ -258,12 +258,13 @@ fn run(command: Command) -> Exit {
 
 fn main() -> u8 {
   // What's mailed is the plan for the sites that were read, with the horizon that was asked for.
-  claim before mailing.send_notices(planned, _, may_revise) {
+  claim before mailing.send_notices(planned, _, may_revise, only) {
     last sites.read(_) returned listed
       and planned.entries.map(entry => entry.site) == listed
       and last cli.read<Command> returned :send(_, options)
       and planned.horizon == options.horizon.seconds()
       and may_revise == options.revise
+      and only.names == options.only
   }
 
   // What's settled is the message that was named, in the way that was asked for.
@@ -297,7 +298,8 @@ fn main() -> u8 {
         and if options.folder is none {
           printed == planned.text()
         } else {
-          last mailing.preview(previewed, _) returned deliveries
+          last mailing.preview(previewed, only) returned deliveries
+            and only.names == options.only
             and previewed == planned
             and printed == "{planned.text()}\n{report.listing(deliveries, true)}"
         }

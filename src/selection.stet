@@ -2,14 +2,28 @@
 import ./sites { name_key }
 import ./standing { Delivery, Standing }
 
-// `names` has each name as it was typed, by `name_key`. With none, every site is selected.
-pub type Selection { names: Map<Text, Text> }
+// `names` are as they were typed. With none, every site is selected.
+pub type Selection { pub readonly names: List<Text>, keys: Set<Text> }
+  claim every name in @names { @keys.has(name_key(name)) }
+  claim every key in @keys {
+    any name in @names { name_key(name) == key }
+  }
 
 pub fn Selection.new(names: [Text]) -> Selection {
-  Selection { names: Map.of(names, name => (name_key(name), copy name)) }
+  claim result.names == names
+
+  Selection { names, keys: Set.of(names.map(name => name_key(name))) }
 }
 
-pub fn Selection.has(self, site: Str) -> Bool { @names.is_empty() or @names.has(name_key(site)) }
+pub spec fn Selection.covers(self, site: Str) -> Bool {
+  @names.is_empty() or any name in @names { name_key(name) == name_key(site) }
+}
+
+pub fn Selection.has(self, site: Str) -> Bool {
+  claim result == @covers(site)
+
+  @names.is_empty() or @keys.has(name_key(site))
+}
 
 pub data NoSuchSite { name: Text }
 
@@ -19,13 +33,19 @@ NoSuchSite is Shown {
 
 // A mistyped name mustn't pass for a site that needs no message.
 pub fn Selection.check(self, by_site: Map<Text, Standing>) {
-  for key, name in @names {
-    if not by_site.has(key) { fail NoSuchSite { name } }
+  claim succeeds == every name in @names { by_site.has(name_key(name)) }
+
+  for name in @names {
+    if not by_site.has(name_key(name)) { fail NoSuchSite { name } }
   }
 }
 
 // The rows for the table of notices.
 pub fn Selection.rows(self, deliveries: [Delivery]) -> List<Delivery> {
+  claim every delivery in result { deliveries.has(delivery) and @covers(delivery.site) }
+  claim every delivery in deliveries { not @covers(delivery.site) or result.has(delivery) }
+  claim if @names.is_empty() { result == deliveries }
+
   deliveries.filter(delivery => @has(delivery.site))
 }
 

@@ -58,6 +58,7 @@ pub fn standings(planned: Plan, records: Map<Text, Record>) -> Map<Text, Standin
   }
 
   claim every key, _ in records { result.has(key) }
+  claim every key, site in result { site is not :unlisted(_) or records.has(key) }
 
   var by_site = Map.of(planned.entries, entry => (name_key(entry.site.name), standing_of(entry)))
   keys = records.keys().sorted()
