@@ -131,5 +131,14 @@ for n in reversed(range(400, 500)):
 check_inbox(revised, 400, "REVISED: ")
 assert send(f"{starttls} --ca cert.pem", 1).count("sent earlier") == 800 and not inbox
 
+# The forecast changes again, and the first 300 sites hear ahead of the others.
+write_sites(400, swing=12)
+only = " ".join(f"--only TROMSØ-{n}" for n in reversed(range(300)))
+early = send(f"{starttls} --ca cert.pem --revise {only}", 3)
+assert early.count(" sent\n") == early.count("@") == 600
+check_inbox(early, 300, "REVISED: ")
+assert send(f"{starttls} --ca cert.pem --revise", 1).count(" sent\n") == 200 and len(inbox) == 100
+inbox.clear()
+
 write_sites(2)
 check_inbox(send(f"--relay {start_relay(True)} --folder pair --tls implicit --ca cert.pem", 1), 2)
