@@ -115,6 +115,37 @@ date.
 Folders from before `--revise` still work. But once this version has mailed from a folder or settled
 a message in it, older versions call it damaged.
 
+## Mailing only some sites
+
+Say that Alder's revision has to go now, but Cedar's crew should hear after the weekend. Add
+`--only SITE` to `send`, with or without `--revise`, or to `plan --folder`:
+
+    $ RELAY_PASSWORD=secret holdover send sites.csv --horizon 1d --folder march --revise \
+        --only Alder --relay smtp.example:587 --user ops --from timing@network.example
+    Site   Outage start          Restore by            Seconds  Why
+    Alder  2027-03-02T08:00:00Z  2027-03-02T11:45:39Z    13539  reaches the 1500 ns limit
+    Birch  2027-03-02T09:00:00Z  REFUSED                     -  its offset of -120.5 ns is already over the 100 ns limit
+
+    1 planned, 1 refused, with a horizon of 86400 s
+
+    Site   Contact            Message     Notice
+    Alder  ann@alder.example  revision    sent
+    Alder  amy@alder.example  first       sent
+    Alder  al@alder.example   withdrawal  sent
+    holdover: these sites weren't named, and their contacts are still waiting:
+      Cedar: cy@cedar.example
+
+Give it once for each site. Names are matched as the list's are, ignoring case. It can name a listed
+site, or one that's no longer listed but was mailed from this folder, which gets its withdrawal out
+early. Any other name is an error.
+
+The named sites get just what they would without `--only`, and the table of notices has only their
+rows. The whole list is still checked, so a change to what *any* site was mailed needs `--revise`.
+
+The plan that's printed and saved has every site. So **`send` exits with 3 while a site that you
+didn't name is due a message or has an unconfirmed one,** even if all went well for those that you
+did. It says who's waiting on standard error. To finish, send again without `--only`.
+
 ## Exit codes
 
 | Exit code | Meaning |
@@ -122,7 +153,7 @@ a message in it, older versions call it damaged.
 | 0 | Every site has a time, and after `send`, the relay has accepted every message |
 | 1 | The same, except that some sites are refused |
 | 2 | The list is wrong, can't be read or needs `--revise`, or an option is wrong. Nothing was sent |
-| 3 | A message is unsent or unconfirmed, or the folder or the output couldn't be used |
+| 3 | A message is unsent or unconfirmed, even one that `--only` left out, or the folder or the output couldn't be used |
 
 ## What's proved
 **The times**
@@ -151,16 +182,20 @@ a message in it, older versions call it damaged.
   Nobody else's record changes.
 - Settling finds the message if any record is waiting on it, marks it as `--as` says, and changes
   nothing else.
-- If `send` gets as far as its report, that has a row for every contact of every planned site.
-  Nobody is reported as sent unless the relay accepted their message in this run, or their record
-  says that they hold the plan's times. Nobody is reported as not sent if by that record they may
-  have their message, or if the relay may have taken it in this run. If the relay takes all that
-  it's given, nobody is left unsent.
+- If `send` gets as far as its report, that has a row for every contact of every planned site, or
+  with `--only`, of those that are named. Nobody is reported as sent unless the relay accepted their
+  message in this run, or their record says that they hold the plan's times. Nobody is reported as
+  not sent if by that record they may have their message, or if the relay may have taken it in this
+  run. If the relay takes all that it's given, nobody in the report is left unsent.
+- With `--only`, no message is sent about a site that isn't named, and the table of notices has no
+  row for one. `send` only saves the plan if each name is listed or has a contact on record, and
+  turns down no such name.
 - A site that stalls is given up, and counts once. No site is tried after three in a row. Telling a
   stall from other trouble, and going on after fewer, are only tested.
 - `send` exits with 0 or 1 only if everyone in the report is reported as sent. By then the relay has
   accepted a message for everyone who by the records held times that the plan doesn't give their
-  site, and for every contact of a planned site who didn't hold the plan's.
+  site, and for every contact of a planned site who didn't hold the plan's. That includes the sites
+  that `--only` leaves out.
 - After `plan` or `send`, the code is 1 rather than 0 exactly when a site is refused. With 2, the
   run sent no message.
 
@@ -184,9 +219,10 @@ That no site has two records is checked at the start of each command that reads 
   each contact gets exactly one copy of each message that they're due. Simulations try crashes,
   power cuts, disk and network faults, a relay that refuses a contact or a message's text, and
   several commands at once. They also check the report against what the relay delivered.
-- That corrected lists, revisions, relay faults and `settle` together give the report, mail and exit
-  code of a plain model.
-- That `plan --folder` shows what `send --revise` would do, and changes nothing.
+- That corrected lists, revisions, `--only`, relay faults and `settle` together give the report,
+  mail and exit code of a plain model. That includes the list of those whom `--only` leaves waiting.
+- That `plan --folder` shows what `send --revise` would do, turns down the same names, and changes
+  nothing.
 - That stalls at any command give the report of a plain model, and one copy each after the next run.
   slow/stalled_relay.py waits out the real time limits, and is run by hand.
 - The SMTP conversation, also with real TLS. That includes which replies count as accepting a
