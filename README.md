@@ -156,6 +156,11 @@ did. It says who's waiting on standard error. To finish, send again without `--o
 | 3 | A message is unsent or unconfirmed, even one that `--only` left out, or the folder or the output couldn't be used |
 
 ## What's proved
+The proofs are about one run, and take the folder's records and the relay's answers as given. So
+what a contact *holds* is what the folder says, and **a site whose record was deleted counts as
+never mailed.** The proofs cover the cells of a table and a mail's subject and text, but not how
+those are laid out or encoded. They don't show that a run never crashes or gives up.
+
 **The times**
 - The plan has one entry for each site that was read. It refuses a site exactly when the offset is
   already over the limit. `plan` exits with 0 or 1 only after printing that plan.
@@ -163,50 +168,50 @@ did. It says who's waiting on standard error. To finish, send again without `--o
   time. It's over the limit one second later, unless the time is capped at the horizon.
 - Up to that time, no course of the temperature within the swing puts the modeled clock over its
   limit at a whole second.
-- No message is sent until the folder has reported the plan saved. Each notice or revision is
-  written from its site's entry in that plan, and a refused or unlisted site only gets withdrawals.
-- A site's row in the plan and its notice or revision give the same outage start, restoration time
-  and number of seconds, and each time reads back as the second that was worked out.
-- A withdrawal names the times that its contacts hold by the record, and so does a revision that
-  replaces times.
-- Without `--revise`, `send` only mails first notices. It only saves a plan that gives every site
-  the times that anyone may hold, and that lists nobody who holds a withdrawal as a planned site's
-  contact. It doesn't turn down any other plan as changed, and with `--revise` it turns down none.
+
+**What the messages say**
+- No message is sent until the folder has reported the plan saved.
+- A notice or a revision gives the same outage start, restoration time and number of seconds as its
+  site's row in that plan. Each time is written as the very second that was worked out.
+- A withdrawal names the times that its contacts hold, and so does a revision that replaces times.
 
 **Who gets what**
-- A message only goes to those who are due it, by the plan and the site's record. So it goes to
-  nobody who's unconfirmed, or who holds what it says. A run sends each message at most once, and
-  names each of its contacts once.
-- Everyone whom a message may reach is put in that record as unconfirmed before it leaves, with what
-  they held. They go back to that only if the relay refuses the message, or it's settled as lost.
-  Nobody else's record changes.
-- Settling finds the message if any record is waiting on it, marks it as `--as` says, and changes
-  nothing else.
-- If `send` gets as far as its report, that has a row for every contact of every planned site, or
-  with `--only`, of those that are named. Nobody is reported as sent unless the relay accepted their
-  message in this run, or their record says that they hold the plan's times. Nobody is reported as
-  not sent if by that record they may have their message, or if the relay may have taken it in this
-  run. If the relay takes all that it's given, nobody in the report is left unsent.
-- With `--only`, no message is sent about a site that isn't named, and the table of notices has no
-  row for one. `send` only saves the plan if each name is listed or has a contact on record, and
-  turns down no such name.
+- A message only goes to those who are due it. So it goes to nobody who's unconfirmed, or who
+  already holds what it says, and a refused or unlisted site only gets withdrawals.
+- No run sends a message twice, or gives the relay the same contact twice for one message.
+- Without `--revise`, `send` only mails first notices. It turns a list down as changed exactly when
+  someone may hold times that the plan doesn't give their site, or a planned site's contact holds a
+  withdrawal. It then saves no plan. With `--revise`, no list is turned down as changed.
+- With `--only`, nobody is mailed about a site that isn't named. `send` turns a name down exactly
+  when that site is neither listed nor has a contact on record. It then saves no plan.
 - A site that stalls is given up, and counts once. No site is tried after three in a row. Telling a
   stall from other trouble, and going on after fewer, are only tested.
-- `send` exits with 0 or 1 only if everyone in the report is reported as sent. By then the relay has
-  accepted a message for everyone who by the records held times that the plan doesn't give their
-  site, and for every contact of a planned site who didn't hold the plan's. That includes the sites
-  that `--only` leaves out.
+
+**The record**
+- Before a message leaves, everyone whom it may reach is recorded as unconfirmed, along with what
+  they held. They go back to what they held only if the relay refuses the message, or it's settled
+  as lost. Nobody else's record changes.
+- `settle` finds any unconfirmed message by its id, marks it as `--as` says, and changes nothing
+  else.
+
+**The report and the exit code**
+- If `send` gets as far as its table of notices, that has a row for every contact of every planned
+  site. With `--only`, that's true of the named sites, and no other site has a row.
+- Nobody is reported as sent unless the relay accepted their message in this run, or they already
+  held the plan's times.
+- Nobody is `NOT SENT` who may have their message, from this run or an earlier one. If the relay
+  takes all that it's given, nobody is `NOT SENT` at all.
+- `send` exits with 0 or 1 only if every row is `sent` or `sent earlier`. By then, every contact of
+  a planned site holds the plan's times, and anyone else who held times that no longer stand has
+  been sent a withdrawal. That includes the sites that `--only` leaves out.
 - After `plan` or `send`, the code is 1 rather than 0 exactly when a site is refused. With 2, the
   run sent no message.
 
 **The password**
-- The SMTP client is only told that TLS is up after a successful handshake for the relay's name, and
-  is never allowed to sign in without it. The compiler checks that only src/password.stet can read
-  the password, and that its two functions can't print, log or save anything.
-
-The proofs are about one run, and take the folder's records and the relay's answers as given. They
-stop at the cells of a table, and at a mail's subject and text. They don't show that a run never
-crashes or gives up.
+- The SMTP client is never allowed to sign in without TLS, and is only told that TLS is up after a
+  successful handshake for the relay's name. Which certificates are trusted is only tested.
+- The compiler checks that only src/password.stet can read the password, and that its two functions
+  can't print, log or save anything.
 
 That no site has two records is checked at the start of each command that reads them.
 
@@ -221,6 +226,7 @@ That no site has two records is checked at the start of each command that reads 
   several commands at once. They also check the report against what the relay delivered.
 - That corrected lists, revisions, `--only`, relay faults and `settle` together give the report,
   mail and exit code of a plain model. That includes the list of those whom `--only` leaves waiting.
+- That `--only` sends the named sites all that they'd get without it.
 - That `plan --folder` shows what `send --revise` would do, turns down the same names, and changes
   nothing.
 - That stalls at any command give the report of a plain model, and one copy each after the next run.
