@@ -22,6 +22,9 @@ claim never uses Relay except [mailing.send_notices]
 claim never uses Archive.save_plan except [mailing.send_notices]
 claim never uses Archive.save_record except [mailing.send_notices, mailing.settle]
 
+// No command waits for a folder, since those that wait aren't let in by turns.
+claim before io.lock(_, wait) { wait == 0s }
+
 // The claims about TLS cover every SMTP client, apart from the one that can_greet throws away.
 claim never uses smtp.Client.new except [relay.Session.open, relay.can_greet]
 claim never uses smtp.Client.confirm_tls except [relay.Session.converse]

@@ -1,8 +1,9 @@
 // These tests run the real commands while another run is using their folder.
+import sim
 import server/scenarios { CommandResult, read_file, run_command, start_command, wait, write_file }
-import ./fake_relay { FakeMailroom, Mailroom, Trouble, revise, send }
+import ./fake_relay { FakeMailroom, Letter, Mailroom, Trouble, revise, send }
 import ./main
-import ./samples { site_list }
+import ./samples { cedar, site_list }
 
 with scenarios
 with Mailroom = FakeMailroom {}
@@ -37,5 +38,48 @@ test "revisions don't queue up behind a send that the relay holds up" {
 
     expect run_command(revise).exit_code == 0
     expect Mailroom.delivered is [letter] and letter.message.contains("11:45:39")
+  })
+}
+
+// What the sites were mailed, and what the saved plan says that they were.
+fn mail_and_plan() -> (List<Letter>, Text?) {
+  (copy Mailroom.delivered, read_file("outage/plan.txt"))
+}
+
+// Mails the list as it stands. If that gets done, this returns how it left things.
+fn catch_up() -> (List<Letter>, Text?)? {
+  var result = run_command(send)
+  if result.exit_code == 2 { result = run_command(revise) }
+  if result == in_use { return none }
+  expect result.exit_code is 0 | 1
+  mail_and_plan()
+}
+
+type FolderState = missing | unused | mailed
+
+const most_file_operations = 120
+
+test "wherever a run is held up, its list never undoes the mail of a newer one" {
+  state = each(FolderState.all)
+  newer_rows: List<Text> = each([alder(8), cedar], [alder(6), cedar.replace(",0,0.001", ",1501,0")])
+  operation = each(1..=most_file_operations)
+  with_relay(() => {
+    write_file("sites.csv", site_list([alder(4), cedar]))
+    if state is :unused { write_file("outage/notes.txt", "") }
+    if state is :mailed { expect run_command(send).exit_code == 0 }
+
+    write_file("sites.csv", site_list([alder(6), cedar]))
+    (_, newer) = sim.pause_at_file_operation(
+      operation,
+      3s,
+      () => run_command(if state is :mailed { revise } else { send }),
+      _ => {
+        write_file("sites.csv", site_list(newer_rows.map(row => row[..])))
+        catch_up()
+      },
+    )
+
+    if operation == most_file_operations { expect newer is none }  // So none was left out.
+    if newer is some(some(left)) { expect mail_and_plan() == left }
   })
 }
