@@ -21,6 +21,7 @@
 9. When `send` exits with 0 or 1, nobody holds times that the saved plan doesn't give their site,
    and every listed contact of a planned site holds the plan's.
 10. With `--only`, nobody is mailed about a site that I didn't name.
+11. A list that was read earlier never undoes the mail of one that was read later.
 
 A contact *holds* the last message that reached them about a site. *Times* are the outage start and
 the restoration time.
@@ -93,5 +94,7 @@ the restoration time.
 - The domain of `--from` has to be a valid host name, since the relay is greeted with it.
 - Without `--revise`, the report only covers the contacts who are listed now. An unconfirmed message
   to one who has been removed isn't shown, but still holds the site's times until it's settled.
-- A second run on the same folder waits for the first, and `plan --folder` waits for a `send`. A
-  damaged record stops the run.
+- `send` takes its folder before it reads the list, so a folder in use is reported ahead of a mistake
+  in the list. A missing folder is only made once the list and the options have passed. If another
+  run has begun a round there in the meantime, it counts as in use, even if that run has finished.
+- A damaged record stops the run.

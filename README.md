@@ -57,6 +57,13 @@ The folder records who has been mailed, so **use one folder for each round of ma
 the command again, even with a corrected list, mails only those who have no notice yet. A list that
 changes what was mailed needs `--revise`.
 
+**No command waits for a folder.** If another run is using it, the command sends nothing, changes
+nothing and exits at once with 3:
+
+    holdover: march is in use by another run. Try again when it has finished
+
+Several `plan --folder` runs may share a folder, and a run that's killed never leaves it in use.
+
 A relay *stalls* on a site if it greets, and then doesn't answer in time before the message itself
 is sent. That can take five minutes a site. The site is then given up for the run. **After three
 such sites in a row, the run tries no more.** It reports the contacts who are still waiting as
@@ -153,7 +160,7 @@ did. It says who's waiting on standard error. To finish, send again without `--o
 | 0 | Every site has a time, and after `send`, the relay has accepted every message |
 | 1 | The same, except that some sites are refused |
 | 2 | The list is wrong, can't be read or needs `--revise`, or an option is wrong. Nothing was sent |
-| 3 | A message is unsent or unconfirmed, even one that `--only` left out, or the folder or the output couldn't be used |
+| 3 | A message is unsent or unconfirmed, even one that `--only` left out, or the folder is in use, or it or the output couldn't be used |
 
 ## What's proved
 The proofs are about one run, and take the folder's records and the relay's answers as given. So

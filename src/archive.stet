@@ -135,25 +135,46 @@ pub port Archive {
   save_record(record: Record) keeps within forever -> saved | failed(Text)
 }
 
-// The plan is plan.txt, and each site has a file in sent/. Other runs wait while a Folder is open.
+// The plan is plan.txt, and each site has a file in sent/. Other runs are kept out while a Folder
+// is open.
 pub type Folder { path: Path, _lock: io.Lock, is_unused: Bool = false }
 
+pub data InUse { folder: Text }
+
+InUse is Shown {
+  fn text(self) -> Text {
+    "{@folder} is in use by another run. Try again when it has finished"
+  }
+}
+
+fn lock_folder(path: Path, shared: Bool) -> io.Lock {
+  io.lock("{path}/", 0s, shared) catch io.Error { reason: :busy, .. } {
+    fail InUse { folder: "{path}" }
+  }
+}
+
 pub fn Folder.open(path: Path) -> Folder {
-  lock = io.lock("{path}/")
+  lock = lock_folder(path, shared: false)
 
   // A run that was killed, or whose sync failed, may have left a record that isn't on the disk yet.
   io.sync("{path}/sent")
   Folder { path, _lock: lock }
 }
 
-pub fn Folder.create(path: Path) -> Folder {
+// Makes whatever a send needs. `found` is the folder, opened before the list was read. If there was
+// none then, any round that's there now is another run's, whose list may be newer.
+pub fn Folder.create(path: Path, take found: Folder? = none) -> Folder {
+  is_new = found is none
+  if is_new { io.make_folders(path) }
+  folder = take found else Folder.open(path)
+  if is_new and folder.has_round() { fail InUse { folder: "{path}" } }
   io.make_folders("{path}/sent")
-  Folder.open(path)
+  folder
 }
 
 // This changes nothing, so it's only for loading the records.
 pub fn Folder.open_to_read(path: Path) -> Folder {
-  lock = io.lock("{path}/", shared: true)
+  lock = lock_folder(path, shared: true)
   Folder { path, _lock: lock, is_unused: not io.exists("{path}/sent") }
 }
 
@@ -162,6 +183,16 @@ pub fn plan_file(folder: Path) -> Path { "{folder}/plan.txt" }
 // A site's name may be too long for a file's, or have a slash in it.
 fn file_name(record: Record) -> Text {
   "{codec.hex(sha256.sha256(sites.name_key(record.site)))}.json"
+}
+
+fn Folder.record_names(self) -> List<Text> {
+  // An interrupted save leaves a hidden file behind.
+  io.list_names("{@path}/sent").filter(name => not name.starts_with("."))
+}
+
+// Whether it has a saved plan or a record.
+pub fn Folder.has_round(self) -> Bool {
+  io.exists(plan_file(@path)) or (io.exists("{@path}/sent") and not @record_names().is_empty())
 }
 
 data Damaged { file: Text, why: Text }
@@ -181,11 +212,7 @@ fn Folder.read_record(self, name: Str) -> Record {
 fn Folder.read_records(self) -> List<Record> {
   var records = List<Record>()
   if @is_unused { return records }
-  for name in io.list_names("{@path}/sent") {
-    // An interrupted save leaves a hidden file behind.
-    if not name.starts_with(".") { records.push(@read_record(name)) }
-  }
-
+  for name in @record_names() { records.push(@read_record(name)) }
   records
 }
 

@@ -35,10 +35,11 @@ test "a record that has been loaded outlasts a power cut, even if its save was c
 test "a record outlasts a power cut, even in a folder that a killed run has just made" {
   record = record_for("Alder", :sent(minute))
   io.make_folders("outage", durable: false)
-  with Archive = Folder.create("outage") { expect Archive.save_record(record) == :saved }
+  found: Folder? = if each(true, false) { Folder.open("outage") } else { none }
+  with Archive = Folder.create("outage", found) { expect Archive.save_record(record) == :saved }
 
   Disk.restart(0)
-  with Archive = Folder.create("outage") { expect Archive.load_records() == :loaded([record]) }
+  with Archive = Folder.open("outage") { expect Archive.load_records() == :loaded([record]) }
 }
 
 // A change to this name would make the folders that are in use look damaged.

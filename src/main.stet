@@ -5,7 +5,7 @@ import settings
 import smtp
 import system
 import tls
-import ./archive { Archive, Folder }
+import ./archive { Archive, Folder, InUse }
 import ./mailing
 import ./password { Login }
 import ./plan { Plan, Times, utc }
@@ -117,7 +117,7 @@ fn folder_problem(e: io.Error) -> Stop {
 }
 
 fn preview(planned: Plan, path: Path, only: Selection) -> List<Delivery> {
-  folder = Folder.open_to_read(path) catch e { fail folder_problem(e) }
+  folder = Folder.open_to_read(path) catch io.Error(e) { fail folder_problem(e) }
   with Archive = folder {
     mailing.preview(planned, only) catch e {
       fail match e {
@@ -170,12 +170,24 @@ fn relay_settings(options: SendOptions) -> relay.Settings {
   }
 }
 
-fn mail(planned: Plan, only: Selection, options: SendOptions) -> List<Delivery> {
+// Returns none if there's no such folder.
+fn find_folder(path: Path) -> Folder? {
+  Folder.open(path) catch io.Error(e) {
+    if e.reason is :missing | :not_folder { none } else { fail unfinished("{e}") }
+  }
+}
+
+fn mail(
+  planned: Plan,
+  only: Selection,
+  take found: Folder?,
+  options: SendOptions,
+) -> List<Delivery> {
   claim if fails Stop { exit: :invalid, .. } { mailing.Mailer.transmit never called }
 
   access = relay_settings(options)
   sender = copy access.sender
-  folder = Folder.create(options.folder.path()) catch e { fail unfinished("{e}") }
+  folder = Folder.create(options.folder.path(), found) catch e { fail unfinished("{e}") }
   with Archive = folder, Relay = SmtpRelay.new(access) {
     mailing.send_notices(planned, sender, options.revise, only) catch e {
       fail match e {
@@ -220,6 +232,16 @@ fn send_plan(file: cli.File, options: SendOptions) -> Exit {
         == any delivery in deliveries { delivery.outcome is not :sent | :sent_earlier }
   }
 
+  // No other run can mail between the reading of the list and its own mail: either the folder was
+  // locked first, or it still has no round.
+  claim before mailing.send_notices(_) {
+    io.read_text.calls.size == 1
+      and io.lock returned _
+      and (after io.lock returned _ { io.read_text called } or last Folder.has_round returned false)
+  }
+
+  // A missing folder isn't created until the list and the options have been checked.
+  found = find_folder(options.folder.path())
   planned = read_plan(file, options.horizon)
   saved_plan = archive.plan_file(options.folder.path())
   if (io.is_same_file(file.path(), saved_plan) catch e { fail unfinished("{e}") }) {
@@ -227,7 +249,7 @@ fn send_plan(file: cli.File, options: SendOptions) -> Exit {
   }
 
   only = Selection.new(options.only)
-  deliveries = mail(planned, only, options)
+  deliveries = mail(planned, only, found, options)
   print("{planned.text()}\n{report.text(only.rows(deliveries), shows_messages: options.revise)}")
 
   // The saved plan has every site, so the work isn't finished while any of them waits.
@@ -237,7 +259,7 @@ fn send_plan(file: cli.File, options: SendOptions) -> Exit {
 }
 
 fn settle_message(id: Str, options: SettleOptions) -> Exit {
-  folder = Folder.open(options.folder.path()) catch e { fail folder_problem(e) }
+  folder = Folder.open(options.folder.path()) catch io.Error(e) { fail folder_problem(e) }
   settled = with Archive = folder {
     mailing.settle(id, arrived: options.fate is :arrived) catch e { fail unfinished(e.why) }
   }
@@ -256,6 +278,8 @@ fn run(command: Command) -> Exit {
     :plan(file, options) => show_plan(file, options)
     :send(file, options) => send_plan(file, options)
     :settle(id, options) => settle_message(id, options)
+  } catch InUse(e) {
+    fail unfinished("{e}")
   }
 }
 

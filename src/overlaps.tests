@@ -1,17 +1,15 @@
 // These tests run the real commands while another run is using their folder.
+import io
 import sim
-import server/scenarios { CommandResult, read_file, run_command, start_command, wait, write_file }
+import server/scenarios {
+  CommandResult, main_host, read_file, run_command, start_command, wait, write_file,
+}
 import ./fake_relay { FakeMailroom, Letter, Mailroom, Trouble, revise, send }
 import ./main
-import ./samples { cedar, site_list }
+import ./samples { cedar, in_use, site_list }
 
 with scenarios
 with Mailroom = FakeMailroom {}
-
-const in_use = CommandResult {
-  exit_code: 3,
-  stderr: "holdover: outage is in use by another run. Try again when it has finished\n",
-}
 
 fn with_relay(scene: fn()) {
   scenarios.run(main.main, autostart: false, beside: fake_relay.serve, scene)
@@ -81,5 +79,28 @@ test "wherever a run is held up, its list never undoes the mail of a newer one" 
 
     if operation == most_file_operations { expect newer is none }  // So none was left out.
     if newer is some(some(left)) { expect mail_and_plan() == left }
+  })
+}
+
+const preview = "plan sites.csv --horizon 1d --folder outage"
+
+// The folder's files, and its folders.
+fn disk_contents() -> (Map<Text, List<u8>>, Bool) {
+  main_host().edit_disk(disk => (copy disk.files, disk.is_folder("outage/sent")))
+}
+
+test "while a run has the folder, any other gives up at once, unless both only look" {
+  is_shared = each(true, false)
+  other: Str = each(preview, send, revise, "settle 1 --as lost --folder outage")
+  with_relay(() => {
+    write_file("sites.csv", site_list([alder(4)]))
+    write_file("outage/plan.txt", "the old plan")
+    _lock = main_host().run_function(() => io.lock("outage/", shared: is_shared))
+    before = disk_contents()
+    started = Clock.monotonic()
+    result = run_command(other)
+    expect Clock.monotonic() - started < 1s
+    expect disk_contents() == before and Mailroom.delivered.is_empty()
+    expect if is_shared and other == preview { result.exit_code == 0 } else { result == in_use }
   })
 }

@@ -1,6 +1,5 @@
 // These tests follow a whole round of maintenance through the real commands, and compare what they
 // report with what the relay delivered.
-import tasks
 import server/scenarios {
   CommandResult, checkpoint, mail_relay_address, main_host, read_file, run_command, write_file,
 }
@@ -8,7 +7,7 @@ import ./fake_relay {
   Ending, FakeMailroom, Letter, Mailroom, ReplyCode, revise, send, unconfirmed_id,
 }
 import ./main
-import ./samples { alder, birch, cedar, site_list }
+import ./samples { alder, birch, cedar, run_at_once, site_list }
 
 with scenarios
 with Mailroom = FakeMailroom {}
@@ -213,7 +212,7 @@ test "settling a lost message while others send gives each contact one copy" {
     Mailroom.receive.answer_next(:loses_and_hangs_up)
     settle = truthful_settling(doubtful_id(run_command(send)))
     commands: List<Text> = [settle, send, settle, send]
-    results = simulate(only: [], () => tasks.map(commands, command => run_command(command)))
+    results = run_at_once(commands)
     expect [results[0].exit_code, results[2].exit_code].sorted() == [0, 2]
 
     expect run_command(send).exit_code == 1
@@ -224,7 +223,7 @@ test "settling a lost message while others send gives each contact one copy" {
 test "of two different plans that are sent at once, only one is saved and mailed" {
   with_relay(() => {
     commands: List<Text> = [send, send.replace("1d", "1h")]
-    results = simulate(only: [], () => tasks.map(commands, command => run_command(command)))
+    results = run_at_once(commands)
     expect results.map(result => result.exit_code).sorted() == [1, 2] and has_one_copy_each()
 
     shown = if results[0].exit_code == 1 { "2027-03-03T10:00:00Z" } else { "2027-03-02T11:00:00Z" }
@@ -309,7 +308,7 @@ test "people who revise and look at once send each message once, and see none in
     expect run_command(send).exit_code == 1
     write_changed_list()
     commands: List<Text> = [revise, "plan sites.csv --horizon 1d --folder outage", revise]
-    results = simulate(only: [], () => tasks.map(commands, command => run_command(command)))
+    results = run_at_once(commands)
     expect results.all(result => result.exit_code == 1) and is_revised_once()
     expect results[1].stdout.count(" due\n") is 0 | 4
     expect not results[1].stdout.contains("UNCONFIRMED")
@@ -363,7 +362,7 @@ test "of two people who each revise a site at once, only the later one finds the
     expect run_command(send).exit_code == 1
     write_changed_list()
     commands: List<Text> = ["{revise} --only Alder", "{revise} --only Cedar"]
-    results = simulate(only: [], () => tasks.map(commands, command => run_command(command)))
+    results = run_at_once(commands)
     expect results.map(result => result.exit_code).sorted() == [1, 3] and is_revised_once()
   })
 }

@@ -1,7 +1,8 @@
-// Lists of sites, and records, for the tests of other modules.
+// Lists of sites, records and helpers for the tests of other modules.
 import codec
 import sha256
-import server/scenarios { write_file }
+import tasks
+import server/scenarios { CommandResult, run_command, write_file }
 
 pub const header = "site,contacts,outage_start,offset_ns,rate_ppb,aging_ppb_per_day,"
   + "sensitivity_ppb_per_c,swing_c,limit_ns"
@@ -27,4 +28,18 @@ pub fn write_old_record(folder: Str, site: Str, start: Int, end: Int, contacts: 
     "\{\"site\": \"{site}\", \"outage_start\": {start}, \"restore_by\": {end}, "
       + "\"contacts\": {contacts}}",
   )
+}
+
+pub const in_use = CommandResult {
+  exit_code: 3,
+  stderr: "holdover: outage is in use by another run. Try again when it has finished\n",
+}
+
+// Starts the commands together. Each is tried again for as long as it finds the folder in use.
+pub fn run_at_once(commands: [Text]) -> List<CommandResult> {
+  simulate(only: [], () => tasks.map(commands, command => {
+    var result = run_command(command)
+    while result == in_use and tasks.sleep(1s) is :woke { result = run_command(command) }
+    result
+  }))
 }

@@ -1,13 +1,12 @@
 // These tests run the real send command against a simulated disk and mail relay.
 import codec
-import tasks
 import time { UnixSeconds }
 import server/scenarios {
   CommandResult, checkpoint, count_writes_containing, mail_relay_address, read_file, run_command,
   set_certificate_problem, set_peer, write_file,
 }
 import ./main
-import ./samples { alder, birch, cedar, site_list }
+import ./samples { alder, birch, cedar, run_at_once, site_list }
 
 with scenarios
 
@@ -174,7 +173,7 @@ test "any sender is either a wrong option or good enough to send with" (picks: L
 test "two people who send at once mail each contact once" {
   with_relay(send => {
     since = checkpoint()
-    results = simulate(only: [], () => tasks.map_index(2, _ => run_command(send)))
+    results = run_at_once([send, send])
     expect results.all(result => result.exit_code == 1)
     expect since.outgoing_calls("MAIL").size == 3
   })
