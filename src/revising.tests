@@ -229,3 +229,19 @@ test "an unconfirmed contact waits to be settled, and everyone else goes ahead" 
       == CommandResult { exit_code: 0, stdout: "{april_plan}\n{april_preview}" }
   })
 }
+
+fn no_round(folder: Str) -> CommandResult {
+  CommandResult {
+    exit_code: 2,
+    stderr: "holdover: {folder} has no saved plan or record to revise, so check --folder. "
+      + "A round begins with a plain send\n",
+  }
+}
+
+test "--revise with a mistyped folder doesn't start afresh" {
+  in_march(() => {
+    expect send("new.csv", "marhc", "--revise") == no_round("marhc")
+    expect run_command(preview_march.replace("march", "marhc"))
+      == CommandResult { exit_code: 2, stderr: "holdover: \"marhc/\": no such file or folder\n" }
+  })
+}
