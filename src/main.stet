@@ -294,6 +294,11 @@ fn main() -> u8 {
       and only.names == options.only
   }
 
+  // Only a round that has begun is revised.
+  claim before mailing.send_notices(_, _, may_revise, _) {
+    not may_revise or last Folder.has_round returned true
+  }
+
   // What's settled is the message that was named, in the way that was asked for.
   claim before mailing.settle(id, arrived) {
     last cli.read<Command> returned :settle(named, options)

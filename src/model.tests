@@ -52,6 +52,7 @@ data Doubt { id: Text, told: Limit }
 data Model {
   listings: List<Listing> = [Listing {}, Listing {}],
   is_respelled: Bool = false,
+  has_begun: Bool = false,
   held: Map<(Station, Person), Limit> = Map(),
   doubts: Map<(Station, Person), Doubt> = Map(),
   mailed_as: Map<Station, Text> = Map(),
@@ -258,6 +259,7 @@ fn Model.send(edit self, ending: Ending, unknown_user: Person?, may_revise: Bool
   result = @run(if may_revise { fake_relay.revise } else { fake_relay.send })
   var letters = Deque.of(Mailroom.delivered)
   errors: List<Text> = match @name_error() {
+    _ if may_revise and not @has_begun => ["outage has no saved plan or record"]
     some(error) => [error]
     none => if may_revise { [] } else { @objections() }
   }
@@ -269,6 +271,7 @@ fn Model.send(edit self, ending: Ending, unknown_user: Person?, may_revise: Bool
     return
   }
 
+  @has_begun = true
   plan = read_file("outage/plan.txt") else panic("the plan is saved")
   expect result.stdout.starts_with(plan)
   for index, station in @listed() {

@@ -6,7 +6,7 @@ import server/scenarios {
 }
 import ./fake_relay { FakeMailroom, Letter, Mailroom, Trouble, revise, send }
 import ./main
-import ./samples { cedar, in_use, site_list }
+import ./samples { cedar, disk_contents, in_use, site_list }
 
 with scenarios
 with Mailroom = FakeMailroom {}
@@ -83,11 +83,6 @@ test "wherever a run is held up, its list never undoes the mail of a newer one" 
 }
 
 const preview = "plan sites.csv --horizon 1d --folder outage"
-
-// The folder's files, and its folders.
-fn disk_contents() -> (Map<Text, List<u8>>, Bool) {
-  main_host().edit_disk(disk => (copy disk.files, disk.is_folder("outage/sent")))
-}
 
 test "while a run has the folder, any other gives up at once, unless both only look" {
   is_shared = each(true, false)

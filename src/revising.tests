@@ -1,7 +1,9 @@
 // These tests run the real commands on folders that were written before times could be revised.
-import server/scenarios { CommandResult, read_file, run_command, write_file }
+import io
+import system
+import server/scenarios { CommandResult, main_host, read_file, run_command, write_file }
 import ./main
-import ./samples { birch, header, record_file, site_list, write_old_record }
+import ./samples { birch, disk_contents, header, record_file, site_list, write_old_record }
 
 with scenarios
 
@@ -243,5 +245,41 @@ test "--revise with a mistyped folder doesn't start afresh" {
     expect send("new.csv", "marhc", "--revise") == no_round("marhc")
     expect run_command(preview_march.replace("march", "marhc"))
       == CommandResult { exit_code: 2, stderr: "holdover: \"marhc/\": no such file or folder\n" }
+  })
+}
+
+// What a path can lead to. A save that's interrupted leaves a hidden file.
+data Contents {
+  other_file: Bool,
+  records_folder: Bool,
+  hidden_files: Bool,
+  plan: Bool,
+  record: Bool,
+}
+
+test "--revise goes ahead just where there's a plan or a record, and creates nothing elsewhere" (
+  has: Contents,
+) {
+  folder: Str = each("may", "2027/may")
+  in_march(() => {
+    if has.other_file { write_file("{folder}/notes.txt", "") }
+    if has.records_folder {
+      main_host().run_function(() => io.make_folders(system.any_path("{folder}/sent")))
+    }
+
+    if has.hidden_files { write_file("{folder}/sent/.leftover", "") }
+    if has.plan { write_file("{folder}/plan.txt", "the old plan") }
+    if has.record {
+      write_old_record(folder, "Dale", 0, 60, `{"di@dale.test": "sent"}`)
+    }
+
+    before = disk_contents()
+    result = send("new.csv", folder, "--revise")
+    if has.plan or has.record {
+      expect result.stdout.count(unsent) == if has.record { 4 } else { 3 }
+      expect read_file("{folder}/plan.txt") == march_plan
+    } else {
+      expect result == no_round(folder) and disk_contents() == before
+    }
   })
 }

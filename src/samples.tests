@@ -1,8 +1,9 @@
 // Lists of sites, records and helpers for the tests of other modules.
 import codec
 import sha256
+import io
 import tasks
-import server/scenarios { CommandResult, run_command, write_file }
+import server/scenarios { CommandResult, main_host, read_file_bytes, run_command, write_file }
 
 pub const header = "site,contacts,outage_start,offset_ns,rate_ppb,aging_ppb_per_day,"
   + "sensitivity_ppb_per_c,swing_c,limit_ns"
@@ -28,6 +29,12 @@ pub fn write_old_record(folder: Str, site: Str, start: Int, end: Int, contacts: 
     "\{\"site\": \"{site}\", \"outage_start\": {start}, \"restore_by\": {end}, "
       + "\"contacts\": {contacts}}",
   )
+}
+
+// Each file and folder on the machine, with what's in it if it's a file.
+pub fn disk_contents() -> List<(Text, List<u8>?)> {
+  entries = main_host().run_function(() => io.walk(".", _ => true))
+  entries.map(entry => (entry.name, read_file_bytes(entry.name)))
 }
 
 pub const in_use = CommandResult {
