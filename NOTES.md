@@ -66,8 +66,10 @@ the restoration time.
   name. The owner has settled that the withdrawals for dropped sites go last, though stalls can hold
   them up. `--only` gets one out early.
 - Without `--revise`, `send` refuses a list if anyone may hold times that it doesn't give their
-  site, or if a listed contact of a planned site holds a withdrawal. A new folder starts afresh: it
-  mails every site again, and withdraws nothing.
+  site, or if a listed contact of a planned site holds a withdrawal. A plain `send` with a new folder
+  starts afresh: it mails every site again, and withdraws nothing.
+- With `--revise`, a folder that has no round is reported ahead of a mistake in the list. An empty
+  sent/ isn't a record, but one whose messages were all refused or lost is.
 - The owner has settled that this also holds for an unconfirmed revision or withdrawal. If its
   contact may still hold other times, a plain `send` exits with 2, and asks for it to be settled.
 - `--only` doesn't narrow that check. Without `--revise`, a change to a site that isn't named still
@@ -78,7 +80,8 @@ the restoration time.
 - With `--only`, a contact of another site *waits* if they're due a message, or if the report
   without `--only` would show them as unconfirmed. `send` then exits with 3, but `plan` doesn't. A
   refused site gives 1 whether or not it's named.
-- `plan --folder` takes a folder that `send` has never used as one in which nobody holds anything.
+- `plan --folder` takes a folder that `send` has never used as one in which nobody holds anything,
+  though `send --revise` refuses it.
 - A contact whom the relay refuses doesn't hold up the site's other contacts, and is tried again by
   the next run, as is a contact who's added to the list.
 - If the relay can't be reached, doesn't greet, refuses the sign-in or leaves a message unanswered,

@@ -115,6 +115,9 @@ A revision says what it replaces, and a withdrawal names the old times and says 
 site that's now refused or renamed are withdrawn too. Nobody is mailed if their outage start and
 restoration time still stand, even if the figures changed.
 
+**A round begins with a plain `send`.** If the folder is missing, or has neither a saved plan nor a
+record, `send --revise` names it and exits with 2. Nothing is sent or created.
+
 If the run exits with 3, settle whatever is `UNCONFIRMED`, and run it again with `--revise`. An
 unconfirmed contact gets nothing more about that site until then. After 0 or 1, everyone is up to
 date.
@@ -159,7 +162,7 @@ did. It says who's waiting on standard error. To finish, send again without `--o
 |-|-|
 | 0 | Every site has a time, and after `send`, the relay has accepted every message |
 | 1 | The same, except that some sites are refused |
-| 2 | The list is wrong, can't be read or needs `--revise`, or an option is wrong. Nothing was sent |
+| 2 | The list is wrong, can't be read or needs `--revise`, or an option is wrong, or there's no round to revise. Nothing was sent |
 | 3 | A message is unsent or unconfirmed, even one that `--only` left out, or the folder is in use, or it or the output couldn't be used |
 
 ## What's proved

@@ -177,6 +177,17 @@ fn find_folder(path: Path) -> Folder? {
   }
 }
 
+// A mistyped folder mustn't pass for a round in which nobody holds anything.
+fn check_round_has_begun(found: Folder?, name: Str) {
+  has_begun = found is some(folder) and (folder.has_round() catch e { fail unfinished("{e}") })
+  if not has_begun {
+    fail invalid(
+      "{name} has no saved plan or record to revise, so check --folder. "
+        + "A round begins with a plain send"
+    )
+  }
+}
+
 fn mail(
   planned: Plan,
   only: Selection,
@@ -242,6 +253,7 @@ fn send_plan(file: cli.File, options: SendOptions) -> Exit {
 
   // A missing folder isn't created until the list and the options have been checked.
   found = find_folder(options.folder.path())
+  if options.revise { check_round_has_begun(found, options.folder.text()) }
   planned = read_plan(file, options.horizon)
   saved_plan = archive.plan_file(options.folder.path())
   if (io.is_same_file(file.path(), saved_plan) catch e { fail unfinished("{e}") }) {

@@ -1,7 +1,7 @@
 // Lists of sites, records and helpers for the tests of other modules.
 import codec
-import sha256
 import io
+import sha256
 import tasks
 import server/scenarios { CommandResult, main_host, read_file_bytes, run_command, write_file }
 
