@@ -3,7 +3,7 @@
 import server/scenarios { CommandResult, read_file, run_command, write_file }
 import ./fake_relay { Ending, FakeMailroom, Letter, Mailroom }
 import ./main
-import ./samples { site_list }
+import ./samples { disk_contents, site_list }
 
 with scenarios
 with Mailroom = FakeMailroom {}
@@ -31,6 +31,7 @@ type Step =
   | send(Ending, unknown_user: Person?)
   | revise(Ending, unknown_user: Person?)
   | settle(Station, Person, arrived: Bool)
+  | tell(Station, Person)
   | set_limit(Station, Limit)
   | set_contacts(Station, only: Person?)
   | drop_or_restore(Station)
@@ -348,8 +349,37 @@ fn Model.settle(edit self, station: Station, person: Person, arrived: Bool) {
   @doubts.retain((_, doubt) => doubt.id != id)
 }
 
+fn Model.tell(edit self, station: Station, person: Person) {
+  Mailroom.prepare(:accepts, "")
+  before = disk_contents()
+  address = if @is_respelled { person.address.upper_ascii() } else { Text(person.address) }
+  result = run_command("told {station.respelled} {address} --folder outage")
+  expect Mailroom.delivered.is_empty()
+  if @held.get((station, person)) is none | some(:refused) or @doubts.has((station, person)) {
+    expect result.exit_code == 2 and disk_contents() == before
+    expect not @has_begun or result.stderr.contains(person.address)
+    return
+  }
+
+  stdout = "{@mailed_as[station]}: {person.address} now holds the withdrawal.\n"
+  expect result == CommandResult { stdout }
+  @held[(station, person)] = :refused
+}
+
+// However a round has gone, it can be finished after Bo has left and his mailbox has been closed.
+fn Model.finish_without_bo(edit self) {
+  for station in Station.all {
+    @listings[Int(station)] = Listing { limit: :hour, only: :ann }
+    for person in Person.all { @settle(station, person, arrived: true) }
+    if @due(station, :bo) == "withdrawal" { @tell(station, :bo) }
+  }
+
+  @send(:accepts, :bo, may_revise: @has_begun)
+  @expect_everyone_up_to_date()
+}
+
 // The last runs, on a good day, show what the steps left in the folder.
-fn follow(steps: [Step]) {
+fn follow(steps: [Step], has_bo_left: Bool = false) {
   scenarios.run(main.main, autostart: false, beside: fake_relay.serve, () => {
     var model = Model {}
     for step in steps {
@@ -357,6 +387,7 @@ fn follow(steps: [Step]) {
         :send(ending, unknown_user) => model.send(ending, unknown_user, may_revise: false)
         :revise(ending, unknown_user) => model.send(ending, unknown_user, may_revise: true)
         :settle(station, person, arrived) => model.settle(station, person, arrived)
+        :tell(station, person) => model.tell(station, person)
         :set_limit(station, limit) => model.listings[Int(station)].limit = limit
         :set_contacts(station, only) => model.listings[Int(station)].only = only
         :drop_or_restore(station) => {
@@ -370,6 +401,7 @@ fn follow(steps: [Step]) {
     }
 
     model.named.clear()
+    if has_bo_left { model.finish_without_bo() }
     model.send(:accepts, none, may_revise: false)
     model.send(:accepts, none, may_revise: true)
   })
@@ -457,5 +489,19 @@ test "a dropped site can be named only if it may have been mailed" {
     :revise(:accepts, none),
     :settle(:alesund, :ann, each(true, false)),
     :revise(:accepts, none),
+  ])
+}
+
+test "no round is blocked for good by a closed mailbox" (steps: Steps) {
+  follow([Step.send(:accepts, none)] + steps, has_bo_left: true)
+}
+
+test "a contact who was told is treated just as one who was mailed a withdrawal" {
+  follow([
+    :send(:accepts, none),
+    each(:respell, :set_limit(:alesund, :hour), :drop_or_restore(:alesund)),
+    :revise(each(Ending.all), :ann),
+    :tell(:alesund, each(Person.all)),
+    :tell(:alesund, :bo),
   ])
 }
