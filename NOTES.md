@@ -22,9 +22,11 @@
    and every listed contact of a planned site holds the plan's.
 10. With `--only`, nobody is mailed about a site that I didn't name.
 11. A list that was read earlier never undoes the mail of one that was read later.
+12. `told` changes what one contact holds for one site, and nothing else. Nobody is taken as told
+    unless I say so.
 
-A contact *holds* the last message that reached them about a site. *Times* are the outage start and
-the restoration time.
+A contact *holds* the last message that reached them about a site, or a withdrawal if `told` has
+said so since. *Times* are the outage start and the restoration time.
 
 ## Other rules
 - A forecast swing has no direction or timing, so the error assumes the worst: the whole swing, from
@@ -82,6 +84,9 @@ the restoration time.
   refused site gives 1 whether or not it's named.
 - `plan --folder` takes a folder that `send` has never used as one in which nobody holds anything,
   though `send --revise` refuses it.
+- `told` doesn't read the list, so it also takes a contact who's still listed, or whose times still
+  stand. Messages and errors then speak of the withdrawal as if it had been mailed. Someone who
+  already holds a withdrawal holds no times, so a second `told` exits with 2.
 - A contact whom the relay refuses doesn't hold up the site's other contacts, and is tried again by
   the next run, as is a contact who's added to the list.
 - If the relay can't be reached, doesn't greet, refuses the sign-in or leaves a message unanswered,

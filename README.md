@@ -122,8 +122,18 @@ If the run exits with 3, settle whatever is `UNCONFIRMED`, and run it again with
 unconfirmed contact gets nothing more about that site until then. After 0 or 1, everyone is up to
 date.
 
-Folders from before `--revise` still work. But once this version has mailed from a folder or settled
-a message in it, older versions call it damaged.
+If a withdrawal can't be mailed, say because Al's mailbox is closed, every `send --revise` tries it
+again and exits with 3. Withdraw his times yourself, and then say so:
+
+    $ holdover told Alder al@alder.example --folder march
+    Alder: al@alder.example now holds the withdrawal.
+
+This mails nothing. Al then holds a withdrawal for that site, just as if it had been mailed. Case is
+ignored. If he holds no times for the site, or is unconfirmed there, it exits with 2 and changes
+nothing. Like `settle`, it exits with 2 if the folder is missing, and 3 if a record is damaged.
+
+Folders from before `--revise` still work. But once this version has changed a record in one,
+versions from before `--revise` call it damaged.
 
 ## Mailing only some sites
 

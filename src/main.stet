@@ -18,9 +18,14 @@ import ./standing { Delivery }
 // The claims of send_notices cover all the mail, because nothing else can send any.
 claim never uses Relay except [mailing.send_notices]
 
-// Nor can anything else replace the plan, and only settle can also change a record.
+// Nor can anything else replace the plan, and only settle and told can also change a record.
 claim never uses Archive.save_plan except [mailing.send_notices]
-claim never uses Archive.save_record except [mailing.send_notices, mailing.settle]
+
+claim never uses Archive.save_record except [
+  mailing.send_notices,
+  mailing.settle,
+  mailing.mark_told,
+]
 
 // No command waits for a folder, since those that wait aren't let in by turns.
 claim before io.lock(_, wait) { wait == 0s }
@@ -35,6 +40,8 @@ type Command =
   // save the plan, and mail the notices that haven't been sent
   | send(sites: cli.File, SendOptions)
   | settle(id: Text, SettleOptions)  // say what became of an unconfirmed message
+  // say that you've withdrawn a contact's times yourself
+  | told(site: Text, address: Text, ToldOptions)
 
 type Horizon = Duration
   where it >= 1s and it.micros() % 1_000_000 == 0,
@@ -65,9 +72,14 @@ data SettleOptions {
   folder: cli.File,  // the folder that send was given
 }
 
+data ToldOptions {
+  folder: cli.File,  // the folder that send was given
+}
+
 Command is cli.Cli
 PlanOptions is cli.Cli { folder as "--folder DIR", only as "--only SITE" }
 SettleOptions is cli.Cli { fate as "--as", folder as "--folder DIR" }
+ToldOptions is cli.Cli { folder as "--folder DIR" }
 
 SendOptions is cli.Cli {
   folder as "--folder DIR",
@@ -285,11 +297,30 @@ fn settle_message(id: Str, options: SettleOptions) -> Exit {
   :done
 }
 
+fn record_as_told(site: Str, address: Str, options: ToldOptions) -> Exit {
+  key = sites.address_key(address)
+  folder = Folder.open(options.folder.path()) catch io.Error(e) { fail folder_problem(e) }
+  recorded_site = with Archive = folder {
+    mailing.mark_told(site, key) catch e {
+      fail match e {
+        mailing.ArchiveFailed(failed) => unfinished(failed.why)
+        mailing.NotTold(:holds_no_times) => invalid("{key} holds no times for {site}")
+        mailing.NotTold(:unconfirmed(id)) =>
+          invalid("{key} has an unconfirmed message about {site}. First settle {id}")
+      }
+    }
+  }
+
+  print("{recorded_site}: {key} now holds the withdrawal.\n")
+  :done
+}
+
 fn run(command: Command) -> Exit {
   match command {
     :plan(file, options) => show_plan(file, options)
     :send(file, options) => send_plan(file, options)
     :settle(id, options) => settle_message(id, options)
+    :told(site, address, options) => record_as_told(site, address, options)
   } catch InUse(e) {
     fail unfinished("{e}")
   }
@@ -317,6 +348,15 @@ fn main() -> u8 {
       and id == named
       and arrived == (options.fate is :arrived)
   }
+
+  // Only the contact who was named is taken as told.
+  claim before mailing.mark_told(site, key) {
+    last cli.read<Command> returned :told(named, address, _)
+      and site == named
+      and key == sites.address_key(address)
+  }
+
+  claim mailing.mark_told.calls.size <= 1
 
   // The claims below can't be met by ignoring the command line.
   claim cli.read<Command> called

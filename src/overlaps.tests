@@ -86,7 +86,13 @@ const preview = "plan sites.csv --horizon 1d --folder outage"
 
 test "while a run has the folder, any other gives up at once, unless both only look" {
   is_shared = each(true, false)
-  other: Str = each(preview, send, revise, "settle 1 --as lost --folder outage")
+  other: Str = each(
+    preview,
+    send,
+    revise,
+    "settle 1 --as lost --folder outage",
+    "told Alder ann@alder.test --folder outage",
+  )
   with_relay(() => {
     write_file("sites.csv", site_list([alder(4)]))
     write_file("outage/plan.txt", "the old plan")

@@ -12,7 +12,9 @@ pub data Site { name: Text, contacts: Contacts, outage_start: UnixSeconds, budge
 pub fn name_key(name: Str) -> Text { unicode.name_key(name) }
 
 // Two addresses with the same key are the same contact.
-pub fn contact_key(contact: Address) -> Text { contact.as_str().lower_ascii() }
+pub fn address_key(address: Str) -> Text { address.lower_ascii() }
+
+pub fn contact_key(contact: Address) -> Text { address_key(contact.as_str()) }
 
 // Returns an address that has this key, to reach someone who's no longer listed.
 pub fn contact_with_key(key: Str) -> Address? {

@@ -1,8 +1,10 @@
 // These tests run the real told command.
-import server/scenarios { CommandResult, run_command, write_file }
+import server/scenarios {
+  CommandResult, check_all_or_nothing, check_concurrent, run_command, write_file,
+}
 import ./fake_relay { FakeMailroom, Mailroom, revise, send }
 import ./main
-import ./samples { alder, cedar, site_list }
+import ./samples { alder, cedar, disk_contents, record_file, site_list, write_old_record }
 
 with scenarios
 with Mailroom = FakeMailroom {}
@@ -45,5 +47,63 @@ test "a closed mailbox holds up the round until I say that its owner was told" {
     finished = run_command(revise)
     expect finished.exit_code == 0 and finished.stdout.ends_with(all_sent_earlier)
     expect run_command(send).exit_code == 0 and Mailroom.connect.calls.size == connections
+  })
+}
+
+fn rejection(message: Str) -> CommandResult {
+  CommandResult { exit_code: 2, stderr: "holdover: {message}\n" }
+}
+
+test "someone who holds no times for the site is named, and nothing changes" {
+  (site, address): (Str, Str) = each(
+    ("Alder", "al@alder.test"),   // He already holds the withdrawal.
+    ("Alder", "amy@alder.test"),  // She's listed, but hasn't been mailed.
+    ("Cedar", "ann@alder.test"),
+    ("Aldr", "ann@alder.test"),
+    ("Alder", "ann"),
+  )
+  after_al_left(() => {
+    expect run_command(tell_al) == al_is_told
+    before = disk_contents()
+    expect run_command("told {site} {address} --folder outage")
+      == rejection("{address} holds no times for {site}")
+    expect disk_contents() == before
+  })
+}
+
+test "an unconfirmed contact has to be settled first" {
+  after_al_left(() => {
+    write_old_record("outage", "Birch", 0, 60, `{"bo@birch.test": {"unconfirmed": "1"}}`)
+    before = disk_contents()
+    tell_bo = "told Birch bo@birch.test --folder outage"
+    expect run_command(tell_bo)
+      == rejection("bo@birch.test has an unconfirmed message about Birch. First settle 1")
+    expect disk_contents() == before
+
+    expect run_command("settle 1 --as arrived --folder outage").exit_code == 0
+    expect run_command(tell_bo).exit_code == 0
+  })
+}
+
+test "a missing or damaged folder is treated as by settle" {
+  (folder, exit_code): (Str, Int) = each(("other", 2), ("sites.csv", 2), (".", 3), ("outage", 3))
+  after_al_left(() => {
+    write_file(record_file("outage", "Cedar"), "")
+    before = disk_contents()
+    result = run_command(tell_al.replace("outage", folder))
+    expect result.exit_code == exit_code and disk_contents() == before
+    expect result == run_command("settle 1 --as lost --folder {folder}")
+  })
+}
+
+const preview = "plan sites.csv --horizon 1d --folder outage"
+
+test "whatever fails, the contact is either told or left as they were" {
+  after_al_left(() => check_all_or_nothing(tell_al, reads: [preview]))
+}
+
+test "two people who each tell a contact of one site at once lose neither change" {
+  after_al_left(() => {
+    check_concurrent(tell_al, tell_al.replace("al@", "ann@"), reads: [preview], busy: ["is in use"])
   })
 }

@@ -18,6 +18,7 @@ preview = "plan sites.csv --horizon 1d --folder march"
 send = (f"send sites.csv --horizon 1d --folder march --relay 127.0.0.1:{relay.getsockname()[1]}"
         " --tls off --from timing@net.test")
 settle = "settle 1 --as lost --folder march"
+told = "told Alder ann@alder.test --folder march"
 
 
 def run(command):
@@ -29,7 +30,7 @@ def check_holder(command, wait_until_held):
     holder = subprocess.Popen([PROGRAM, *command.split()])
     try:
         with wait_until_held():
-            for other in [preview, send, f"{send} --revise", settle]:
+            for other in [preview, send, f"{send} --revise", settle, told]:
                 assert run(other) == IN_USE, other
             holder.kill()
     finally:
