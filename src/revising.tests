@@ -214,6 +214,10 @@ const april_preview = """
 
   """
 
+fn settled(line: Str) -> CommandResult {
+  CommandResult { stdout: "{line}\nRun plan with --folder to see what's still due.\n" }
+}
+
 test "an unconfirmed contact waits to be settled, and everyone else goes ahead" {
   scenarios.run(main.main, autostart: false, files: [("new.csv", april_list.bytes)], () => {
     fir = `{"fay@fir.test": "sent", "flo@fir.test": {"unconfirmed": "ID"}}`.replace("ID", flo_id)
@@ -226,9 +230,33 @@ test "an unconfirmed contact waits to be settled, and everyone else goes ahead" 
     expect send("new.csv", "april", "--revise")
       == CommandResult { exit_code: 3, stdout: "{april_plan}\n{april_report}" }
     expect run_command("settle {flo_id} --as arrived --folder april")
-      == CommandResult { exit_code: 0, stdout: "Fir has its notice.\n" }
+      == settled("Fir: the notice for 2027-04-06T08:16:40Z arrived.")
     expect run_command("plan new.csv --horizon 1d --folder april")
       == CommandResult { exit_code: 0, stdout: "{april_plan}\n{april_preview}" }
+  })
+}
+
+// Ann's revision and Bo's withdrawal are in doubt. Each would replace other times.
+const alder_in_doubt = """
+  \{"stet_version": 2, "site": "Alder", "contacts": \{"ann@alder.test": \{"unconfirmed": ["1",
+  \{"times": \{"outage_start": 1803974400, "restore_by": 1803987939}},
+  \{"times": \{"outage_start": 1803974400, "restore_by": 1803994742}}]}}}
+  """
+
+const birch_in_doubt = """
+  \{"stet_version": 2, "site": "Birch", "contacts": \{"bo@birch.test": \{"unconfirmed": ["2",
+  "withdrawal", \{"times": \{"outage_start": 1803978000, "restore_by": 1803979000}}]}}}
+  """
+
+test "settle says which message it settled, and nothing of what's due" {
+  (fate, words): (Str, Str) = each(("arrived", "arrived"), ("lost", "was lost"))
+  in_march(() => {
+    write_file(record_file("april", "Alder"), alder_in_doubt)
+    write_file(record_file("april", "Birch"), birch_in_doubt)
+    expect run_command("settle 2 --as {fate} --folder april")
+      == settled("Birch: the withdrawal {words}.")
+    expect run_command("settle 1 --as {fate} --folder april")
+      == settled("Alder: the notice for 2027-03-02T11:45:39Z {words}.")
   })
 }
 
