@@ -338,9 +338,18 @@ fn Model.has_mail(self, station: Station) -> Bool {
 }
 
 fn Model.settle(edit self, station: Station, person: Person, arrived: Bool) {
-  id = copy @doubts.get((station, person))?.id else return
-  fate = if arrived { "arrived" } else { "lost" }
-  expect run_command("settle {id} --as {fate} --folder outage").exit_code == 0
+  Doubt { id, told } = copy @doubts.get((station, person)) else return
+  (fate, words): (Str, Str) = if arrived { ("arrived", "arrived") } else { ("lost", "was lost") }
+  message = if told is :refused {
+    "withdrawal"
+  } else {
+    "notice for {station.hour}{told.restore_by}"
+  }
+
+  expect run_command("settle {id} --as {fate} --folder outage") == CommandResult {
+    stdout: "{@mailed_as[station]}: the {message} {words}.\n"
+      + "Run plan with --folder to see what's still due.\n",
+  }
 
   for who, doubt in @doubts {
     if arrived and doubt.id == id { @held[who] = doubt.told }
