@@ -74,7 +74,12 @@ If the relay never answers a message, or the program is killed while it sends on
 reported as `UNCONFIRMED`, with an id, and isn't sent again. The id begins its Message-ID. Look in
 the relay's log or ask the site, and then say whether it `arrived` or was `lost`:
 
-    holdover settle ID --as lost --folder march
+    $ holdover settle ID --as lost --folder march
+    Alder: the notice for 2027-03-02T13:39:02Z was lost.
+    Run plan with --folder to see what's still due.
+
+The time is that message's restoration time. A revision is called a notice too, and a withdrawal is
+`the withdrawal`.
 
 ## Revising
 

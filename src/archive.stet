@@ -102,6 +102,17 @@ pub fn Record.with_status(self, to: [Address], status: Status) -> Record {
   Record { ..self, contacts }
 }
 
+// Returns what the message says, if any contact is waiting on it.
+pub fn Record.told_by(self, message_id: Str) -> Told? {
+  claim (result is none) == every _, status in @contacts { not status.awaits(message_id) }
+
+  for _, status in @contacts {
+    if status is :unconfirmed(id, told, _) and id == message_id { return told }
+  }
+
+  none
+}
+
 // Whether this is `earlier` with one message settled, and nothing else changed.
 pub spec fn Record.is_settled(self, earlier: Record, message_id: Str, arrived: Bool) -> Bool {
   identical(self, Record { ..earlier, contacts: @contacts }) and every key: Text {

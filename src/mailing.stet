@@ -1,7 +1,7 @@
 // Saves a plan, and mails each contact the message that they're due.
 import smtp { Address }
 import uuid
-import ./archive { Archive, Record, Status }
+import ./archive { Archive, Record, Status, Told }
 import ./notice
 import ./plan { Plan, Times }
 import ./relay { Relay }
@@ -908,9 +908,11 @@ pub fn preview(planned: Plan, only: Selection) -> List<Delivery> {
   only.rows(deliveries)
 }
 
-// Records whether an unconfirmed message arrived. Returns its site, or none if no contact is
-// waiting on that message.
-pub fn settle(message_id: Str, arrived: Bool) -> Text? {
+// A message that was in doubt: its site, and what it says.
+pub data Settled { site: Text, told: Told }
+
+// Records whether an unconfirmed message arrived. Returns none if no contact is waiting on it.
+pub fn settle(message_id: Str, arrived: Bool) -> Settled? {
   claim before Archive.save_record(saved) {
     last Archive.load_records returned :loaded(records) and any record in records {
       saved.is_settled(record, message_id, arrived)
@@ -920,6 +922,15 @@ pub fn settle(message_id: Str, arrived: Bool) -> Text? {
 
   claim if succeeds { (result is not none) == Archive.save_record returned :saved }
 
+  // It returns the very message that has this id.
+  claim if succeeds and result is some(settled) {
+    last Archive.load_records returned :loaded(records) and any record in records {
+      record.site == settled.site and any _, status in record.contacts {
+        status is :unconfirmed(id, told, _) and id == message_id and told == settled.told
+      }
+    }
+  }
+
   // It finds the message if any contact is waiting on it.
   claim if succeeds and result is none {
     last Archive.load_records returned :loaded(records) and every record in records {
@@ -928,11 +939,11 @@ pub fn settle(message_id: Str, arrived: Bool) -> Text? {
   }
 
   for _, saved in load_records() {
-    if not saved.contacts.any((_, status) => status.awaits(message_id)) { continue }
+    told = saved.told_by(message_id) else continue
     var record = copy saved
     record.settle(message_id, arrived)
     save_record(record)
-    return record.site
+    return Settled { site: record.site, told }
   }
 
   none

@@ -177,11 +177,11 @@ test "settling one message leaves the others in doubt" {
   Relay.transmit.answer_next(:timed_out)
   [_, :unconfirmed(second)] = send([alder]) else panic("Al's copy is in doubt")
 
-  expect settle(first, arrived: true) == "Alder"
+  expect settle(first, arrived: true)?.site == "Alder"
   expect settle(first, arrived: false) is none
   expect send([alder]) == [:sent_earlier, :unconfirmed(second)]
 
-  expect settle(second, arrived: false) == "Alder"
+  expect settle(second, arrived: false)?.site == "Alder"
   expect send([alder]) == [:sent_earlier, :sent]
   expect Relay.delivered == ["al@alder.test"]
 }
@@ -221,7 +221,7 @@ test "without revising, a withdrawal that may not have arrived is in the way" {
   [_, _, :unconfirmed(id)] = send([alder], may_revise: true) else panic("Cy's copy is in doubt")
   expect send([alder]) fails PlanChanged { .. }
 
-  expect settle(id, arrived: true) == "Cedar"
+  expect settle(id, arrived: true)?.site == "Cedar"
   expect send([alder]) == [:sent_earlier, :sent_earlier]
   expect send() fails PlanChanged { .. }
 }

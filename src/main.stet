@@ -65,10 +65,13 @@ data SendOptions {
   only: List<Text>,  // mail just this site, and any others that are named
 }
 
-type Fate = arrived | lost
+table Fate | words: Str {
+  arrived  | "arrived"
+  lost     | "was lost"
+}
 
 data SettleOptions {
-  fate: Fate,        // after lost, the next send mails it again
+  fate: Fate,        // what became of it
   folder: cli.File,  // the folder that send was given
 }
 
@@ -288,12 +291,17 @@ fn settle_message(id: Str, options: SettleOptions) -> Exit {
     mailing.settle(id, arrived: options.fate is :arrived) catch e { fail unfinished(e.why) }
   }
 
-  site = settled else fail invalid("no unconfirmed message has the id {id}")
-  match options.fate {
-    :arrived => print("{site} has its notice.\n")
-    :lost => print("{site} will be mailed by the next send.\n")
+  message = settled else fail invalid("no unconfirmed message has the id {id}")
+  what = match message.told {
+    :times(times) => "notice for {utc(times.restore_by)}"
+    :withdrawal => "withdrawal"
   }
 
+  // What's due depends on the list, which this command doesn't read.
+  print(
+    "{message.site}: the {what} {options.fate.words}.\n"
+      + "Run plan with --folder to see what's still due.\n"
+  )
   :done
 }
 
