@@ -71,7 +71,7 @@ test "a value is never guessed or rounded" {
     == "outage_start: must be a date and time, such as 2026-01-02T03:04:05Z, on line 3"
   expect problem_with(",0.3,", ",,")
     == "rate_ppb: is empty, but must be a number with at most 9 decimal places, on line 3"
-  expect problem_with(",0.3,", each(",0.0000000001,", ",\"0,3\",", ",1e30,"))
+  expect problem_with(",0.3,", each(",0.0000000001,", ",\"0,3\","))
     == "rate_ppb: must be a number with at most 9 decimal places, on line 3"
   expect problem_with(",4,", ",-4,") == "swing_c: can't be negative, on line 3"
   expect problem_with(",1000", ",-1") == "limit_ns: can't be negative, on line 3"
@@ -79,6 +79,12 @@ test "a value is never guessed or rounded" {
     == "a row has a different number of cells than the header, on line 3"
   expect problem(site_list([alder]).replace("swing_c", "swing_f"))
     == "swing_c: there's no column with this name (no field matches 'swing_f'), on line 2"
+}
+
+test "a number that's too large is called that" {
+  expect problem_with(",1000", each(",100000000000000000000", ",-100000000000000000000"))
+    == "limit_ns: is too large, on line 3"
+  expect problem_with(",0.3,", ",1e30,") == "rate_ppb: is too large, on line 3"
 }
 
 test "a damaged list is read or rejected, without a crash" (position: u16, new_byte: u8?) {
