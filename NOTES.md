@@ -44,6 +44,8 @@ said so since. *Times* are the outage start and the restoration time.
 - Leap seconds aren't counted, and a start at 23:59:60 is read as the next second.
 - One mistake in the list rejects all of it. Every column is required, and a number with too many
   decimal places isn't rounded.
+- A number can have a negative exponent, as in `2e-3`, but no other. One that's too large is called
+  that, whatever else is wrong with it.
 - Extra columns, empty lines and rows of empty cells are ignored. But no two columns can have the
   same name, and any line that isn't empty needs a cell for each column.
 - A line break is an LF or a CR. Its error names the line on which the row begins, and comes ahead

@@ -36,7 +36,8 @@ break in any other cell or in a heading rejects the whole list, since it may be 
 has swallowed some sites. A note on one line may hold commas and doubled quotes if it's quoted, as
 in `"cable, mast and 2"" mount"`.
 
-Nanoseconds and degrees can have 3 decimal places, and ppb 9. The error after t seconds is
+Nanoseconds and degrees can have 3 decimal places, and ppb 9. With either sign, a number is too
+large past about 9.2 million billion ns or degrees, or 9.2 billion ppb. The error after t seconds is
 
     |offset + rate·t + ½·(aging / 86400)·t²| + |sensitivity|·swing·t
 

@@ -84,7 +84,8 @@ test "a value is never guessed or rounded" {
 test "a number that's too large is called that" {
   expect problem_with(",1000", each(",100000000000000000000", ",-100000000000000000000"))
     == "limit_ns: is too large, on line 3"
-  expect problem_with(",0.3,", ",1e30,") == "rate_ppb: is too large, on line 3"
+  expect problem_with(",0.3,", each(",1e30,", ", -9223372037\t,"))
+    == "rate_ppb: is too large, on line 3"
 }
 
 table Figure            | places: Int | is_signed: Bool {
