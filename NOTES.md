@@ -1,10 +1,7 @@
 # Notes
 
 ## Open questions about the spec
-- **Should `send --only` exit with 0 or 1 once the named sites are done, while others still wait?**
-  It's taken not to. The saved plan has every site, and by rule 9 those codes say that everyone
-  holds its times. So it exits with 3, and names those who wait on standard error, for rules 4 and
-  8. A script can't tell that from a failure by the code alone.
+None.
 
 ## Rules that must always hold
 1. My clock is within its limit at every second up to the time that I'm given.
@@ -52,9 +49,12 @@ said so since. *Times* are the outage start and the restoration time.
   of any mistake in the rows' values. A quote that's never closed is reported as that instead.
 - Site names and addresses are compared without regard to case. An address that's listed twice for a
   site counts once. Someone who's a contact for two sites gets a notice for each.
+- The owner has settled that a name which only looks like another is another site. So after such a
+  rename, `--revise` sends a first notice for the new name, and a withdrawal for the old.
 - Addresses have to be ASCII. A site's name can have any text but control characters.
 - A time is only called capped if the error would still be within the limit a second later.
 - The plan doesn't depend on today's date, so an outage in the past is planned and mailed as usual.
+  The owner has settled that it gets no warning.
 - Times are shown in UTC. One after the year 9999 is an error.
 - With `--revise`, a listed contact of a planned site gets a first notice if they hold nothing, and
   a revision if they hold other times or a withdrawal. Anyone else who holds times that the plan
@@ -70,8 +70,8 @@ said so since. *Times* are the outage start and the restoration time.
   name. The owner has settled that the withdrawals for dropped sites go last, though stalls can hold
   them up. `--only` gets one out early.
 - Without `--revise`, `send` refuses a list if anyone may hold times that it doesn't give their
-  site, or if a listed contact of a planned site holds a withdrawal. A plain `send` with a new folder
-  starts afresh: it mails every site again, and withdraws nothing.
+  site, or if a listed contact of a planned site holds a withdrawal. A plain `send` with a new
+  folder starts afresh: it mails every site again, and withdraws nothing.
 - With `--revise`, a folder that has no round is reported ahead of a mistake in the list. An empty
   sent/ isn't a record, but one whose messages were all refused or lost is.
 - The owner has settled that this also holds for an unconfirmed revision or withdrawal. If its
@@ -82,8 +82,8 @@ said so since. *Times* are the outage start and the restoration time.
   unconfirmed. One whose messages were all refused or lost was never mailed. A renamed site's two
   names are two sites. Of several unknown names, the first is reported.
 - With `--only`, a contact of another site *waits* if they're due a message, or if the report
-  without `--only` would show them as unconfirmed. `send` then exits with 3, but `plan` doesn't. A
-  refused site gives 1 whether or not it's named.
+  without `--only` would show them as unconfirmed. `send` then exits with 3, as the owner has
+  settled, but `plan` doesn't. A refused site gives 1 whether or not it's named.
 - `plan --folder` takes a folder that `send` has never used as one in which nobody holds anything,
   though `send --revise` refuses it.
 - `told` doesn't read the list, so it also takes a contact who's still listed, or whose times still
@@ -95,6 +95,8 @@ said so since. *Times* are the outage start and the restoration time.
   the run sends no more messages. Nothing is retried within a run.
 - Silence at EHLO, STARTTLS or the sign-in is a stall, and so is a STARTTLS handshake that times
   out.
+- The owner has settled that the five minutes cover all of a site's contacts, and not each answer.
+  So a relay that's slow but steady can stall on a site with many contacts.
 - A site that stalls is given up for the run, and counts once, even if another of its messages had
   gone through.
 - A site that's tried and doesn't stall starts the count of stalls again, whether the relay accepts
@@ -104,7 +106,8 @@ said so since. *Times* are the outage start and the restoration time.
 - The domain of `--from` has to be a valid host name, since the relay is greeted with it.
 - Without `--revise`, the report only covers the contacts who are listed now. An unconfirmed message
   to one who has been removed isn't shown, but still holds the site's times until it's settled.
-- `send` takes its folder before it reads the list, so a folder in use is reported ahead of a mistake
-  in the list. A missing folder is only made once the list and the options have passed. If another
-  run has begun a round there in the meantime, it counts as in use, even if that run has finished.
+- `send` takes its folder before it reads the list, so a folder in use is reported ahead of a
+  mistake in the list. A missing folder is only made once the list and the options have passed. If
+  another run has begun a round there in the meantime, it counts as in use, even if that run has
+  finished.
 - A damaged record stops the run.

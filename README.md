@@ -58,6 +58,10 @@ The folder records who has been mailed, so **use one folder for each round of ma
 the command again, even with a corrected list, mails only those who have no notice yet. A list that
 changes what was mailed needs `--revise`.
 
+**Don't tidy, restore or sync a round's folder.** It's the only record of who holds what. If a file
+is deleted or replaced by an older copy, contacts can be mailed twice, or never hear that their
+times have changed. Two copies of a folder don't keep each other's runs out.
+
 **No command waits for a folder.** If another run is using it, the command sends nothing, changes
 nothing and exits at once with 3:
 
@@ -178,7 +182,7 @@ did. It says who's waiting on standard error. To finish, send again without `--o
 |-|-|
 | 0 | Every site has a time, and after `send`, the relay has accepted every message |
 | 1 | The same, except that some sites are refused |
-| 2 | The list is wrong, can't be read or needs `--revise`, or an option is wrong, or there's no round to revise. Nothing was sent |
+| 2 | The list is wrong, can't be read or needs `--revise`, an option is wrong, or there's no round to revise. Nothing was sent |
 | 3 | A message is unsent or unconfirmed, even one that `--only` left out, or the folder is in use, or it or the output couldn't be used |
 
 ## What's proved
@@ -218,7 +222,16 @@ those are laid out or encoded. They don't show that a run never crashes or gives
   they held. They go back to what they held only if the relay refuses the message, or it's settled
   as lost. Nobody else's record changes.
 - `settle` finds any unconfirmed message by its id, marks it as `--as` says, and changes nothing
-  else.
+  else. The site and the message that it finds are the ones with that id.
+- `told` gives the contact whom you name a withdrawal for the site that you name, and changes
+  nothing else. It turns them down exactly when they hold no times there or are unconfirmed. Nothing
+  but `told`, `settle` and the sending of a message can change a record.
+
+**The folder**
+- No command waits for a folder's lock.
+- `send` only mails if it took that lock before it read the list, or else found no round in the
+  folder. With `--revise`, it has to have found one. Telling whether a folder has a round, and that
+  the lock keeps other runs out until the mail has gone, are only tested.
 
 **The report and the exit code**
 - If `send` gets as far as its table of notices, that has a row for every contact of every planned
@@ -243,18 +256,24 @@ That no site has two records is checked at the start of each command that reads 
 
 ## What's only tested
 - Reading the list, and which spellings count as the same site or the same address. That includes
-  that no stray quote loses a site. A script checks 20,000 sites against exact fractions.
+  that no stray quote loses a site, and the reason that a number is rejected. A script checks 20,000
+  sites against exact fractions.
 - Laying out the tables and encoding the mail, with long and non-ASCII names, and the rest of their
-  wording. That includes the order of the report, and the reason that a withdrawal gives.
+  wording. That includes the order of the report, the reason that a withdrawal gives, and what
+  `settle` and `told` print.
 - That the folder gives back what was saved, also by older versions, and so that over several runs
   each contact gets exactly one copy of each message that they're due. Simulations try crashes,
   power cuts, disk and network faults, a relay that refuses a contact or a message's text, and
   several commands at once. They also check the report against what the relay delivered.
-- That corrected lists, revisions, `--only`, relay faults and `settle` together give the report,
-  mail and exit code of a plain model. That includes the list of those whom `--only` leaves waiting.
+- That an older list never undoes a newer one's mail, wherever its run is held up. A script checks
+  with real locks that other runs give up, and that a killed run frees the folder.
+- That `send --revise` creates nothing where there's no round.
+- That corrected lists, revisions, `--only`, relay faults, `settle` and `told` together give the
+  report, mail and exit code of a plain model. That includes the list of those whom `--only` leaves
+  waiting, and that a round can be finished after a mailbox is closed.
 - That `--only` sends the named sites all that they'd get without it.
-- That `plan --folder` shows what `send --revise` would do, turns down the same names, and changes
-  nothing.
+- That `plan --folder` shows what `send --revise` would do in a round, turns down the same names,
+  and changes nothing.
 - That stalls at any command give the report of a plain model, and one copy each after the next run.
   slow/stalled_relay.py waits out the real time limits, and is run by hand.
 - The SMTP conversation, also with real TLS. That includes which replies count as accepting a
