@@ -176,8 +176,8 @@ data Typed { rows: List<List<Text>>, line_end: Text }
 type RowIndex = Int where 0 <= it <= 3
 type ColumnIndex = Int where 0 <= it <= 10
 
+const name_column = 1
 const contacts_column = 2
-const typed_names: List<Text> = ["Alder", "Birch", "Cedar"]
 
 fn Typed.new(line_end: Str) -> Typed {
   lines: List<Text> = ["notes,{header},more", "x,{alder},y", ",{birch},", "x,{cedar},y"]
@@ -198,10 +198,21 @@ fn Typed.add_quote(edit self, row: RowIndex, column: ColumnIndex, stray: Stray) 
   }
 }
 
+fn without_quotes(name: Str) -> Text { name.replace("\"", "").trim() }
+
 fn Typed.expect_no_site_is_lost(self) {
   sites = read(@text()) catch _ { return }
-  expect sites.size == typed_names.size
-  for index, name in typed_names { expect sites[index].name.contains(name) }
+
+  // A quote that's alone takes the place of the name that was there.
+  expect sites.map(site => without_quotes(site.name))
+    == @rows[1..].map(row => without_quotes(row[name_column]))
+}
+
+test "a name that's been typed over with quotes is still a site" {
+  var typed = Typed.new("\n")
+  for stray in [Stray.alone, :before, :before, :before] { typed.add_quote(1, name_column, stray) }
+  expect read(typed.text()).map(site => site.name) == ["\"", "Birch", "Cedar"]
+  typed.expect_no_site_is_lost()
 }
 
 test "wherever quotes stray, each site is read or the list is rejected" (
