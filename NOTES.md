@@ -72,8 +72,6 @@ said so since. *Times* are the outage start and the restoration time.
 - Without `--revise`, `send` refuses a list if anyone may hold times that it doesn't give their
   site, or if a listed contact of a planned site holds a withdrawal. A plain `send` with a new
   folder starts afresh: it mails every site again, and withdraws nothing.
-- With `--revise`, a folder that has no round is reported ahead of a mistake in the list. An empty
-  sent/ isn't a record, but one whose messages were all refused or lost is.
 - The owner has settled that this also holds for an unconfirmed revision or withdrawal. If its
   contact may still hold other times, a plain `send` exits with 2, and asks for it to be settled.
 - `--only` doesn't narrow that check. Without `--revise`, a change to a site that isn't named still
@@ -110,4 +108,6 @@ said so since. *Times* are the outage start and the restoration time.
   mistake in the list. A missing folder is only made once the list and the options have passed. If
   another run has begun a round there in the meantime, it counts as in use, even if that run has
   finished.
+- With `--revise`, a folder that has no round is reported ahead of a mistake in the list. An empty
+  sent/ isn't a record, but a site's file counts even if its messages were all refused or lost.
 - A damaged record stops the run.
