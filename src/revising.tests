@@ -276,6 +276,48 @@ test "--revise with a mistyped folder doesn't start afresh" {
   })
 }
 
+const one_site_to_mail = """
+  Site   Outage start          Restore by            Seconds  Why
+  Alder  2027-03-02T08:00:00Z  2027-03-02T08:16:40Z     1000  reaches the 100 ns limit
+  Birch  2027-03-02T08:00:00Z  REFUSED                     -  its offset of 150 ns is already over the 100 ns limit
+
+  1 planned, 1 refused, with a horizon of 86400 s
+
+  There are no notices to send.
+
+  """
+
+test "a missing folder is only made once the list and the options have passed" {
+  planned = "Alder,ann@alder.test,2027-03-02T08:00:00Z,0,0.1,0,0,0,100"
+  list = site_list([planned, "Birch,bo@birch.test,2027-03-02T08:00:00Z,150,0,0,0,0,100"])
+  scenarios.run(main.main, autostart: false, files: [("sites.csv", list.bytes)], () => {
+    write_file("twice.csv", site_list([planned, planned.replace("Alder", "ALDER")]))
+    before = disk_contents()
+    expect send("twice.csv", "march", "--revise") == no_round("march")
+    expect send("twice.csv", "march") == CommandResult {
+      exit_code: 2,
+      stderr: "holdover: twice.csv: ALDER is listed twice, on line 3\n",
+    }
+
+    expect send("sites.csv", "march", "--user ops") == CommandResult {
+      exit_code: 2,
+      stderr: "holdover: --user needs TLS, to protect the password\n",
+    }
+
+    expect run_command("plan sites.csv --horizon 1d --folder march")
+      == CommandResult { exit_code: 2, stderr: "holdover: \"march/\": no such file or folder\n" }
+    expect disk_contents() == before
+
+    first = send("sites.csv", "march", "--only Birch")
+    expect first.exit_code == 3 and first.stdout == one_site_to_mail
+    expect first.stderr.contains("Alder: ann@alder.test")
+
+    write_file(record_file("march", "Alder"), "\{\n")
+    damaged = run_command("told Alder ann@alder.test --folder march")
+    expect damaged.exit_code == 3 and damaged.stdout == "" and damaged.stderr.contains("is damaged")
+  })
+}
+
 // What a path can lead to. A save that's interrupted leaves a hidden file.
 data Contents {
   other_file: Bool,
