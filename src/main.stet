@@ -5,7 +5,8 @@ import settings
 import smtp
 import system
 import tls
-import ./archive { Archive, Folder, InUse }
+import ./archive { Archive }
+import ./folder { Folder, InUse, plan_file }
 import ./mailing
 import ./password { Login }
 import ./plan { Plan, Times, utc }
@@ -270,7 +271,7 @@ fn send_plan(file: cli.File, options: SendOptions) -> Exit {
   found = find_folder(options.folder.path())
   if options.revise { check_round_has_begun(found, options.folder.text()) }
   planned = read_plan(file, options.horizon)
-  saved_plan = archive.plan_file(options.folder.path())
+  saved_plan = plan_file(options.folder.path())
   if (io.is_same_file(file.path(), saved_plan) catch e { fail unfinished("{e}") }) {
     fail invalid("{file.text()} is where the plan is saved, so give the list another name")
   }
