@@ -3,7 +3,7 @@ import json { Json }
 import smtp { Address }
 import time { UnixSeconds }
 import ./plan { Times }
-import ./sites { contact_key }
+import ./sites { contact_key, name_key }
 
 // What a message says of a site.
 pub type Told = times(Times) | withdrawal
@@ -141,4 +141,62 @@ pub port Archive {
   load_records() readonly within forever -> loaded(List<Record>) | failed(Text)
   save_plan(text: Str) keeps within forever -> saved | failed(Text)
   save_record(record: Record) keeps within forever -> saved | failed(Text)
+}
+
+pub data ArchiveFailed { why: Text }
+
+const no_answer = "no answer came in time"
+
+// Whether this is among the records that the archive gave.
+pub spec fn was_loaded(record: Record) -> Bool {
+  last Archive.load_records returned :loaded(records)
+    and any loaded in records { identical(loaded, record) }
+}
+
+// Returns the records of the sites that may have a notice, by `name_key`.
+pub fn load_records() -> Map<Text, Record> {
+  claim if succeeds {
+    last Archive.load_records returned :loaded(records) and every record in records {
+      record.contacts.is_empty()
+        or (result.get(name_key(record.site)) is some(found) and identical(found, record))
+    }
+  }
+
+  claim if succeeds {
+    every key, record in result {
+      was_loaded(record) and key == name_key(record.site) and not record.contacts.is_empty()
+    }
+  }
+
+  records = match Archive.load_records() {
+    :loaded(records) => records.filter(record => not record.contacts.is_empty())
+    :failed(why) => fail ArchiveFailed { why }
+    :timed_out | :canceled | :malformed => fail ArchiveFailed { why: no_answer }
+  }
+
+  // Keeping only one of them could mail the other's contacts again.
+  by_site = Map.of(records, record => (name_key(record.site), copy record))
+  if by_site.size < records.size { fail ArchiveFailed { why: "a site has two records" } }
+  by_site
+}
+
+// A site that has never been mailed gets an empty record.
+pub fn record_of(name: Str, records: Map<Text, Record>) -> Record {
+  records.get(name_key(name)) else Record { site: name, contacts: Map() }
+}
+
+pub fn save_plan(text: Str) {
+  match Archive.save_plan(text) {
+    :saved => {}
+    :failed(why) => fail ArchiveFailed { why }
+    :timed_out | :canceled | :malformed => fail ArchiveFailed { why: no_answer }
+  }
+}
+
+pub fn save_record(record: Record) {
+  match Archive.save_record(record) {
+    :saved => {}
+    :failed(why) => fail ArchiveFailed { why }
+    :timed_out | :canceled | :malformed => fail ArchiveFailed { why: no_answer }
+  }
 }

@@ -1,7 +1,9 @@
 // Saves a plan, and mails each contact the message that they're due.
 import smtp { Address }
 import uuid
-import ./archive { Archive, Record, Status, Told }
+import ./archive {
+  Archive, Record, Status, load_records, record_of, save_plan, save_record, was_loaded,
+}
 import ./notice
 import ./plan { Plan, Times }
 import ./relay { Relay }
@@ -9,61 +11,10 @@ import ./selection { NoSuchSite, Selection }
 import ./sites { contact_key, name_key }
 import ./standing { Delivery, Message, Outcome, Standing, standing_of, standings }
 
-pub data ArchiveFailed { why: Text }
-
 // The plan doesn't agree with this record. `given` has the times that it gives the site.
 pub data PlanChanged { record: Record, given: Times? }
 
 const no_answer = "no answer came in time"
-
-// Whether this is among the records that the archive gave.
-spec fn was_loaded(record: Record) -> Bool {
-  last Archive.load_records returned :loaded(records)
-    and any loaded in records { identical(loaded, record) }
-}
-
-// Returns the records of the sites that may have a notice, by `name_key`.
-fn load_records() -> Map<Text, Record> {
-  claim if succeeds {
-    last Archive.load_records returned :loaded(records) and every record in records {
-      record.contacts.is_empty()
-        or (result.get(name_key(record.site)) is some(found) and identical(found, record))
-    }
-  }
-
-  claim if succeeds {
-    every key, record in result {
-      was_loaded(record) and key == name_key(record.site) and not record.contacts.is_empty()
-    }
-  }
-
-  records = match Archive.load_records() {
-    :loaded(records) => records.filter(record => not record.contacts.is_empty())
-    :failed(why) => fail ArchiveFailed { why }
-    :timed_out | :canceled | :malformed => fail ArchiveFailed { why: no_answer }
-  }
-
-  // Keeping only one of them could mail the other's contacts again.
-  by_site = Map.of(records, record => (name_key(record.site), copy record))
-  if by_site.size < records.size { fail ArchiveFailed { why: "a site has two records" } }
-  by_site
-}
-
-fn save_plan(text: Str) {
-  match Archive.save_plan(text) {
-    :saved => {}
-    :failed(why) => fail ArchiveFailed { why }
-    :timed_out | :canceled | :malformed => fail ArchiveFailed { why: no_answer }
-  }
-}
-
-fn save_record(record: Record) {
-  match Archive.save_record(record) {
-    :saved => {}
-    :failed(why) => fail ArchiveFailed { why }
-    :timed_out | :canceled | :malformed => fail ArchiveFailed { why: no_answer }
-  }
-}
 
 // What the relay said to one message's envelope. `refusals` has the reasons, by `contact_key`.
 data Answer { accepted: List<Address>, refusals: Map<Text, Text> }
@@ -643,10 +594,6 @@ fn check_times_are_kept(by_site: Map<Text, Standing>, records: Map<Text, Record>
   }
 }
 
-fn record_of(name: Str, records: Map<Text, Record>) -> Record {
-  records.get(name_key(name)) else Record { site: name, contacts: Map() }
-}
-
 // What the records said of a contact when the run began.
 spec fn status_in(records: Map<Text, Record>, name: Str, contact: Address) -> Status? {
   if records.get(name_key(name)) is some(record) {
@@ -888,110 +835,4 @@ pub fn send_notices(
 
   prove last load_records returned loaded and identical(loaded, records)
   deliveries
-}
-
-// Returns the messages that are due, with the rest of the report, and sends nothing.
-pub fn preview(planned: Plan, only: Selection) -> List<Delivery> {
-  claim if succeeds {
-    every delivery in result { only.covers(delivery.site) }
-  }
-
-  records = load_records()
-  by_site = standings(planned, records)
-  only.check(by_site)
-
-  var deliveries = List<Delivery>()
-  for _, site in by_site {
-    deliveries.append(site.deliveries(record_of(site.name(), records)))
-  }
-
-  only.rows(deliveries)
-}
-
-// A message that was in doubt: its site, and what it says.
-pub data Settled { site: Text, told: Told }
-
-// Records whether an unconfirmed message arrived. Returns none if no contact is waiting on it.
-pub fn settle(message_id: Str, arrived: Bool) -> Settled? {
-  claim before Archive.save_record(saved) {
-    last Archive.load_records returned :loaded(records) and any record in records {
-      saved.is_settled(record, message_id, arrived)
-        and any _, status in record.contacts { status.awaits(message_id) }
-    }
-  }
-
-  claim if succeeds { (result is not none) == Archive.save_record returned :saved }
-
-  // It returns the very message that has this id.
-  claim if succeeds and result is some(settled) {
-    last Archive.load_records returned :loaded(records) and any record in records {
-      record.site == settled.site and any _, status in record.contacts {
-        status is :unconfirmed(id, told, _) and id == message_id and told == settled.told
-      }
-    }
-  }
-
-  // It finds the message if any contact is waiting on it.
-  claim if succeeds and result is none {
-    last Archive.load_records returned :loaded(records) and every record in records {
-      every _, status in record.contacts { not status.awaits(message_id) }
-    }
-  }
-
-  for _, saved in load_records() {
-    told = saved.told_by(message_id) else continue
-    var record = copy saved
-    record.settle(message_id, arrived)
-    save_record(record)
-    return Settled { site: record.site, told }
-  }
-
-  none
-}
-
-// Why a contact can't be taken as told.
-pub type NotTold = holds_no_times | unconfirmed(message_id: Text)
-
-// Whether this is the site's record, and the contact with this key certainly holds times by it.
-spec fn has_times_for(record: Record, site: Str, key: Str) -> Bool {
-  name_key(record.site) == name_key(site) and record.contacts.get(key) is some(:sent(:times(_)))
-}
-
-// Records that the contact with this key holds a withdrawal, though none was mailed. Returns the
-// site's name as it's recorded.
-pub fn mark_told(site: Str, key: Str) -> Text {
-  // It changes what one contact holds for one site, and nothing else.
-  claim Archive.save_record.calls.size <= 1
-  claim before Archive.save_record(saved) {
-    last Archive.load_records returned :loaded(records) and any record in records {
-      has_times_for(record, site, key)
-        and identical(saved, Record { ..record, contacts: saved.contacts })
-        and saved.contacts.get(key) == :sent(:withdrawal)
-        and every other: Text {
-          other == key or saved.contacts.get(other) == record.contacts.get(other)
-        }
-    }
-  }
-
-  claim if succeeds {
-    last Archive.save_record(saved) returned :saved and saved.site == result
-  }
-
-  // Nobody who holds times is turned down.
-  claim if fails NotTold {
-    Archive.save_record never called
-      and last Archive.load_records returned :loaded(records)
-      and every record in records { not has_times_for(record, site, key) }
-  }
-
-  var record = record_of(site, load_records())
-  match record.contacts.get(key) {
-    some(:sent(:times(_))) => {}
-    some(:unconfirmed(id, _, _)) => fail NotTold.unconfirmed(id)
-    some(:sent(:withdrawal)) | none => fail NotTold.holds_no_times
-  }
-
-  record.contacts[key] = :sent(:withdrawal)
-  save_record(record)
-  record.site
 }

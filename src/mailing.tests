@@ -1,5 +1,7 @@
+import ./archive { ArchiveFailed }
 import ./relay { Rejection }
 import ./samples { alder, birch, cedar, site_list }
+import ./settling { settle }
 import ./sites
 
 shared type FakeArchive { plan: Text = "", records: Map<Text, Record> = Map() }

@@ -5,16 +5,19 @@ import settings
 import smtp
 import system
 import tls
-import ./archive { Archive }
+import ./archive { Archive, ArchiveFailed }
 import ./folder { Folder, InUse, plan_file }
 import ./mailing
 import ./password { Login }
 import ./plan { Plan, Times, utc }
+import ./preview
 import ./relay { Encryption, Relay, SmtpRelay }
 import ./report
 import ./selection { NoSuchSite, Selection }
+import ./settling
 import ./sites
 import ./standing { Delivery }
+import ./told { NotTold }
 
 // The claims of send_notices cover all the mail, because nothing else can send any.
 claim never uses Relay except [mailing.send_notices]
@@ -22,11 +25,7 @@ claim never uses Relay except [mailing.send_notices]
 // Nor can anything else replace the plan, and only settle and told can also change a record.
 claim never uses Archive.save_plan except [mailing.send_notices]
 
-claim never uses Archive.save_record except [
-  mailing.send_notices,
-  mailing.settle,
-  mailing.mark_told,
-]
+claim never uses Archive.save_record except [mailing.send_notices, settling.settle, told.mark_told]
 
 // No command waits for a folder, since those that wait aren't let in by turns.
 claim before io.lock(_, wait) { wait == 0s }
@@ -132,12 +131,12 @@ fn folder_problem(e: io.Error) -> Stop {
   if e.reason is :missing | :not_folder { invalid("{e}") } else { unfinished("{e}") }
 }
 
-fn preview(planned: Plan, path: Path, only: Selection) -> List<Delivery> {
+fn preview_folder(planned: Plan, path: Path, only: Selection) -> List<Delivery> {
   folder = Folder.open_to_read(path) catch io.Error(e) { fail folder_problem(e) }
   with Archive = folder {
-    mailing.preview(planned, only) catch e {
+    preview.deliveries(planned, only) catch e {
       fail match e {
-        mailing.ArchiveFailed(failed) => unfinished(failed.why)
+        ArchiveFailed(failed) => unfinished(failed.why)
         NoSuchSite(unknown) => invalid("{unknown}")
       }
     }
@@ -151,7 +150,7 @@ fn show_plan(file: cli.File, options: PlanOptions) -> Exit {
 
   planned = read_plan(file, options.horizon)
   if options.folder is some(folder) {
-    deliveries = preview(planned, folder.path(), Selection.new(options.only))
+    deliveries = preview_folder(planned, folder.path(), Selection.new(options.only))
     print("{planned.text()}\n{report.listing(deliveries, shows_messages: true)}")
   } else {
     print(planned.text())
@@ -218,7 +217,7 @@ fn mail(
   with Archive = folder, Relay = SmtpRelay.new(access) {
     mailing.send_notices(planned, sender, options.revise, only) catch e {
       fail match e {
-        mailing.ArchiveFailed(failed) =>
+        ArchiveFailed(failed) =>
           unfinished("stopped, perhaps with notices left to send: {failed.why}")
         mailing.PlanChanged(changed) => invalid(describe_change(changed))
         NoSuchSite(unknown) => invalid("{unknown}")
@@ -289,7 +288,7 @@ fn send_plan(file: cli.File, options: SendOptions) -> Exit {
 fn settle_message(id: Str, options: SettleOptions) -> Exit {
   folder = Folder.open(options.folder.path()) catch io.Error(e) { fail folder_problem(e) }
   settled = with Archive = folder {
-    mailing.settle(id, arrived: options.fate is :arrived) catch e { fail unfinished(e.why) }
+    settling.settle(id, arrived: options.fate is :arrived) catch e { fail unfinished(e.why) }
   }
 
   message = settled else fail invalid("no unconfirmed message has the id {id}")
@@ -310,11 +309,11 @@ fn record_as_told(site: Str, address: Str, options: ToldOptions) -> Exit {
   key = sites.address_key(address)
   folder = Folder.open(options.folder.path()) catch io.Error(e) { fail folder_problem(e) }
   recorded_site = with Archive = folder {
-    mailing.mark_told(site, key) catch e {
+    told.mark_told(site, key) catch e {
       fail match e {
-        mailing.ArchiveFailed(failed) => unfinished(failed.why)
-        mailing.NotTold(:holds_no_times) => invalid("{key} holds no times for {site}")
-        mailing.NotTold(:unconfirmed(id)) =>
+        ArchiveFailed(failed) => unfinished(failed.why)
+        NotTold(:holds_no_times) => invalid("{key} holds no times for {site}")
+        NotTold(:unconfirmed(id)) =>
           invalid("{key} has an unconfirmed message about {site}. First settle {id}")
       }
     }
@@ -352,20 +351,20 @@ fn main() -> u8 {
   }
 
   // What's settled is the message that was named, in the way that was asked for.
-  claim before mailing.settle(id, arrived) {
+  claim before settling.settle(id, arrived) {
     last cli.read<Command> returned :settle(named, options)
       and id == named
       and arrived == (options.fate is :arrived)
   }
 
   // Only the contact who was named is taken as told.
-  claim before mailing.mark_told(site, key) {
+  claim before told.mark_told(site, key) {
     last cli.read<Command> returned :told(named, address, _)
       and site == named
       and key == sites.address_key(address)
   }
 
-  claim mailing.mark_told.calls.size <= 1
+  claim told.mark_told.calls.size <= 1
 
   // The claims below can't be met by ignoring the command line.
   claim cli.read<Command> called
@@ -391,7 +390,7 @@ fn main() -> u8 {
         and if options.folder is none {
           printed == planned.text()
         } else {
-          last mailing.preview(previewed, only) returned deliveries
+          last preview.deliveries(previewed, only) returned deliveries
             and only.names == options.only
             and previewed == planned
             and printed == "{planned.text()}\n{report.listing(deliveries, true)}"
