@@ -4,15 +4,13 @@ import uuid
 import ./archive {
   Archive, Record, Status, load_records, record_of, save_plan, save_record, was_loaded,
 }
+import ./changes { PlanChanged, agreeing_is_being_shown, check_times_are_kept, is_shown }
 import ./notice
-import ./plan { Plan, Times }
+import ./plan { Plan }
 import ./relay { Relay }
 import ./selection { NoSuchSite, Selection }
 import ./sites { contact_key, name_key }
-import ./standing { Delivery, Message, Outcome, Standing, standing_of, standings }
-
-// The plan doesn't agree with this record. `given` has the times that it gives the site.
-pub data PlanChanged { record: Record, given: Times? }
+import ./standing { Delivery, Message, Outcome, Standing, standings }
 
 const no_answer = "no answer came in time"
 
@@ -530,70 +528,6 @@ fn Mailer.notify(edit self, site: Standing, earlier: Record, may_revise: Bool) -
   deliveries
 }
 
-// Whether the plan gives the site these times.
-spec fn gives(planned: Plan, name: Str, times: Times) -> Bool {
-  any entry in planned.entries {
-    name_key(entry.site.name) == name_key(name)
-      and entry.restoration is some(restoration)
-      and times == Times { outage_start: entry.site.outage_start, restore_by: restoration.at }
-  }
-}
-
-// Whether the plan gives the site all the times that a contact with this status may hold.
-spec fn is_current(status: Status, name: Str, planned: Plan) -> Bool {
-  every times: Times { not status.may_hold(times) or gives(planned, name, times) }
-}
-
-// Whether a listed contact of a planned site holds a withdrawal, by that site's record.
-spec fn has_withdrawn_contact(record: Record, planned: Plan) -> Bool {
-  any entry in planned.entries {
-    entry.restoration is not none
-      and name_key(entry.site.name) == name_key(record.site)
-      and any contact in entry.site.contacts {
-        record.contacts.get(contact_key(contact)) == :sent(:withdrawal)
-      }
-  }
-}
-
-// Whether all that the record's contacts may have been told still stands.
-spec fn is_shown(record: Record, planned: Plan) -> Bool {
-  not has_withdrawn_contact(record, planned)
-    and every _, status in record.contacts { is_current(status, record.site, planned) }
-}
-
-proof fn agreeing_is_being_shown(site: Standing, record: Record, planned: Plan) {
-  require site.is_in(planned), name_key(site.name()) == name_key(record.site)
-  claim site.agrees_with(record) == is_shown(record, planned)
-
-  prove every entry in planned.entries {
-    name_key(entry.site.name) != name_key(record.site) or site == standing_of(entry)
-  }
-
-  prove has_withdrawn_contact(record, planned) == any contact in site.contacts() {
-    record.contacts.get(contact_key(contact)) == :sent(:withdrawal)
-  }
-
-  prove every _, status in record.contacts {
-    is_current(status, record.site, planned) == (status.other_times(site.times()) is none)
-  }
-}
-
-// Without revising, a list can be corrected and sent again as long as all that was mailed stands.
-fn check_times_are_kept(by_site: Map<Text, Standing>, records: Map<Text, Record>) {
-  proved require every key, _ in records { by_site.has(key) }
-  claim succeeds == every key, record in records { by_site[key].agrees_with(record) }
-  claim if fails changed {
-    any key, record in records {
-      identical(record, changed.record) and not by_site[key].agrees_with(record)
-    }
-  }
-
-  for key, record in records {
-    site = by_site[key]
-    if not site.agrees_with(record) { fail PlanChanged { record, given: site.times() } }
-  }
-}
-
 // What the records said of a contact when the run began.
 spec fn status_in(records: Map<Text, Record>, name: Str, contact: Address) -> Status? {
   if records.get(name_key(name)) is some(record) {
@@ -632,7 +566,7 @@ spec fn is_true(delivery: Delivery, status: Status?, planned: Plan, only: Select
       }
     none => match status {
       some(:sent(:times(times))) =>
-        delivery.outcome is :sent_earlier and gives(planned, delivery.site, times)
+        delivery.outcome is :sent_earlier and planned.gives(delivery.site, times)
       some(:unconfirmed(id, _, _)) => delivery.outcome == :unconfirmed(id)
       else => false
     }

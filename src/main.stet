@@ -6,10 +6,11 @@ import smtp
 import system
 import tls
 import ./archive { Archive, ArchiveFailed }
+import ./changes { PlanChanged }
 import ./folder { Folder, InUse, plan_file }
 import ./mailing
 import ./password { Login }
-import ./plan { Plan, Times, utc }
+import ./plan { Plan, utc }
 import ./preview
 import ./relay { Encryption, Relay, SmtpRelay }
 import ./report
@@ -219,34 +220,11 @@ fn mail(
       fail match e {
         ArchiveFailed(failed) =>
           unfinished("stopped, perhaps with notices left to send: {failed.why}")
-        mailing.PlanChanged(changed) => invalid(describe_change(changed))
+        PlanChanged(changed) => invalid(changed.describe())
         NoSuchSite(unknown) => invalid("{unknown}")
       }
     }
   }
-}
-
-fn describe_outage(times: Times) -> Text {
-  "an outage from {utc(times.outage_start)} to {utc(times.restore_by)}, "
-    + "which this plan doesn't show"
-}
-
-fn describe_change(changed: mailing.PlanChanged) -> Text {
-  site = changed.record.site
-  var doubt: Text? = none, ids = List<Text>()
-  for _, status in changed.record.contacts {
-    times = status.other_times(changed.given) else continue
-    outage = describe_outage(times)
-    :unconfirmed(id, told, _) =
-      status else return "{site} was mailed {outage}. To revise or withdraw it, use --revise"
-
-    how = if told == :times(times) { "may have been mailed" } else { "may still hold" }
-    doubt = "{how} {outage}"
-    ids.push_unique(id)
-  }
-
-  if doubt is some(why) { return "{site} {why}. First settle {ids.join(" and ")}" }
-  "{site} was mailed a withdrawal, and this plan gives it a time. To send that, use --revise"
 }
 
 fn send_plan(file: cli.File, options: SendOptions) -> Exit {

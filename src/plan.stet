@@ -1,7 +1,7 @@
 // The plan, which gives each site its restoration time or the reason that it's refused.
 import time { UnixSeconds }
 import unicode
-import ./sites { Site, has_no_repeats }
+import ./sites { Site, has_no_repeats, name_key }
 
 // `is_capped` means that the horizon ends the outage, and not the error.
 pub data Restoration { at: UnixSeconds, seconds: Int, is_capped: Bool }
@@ -70,6 +70,15 @@ pub fn Plan.new(sites: [Site], horizon: Size) -> Plan {
 }
 
 pub fn Plan.refused_count(self) -> Int { @entries.count(entry => entry.restoration is none) }
+
+// Whether the plan gives the site these times.
+pub spec fn Plan.gives(self, name: Str, times: Times) -> Bool {
+  any entry in @entries {
+    name_key(entry.site.name) == name_key(name)
+      and entry.restoration is some(restoration)
+      and times == Times { outage_start: entry.site.outage_start, restore_by: restoration.at }
+  }
+}
 
 // The plan and the notices both write their times with this.
 pub fn utc(second: UnixSeconds) -> Text {
