@@ -3,6 +3,7 @@ import ./relay { Rejection }
 import ./samples { alder, birch, cedar, site_list }
 import ./settling { settle }
 import ./sites
+import ./standing { Outcome }
 
 shared type FakeArchive { plan: Text = "", records: Map<Text, Record> = Map() }
 

@@ -8,6 +8,7 @@ import tls
 import ./archive { Archive, ArchiveFailed }
 import ./changes { PlanChanged }
 import ./folder { Folder, InUse, plan_file }
+import ./mailer { Mailer }
 import ./mailing
 import ./password { Login }
 import ./plan { Plan, utc }
@@ -210,7 +211,7 @@ fn mail(
   take found: Folder?,
   options: SendOptions,
 ) -> List<Delivery> {
-  claim if fails Stop { exit: :invalid, .. } { mailing.Mailer.transmit never called }
+  claim if fails Stop { exit: :invalid, .. } { Mailer.transmit never called }
 
   access = relay_settings(options)
   sender = copy access.sender
@@ -376,7 +377,7 @@ fn main() -> u8 {
     }
 
   // After 2, nothing was sent.
-  claim if result == 2 { mailing.Mailer.transmit never called }
+  claim if result == 2 { Mailer.transmit never called }
 
   command = cli.read<Command>("holdover") catch e { return cli.report(e) }
   exit = run(command) catch stop {
