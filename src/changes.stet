@@ -23,15 +23,15 @@ spec fn has_withdrawn_contact(record: Record, planned: Plan) -> Bool {
   }
 }
 
-// Whether all that the record's contacts may have been told still stands.
-pub spec fn is_shown(record: Record, planned: Plan) -> Bool {
+// Whether the plan keeps all that the record's contacts may have been mailed.
+pub spec fn is_unchanged_by(record: Record, planned: Plan) -> Bool {
   not has_withdrawn_contact(record, planned)
     and every _, status in record.contacts { is_current(status, record.site, planned) }
 }
 
-pub proof fn agreeing_is_being_shown(site: Standing, record: Record, planned: Plan) {
+pub proof fn agreeing_is_being_unchanged(site: Standing, record: Record, planned: Plan) {
   require site.is_in(planned), name_key(site.name()) == name_key(record.site)
-  claim site.agrees_with(record) == is_shown(record, planned)
+  claim site.agrees_with(record) == is_unchanged_by(record, planned)
 
   prove every entry in planned.entries {
     name_key(entry.site.name) != name_key(record.site) or site == standing_of(entry)

@@ -230,8 +230,9 @@ spec fn was_never_taken(delivery: Delivery) -> Bool {
   }
 }
 
-// Whether the outcome is what became of the delivery's message in this run.
-pub spec fn is_as_it_went(delivery: Delivery) -> Bool {
+// Whether the outcome is what the relay made of the delivery's message in this run. This doesn't
+// ask whether that was the right message, which `row_fits_site` adds.
+pub spec fn outcome_matches_relay(delivery: Delivery) -> Bool {
   match delivery.outcome {
     :sent | :unconfirmed(_) => was_transmitted(delivery)
     :not_sent(_) => was_never_taken(delivery)
@@ -307,7 +308,7 @@ pub fn Mailer.deliver(
     deliveries.size == old deliveries.size and every index, delivery in deliveries {
       if (old deliveries)[index].message == message {
         delivery == Delivery { ..(old deliveries)[index], outcome: delivery.outcome }
-          and is_as_it_went(delivery)
+          and outcome_matches_relay(delivery)
       } else {
         delivery == (old deliveries)[index]
       }
@@ -370,12 +371,14 @@ pub spec fn is_all_sent(deliveries: [Delivery]) -> Bool {
   every delivery in deliveries { delivery.outcome is :sent | :sent_earlier }
 }
 
-// Whether this run, or else the site's earlier record, bears out what the delivery says.
-spec fn is_vouched_for(delivery: Delivery, site: Standing, earlier: Record) -> Bool {
+// Whether a row of one site's report is right, by that site's standing and its earlier record. The
+// contact was due just that message or none, and any message has the outcome that the relay gave.
+spec fn row_fits_site(delivery: Delivery, site: Standing, earlier: Record) -> Bool {
   if delivery.message is none {
     site.explains(delivery, earlier)
   } else {
-    site.explains(Delivery { ..delivery, outcome: :due }, earlier) and is_as_it_went(delivery)
+    site.explains(Delivery { ..delivery, outcome: :due }, earlier)
+      and outcome_matches_relay(delivery)
   }
 }
 
@@ -440,7 +443,7 @@ pub fn Mailer.notify(
   }
 
   claim if succeeds {
-    every delivery in result { is_vouched_for(delivery, site, earlier) }
+    every delivery in result { row_fits_site(delivery, site, earlier) }
   }
 
   claim if succeeds and is_all_sent(result) { is_up_to_date(site, earlier) }
@@ -483,7 +486,7 @@ pub fn Mailer.notify(
 
     invariant every index, delivery in deliveries {
       if delivery.message is some(sent) and not _rest.has(sent) {
-        is_as_it_went(delivery)
+        outcome_matches_relay(delivery)
       } else {
         delivery.outcome == due[index].outcome
       }
@@ -530,7 +533,7 @@ pub fn Mailer.notify(
     prove old @outage is not none or Relay.offer.calls.size > 0
   }
 
-  prove every delivery in deliveries { is_vouched_for(delivery, site, earlier) }
+  prove every delivery in deliveries { row_fits_site(delivery, site, earlier) }
   prove every delivery in deliveries {
     delivery.outcome is not :sent or was_mailed(site.name(), contact_key(delivery.contact))
   }

@@ -1,10 +1,10 @@
 // Saves a plan, and mails each contact the message that they're due.
 import smtp { Address }
 import ./archive { Archive, Record, Status, load_records, record_of, save_plan, was_loaded }
-import ./changes { PlanChanged, agreeing_is_being_shown, check_times_are_kept, is_shown }
+import ./changes { PlanChanged, agreeing_is_being_unchanged, check_times_are_kept, is_unchanged_by }
 import ./mailer {
-  Mailer, ends_in_stalls, is_all_sent, is_as_it_went, is_none_unsent, is_relay_willing,
-  is_up_to_date, outlook,
+  Mailer, ends_in_stalls, is_all_sent, is_none_unsent, is_relay_willing, is_up_to_date,
+  outcome_matches_relay, outlook,
 }
 import ./notice
 import ./plan { Plan }
@@ -22,12 +22,18 @@ spec fn status_in(records: Map<Text, Record>, name: Str, contact: Address) -> St
   }
 }
 
-// Whether this run, or the contact's status before it, bears out the delivery's outcome.
-spec fn is_true(delivery: Delivery, status: Status?, planned: Plan, only: Selection) -> Bool {
+// Whether a contact with this status certainly doesn't hold what the message says.
+spec fn is_news(message: Message, status: Status?) -> Bool {
+  status is none or (status is some(:sent(held)) and held != message.told())
+}
+
+// Whether a row of the whole report is right, by the plan and the contact's status before the run.
+// Unlike the mailer's `row_fits_site`, this allows for a site that `only` leaves out.
+spec fn row_fits_plan(delivery: Delivery, status: Status?, planned: Plan, only: Selection) -> Bool {
   match delivery.message {
     some(message) => is_news(message, status)
       and if only.covers(delivery.site) {
-        is_as_it_went(delivery)
+        outcome_matches_relay(delivery)
       } else {
         delivery.outcome is :due
       }
@@ -38,11 +44,6 @@ spec fn is_true(delivery: Delivery, status: Status?, planned: Plan, only: Select
       else => false
     }
   }
-}
-
-// Whether a contact with this status certainly doesn't hold what the message says.
-spec fn is_news(message: Message, status: Status?) -> Bool {
-  status is none or (status is some(:sent(held)) and held != message.told())
 }
 
 // Whether a site with this name is listed, or may have been mailed.
@@ -99,16 +100,16 @@ pub fn send_notices(
       and any name in only.names { not is_known(name, planned, records) }
   }
 
-  // Without revising, a plan is only saved if it shows all that may have been mailed. No other plan
-  // is turned down.
+  // Without revising, a plan is only saved if it changes nothing that may have been mailed. No
+  // other plan is turned down.
   claim before Archive.save_plan(_) {
     may_revise
       or (last Archive.load_records returned :loaded(records)
-        and every record in records { is_shown(record, planned) })
+        and every record in records { is_unchanged_by(record, planned) })
   }
 
   claim if fails PlanChanged { record, .. } {
-    not may_revise and was_loaded(record) and not is_shown(record, planned)
+    not may_revise and was_loaded(record) and not is_unchanged_by(record, planned)
   }
 
   claim if fails PlanChanged { Mailer.transmit never called }
@@ -158,7 +159,7 @@ pub fn send_notices(
   // says so. Nobody who may have their message is reported as not sent.
   claim if succeeds {
     last load_records returned records and every delivery in result {
-      is_true(delivery, status_in(records, delivery.site, delivery.contact), planned, only)
+      row_fits_plan(delivery, status_in(records, delivery.site, delivery.contact), planned, only)
     }
   }
 
@@ -181,9 +182,9 @@ pub fn send_notices(
   by_site = standings(planned, records)
   only.check(by_site)
   prove every key, record in records {
-    by_site[key].agrees_with(record) == is_shown(record, planned)
+    by_site[key].agrees_with(record) == is_unchanged_by(record, planned)
   } by {
-    agreeing_is_being_shown(by_site[key], record, planned)
+    agreeing_is_being_unchanged(by_site[key], record, planned)
   }
 
   if not may_revise { check_times_are_kept(by_site, records) }
@@ -207,7 +208,7 @@ pub fn send_notices(
     }
 
     invariant every delivery in deliveries {
-      is_true(delivery, status_in(records, delivery.site, delivery.contact), planned, only)
+      row_fits_plan(delivery, status_in(records, delivery.site, delivery.contact), planned, only)
     }
 
     invariant if is_all_sent(deliveries) {
