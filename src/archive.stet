@@ -6,20 +6,21 @@ import ./plan { Times }
 import ./sites { contact_key, name_key }
 
 // What a message says of a site.
-pub type Told = times(Times) | withdrawal
+pub type Content = times(Times) | withdrawal
 
 // A contact is :unconfirmed from just before a message leaves until the relay has answered. `held`
-// is what they still have if it never reaches them.
-pub type Status = sent(Told) | unconfirmed(message_id: Text, told: Told, held: Told?)
+// is what they still have if it never reaches them. The label `told` is that message's content, and
+// has nothing to do with the command. It's kept because the layout in saved/ has it.
+pub type Status = sent(Content) | unconfirmed(message_id: Text, told: Content, held: Content?)
 
-pub fn Status.awaits(self, message_id: Str) -> Bool {
+pub fn Status.is_unconfirmed(self, message_id: Str) -> Bool {
   self is :unconfirmed(id, _, _) and id == message_id
 }
 
 pub spec fn Status.may_hold(self, times: Times) -> Bool {
   match self {
-    :sent(told) => told == :times(times)
-    :unconfirmed(_, told, held) => told == :times(times) or held == some(:times(times))
+    :sent(content) => content == :times(times)
+    :unconfirmed(_, content, held) => content == :times(times) or held == some(:times(times))
   }
 }
 
@@ -45,12 +46,12 @@ pub Record is Json {
   version = 2
 
   fn upgrade(take old: RecordV1) -> Record {
-    told = Told.times(Times { outage_start: old.outage_start, restore_by: old.restore_by })
+    content = Content.times(Times { outage_start: old.outage_start, restore_by: old.restore_by })
     var contacts = Map<Text, Status>()
     for key, status in old.contacts {
       contacts[key] = match status {
-        :sent => :sent(told)
-        :unconfirmed(message_id) => :unconfirmed(message_id, told, none)
+        :sent => :sent(content)
+        :unconfirmed(message_id) => :unconfirmed(message_id, content, none)
       }
     }
 
@@ -99,12 +100,12 @@ pub fn Record.with_status(self, to: [Address], status: Status) -> Record {
   Record { ..self, contacts }
 }
 
-// Returns what the message says, if any contact is waiting on it.
-pub fn Record.told_by(self, message_id: Str) -> Told? {
-  claim (result is none) == every _, status in @contacts { not status.awaits(message_id) }
+// Returns what the message says, if it's unconfirmed for any contact.
+pub fn Record.content_of(self, message_id: Str) -> Content? {
+  claim (result is none) == every _, status in @contacts { not status.is_unconfirmed(message_id) }
 
   for _, status in @contacts {
-    if status is :unconfirmed(id, told, _) and id == message_id { return told }
+    if status is :unconfirmed(id, content, _) and id == message_id { return content }
   }
 
   none
@@ -113,8 +114,8 @@ pub fn Record.told_by(self, message_id: Str) -> Told? {
 // Whether this is `earlier` with one message settled, and nothing else changed.
 pub spec fn Record.is_settled(self, earlier: Record, message_id: Str, arrived: Bool) -> Bool {
   identical(self, Record { ..earlier, contacts: @contacts }) and every key: Text {
-    if earlier.contacts.get(key) is some(:unconfirmed(id, told, held)) and id == message_id {
-      match if arrived { some(told) } else { held } {
+    if earlier.contacts.get(key) is some(:unconfirmed(id, content, held)) and id == message_id {
+      match if arrived { some(content) } else { held } {
         some(kept) => @contacts.get(key) == :sent(kept)
         none => not @contacts.has(key)
       }
@@ -129,12 +130,12 @@ pub fn Record.settle(edit self, message_id: Str, arrived: Bool) {
   claim @is_settled(old self, message_id, arrived)
 
   for _, edit status in @contacts {
-    if status is :unconfirmed(id, told, held) and id == message_id {
-      if arrived { status = :sent(told) } else if held is some(kept) { status = :sent(kept) }
+    if status is :unconfirmed(id, content, held) and id == message_id {
+      if arrived { status = :sent(content) } else if held is some(kept) { status = :sent(kept) }
     }
   }
 
-  @contacts.retain((_, status) => not status.awaits(message_id))
+  @contacts.retain((_, status) => not status.is_unconfirmed(message_id))
 }
 
 pub port Archive {

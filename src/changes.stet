@@ -74,10 +74,10 @@ pub fn PlanChanged.describe(self) -> Text {
   for _, status in @record.contacts {
     times = status.other_times(@given) else continue
     outage = describe_outage(times)
-    :unconfirmed(id, told, _) =
+    :unconfirmed(id, content, _) =
       status else return "{site} was mailed {outage}. To revise or withdraw it, use --revise"
 
-    how = if told == :times(times) { "may have been mailed" } else { "may still hold" }
+    how = if content == :times(times) { "may have been mailed" } else { "may still hold" }
     doubt = "{how} {outage}"
     ids.push_unique(id)
   }

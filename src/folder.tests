@@ -1,10 +1,10 @@
 import system { FakeDisk }
-import ./archive { Status, Told }
+import ./archive { Status, Content }
 import ./plan { Times }
 
 with Fs, Disk, FileInfo, FileControl = FakeDisk.new()
 
-const minute = Told.times(Times { outage_start: 0, restore_by: 60 })
+const minute = Content.times(Times { outage_start: 0, restore_by: 60 })
 
 fn record_for(site: Str, status: Status) -> Record {
   contacts = Map<Text, Status>.of_pairs([("ann@alder.test", status)])

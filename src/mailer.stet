@@ -12,27 +12,28 @@ const no_answer = "no answer came in time"
 // What the relay said to one message's envelope. `refusals` has the reasons, by `contact_key`.
 data Answer { accepted: List<Address>, refusals: Map<Text, Text> }
 
-// `outage` is set once the relay is out of service. The other sites aren't tried after that, since
-// each could wait minutes, count as another failed sign-in, or be left in doubt.
+// `relay_failure` is set once the relay is out of service. The other sites aren't tried after that,
+// since each could take minutes, count as another failed sign-in, or be left in doubt.
 // `stall` is set if the current site has stalled, and its other messages aren't tried either.
 pub type Mailer {
   sender: Address,
-  pub readonly outage: Text? = none,
+  pub readonly relay_failure: Text? = none,
   pub readonly stall: Text? = none,
   pub readonly stalls_in_a_row: Size = 0,
 }
-  claim @stalls_in_a_row < 3 or @outage is not none
+  claim @stalls_in_a_row < 3 or @relay_failure is not none
 
 pub fn Mailer.new(sender: Address) -> Mailer { Mailer { sender } }
 
-// One slow address mustn't hold up the later sites in every run, so a stall or two isn't an outage.
+// One slow address mustn't hold up the later sites in every run, so it takes three stalls to give
+// up on the relay.
 fn Mailer.finish_site(edit self) {
   claim @stall is none
     and @stalls_in_a_row == if old @stall is none { 0 } else { old @stalls_in_a_row + 1 }
-  claim (@outage is none) == (old @outage is none and @stalls_in_a_row < 3)
+  claim (@relay_failure is none) == (old @relay_failure is none and @stalls_in_a_row < 3)
 
   @stalls_in_a_row = if @stall.take() is none { 0 } else { @stalls_in_a_row + 1 }
-  if @stalls_in_a_row >= 3 { @outage = "the relay stalled on three sites in a row" }
+  if @stalls_in_a_row >= 3 { @relay_failure = "the relay stalled on three sites in a row" }
 }
 
 fn refuse_all(to: [Address], why: Str) -> Answer {
@@ -70,18 +71,21 @@ fn Mailer.offer(edit self, to: [Address]) -> Answer {
     result.accepted.has(contact) != result.refusals.has(contact_key(contact))
   }
 
-  // Nothing is tried after an outage or the site's stall, and just a stall is noted as one.
+  // Nothing is tried once the relay has failed or the site has stalled, and just a stall is noted
+  // as one.
   claim Relay.offer.calls.size <= 1
-  claim before Relay.offer(_) { old @outage is none and old @stall is none }
+  claim before Relay.offer(_) { old @relay_failure is none and old @stall is none }
   claim (@stall is not none) == (old @stall is not none or ends_in_stalls(1))
-  claim Relay.offer.calls.size == if old @outage is none and old @stall is none { 1 } else { 0 }
-  claim @stalls_in_a_row == old @stalls_in_a_row and (old @outage is none or @outage is not none)
+  claim Relay.offer.calls.size
+    == if old @relay_failure is none and old @stall is none { 1 } else { 0 }
+  claim @stalls_in_a_row == old @stalls_in_a_row
+    and (old @relay_failure is none or @relay_failure is not none)
 
-  claim if old @outage is none and old @stall is none and is_relay_willing() {
-    @outage is none and @stall is none and result.refusals.is_empty()
+  claim if old @relay_failure is none and old @stall is none and is_relay_willing() {
+    @relay_failure is none and @stall is none and result.refusals.is_empty()
   }
 
-  if (@outage else @stall) is some(why) { return refuse_all(to, why) }
+  if (@relay_failure else @stall) is some(why) { return refuse_all(to, why) }
 
   reply = Relay.offer(to)
   if reply is :stalled(why, _) | :cut_short(:stalled(why, _)) { @stall = why }
@@ -115,14 +119,14 @@ fn Mailer.offer(edit self, to: [Address]) -> Answer {
     :timed_out | :canceled | :malformed | :cut_short(_) => no_answer
   }
 
-  @outage = why
+  @relay_failure = why
   refuse_all(to, why)
 }
 
 // Whether the record says that the contact has either this message or what it replaces.
 spec fn is_in_doubt(record: Record, contact: Address, message: Message) -> Bool {
-  record.contacts.get(contact_key(contact)) is some(:unconfirmed(_, told, held))
-    and told == message.told()
+  record.contacts.get(contact_key(contact)) is some(:unconfirmed(_, content, held))
+    and content == message.content()
     and held == message.replaces()
 }
 
@@ -147,7 +151,7 @@ pub fn Mailer.transmit(
       saved.contacts == (old record).contacts
     } else if Relay.transmit returned :accepted {
       every contact in to {
-        saved.contacts.get(contact_key(contact)) == :sent(message.told())
+        saved.contacts.get(contact_key(contact)) == :sent(message.content())
       }
     } else {
       every contact in to { is_in_doubt(saved, contact, message) }
@@ -170,19 +174,19 @@ pub fn Mailer.transmit(
     @stall == old @stall
       and @stalls_in_a_row == old @stalls_in_a_row
       and record.site == (old record).site
-      and (@outage == old @outage
-        or (@outage is not none and not Relay.transmit returned :accepted))
+      and (@relay_failure == old @relay_failure
+        or (@relay_failure is not none and not Relay.transmit returned :accepted))
   }
 
   claim if succeeds {
     last Archive.save_record(saved) returned :saved and identical(saved, record) and match result {
       :sent => Relay.transmit returned :accepted and every contact in to {
-        record.contacts.get(contact_key(contact)) == :sent(message.told())
+        record.contacts.get(contact_key(contact)) == :sent(message.content())
       }
       :not_sent(_) => Relay.transmit returned :refused(_) and identical(record, old record)
       :unconfirmed(id) => every contact in to {
         record.contacts.get(contact_key(contact))
-          == :unconfirmed(id, message.told(), message.replaces())
+          == :unconfirmed(id, message.content(), message.replaces())
       }
       :due | :sent_earlier => false
     }
@@ -190,25 +194,25 @@ pub fn Mailer.transmit(
 
   id = "{uuid.v4(Random.bytes(16))}"
   text = notice.write(site, message, to, @sender, Clock.now(), id)
-  in_doubt = record.with_status(to, :unconfirmed(id, message.told(), message.replaces()))
+  in_doubt = record.with_status(to, :unconfirmed(id, message.content(), message.replaces()))
   save_record(in_doubt)
 
   outcome: Outcome = match Relay.transmit(text) {
     :accepted => :sent
     :refused(why) => :not_sent(why)
     :unanswered | :timed_out | :canceled | :malformed | :cut_short(_) => {
-      @outage = "the relay didn't answer the message for {site.name()}"
+      @relay_failure = "the relay didn't answer the message for {site.name()}"
       record = in_doubt
       return :unconfirmed(id)
     }
   }
 
-  if outcome is :sent { record = record.with_status(to, :sent(message.told())) }
+  if outcome is :sent { record = record.with_status(to, :sent(message.content())) }
   save_record(record)
   outcome
 }
 
-spec fn is_waiting(contact: Address, message: Message, deliveries: [Delivery]) -> Bool {
+spec fn is_due(contact: Address, message: Message, deliveries: [Delivery]) -> Bool {
   any delivery in deliveries { delivery.contact == contact and delivery.message == message }
 }
 
@@ -261,14 +265,14 @@ pub fn Mailer.deliver(
   proved require deliveries.all_distinct(delivery => contact_key(delivery.contact))
   proved require every delivery in deliveries { delivery.site == site.name() }
 
-  // The relay is tried at most once, and not after an outage or the site's stall.
+  // The relay is tried at most once, and not after it has failed or the site has stalled.
   claim before Relay.offer(_) {
-    old @outage is none and old @stall is none and Relay.offer.calls.size == 0
+    old @relay_failure is none and old @stall is none and Relay.offer.calls.size == 0
   }
 
   // Only those who are due the message are named to the relay.
   claim before Relay.offer(to) {
-    every contact in to { is_waiting(contact, message, old deliveries) }
+    every contact in to { is_due(contact, message, old deliveries) }
   }
 
   // The message follows an envelope whose contacts have been put on record.
@@ -280,7 +284,7 @@ pub fn Mailer.deliver(
       and saved.site == (old record).site
       and to.all_distinct(contact => contact_key(contact))
       and every index, contact in to {
-        is_waiting(contact, message, old deliveries)
+        is_due(contact, message, old deliveries)
           and (is_in_doubt(saved, contact, message)
             or any rejection in rejections { rejection.index == index })
       }
@@ -301,7 +305,7 @@ pub fn Mailer.deliver(
   claim every Mailer.transmit(_, mailed, sent, to, _) returned _ {
     mailed == site
       and sent == message
-      and every contact in to { is_waiting(contact, message, old deliveries) }
+      and every contact in to { is_due(contact, message, old deliveries) }
   }
 
   claim if succeeds {
@@ -315,8 +319,8 @@ pub fn Mailer.deliver(
     }
   }
 
-  claim if succeeds and old @outage is none and old @stall is none and is_relay_willing() {
-    @outage is none
+  claim if succeeds and old @relay_failure is none and old @stall is none and is_relay_willing() {
+    @relay_failure is none
       and @stall is none
       and (is_none_unsent(deliveries) or not is_none_unsent(old deliveries))
   }
@@ -324,14 +328,15 @@ pub fn Mailer.deliver(
   claim if succeeds {
     record.site == (old record).site
       and @stalls_in_a_row == old @stalls_in_a_row
-      and (old @outage is none or @outage is not none)
+      and (old @relay_failure is none or @relay_failure is not none)
       and (@stall is not none) == (old @stall is not none or ends_in_stalls(1))
-      and Relay.offer.calls.size == if old @outage is none and old @stall is none { 1 } else { 0 }
+      and Relay.offer.calls.size
+        == if old @relay_failure is none and old @stall is none { 1 } else { 0 }
   }
 
-  waiting = deliveries.filter(delivery => delivery.message == message)
-  prove waiting.all_distinct(delivery => contact_key(delivery.contact))
-  answer = @offer(waiting.map(delivery => delivery.contact))
+  due = deliveries.filter(delivery => delivery.message == message)
+  prove due.all_distinct(delivery => contact_key(delivery.contact))
+  answer = @offer(due.map(delivery => delivery.contact))
   transmitted: Outcome? = if answer.accepted.is_empty() {
     none
   } else {
@@ -447,17 +452,17 @@ pub fn Mailer.notify(
   }
 
   claim if succeeds and is_all_sent(result) { is_up_to_date(site, earlier) }
-  claim if succeeds and old @outage is none and is_relay_willing() {
-    @outage is none and is_none_unsent(result)
+  claim if succeeds and old @relay_failure is none and is_relay_willing() {
+    @relay_failure is none and is_none_unsent(result)
   }
 
   // A site that stalls is given up, and counts once, however its earlier messages went.
-  claim before Relay.offer(_) { old @outage is none and not ends_in_stalls(1) }
+  claim before Relay.offer(_) { old @relay_failure is none and not ends_in_stalls(1) }
   claim if succeeds {
     @stall is none
       and not ends_in_stalls(2)
-      and (old @outage is none or @outage is not none)
-      and (old @outage is not none
+      and (old @relay_failure is none or @relay_failure is not none)
+      and (old @relay_failure is not none
         or @stalls_in_a_row
           == if ends_in_stalls(1) {
             old @stalls_in_a_row + 1
@@ -500,37 +505,37 @@ pub fn Mailer.notify(
 
     invariant every Mailer.transmit(_, mailed, _, _, _) returned _ { mailed == site }
     invariant every Mailer.transmit(_, _, sent, to, _) returned _ {
-      not _rest.has(sent) and every contact in to { is_waiting(contact, sent, due) }
+      not _rest.has(sent) and every contact in to { is_due(contact, sent, due) }
     }
 
-    invariant if old @outage is none and is_relay_willing() {
-      @outage is none and @stall is none and is_none_unsent(deliveries)
+    invariant if old @relay_failure is none and is_relay_willing() {
+      @relay_failure is none and @stall is none and is_none_unsent(deliveries)
     }
 
     invariant @stalls_in_a_row == old @stalls_in_a_row
-      and (old @outage is none or @outage is not none)
+      and (old @relay_failure is none or @relay_failure is not none)
     invariant (@stall is not none) == ends_in_stalls(1) and not ends_in_stalls(2)
     invariant Relay.offer.calls.size == 0 or not messages.is_empty()
     invariant every sent in messages {
-      old @outage is not none or _rest.has(sent) or Relay.offer.calls.size > 0
+      old @relay_failure is not none or _rest.has(sent) or Relay.offer.calls.size > 0
     }
 
-    invariant old @outage is not none or @outage is none or Relay.offer.calls.size > 0
+    invariant old @relay_failure is not none or @relay_failure is none or Relay.offer.calls.size > 0
 
     // Each contact is due just one message, so no other can make their outcome untrue.
     prove every delivery in deliveries {
-      is_waiting(delivery.contact, message, deliveries) == (delivery.message == message)
+      is_due(delivery.contact, message, deliveries) == (delivery.message == message)
     }
 
     prove every Mailer.transmit(_, _, _, to, _) returned _ {
       every delivery in deliveries { delivery.message != message or not to.has(delivery.contact) }
     }
 
-    prove old @outage is not none
+    prove old @relay_failure is not none
       or Relay.offer.calls.size > 0
-      or (@outage is none and @stall is none)
+      or (@relay_failure is none and @stall is none)
     @deliver(site, message, edit deliveries, edit record)
-    prove old @outage is not none or Relay.offer.calls.size > 0
+    prove old @relay_failure is not none or Relay.offer.calls.size > 0
   }
 
   prove every delivery in deliveries { row_fits_site(delivery, site, earlier) }

@@ -24,7 +24,7 @@ spec fn status_in(records: Map<Text, Record>, name: Str, contact: Address) -> St
 
 // Whether a contact with this status certainly doesn't hold what the message says.
 spec fn is_news(message: Message, status: Status?) -> Bool {
-  status is none or (status is some(:sent(held)) and held != message.told())
+  status is none or (status is some(:sent(held)) and held != message.content())
 }
 
 // Whether a row of the whole report is right, by the plan and the contact's status before the run.
@@ -217,8 +217,8 @@ pub fn send_notices(
       }
     }
 
-    invariant if mailer.outage is none { not ends_in_stalls(mailer.stalls_in_a_row + 1) }
-    invariant if is_relay_willing() { mailer.outage is none and is_none_unsent(deliveries) }
+    invariant if mailer.relay_failure is none { not ends_in_stalls(mailer.stalls_in_a_row + 1) }
+    invariant if is_relay_willing() { mailer.relay_failure is none and is_none_unsent(deliveries) }
 
     earlier = record_of(site.name(), records)
     prove site.is_in(planned)

@@ -271,7 +271,7 @@ fn settle_message(id: Str, options: SettleOptions) -> Exit {
   }
 
   message = settled else fail invalid("no unconfirmed message has the id {id}")
-  what = match message.told {
+  what = match message.content {
     :times(times) => "notice for {utc(times.restore_by)}"
     :withdrawal => "withdrawal"
   }

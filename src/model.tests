@@ -48,7 +48,7 @@ fn Listing.contacts(self) -> List<Person> {
 }
 
 // A message is known by the limit that its times came from, and a withdrawal by :refused.
-data Doubt { id: Text, told: Limit }
+data Doubt { id: Text, content: Limit }
 
 data Model {
   listings: List<Listing> = [Listing {}, Listing {}],
@@ -105,8 +105,8 @@ fn Model.is_contact(self, station: Station, person: Person) -> Bool {
   @given(station) is not :refused and @listings[Int(station)].contacts().has(person)
 }
 
-fn Model.is_stale(self, station: Station, told: Limit?) -> Bool {
-  told is some(limit) and limit is not :refused and limit != @given(station)
+fn Model.is_stale(self, station: Station, content: Limit?) -> Bool {
+  content is some(limit) and limit is not :refused and limit != @given(station)
 }
 
 fn Model.due(self, station: Station, person: Person) -> Str {
@@ -126,7 +126,9 @@ fn Model.objections(self) -> List<Text> {
     for person in Person.all {
       held = @held.get((station, person))
       if @doubts.get((station, person)) is some(doubt) {
-        if @is_stale(station, held) or @is_stale(station, doubt.told) { objections.push(doubt.id) }
+        if @is_stale(station, held) or @is_stale(station, doubt.content) {
+          objections.push(doubt.id)
+        }
       } else if @is_stale(station, held) {
         objections.push("was mailed an outage from {station.hour}")
       } else if @due(station, person) == "revision" {
@@ -165,10 +167,8 @@ fn Model.messages(self) -> List<(Station, List<Person>)> {
   for station in @listed() + Station.all.filter(station => not @listed().has(station)) {
     if not @is_named(station) { continue }
     people = @rows(true).filter(row => row.0 == station).map(row => row.1)
-    waiting = people.filter(person => @due(station, person) != "-")
-    for group in waiting.chunks_by(
-      person => (@due(station, person), @held.get((station, person)))
-    ) {
+    due = people.filter(person => @due(station, person) != "-")
+    for group in due.chunks_by(person => (@due(station, person), @held.get((station, person)))) {
       messages.push((station, copy group))
     }
   }
@@ -297,11 +297,11 @@ fn Model.send(edit self, ending: Ending, unknown_user: Person?, may_revise: Bool
         @expect_letter(letters.pop_front() else panic("the contact has a copy"), station, person)
       }
 
-      told = if @is_contact(station, person) { @given(station) } else { Limit.refused }
+      content = if @is_contact(station, person) { @given(station) } else { Limit.refused }
       if ending is not :refuses and not @has_mail(station) { @mailed_as[station] = @name(station) }
-      if ending is :accepts { @held[(station, person)] = told }
+      if ending is :accepts { @held[(station, person)] = content }
       if fake_relay.unconfirmed_id(notice) is some(id) {
-        @doubts[(station, person)] = Doubt { id, told }
+        @doubts[(station, person)] = Doubt { id, content }
         has_hung_up = true
       }
     }
@@ -327,7 +327,7 @@ fn Model.expect_everyone_up_to_date(self) {
     for person in Person.all {
       held = @held.get((station, person))
       expect not @is_stale(station, held)
-      expect not @is_stale(station, @doubts.get((station, person))?.told)
+      expect not @is_stale(station, @doubts.get((station, person))?.content)
       expect not @is_contact(station, person) or held == @given(station)
     }
   }
@@ -338,12 +338,12 @@ fn Model.has_mail(self, station: Station) -> Bool {
 }
 
 fn Model.settle(edit self, station: Station, person: Person, arrived: Bool) {
-  Doubt { id, told } = copy @doubts.get((station, person)) else return
+  Doubt { id, content } = copy @doubts.get((station, person)) else return
   (fate, words): (Str, Str) = if arrived { ("arrived", "arrived") } else { ("lost", "was lost") }
-  message = if told is :refused {
+  message = if content is :refused {
     "withdrawal"
   } else {
-    "notice for {station.hour}{told.restore_by}"
+    "notice for {station.hour}{content.restore_by}"
   }
 
   expect run_command("settle {id} --as {fate} --folder outage") == CommandResult {
@@ -352,7 +352,7 @@ fn Model.settle(edit self, station: Station, person: Person, arrived: Bool) {
   }
 
   for who, doubt in @doubts {
-    if arrived and doubt.id == id { @held[who] = doubt.told }
+    if arrived and doubt.id == id { @held[who] = doubt.content }
   }
 
   @doubts.retain((_, doubt) => doubt.id != id)
@@ -450,7 +450,7 @@ test "going back to earlier times is a revision, however the one between them en
   ])
 }
 
-test "contacts who hold different times are each told what's replaced for them" {
+test "contacts who hold different times each hear what's replaced for them" {
   follow([
     :send(:accepts, none),
     :set_limit(:bern, :hour),

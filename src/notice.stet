@@ -1,6 +1,6 @@
 // The messages that tell a site when its antenna has to be back, and that take that back.
 import smtp { Address, Mail, Mailbox }
-import ./archive { Told }
+import ./archive { Content }
 import ./plan { Restoration, Times, utc }
 import ./sites { Site }
 import ./standing { Message, Standing }
@@ -71,7 +71,7 @@ fn old_times(times: Times) -> Text {
   "  Old start:      {utc(times.outage_start)}\n  Old deadline:   {utc(times.restore_by)}\n"
 }
 
-fn revision_body(site: Site, restoration: Restoration, replaces: Told) -> Text {
+fn revision_body(site: Site, restoration: Restoration, replaces: Content) -> Text {
   claim gives_times(result, site, restoration)
   claim if replaces is :times(held) { names_old_times(result, held) }
 

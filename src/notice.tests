@@ -65,7 +65,7 @@ test "any name that the list accepts can be mailed, in ASCII" (name: Text) {
 const earlier = Times { outage_start: 1_803_974_400, restore_by: 1_803_994_981 }
 
 test "a revision has all that a notice has, and says what it replaces" {
-  (replaces, ending): (Told, Str) = each(
+  (replaces, ending): (Content, Str) = each(
     (
       :times(earlier),
       """

@@ -71,7 +71,7 @@ fn secure(connection: net.Conn, relay: Settings) {
 }
 
 fn Session.open(relay: Settings, to: [Address]) -> Session {
-  // The client only signs in once it's told that TLS is up, here or by `confirm_tls`.
+  // The client only signs in once it hears that TLS is up, here or by `confirm_tls`.
   claim before smtp.Client.new(_, _, _, options) { options.sign_in_without_tls is none }
   claim if succeeds {
     last smtp.Client.new(_, _, _, options) returned _

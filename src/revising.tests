@@ -218,7 +218,7 @@ fn settled(line: Str) -> CommandResult {
   CommandResult { stdout: "{line}\nRun plan with --folder to see what's still due.\n" }
 }
 
-test "an unconfirmed contact waits to be settled, and everyone else goes ahead" {
+test "an unconfirmed contact gets nothing until it's settled, and everyone else goes ahead" {
   scenarios.run(main.main, autostart: false, files: [("new.csv", april_list.bytes)], () => {
     fir = `{"fay@fir.test": "sent", "flo@fir.test": {"unconfirmed": "ID"}}`.replace("ID", flo_id)
     ivy = `{"ian@ivy.test": {"unconfirmed": "ID"}}`.replace("ID", ian_id)

@@ -166,7 +166,7 @@ test "whatever fails, each contact has one copy or is reported as unconfirmed" {
   })
 }
 
-test "a changed time that only an unconfirmed message holds up is told to settle it" {
+test "a changed time that only an unconfirmed message holds up asks for it to be settled" {
   with_relay(() => {
     Mailroom.receive.answer_next(:loses_and_hangs_up)
     id = doubtful_id(run_command(send))
@@ -238,7 +238,7 @@ fn write_changed_list() {
 }
 
 // The restoration time in each of a contact's letters, in order, or none for a withdrawal.
-fn times_told(contact: Str) -> List<Text?> {
+fn times_mailed(contact: Str) -> List<Text?> {
   letters_to(contact).map(letter => {
     letter.message.cut_text("Restore by:     ").1.map(rest => Text(rest[..20]))
   })
@@ -250,10 +250,10 @@ const cedar_time = "2027-03-03T10:00:00Z"
 
 // Whether everyone has had just the messages that the changed list calls for.
 fn is_revised_once() -> Bool {
-  times_told("ann@alder.test") == [old_time, new_time]
-    and times_told("amy@alder.test") == [new_time]
-    and times_told("al@alder.test") == [old_time, none]
-    and times_told("cy@cedar.test") == [cedar_time, none]
+  times_mailed("ann@alder.test") == [old_time, new_time]
+    and times_mailed("amy@alder.test") == [new_time]
+    and times_mailed("al@alder.test") == [old_time, none]
+    and times_mailed("cy@cedar.test") == [cedar_time, none]
 }
 
 fn settle_all_truthfully() {
@@ -294,11 +294,11 @@ test "whatever fails, going back to the old list sends nobody what they hold" {
       expect run_command(revise).exit_code == 1
     }
 
-    expect times_told("ann@alder.test") is [_]
-      or times_told("ann@alder.test") == [old_time, new_time, old_time]
-    expect times_told("amy@alder.test") is [] | [some(_), none]
+    expect times_mailed("ann@alder.test") is [_]
+      or times_mailed("ann@alder.test") == [old_time, new_time, old_time]
+    expect times_mailed("amy@alder.test") is [] | [some(_), none]
     for (contact, time) in [("al@alder.test", old_time), ("cy@cedar.test", cedar_time)] {
-      expect times_told(contact) == [time] or times_told(contact) == [time, none, time]
+      expect times_mailed(contact) == [time] or times_mailed(contact) == [time, none, time]
     }
   })
 }

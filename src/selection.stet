@@ -49,7 +49,7 @@ pub fn Selection.rows(self, deliveries: [Delivery]) -> List<Delivery> {
   deliveries.filter(delivery => @has(delivery.site))
 }
 
-// The other rows, where a message is still due or is unconfirmed.
+// The other rows, where a message is still due or is unconfirmed. Those contacts are "waiting".
 pub fn Selection.left_waiting(self, deliveries: [Delivery]) -> List<Delivery> {
   deliveries.filter(delivery => not @has(delivery.site) and delivery.outcome is not :sent_earlier)
 }

@@ -1,15 +1,15 @@
 // The `settle` command, which records what became of an unconfirmed message.
-import ./archive { Archive, Told, load_records, save_record }
+import ./archive { Archive, Content, load_records, save_record }
 
 // A message that was in doubt: its site, and what it says.
-pub data Settled { site: Text, told: Told }
+pub data Settled { site: Text, content: Content }
 
-// Records whether an unconfirmed message arrived. Returns none if no contact is waiting on it.
+// Records whether an unconfirmed message arrived. Returns none if there's none with this id.
 pub fn settle(message_id: Str, arrived: Bool) -> Settled? {
   claim before Archive.save_record(saved) {
     last Archive.load_records returned :loaded(records) and any record in records {
       saved.is_settled(record, message_id, arrived)
-        and any _, status in record.contacts { status.awaits(message_id) }
+        and any _, status in record.contacts { status.is_unconfirmed(message_id) }
     }
   }
 
@@ -19,24 +19,24 @@ pub fn settle(message_id: Str, arrived: Bool) -> Settled? {
   claim if succeeds and result is some(settled) {
     last Archive.load_records returned :loaded(records) and any record in records {
       record.site == settled.site and any _, status in record.contacts {
-        status is :unconfirmed(id, told, _) and id == message_id and told == settled.told
+        status is :unconfirmed(id, content, _) and id == message_id and content == settled.content
       }
     }
   }
 
-  // It finds the message if any contact is waiting on it.
+  // It finds the message if it's unconfirmed for any contact.
   claim if succeeds and result is none {
     last Archive.load_records returned :loaded(records) and every record in records {
-      every _, status in record.contacts { not status.awaits(message_id) }
+      every _, status in record.contacts { not status.is_unconfirmed(message_id) }
     }
   }
 
   for _, saved in load_records() {
-    told = saved.told_by(message_id) else continue
+    content = saved.content_of(message_id) else continue
     var record = copy saved
     record.settle(message_id, arrived)
     save_record(record)
-    return Settled { site: record.site, told }
+    return Settled { site: record.site, content }
   }
 
   none

@@ -1,6 +1,6 @@
 // Decides which message each contact is due, from the plan and from what they already hold.
 import smtp { Address }
-import ./archive { Record, Status, Told }
+import ./archive { Record, Status, Content }
 import ./plan { Entry, Plan, Restoration, Times, times_of }
 import ./sites { Site, contact_key, name_key }
 
@@ -81,9 +81,9 @@ pub fn standings(planned: Plan, records: Map<Text, Record>) -> Map<Text, Standin
   by_site
 }
 
-pub type Message = first(Times) | revision(Times, replaces: Told) | withdrawal(Times)
+pub type Message = first(Times) | revision(Times, replaces: Content) | withdrawal(Times)
 
-pub fn Message.told(self) -> Told {
+pub fn Message.content(self) -> Content {
   match self {
     :first(times) | :revision(times, _) => :times(times)
     :withdrawal(_) => :withdrawal
@@ -91,7 +91,7 @@ pub fn Message.told(self) -> Told {
 }
 
 // What those who are due the message hold.
-pub fn Message.replaces(self) -> Told? {
+pub fn Message.replaces(self) -> Content? {
   match self {
     :first(_) => none
     :revision(_, held) => held
@@ -122,7 +122,7 @@ pub proof fn is_recorded_truly(
 ) {
   require site.owes(message, contact, status)
   claim if message.replaces() is some(held) { status == :sent(held) } else { status is none }
-  claim match message.told() {
+  claim match message.content() {
     :times(times) => message is not :withdrawal(_) and site.times() == times
     :withdrawal => message is :withdrawal(_)
   }
@@ -157,7 +157,7 @@ pub spec fn Standing.explains(self, delivery: Delivery, record: Record) -> Bool 
     and match (delivery.message, delivery.outcome) {
       (some(message), :due) => @owes(message, delivery.contact, status)
       (none, :sent_earlier) => status is some(:sent(:times(times))) and @times() == times
-      (none, :unconfirmed(id)) => status is some(known) and known.awaits(id)
+      (none, :unconfirmed(id)) => status is some(known) and known.is_unconfirmed(id)
       else => false
     }
 }
