@@ -1,4 +1,4 @@
-// A round's folder, which keeps the archive on disk.
+// A round's folder, which keeps the archive on disk, and the rules by which each command opens it.
 import codec
 import io
 import json
@@ -6,47 +6,77 @@ import sha256
 import ./archive { Archive, Record }
 import ./sites
 
-// The plan is plan.txt, and each site has a file in sent/. Other runs are kept out while a Folder
-// is open.
-pub type Folder { path: Path, _lock: io.Lock, is_unused: Bool = false }
+// Runs that only read may share a folder. One that edits it keeps all the others out.
+pub type Access = read | edit
 
-pub data InUse { folder: Text }
+// The plan is plan.txt, and each site has a file in sent/. The lock lasts as long as the Folder.
+pub type Folder { path: Path, access: Access, _lock: io.Lock }
 
-InUse is Shown {
+// Why a command can't have its folder. Any other trouble with the disk is an io.Error.
+pub type NotOpened = missing(io.Error) | no_round(folder: Text) | in_use(folder: Text)
+
+NotOpened is Shown {
   fn text(self) -> Text {
-    "{@folder} is in use by another run. Try again when it has finished"
+    match self {
+      :missing(e) => "{e}"
+      :no_round(folder) => "{folder} has no saved plan or record to revise, so check --folder. "
+        + "A round begins with a plain send"
+      :in_use(folder) => "{folder} is in use by another run. Try again when it has finished"
+    }
   }
 }
 
-fn lock_folder(path: Path, shared: Bool) -> io.Lock {
-  io.lock("{path}/", 0s, shared) catch io.Error { reason: :busy, .. } {
-    fail InUse { folder: "{path}" }
+fn Folder.lock(path: Path, access: Access) -> Folder {
+  lock = io.lock("{path}/", 0s, shared: access is :read) catch io.Error { reason: :busy, .. } {
+    fail NotOpened.in_use("{path}")
   }
-}
-
-pub fn Folder.open(path: Path) -> Folder {
-  lock = lock_folder(path, shared: false)
 
   // A run that was killed, or whose sync failed, may have left a record that isn't on the disk yet.
-  io.sync("{path}/sent")
-  Folder { path, _lock: lock }
+  if access is :edit { io.sync("{path}/sent") }
+  Folder { path, access, _lock: lock }
 }
 
-// Makes whatever a send needs. `found` is the folder, opened before the list was read. If there was
-// none then, any round that's there now is another run's, whose list may be newer.
-pub fn Folder.create(path: Path, take found: Folder? = none) -> Folder {
-  is_new = found is none
-  if is_new { io.make_folders(path) }
-  folder = take found else Folder.open(path)
-  if is_new and folder.has_round() { fail InUse { folder: "{path}" } }
-  io.make_folders("{path}/sent")
+// Opens a folder that's already there, and creates nothing.
+pub fn Folder.open(path: Path, access: Access) -> Folder {
+  Folder.lock(path, access) catch io.Error(e) {
+    if e.reason is :missing | :not_folder { fail NotOpened.missing(e) }
+    fail e
+  }
+}
+
+// `send` opens its folder in two steps. It reserves it before it reads the list, so that no run can
+// mail a newer list meanwhile. It only creates anything once the list and the options have passed.
+pub type Reservation = locked(Folder) | missing(Path)
+
+// The first step, which locks the folder if it's there.
+pub fn reserve(path: Path) -> Reservation {
+  Reservation.locked(Folder.open(path, :edit)) catch NotOpened(:missing(_)) { :missing(path) }
+}
+
+// A revision needs a round, since a mistyped folder mustn't pass for one in which nobody holds
+// anything. `name` is the folder as it was typed.
+pub fn Reservation.check_has_round(self, name: Str) {
+  if not (self is :locked(folder) and folder.has_round()) { fail NotOpened.no_round(name) }
+}
+
+// The second step, which makes whatever a send needs and the folder lacks.
+pub fn Reservation.prepare(take self) -> Folder {
+  folder = match take self {
+    :locked(locked) => locked
+    :missing(path) => Folder.create(path)
+  }
+
+  io.make_folders("{folder.path}/sent")
   folder
 }
 
-// This changes nothing, so it's only for loading the records.
-pub fn Folder.open_to_read(path: Path) -> Folder {
-  lock = lock_folder(path, shared: true)
-  Folder { path, _lock: lock, is_unused: not io.exists("{path}/sent") }
+// The folder was missing when the list was read. So any round that's there now is another run's,
+// whose list may be newer.
+fn Folder.create(path: Path) -> Folder {
+  io.make_folders(path)
+  folder = Folder.lock(path, :edit)
+  if folder.has_round() { fail NotOpened.in_use("{path}") }
+  folder
 }
 
 pub fn plan_file(folder: Path) -> Path { "{folder}/plan.txt" }
@@ -81,8 +111,11 @@ fn Folder.read_record(self, name: Str) -> Record {
 }
 
 fn Folder.read_records(self) -> List<Record> {
+  // Nobody holds anything in a folder that `send` has never used, so it can be previewed. But
+  // there's nothing in it to edit, and `settle` and `told` report that sent/ is missing.
+  if @access is :read and not io.exists("{@path}/sent") { return [] }
+
   var records = List<Record>()
-  if @is_unused { return records }
   for name in @record_names() { records.push(@read_record(name)) }
   records
 }

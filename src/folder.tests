@@ -6,19 +6,21 @@ with Fs, Disk, FileInfo, FileControl = FakeDisk.new()
 
 const minute = Content.times(Times { outage_start: 0, restore_by: 60 })
 
+fn new_folder() -> Folder { reserve("outage").prepare() }
+
 fn record_for(site: Str, status: Status) -> Record {
   contacts = Map<Text, Status>.of_pairs([("ann@alder.test", status)])
   Record { site, contacts }
 }
 
 test "a site's latest record outlasts a power cut, whatever its name" (name: Text, status: Status) {
-  with Archive = Folder.create("outage") {
+  with Archive = new_folder() {
     expect Archive.save_record(record_for(name, :unconfirmed("1", minute, none))) == :saved
     expect Archive.save_record(record_for(name, status)) == :saved
   }
 
   Disk.restart(0)
-  with Archive = Folder.open("outage") {
+  with Archive = Folder.open("outage", :edit) {
     expect Archive.load_records() == :loaded([record_for(name, status)])
   }
 }
@@ -28,20 +30,20 @@ test "a record that has been loaded outlasts a power cut, even if its save was c
   io.make_folders("outage/sent")
   io.save("outage/sent/.new", json.encode(record))
   io.rename("outage/sent/.new", "outage/sent/{file_name(record)}", durable: false)
-  with Archive = Folder.open("outage") { expect Archive.load_records() == :loaded([record]) }
+  with Archive = Folder.open("outage", :edit) { expect Archive.load_records() == :loaded([record]) }
 
   Disk.restart(0)
-  with Archive = Folder.open("outage") { expect Archive.load_records() == :loaded([record]) }
+  with Archive = Folder.open("outage", :edit) { expect Archive.load_records() == :loaded([record]) }
 }
 
 test "a record outlasts a power cut, even in a folder that a killed run has just made" {
   record = record_for("Alder", :sent(minute))
   io.make_folders("outage", durable: false)
-  found: Folder? = if each(true, false) { Folder.open("outage") } else { none }
-  with Archive = Folder.create("outage", found) { expect Archive.save_record(record) == :saved }
+  reserved: Reservation = if each(true, false) { reserve("outage") } else { :missing("outage") }
+  with Archive = reserved.prepare() { expect Archive.save_record(record) == :saved }
 
   Disk.restart(0)
-  with Archive = Folder.open("outage") { expect Archive.load_records() == :loaded([record]) }
+  with Archive = Folder.open("outage", :edit) { expect Archive.load_records() == :loaded([record]) }
 }
 
 // A change to this name would make the folders that are in use look damaged.
@@ -52,7 +54,7 @@ test "a site has the same file however it's spelled" {
 
 test "a damaged or misplaced record is an error" {
   record = record_for("Alder", :sent(minute))
-  with Archive = Folder.create("outage") {
+  with Archive = new_folder() {
     Fs.files["outage/sent/.leftover"] = []
     expect Archive.load_records() == :loaded([])
 
@@ -63,7 +65,7 @@ test "a damaged or misplaced record is an error" {
 }
 
 test "a full disk is reported" {
-  with Archive = Folder.create("outage") {
+  with Archive = new_folder() {
     Fs.free_bytes = 0
     expect Archive.save_plan("plan") is :failed(_)
     expect Archive.save_record(record_for("Alder", :sent(minute))) is :failed(_)
@@ -75,7 +77,7 @@ test "a record from before times could be revised gives each contact the site's 
     + `"contacts": {"ann@alder.test": "sent", "al@alder.test": {"unconfirmed": "1"}}}`
   var record = record_for("Alder", :sent(minute))
   record.contacts["al@alder.test"] = :unconfirmed("1", minute, none)
-  with Archive = Folder.create("outage") {
+  with Archive = new_folder() {
     io.save("outage/sent/{file_name(record)}", saved)
     expect Archive.load_records() == :loaded([record])
   }
@@ -84,7 +86,7 @@ test "a record from before times could be revised gives each contact the site's 
 test "a record is damaged if one of its contacts can't be mailed, or can't be looked up" {
   var record = record_for("Alder", :sent(minute))
   record.contacts[each("al", "Al@alder.test")] = :sent(minute)
-  with Archive = Folder.create("outage") {
+  with Archive = new_folder() {
     expect Archive.save_record(record) == :saved
     expect Archive.load_records() is :failed(why) and why.contains("is damaged")
   }

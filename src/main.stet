@@ -7,7 +7,7 @@ import system
 import tls
 import ./archive { Archive, ArchiveFailed }
 import ./changes { PlanChanged }
-import ./folder { Folder, InUse, plan_file }
+import ./folder { Folder, NotOpened, Reservation }
 import ./mailer { Mailer }
 import ./mailing
 import ./password { Login }
@@ -129,30 +129,17 @@ fn exit_for(planned: Plan) -> Exit {
   if planned.refused_count() > 0 { :refused } else { :done }
 }
 
-fn folder_problem(e: io.Error) -> Stop {
-  if e.reason is :missing | :not_folder { invalid("{e}") } else { unfinished("{e}") }
-}
-
-fn preview_folder(planned: Plan, path: Path, only: Selection) -> List<Delivery> {
-  folder = Folder.open_to_read(path) catch io.Error(e) { fail folder_problem(e) }
-  with Archive = folder {
-    preview.deliveries(planned, only) catch e {
-      fail match e {
-        ArchiveFailed(failed) => unfinished(failed.why)
-        NoSuchSite(unknown) => invalid("{unknown}")
-      }
-    }
-  }
-}
-
 fn show_plan(file: cli.File, options: PlanOptions) -> Exit {
   if options.folder is none and not options.only.is_empty() {
     fail invalid("--only needs --folder")
   }
 
   planned = read_plan(file, options.horizon)
-  if options.folder is some(folder) {
-    deliveries = preview_folder(planned, folder.path(), Selection.new(options.only))
+  if options.folder is some(named) {
+    deliveries = with Archive = Folder.open(named.path(), :read) {
+      preview.deliveries(planned, Selection.new(options.only))
+    }
+
     print("{planned.text()}\n{report.listing(deliveries, shows_messages: true)}")
   } else {
     print(planned.text())
@@ -187,43 +174,24 @@ fn relay_settings(options: SendOptions) -> relay.Settings {
   }
 }
 
-// Returns none if there's no such folder.
-fn find_folder(path: Path) -> Folder? {
-  Folder.open(path) catch io.Error(e) {
-    if e.reason is :missing | :not_folder { none } else { fail unfinished("{e}") }
-  }
-}
-
-// A mistyped folder mustn't pass for a round in which nobody holds anything.
-fn check_round_has_begun(found: Folder?, name: Str) {
-  has_begun = found is some(folder) and (folder.has_round() catch e { fail unfinished("{e}") })
-  if not has_begun {
-    fail invalid(
-      "{name} has no saved plan or record to revise, so check --folder. "
-        + "A round begins with a plain send"
-    )
-  }
-}
-
 fn mail(
   planned: Plan,
   only: Selection,
-  take found: Folder?,
+  take reserved: Reservation,
   options: SendOptions,
 ) -> List<Delivery> {
-  claim if fails Stop { exit: :invalid, .. } { Mailer.transmit never called }
+  claim if fails Stop { exit: :invalid, .. }
+      or fails NotOpened
+      or fails PlanChanged
+      or fails NoSuchSite {
+    Mailer.transmit never called
+  }
 
   access = relay_settings(options)
   sender = copy access.sender
-  folder = Folder.create(options.folder.path(), found) catch e { fail unfinished("{e}") }
-  with Archive = folder, Relay = SmtpRelay.new(access) {
-    mailing.send_notices(planned, sender, options.revise, only) catch e {
-      fail match e {
-        ArchiveFailed(failed) =>
-          unfinished("stopped, perhaps with notices left to send: {failed.why}")
-        PlanChanged(changed) => invalid(changed.describe())
-        NoSuchSite(unknown) => invalid("{unknown}")
-      }
+  with Archive = reserved.prepare(), Relay = SmtpRelay.new(access) {
+    mailing.send_notices(planned, sender, options.revise, only) catch ArchiveFailed(e) {
+      fail unfinished("stopped, perhaps with notices left to send: {e.why}")
     }
   }
 }
@@ -245,17 +213,15 @@ fn send_plan(file: cli.File, options: SendOptions) -> Exit {
       and (after io.lock returned _ { io.read_text called } or last Folder.has_round returned false)
   }
 
-  // A missing folder isn't created until the list and the options have been checked.
-  found = find_folder(options.folder.path())
-  if options.revise { check_round_has_begun(found, options.folder.text()) }
+  reserved = folder.reserve(options.folder.path())
+  if options.revise { reserved.check_has_round(options.folder.text()) }
   planned = read_plan(file, options.horizon)
-  saved_plan = plan_file(options.folder.path())
-  if (io.is_same_file(file.path(), saved_plan) catch e { fail unfinished("{e}") }) {
+  if io.is_same_file(file.path(), folder.plan_file(options.folder.path())) {
     fail invalid("{file.text()} is where the plan is saved, so give the list another name")
   }
 
   only = Selection.new(options.only)
-  deliveries = mail(planned, only, found, options)
+  deliveries = mail(planned, only, reserved, options)
   print("{planned.text()}\n{report.text(only.rows(deliveries), shows_messages: options.revise)}")
 
   // The saved plan has every site, so the work isn't finished while any of them waits.
@@ -265,9 +231,8 @@ fn send_plan(file: cli.File, options: SendOptions) -> Exit {
 }
 
 fn settle_message(id: Str, options: SettleOptions) -> Exit {
-  folder = Folder.open(options.folder.path()) catch io.Error(e) { fail folder_problem(e) }
-  settled = with Archive = folder {
-    settling.settle(id, arrived: options.fate is :arrived) catch e { fail unfinished(e.why) }
+  settled = with Archive = Folder.open(options.folder.path(), :edit) {
+    settling.settle(id, arrived: options.fate is :arrived)
   }
 
   message = settled else fail invalid("no unconfirmed message has the id {id}")
@@ -286,13 +251,11 @@ fn settle_message(id: Str, options: SettleOptions) -> Exit {
 
 fn record_as_told(site: Str, address: Str, options: ToldOptions) -> Exit {
   key = sites.address_key(address)
-  folder = Folder.open(options.folder.path()) catch io.Error(e) { fail folder_problem(e) }
-  recorded_site = with Archive = folder {
-    told.mark_told(site, key) catch e {
-      fail match e {
-        ArchiveFailed(failed) => unfinished(failed.why)
-        NotTold(:holds_no_times) => invalid("{key} holds no times for {site}")
-        NotTold(:unconfirmed(id)) =>
+  recorded_site = with Archive = Folder.open(options.folder.path(), :edit) {
+    told.mark_told(site, key) catch NotTold(reason) {
+      fail match reason {
+        :holds_no_times => invalid("{key} holds no times for {site}")
+        :unconfirmed(id) =>
           invalid("{key} has an unconfirmed message about {site}. First settle {id}")
       }
     }
@@ -302,14 +265,25 @@ fn record_as_told(site: Str, address: Str, options: ToldOptions) -> Exit {
   :done
 }
 
+// Runs the command, and gives each kind of failure its exit code.
 fn run(command: Command) -> Exit {
   match command {
     :plan(file, options) => show_plan(file, options)
     :send(file, options) => send_plan(file, options)
     :settle(id, options) => settle_message(id, options)
     :told(site, address, options) => record_as_told(site, address, options)
-  } catch InUse(e) {
-    fail unfinished("{e}")
+  } catch e {
+    fail match e {
+      Stop(stop) => stop
+      NotOpened(reason) => match reason {
+        :missing(_) | :no_round(_) => invalid("{reason}")
+        :in_use(_) => unfinished("{reason}")
+      }
+      NoSuchSite(unknown) => invalid("{unknown}")
+      PlanChanged(changed) => invalid(changed.describe())
+      ArchiveFailed(failed) => unfinished(failed.why)
+      io.Error(problem) => unfinished("{problem}")
+    }
   }
 }
 

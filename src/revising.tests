@@ -270,7 +270,10 @@ fn no_round(folder: Str) -> CommandResult {
 
 test "--revise with a mistyped folder doesn't start afresh" {
   in_march(() => {
-    expect send("new.csv", "marhc", "--revise") == no_round("marhc")
+    for typed in ["marhc", "marhc/./"] {
+      expect send("new.csv", typed, "--revise") == no_round(typed)
+    }
+
     expect run_command(preview_march.replace("march", "marhc"))
       == CommandResult { exit_code: 2, stderr: "holdover: \"marhc/\": no such file or folder\n" }
   })
