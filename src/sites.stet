@@ -3,7 +3,8 @@ import csv
 import smtp { Address }
 import time { UnixSeconds }
 import unicode
-import ./budget { Budget, Celsius, Limit, Nanoseconds, Ppb, Swing }
+import ./budget { Budget, Limit, Nanoseconds, Ppb, Swing }
+import ./cells
 
 pub type Contacts = List<Address> where it.size > 0
 pub data Site { name: Text, contacts: Contacts, outage_start: UnixSeconds, budget: Budget }
@@ -95,45 +96,6 @@ fn Row.to_site(self, line: Int) -> Site {
   }
 }
 
-// Whether the cell is a number that's outside D's range, on either side.
-fn is_too_large<D: Decimal>(cell: Str) -> Bool {
-  value = cell.parse_float() catch e { return e is :too_large }
-  edge = D.units(if value < 0 { Int.min_value() } else { Int.max_value() }).text()
-  rounded_edge = edge.to_float() else panic("a Decimal's text is a number")
-  if value != rounded_edge { return value.abs() > rounded_edge.abs() }
-
-  // They're too close for a float to tell apart, so their digits line up.
-  significant_digits(cell) > significant_digits(edge)
-}
-
-const insignificant = ascii_set("+-0")
-
-fn significant_digits(number: Str) -> Text {
-  number.lower_ascii().cut('e').0.replace(".", "").trim_chars(insignificant)
-}
-
-// The reader says "must be a number" of any cell that it can't use, even one that is a number.
-fn explain(problem: csv.RecordError, cell: Str) -> InvalidList {
-  is_out_of_range = match problem.column {
-    "offset_ns" | "limit_ns" => is_too_large<Nanoseconds>(cell)
-    "rate_ppb" | "aging_ppb_per_day" | "sensitivity_ppb_per_c" => is_too_large<Ppb>(cell)
-    "swing_c" => is_too_large<Celsius>(cell)
-    else => return InvalidList { message: "{problem}" }
-  }
-
-  if is_out_of_range {
-    return invalid(problem.line, "{problem.column}: is too large")
-  }
-
-  if cell.to_float() is not none
-      and cell.lower_ascii().cut('e').1 is some(exponent)
-      and not exponent.starts_with("-") {
-    return InvalidList { message: "{problem} (only a negative exponent is allowed)" }
-  }
-
-  InvalidList { message: "{problem}" }
-}
-
 fn has_line_break(cell: Str) -> Bool { cell.has('\n') or cell.has('\r') }
 
 // Finds the first row with a line break outside its contacts, and returns the line that it begins
@@ -182,7 +144,8 @@ fn read_rows(text: Str) -> List<Site> {
 
     if reader.row.all(cell => cell.is_blank()) { continue }  // Spreadsheets leave such rows.
     row = reader.decode<Row>(csv.RecordOptions { trim_cells: true }) catch problem {
-      fail explain(problem, reader.get(problem.column)?.trim() else "")
+      cell = reader.get(problem.column)?.trim() else ""
+      fail InvalidList { message: cells.explain<Row>(problem, cell) }
     }
 
     site = row.to_site(reader.line)

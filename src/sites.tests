@@ -1,13 +1,5 @@
+import ./lists { problem, problem_with }
 import ./samples { alder, birch, cedar, header, site_list }
-
-fn problem(text: Str) -> Text {
-  _ = read(text) catch e { return e.message }
-  "none"
-}
-
-fn problem_with(part: Str, replacement: Str) -> Text {
-  problem(site_list([birch, alder.replace(part, replacement)]))
-}
 
 test "each column goes to its own term" {
   sites = read(site_list(["Oak,a@oak.test,1970-01-01T01:01:00+01:00,-1.5,2e-3,-3,4,5,6"]))
@@ -79,88 +71,6 @@ test "a value is never guessed or rounded" {
     == "a row has a different number of cells than the header, on line 3"
   expect problem(site_list([alder]).replace("swing_c", "swing_f"))
     == "swing_c: there's no column with this name (no field matches 'swing_f'), on line 2"
-}
-
-test "a number that's too large is called that" {
-  expect problem_with(",1000", each(",100000000000000000000", ",-100000000000000000000"))
-    == "limit_ns: is too large, on line 3"
-  expect problem_with(",0.3,", each(",1e30,", ", -9223372037\t,"))
-    == "rate_ppb: is too large, on line 3"
-}
-
-table Figure            | places: Int | is_signed: Bool {
-  offset_ns             | 3           | true
-  rate_ppb              | 9           | true
-  aging_ppb_per_day     | 9           | true
-  sensitivity_ppb_per_c | 9           | true
-  swing_c               | 3           | false
-  limit_ns              | 3           | false
-}
-
-expect header.ends_with("outage_start," + Figure.all.map(figure => figure.name).join(","))
-
-// Returns what's said to be wrong with a list that has this cell, apart from its column and line.
-fn Figure.problem_with(self, cell: Str) -> Text {
-  cells = Figure.all.map(figure => if figure == self { Text(cell) } else { "0" })
-  said = problem(site_list([birch, "Oak,a@oak.test,2027-03-02T08:00:00Z,{cells.join(",")}"]))
-  if said == "none" { return said }
-  expect said.starts_with("{@name}: ") and said.contains(", on line 3")
-  said.trim_prefix("{@name}: ").replace(", on line 3", "")
-}
-
-fn Figure.misfit(self) -> Text { "must be a number with at most {@places} decimal places" }
-
-const exponent_hint = " (only a negative exponent is allowed)"
-
-// `tenths` counts tenths of the column's last decimal place. It's written with `shift` digits after
-// the point, and with whatever exponent makes up for that.
-fn Figure.expect_true_reason(self, tenths: i128, shift: u8) {
-  digits = "{tenths}".trim_prefix("-").pad_start(shift, '0')
-  point = digits.size - shift
-  exponent = Int(shift) - @places - 1
-  var cell = "{if tenths < 0 { "-" } else { "" }}{digits[..point]}.{digits[point..]}"
-  if exponent != 0 { cell.add("e{exponent}") }
-
-  is_in_range = i128(Int.min_value()) * 10 <= tenths <= i128(Int.max_value()) * 10
-  expect @problem_with(cell)
-    == if not is_in_range {
-      "is too large"
-    } else if exponent > 0 {
-      @misfit() + exponent_hint
-    } else if tenths % 10 != 0 {
-      @misfit()
-    } else if tenths < 0 and not @is_signed {
-      "can't be negative"
-    } else {
-      "none"
-    }
-}
-
-test "a number is accepted or given a true reason, in any column" (tenths: i128, shift: u8) {
-  each(Figure.all).expect_true_reason(tenths, shift)
-}
-
-test "the reason is true on both sides of the largest and the smallest number" {
-  edge = i128(each(Int.min_value(), Int.max_value())) * 10
-  figure = each(Figure.all)
-  for step in -20..=20 {
-    for shift in [u8(0), 4, 10, 30] { figure.expect_true_reason(edge + step, shift) }
-  }
-}
-
-test "a number is only called too large if it is, however it's written" {
-  figure = each(Figure.all)
-  for cell in ["1e999", "-1E+1000", "1e0030", "1e99999999999999999999", "9".repeat(400)] {
-    expect figure.problem_with(cell) == "is too large"
-  }
-
-  for cell in ["0e999", "1E3", "1.5e+3", "1e0"] {
-    expect figure.problem_with(cell) == figure.misfit() + exponent_hint
-  }
-
-  for cell in ["1e-99999999999999999999", "inf", "ten", "100000000000000000000x"] {
-    expect figure.problem_with(cell) == figure.misfit()
-  }
 }
 
 test "a damaged list is read or rejected, without a crash" (position: u16, new_byte: u8?) {
