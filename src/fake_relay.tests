@@ -5,13 +5,7 @@ import sim
 import streams
 import tasks
 
-pub const address = "127.0.0.1:2525"
-
-// The command that mails the sites in sites.csv through this relay.
-pub const send = "send sites.csv --horizon 1d --folder outage --relay {address} --tls off "
-  + "--from timing@net.test"
-
-pub const revise = send + " --revise"
+pub const peer = "127.0.0.1:2525"
 
 // Reads the id from what a report says of a notice.
 pub fn unconfirmed_id(notice: Str) -> Text? {

@@ -1,14 +1,11 @@
 // These tests run the real main on a simulated machine.
 import server/scenarios { CommandResult, read_file, run_command, write_file }
-import ./samples { alder, birch, cedar, header, site_list }
+import ./fake_relay { FakeMailroom, Mailroom }
+import ./samples { alder, header, site_list, usual_sites }
+import ./scenes { rejection, with_list, with_sites }
 
 with scenarios
-
-fn with_list(list: Str, scene: fn()) {
-  scenarios.run(main, autostart: false, files: [("sites.csv", list.bytes)], scene)
-}
-
-fn with_sites(rows: [Str], scene: fn()) { with_list(site_list(rows), scene) }
+with Mailroom = FakeMailroom {}
 
 const full_plan = """
   Site   Outage start          Restore by            Seconds  Why
@@ -21,7 +18,7 @@ const full_plan = """
   """
 
 test "the plan shows each site's time, or why it's refused" {
-  with_sites([alder, birch, cedar], () => {
+  with_sites(usual_sites, () => {
     expect run_command("plan sites.csv --horizon 1d")
       == CommandResult { exit_code: 1, stdout: full_plan }
   })
@@ -76,10 +73,6 @@ test "an error that's exactly at the limit is within it, at the start and at the
     expect run_command("plan sites.csv --horizon 1h")
       == CommandResult { exit_code: 1, stdout: plan }
   })
-}
-
-fn rejection(message: Str) -> CommandResult {
-  CommandResult { exit_code: 2, stderr: "holdover: {message}\n" }
 }
 
 test "a mistake in the list or the horizon gives no plan" {

@@ -2,8 +2,8 @@
 // and the relay misbehaves.
 import server/scenarios { CommandResult, read_file, run_command, write_file }
 import ./fake_relay { Ending, FakeMailroom, Letter, Mailroom }
-import ./main
-import ./samples { disk_contents, site_list }
+import ./samples { site_list }
+import ./scenes { disk_contents, preview, revise, send, with_sites }
 
 with scenarios
 with Mailroom = FakeMailroom {}
@@ -232,8 +232,8 @@ fn Model.plan_exit_code(self) -> u8 {
 }
 
 fn Model.preview(self) {
-  if @listed().is_empty() or read_file("outage/plan.txt") is none { return }
-  result = @run("plan sites.csv --horizon 1d --folder outage")
+  if @listed().is_empty() or read_file("march/plan.txt") is none { return }
+  result = @run(preview)
   if @name_error() is some(stderr) {
     expect result == CommandResult { exit_code: 2, stderr }
     return
@@ -255,12 +255,12 @@ table reported(ending: Ending) -> Str {
 fn Model.send(edit self, ending: Ending, unknown_user: Person?, may_revise: Bool) {
   write_file("sites.csv", @csv())
   Mailroom.prepare(ending, unknown_user?.address else "")
-  earlier_plan = read_file("outage/plan.txt")
+  earlier_plan = read_file("march/plan.txt")
   @preview()
-  result = @run(if may_revise { fake_relay.revise } else { fake_relay.send })
+  result = @run(if may_revise { revise } else { send })
   var letters = Deque.of(Mailroom.delivered)
   errors: List<Text> = match @name_error() {
-    _ if may_revise and not @has_begun => ["outage has no saved plan or record"]
+    _ if may_revise and not @has_begun => ["march has no saved plan or record"]
     some(error) => [error]
     none => if may_revise { [] } else { @objections() }
   }
@@ -268,12 +268,12 @@ fn Model.send(edit self, ending: Ending, unknown_user: Person?, may_revise: Bool
   if @listed().is_empty() or not errors.is_empty() {
     expect result.exit_code == 2 and letters.is_empty()
     expect @listed().is_empty() or errors.any(words => result.stderr.contains(words))
-    expect read_file("outage/plan.txt") == earlier_plan
+    expect read_file("march/plan.txt") == earlier_plan
     return
   }
 
   @has_begun = true
-  plan = read_file("outage/plan.txt") else panic("the plan is saved")
+  plan = read_file("march/plan.txt") else panic("the plan is saved")
   expect result.stdout.starts_with(plan)
   for index, station in @listed() {
     shown = plan.lines()[index + 1].words().list()[2]
@@ -346,7 +346,7 @@ fn Model.settle(edit self, station: Station, person: Person, arrived: Bool) {
     "notice for {station.hour}{content.restore_by}"
   }
 
-  expect run_command("settle {id} --as {fate} --folder outage") == CommandResult {
+  expect run_command("settle {id} --as {fate} --folder march") == CommandResult {
     stdout: "{@mailed_as[station]}: the {message} {words}.\n"
       + "Run plan with --folder to see what's still due.\n",
   }
@@ -362,7 +362,7 @@ fn Model.tell(edit self, station: Station, person: Person) {
   Mailroom.prepare(:accepts, "")
   before = disk_contents()
   address = if @is_respelled { person.address.upper_ascii() } else { Text(person.address) }
-  result = run_command("told {station.respelled} {address} --folder outage")
+  result = run_command("told {station.respelled} {address} --folder march")
   expect Mailroom.delivered.is_empty()
   if @held.get((station, person)) is none | some(:refused) or @doubts.has((station, person)) {
     expect result.exit_code == 2 and disk_contents() == before
@@ -389,7 +389,7 @@ fn Model.finish_without_bo(edit self) {
 
 // The last runs, on a good day, show what the steps left in the folder.
 fn follow(steps: [Step], has_bo_left: Bool = false) {
-  scenarios.run(main.main, autostart: false, beside: fake_relay.serve, () => {
+  with_sites([], () => {
     var model = Model {}
     for step in steps {
       match step {

@@ -1,8 +1,10 @@
 // These tests run the real commands with --only.
 import server/scenarios { CommandResult, read_file, run_command, write_file }
 import ./fake_relay { FakeMailroom, Mailroom }
-import ./main
-import ./samples { site_list, write_old_record }
+import ./samples { site_list }
+import ./scenes {
+  mailed, offline, preview, rejection, revise, run_in, send, with_sites, write_old_record,
+}
 
 with scenarios
 with Mailroom = FakeMailroom {}
@@ -45,9 +47,8 @@ const cedar_and_dale_preview = """
 const no_notices = "There are no notices to send.\n"
 
 // Alder, Cedar and Dale Hill have been mailed, and the list now drops Dale Hill.
-fn in_march(scene: fn()) {
-  scenarios.run(main.main, autostart: false, beside: fake_relay.serve, () => {
-    write_file("sites.csv", site_list([new_cedar, birch, new_alder]))
+fn with_three_sites_mailed(scene: fn()) {
+  with_sites([new_cedar, birch, new_alder], () => {
     to_alder = `{"ann@alder.test": "sent", "al@alder.test": "sent"}`
     to_dale = `{"di@dale.test": "sent", "dan@dale.test": "sent"}`
     write_old_record("march", "Alder", 1803974400, 1803994742, to_alder)
@@ -57,17 +58,7 @@ fn in_march(scene: fn()) {
   })
 }
 
-const preview = "plan sites.csv --horizon 1d --folder march"
-const send = fake_relay.send.replace("outage", "march")
-const revise = send + " --revise"
-
-fn mailed() -> List<Text> { Mailroom.delivered.map(letter => copy letter.to) }
-
 fn is_untouched() -> Bool { mailed().is_empty() and read_file("march/plan.txt") is none }
-
-fn rejection(message: Str) -> CommandResult {
-  CommandResult { exit_code: 2, stderr: "holdover: {message}\n" }
-}
 
 test "plan shows every site's time, and just the named sites' notices in their usual order" {
   (options, notices): (Str, Str) = each(
@@ -76,14 +67,14 @@ test "plan shows every site's time, and just the named sites' notices in their u
     (`--only "dale hill" --only CEDAR --only Cedar`, cedar_and_dale_preview),
     ("--only Birch", no_notices),
   )
-  in_march(() => {
+  with_three_sites_mailed(() => {
     expect run_command("{preview} {options}")
       == CommandResult { exit_code: 1, stdout: "{new_plan}\n{notices}" }
   })
 }
 
 test "plan needs a folder for --only" {
-  in_march(() => {
+  with_three_sites_mailed(() => {
     expect run_command("plan sites.csv --horizon 1d --only Alder")
       == rejection("--only needs --folder")
   })
@@ -92,7 +83,7 @@ test "plan needs a folder for --only" {
 test "a name that's neither listed nor mailed is rejected" {
   name: Str = each("Aldr", "Dale", "", "Elm")
   command: Str = each(preview, send, revise)
-  in_march(() => {
+  with_three_sites_mailed(() => {
     write_old_record("march", "Elm", 1804680000, 1804683600, "\{}")  // Its message was refused.
     expect run_command("{command} --only Alder --only \"{name}\" --only Fir")
       == rejection("no site is named {name}")
@@ -101,7 +92,7 @@ test "a name that's neither listed nor mailed is rejected" {
 }
 
 test "the whole list is still checked" {
-  in_march(() => {
+  with_three_sites_mailed(() => {
     // Alder is as it was mailed, but the other sites need --revise.
     write_file("sites.csv", site_list([alder, new_cedar, dale]))
     changed = run_command("{send} --only Alder")
@@ -130,7 +121,7 @@ const unchanged_output = """
   """
 
 test "if nobody waits, send exits as it does without --only" {
-  in_march(() => {
+  with_three_sites_mailed(() => {
     write_file("sites.csv", site_list([alder, birch, cedar, dale]))
     expect run_command(send + ` --only "Dale Hill"`)
       == CommandResult { exit_code: 1, stdout: unchanged_output }
@@ -155,9 +146,9 @@ const unsent_output = """
   """
 
 test "a named site's messages that aren't sent are reported as usual" {
-  in_march(() => {
+  with_three_sites_mailed(() => {
     write_file("sites.csv", site_list([new_alder, cedar, dale]))
-    expect run_command(revise.replace(fake_relay.address, "127.0.0.1:1") + " --only alder")
+    expect run_command(offline(revise) + " --only alder")
       == CommandResult { exit_code: 3, stdout: unsent_output }
   })
 }
@@ -165,7 +156,7 @@ test "a named site's messages that aren't sent are reported as usual" {
 const reminder = "holdover: these sites weren't named, and their contacts are still waiting:\n"
 
 test "one site can be revised ahead of the others, and send exits with 3 until none waits" {
-  in_march(() => {
+  with_three_sites_mailed(() => {
     expect run_command("{revise} --only Alder") == CommandResult {
       exit_code: 3,
       stdout: "{new_plan}\n{alder_preview.replace("due", "sent")}",
@@ -190,13 +181,13 @@ test "one site can be revised ahead of the others, and send exits with 3 until n
 }
 
 test "a site that's waiting for its first notice makes send exit with 3, even with no rows" {
-  in_march(() => {
-    expect run_command("{fake_relay.send} --only Birch") == CommandResult {
+  with_three_sites_mailed(() => {
+    expect run_in("april", "{send} --only Birch") == CommandResult {
       exit_code: 3,
       stdout: "{new_plan}\n{no_notices}",
       stderr: "{reminder}  Cedar: cy@cedar.test\n  Alder: ann@alder.test, amy@alder.test\n",
     }
 
-    expect mailed().is_empty() and read_file("outage/plan.txt") == new_plan
+    expect mailed().is_empty() and read_file("april/plan.txt") == new_plan
   })
 }

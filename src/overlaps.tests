@@ -1,27 +1,20 @@
 // These tests run the real commands while another run is using their folder.
 import io
 import sim
-import server/scenarios {
-  CommandResult, main_host, read_file, run_command, start_command, wait, write_file,
-}
-import ./fake_relay { FakeMailroom, Letter, Mailroom, Trouble, revise, send }
-import ./main
-import ./samples { cedar, disk_contents, in_use, site_list }
+import server/scenarios { main_host, read_file, run_command, start_command, wait, write_file }
+import ./fake_relay { FakeMailroom, Letter, Mailroom, Trouble }
+import ./samples { cedar, site_list }
+import ./scenes { disk_contents, in_use, preview, revise, send, with_sites }
 
 with scenarios
 with Mailroom = FakeMailroom {}
-
-fn with_relay(scene: fn()) {
-  scenarios.run(main.main, autostart: false, beside: fake_relay.serve, scene)
-}
 
 fn alder(swing: Int) -> Text {
   "Alder,ann@alder.test,2027-03-02T08:00:00Z,40,0.02,0.1,0.01,{swing},1500"
 }
 
 test "revisions don't queue up behind a send that the relay holds up" {
-  with_relay(() => {
-    write_file("sites.csv", site_list([alder(4)]))
+  with_sites([alder(4)], () => {
     Mailroom.connect.answer_next(Trouble { reaction: :stalls, at: :contact })
     held_up = start_command(send)
     wait(10s)
@@ -32,7 +25,7 @@ test "revisions don't queue up behind a send that the relay holds up" {
     }
 
     expect held_up.wait_for_exit(10m) == 3
-    expect read_file("outage/plan.txt") is some(plan) and plan.contains("13:39:02")
+    expect read_file("march/plan.txt") is some(plan) and plan.contains("13:39:02")
 
     expect run_command(revise).exit_code == 0
     expect Mailroom.delivered is [letter] and letter.message.contains("11:45:39")
@@ -41,7 +34,7 @@ test "revisions don't queue up behind a send that the relay holds up" {
 
 // What the sites were mailed, and what the saved plan says that they were.
 fn mail_and_plan() -> (List<Letter>, Text?) {
-  (copy Mailroom.delivered, read_file("outage/plan.txt"))
+  (copy Mailroom.delivered, read_file("march/plan.txt"))
 }
 
 // Mails the list as it stands. If that gets done, this returns how it left things.
@@ -61,9 +54,8 @@ test "wherever a run is held up, its list never undoes the mail of a newer one" 
   state = each(FolderState.all)
   newer_rows: List<Text> = each([alder(8), cedar], [alder(6), cedar.replace(",0,0.001", ",1501,0")])
   operation = each(1..=most_file_operations)
-  with_relay(() => {
-    write_file("sites.csv", site_list([alder(4), cedar]))
-    if state is :unused { write_file("outage/notes.txt", "") }
+  with_sites([alder(4), cedar], () => {
+    if state is :unused { write_file("march/notes.txt", "") }
     if state is :mailed { expect run_command(send).exit_code == 0 }
 
     write_file("sites.csv", site_list([alder(6), cedar]))
@@ -82,21 +74,18 @@ test "wherever a run is held up, its list never undoes the mail of a newer one" 
   })
 }
 
-const preview = "plan sites.csv --horizon 1d --folder outage"
-
 test "while a run has the folder, any other gives up at once, unless both only look" {
   is_shared = each(true, false)
   other: Str = each(
     preview,
     send,
     revise,
-    "settle 1 --as lost --folder outage",
-    "told Alder ann@alder.test --folder outage",
+    "settle 1 --as lost --folder march",
+    "told Alder ann@alder.test --folder march",
   )
-  with_relay(() => {
-    write_file("sites.csv", site_list([alder(4)]))
-    write_file("outage/plan.txt", "the old plan")
-    _lock = main_host().run_function(() => io.lock("outage/", shared: is_shared))
+  with_sites([alder(4)], () => {
+    write_file("march/plan.txt", "the old plan")
+    _lock = main_host().run_function(() => io.lock("march/", shared: is_shared))
     before = disk_contents()
     started = Clock.monotonic()
     result = run_command(other)

@@ -2,10 +2,15 @@
 import io
 import system
 import server/scenarios { CommandResult, main_host, read_file, run_command, write_file }
-import ./main
-import ./samples { birch, disk_contents, header, record_file, site_list, write_old_record }
+import ./fake_relay { FakeMailroom, Mailroom }
+import ./samples { birch, header, site_list }
+import ./scenes {
+  disk_contents, offline, preview, record_file, rejection, revise, run_in, send, with_list,
+  write_old_record,
+}
 
 with scenarios
+with Mailroom = FakeMailroom {}
 
 // Alder's swing has risen, Birch is over its limit, Dale is dropped and Elm is new.
 const march_list = """
@@ -41,7 +46,7 @@ const march_preview = """
   """
 
 fn in_march(scene: fn()) {
-  scenarios.run(main.main, autostart: false, files: [("new.csv", march_list.bytes)], () => {
+  with_list(march_list, () => {
     write_file("march/plan.txt", "the old plan")
     write_old_record(
       "march",
@@ -69,12 +74,10 @@ fn in_march(scene: fn()) {
   })
 }
 
-const preview_march = "plan new.csv --horizon 1d --folder march"
-
 test "plan shows who is due which message, and changes nothing" {
   in_march(() => {
     record = read_file(record_file("march", "Alder"))
-    expect run_command(preview_march)
+    expect run_command(preview)
       == CommandResult { exit_code: 1, stdout: "{march_plan}\n{march_preview}" }
     expect read_file("march/plan.txt") == "the old plan"
     expect read_file(record_file("march", "Alder")) == record
@@ -83,12 +86,11 @@ test "plan shows who is due which message, and changes nothing" {
 
 test "plan tells a missing folder from a damaged record" {
   in_march(() => {
-    expect run_command(preview_march.replace("march", "may"))
-      == CommandResult { exit_code: 2, stderr: "holdover: \"may/\": no such file or folder\n" }
-    expect run_command(preview_march.replace("march", "new.csv")).exit_code == 2
+    expect run_in("may", preview) == rejection("\"may/\": no such file or folder")
+    expect run_in("sites.csv", preview).exit_code == 2
 
     write_file(record_file("march", "Dale"), "")
-    damaged = run_command(preview_march)
+    damaged = run_command(preview)
     expect damaged.exit_code == 3 and damaged.stdout == "" and damaged.stderr.contains("damaged")
   })
 }
@@ -96,20 +98,13 @@ test "plan tells a missing folder from a damaged record" {
 test "nobody holds anything in a folder that has never been used" {
   in_march(() => {
     write_file("may/notes.txt", "")
-    preview_may = preview_march.replace("march", "may")
-    expect run_command(preview_may).stdout.count("first    due\n") == 3
+    expect run_in("may", preview).stdout.count("first    due\n") == 3
 
-    write_file("new.csv", site_list([birch]))
-    refused = run_command(preview_may)
+    write_file("sites.csv", site_list([birch]))
+    refused = run_in("may", preview)
     expect refused.exit_code == 1
     expect refused.stdout.ends_with(" s\n\nThere are no notices to send.\n")
   })
-}
-
-// Nothing listens at this relay's address.
-fn send(list: Str, folder: Str, flag: Str = "") -> CommandResult {
-  relay = "--relay 127.0.0.1:1 --tls off --from timing@net.test"
-  run_command("send {list} --horizon 1d --folder {folder} {relay} {flag}")
 }
 
 const unsent = "NOT SENT: 127.0.0.1:1: refused"
@@ -146,22 +141,21 @@ const old_march_output = """
 
 test "only --revise takes a changed list, and until its messages leave, the old list still stands" {
   in_march(() => {
-    expect send("new.csv", "march") == CommandResult {
-      exit_code: 2,
-      stderr: "holdover: Dale was mailed an outage from 2027-03-02T11:00:00Z to "
+    expect run_command(offline(send)) == rejection(
+      "Dale was mailed an outage from 2027-03-02T11:00:00Z to "
         + "2027-03-02T11:16:40Z, which this plan doesn't show. To revise or withdraw it, "
-        + "use --revise\n",
-    }
+        + "use --revise"
+    )
 
     expect read_file("march/plan.txt") == "the old plan"
 
     report = march_preview.replace("due", unsent)
-    expect send("new.csv", "march", "--revise")
+    expect run_command(offline(revise))
       == CommandResult { exit_code: 3, stdout: "{march_plan}\n{report}\n{retry_advice}" }
     expect read_file("march/plan.txt") == march_plan
 
-    write_file("old.csv", old_march_list)
-    expect send("old.csv", "march") == CommandResult { exit_code: 0, stdout: old_march_output }
+    write_file("sites.csv", old_march_list)
+    expect run_command(offline(send)) == CommandResult { exit_code: 0, stdout: old_march_output }
   })
 }
 
@@ -219,7 +213,7 @@ fn settled(line: Str) -> CommandResult {
 }
 
 test "an unconfirmed contact gets nothing until it's settled, and everyone else goes ahead" {
-  scenarios.run(main.main, autostart: false, files: [("new.csv", april_list.bytes)], () => {
+  with_list(april_list, () => {
     fir = `{"fay@fir.test": "sent", "flo@fir.test": {"unconfirmed": "ID"}}`.replace("ID", flo_id)
     ivy = `{"ian@ivy.test": {"unconfirmed": "ID"}}`.replace("ID", ian_id)
     write_old_record("april", "Fir", 1806998400, 1806999400, fir)
@@ -227,11 +221,11 @@ test "an unconfirmed contact gets nothing until it's settled, and everyone else 
     write_old_record("april", "hazel", 1807005600, 1807006600, `{"hal@hazel.test": "sent"}`)
     write_old_record("april", "Ivy", 1807009200, 1807010200, ivy)
 
-    expect send("new.csv", "april", "--revise")
+    expect run_in("april", offline(revise))
       == CommandResult { exit_code: 3, stdout: "{april_plan}\n{april_report}" }
     expect run_command("settle {flo_id} --as arrived --folder april")
       == settled("Fir: the notice for 2027-04-06T08:16:40Z arrived.")
-    expect run_command("plan new.csv --horizon 1d --folder april")
+    expect run_in("april", preview)
       == CommandResult { exit_code: 0, stdout: "{april_plan}\n{april_preview}" }
   })
 }
@@ -261,21 +255,17 @@ test "settle says which message it settled, and nothing of what's due" {
 }
 
 fn no_round(folder: Str) -> CommandResult {
-  CommandResult {
-    exit_code: 2,
-    stderr: "holdover: {folder} has no saved plan or record to revise, so check --folder. "
-      + "A round begins with a plain send\n",
-  }
+  rejection(
+    "{folder} has no saved plan or record to revise, so check --folder. "
+      + "A round begins with a plain send"
+  )
 }
 
 test "--revise with a mistyped folder doesn't start afresh" {
   in_march(() => {
-    for typed in ["marhc", "marhc/./"] {
-      expect send("new.csv", typed, "--revise") == no_round(typed)
-    }
+    for typed in ["marhc", "marhc/./"] { expect run_in(typed, offline(revise)) == no_round(typed) }
 
-    expect run_command(preview_march.replace("march", "marhc"))
-      == CommandResult { exit_code: 2, stderr: "holdover: \"marhc/\": no such file or folder\n" }
+    expect run_in("marhc", preview) == rejection("\"marhc/\": no such file or folder")
   })
 }
 
@@ -293,25 +283,20 @@ const one_site_to_mail = """
 test "a missing folder is only made once the list and the options have passed" {
   planned = "Alder,ann@alder.test,2027-03-02T08:00:00Z,0,0.1,0,0,0,100"
   list = site_list([planned, "Birch,bo@birch.test,2027-03-02T08:00:00Z,150,0,0,0,0,100"])
-  scenarios.run(main.main, autostart: false, files: [("sites.csv", list.bytes)], () => {
+  with_list(list, () => {
     write_file("twice.csv", site_list([planned, planned.replace("Alder", "ALDER")]))
     before = disk_contents()
-    expect send("twice.csv", "march", "--revise") == no_round("march")
-    expect send("twice.csv", "march") == CommandResult {
-      exit_code: 2,
-      stderr: "holdover: twice.csv: ALDER is listed twice, on line 3\n",
-    }
+    expect run_command(offline(revise.replace("sites.csv", "twice.csv"))) == no_round("march")
+    expect run_command(offline(send.replace("sites.csv", "twice.csv")))
+      == rejection("twice.csv: ALDER is listed twice, on line 3")
 
-    expect send("sites.csv", "march", "--user ops") == CommandResult {
-      exit_code: 2,
-      stderr: "holdover: --user needs TLS, to protect the password\n",
-    }
+    expect run_command(offline("{send} --user ops"))
+      == rejection("--user needs TLS, to protect the password")
 
-    expect run_command("plan sites.csv --horizon 1d --folder march")
-      == CommandResult { exit_code: 2, stderr: "holdover: \"march/\": no such file or folder\n" }
+    expect run_command(preview) == rejection("\"march/\": no such file or folder")
     expect disk_contents() == before
 
-    first = send("sites.csv", "march", "--only Birch")
+    first = run_command(offline("{send} --only Birch"))
     expect first.exit_code == 3 and first.stdout == one_site_to_mail
     expect first.stderr.contains("Alder: ann@alder.test")
 
@@ -347,7 +332,7 @@ test "--revise goes ahead just where there's a plan or a record, and creates not
     }
 
     before = disk_contents()
-    result = send("new.csv", folder, "--revise")
+    result = run_in(folder, offline(revise))
     if has.plan or has.record {
       expect result.stdout.count(unsent) == if has.record { 4 } else { 3 }
       expect read_file("{folder}/plan.txt") == march_plan

@@ -1,37 +1,22 @@
 // These tests follow a whole round of maintenance through the real commands, and compare what they
 // report with what the relay delivered.
-import server/scenarios {
-  CommandResult, checkpoint, mail_relay_address, main_host, read_file, run_command, write_file,
+import server/scenarios { CommandResult, checkpoint, main_host, read_file, run_command, write_file }
+import ./fake_relay { Ending, FakeMailroom, Letter, Mailroom, ReplyCode, unconfirmed_id }
+import ./samples { alder, birch, cedar, site_list, usual_sites }
+import ./scenes {
+  mailed, preview, rejection, revise, run_at_once, run_in, secure_send, send, with_sites,
 }
-import ./fake_relay {
-  Ending, FakeMailroom, Letter, Mailroom, ReplyCode, revise, send, unconfirmed_id,
-}
-import ./main
-import ./samples { alder, birch, cedar, run_at_once, site_list }
 
 with scenarios
 with Mailroom = FakeMailroom {}
 
 const everyone: List<Text> = ["ann@alder.test", "al@alder.test", "cy@cedar.test"]
 
-fn with_relay(scene: fn()) {
-  list = site_list([alder, birch, cedar])
-  scenarios.run(
-    main.main,
-    autostart: false,
-    files: [("sites.csv", list.bytes)],
-    beside: fake_relay.serve,
-    scene,
-  )
-}
-
 fn letters_to(contact: Str) -> List<Letter> {
   Mailroom.delivered.filter(letter => letter.to == contact)
 }
 
-fn has_one_copy_each() -> Bool {
-  Mailroom.delivered.map(letter => copy letter.to).sorted() == everyone.sorted()
-}
+fn has_one_copy_each() -> Bool { mailed().sorted() == everyone.sorted() }
 
 // What the report says of a contact's notice.
 fn notice_of(contact: Str, result: CommandResult) -> Text? {
@@ -47,11 +32,11 @@ fn doubtful_id(result: CommandResult) -> Text {
 fn truthful_settling(id: Str) -> Text {
   has_arrived = Mailroom.delivered.any(letter => letter.message.contains("Message-ID: <{id}@"))
   fate = if has_arrived { "arrived" } else { "lost" }
-  "settle {id} --as {fate} --folder outage"
+  "settle {id} --as {fate} --folder march"
 }
 
 test "a message whose text is refused is reported, and sent by the next run" {
-  with_relay(() => {
+  with_sites(usual_sites, () => {
     Mailroom.receive.answer_next(:refuses)
     refused = run_command(send)
     expect refused.exit_code == 3
@@ -64,7 +49,7 @@ test "a message whose text is refused is reported, and sent by the next run" {
 }
 
 test "a contact who is accepted with an unusual code isn't mailed again" {
-  with_relay(() => {
+  with_sites(usual_sites, () => {
     Mailroom.set_reply("ann@alder.test", "253 ok")
     _ = run_command(send)
 
@@ -74,7 +59,7 @@ test "a contact who is accepted with an unusual code isn't mailed again" {
 }
 
 test "an unknown contact isn't reported as merely delayed" {
-  with_relay(() => {
+  with_sites(usual_sites, () => {
     Mailroom.set_reply("ann@alder.test", "550 no such user")
     Mailroom.set_reply("al@alder.test", "450 try later")
     result = run_command(send)
@@ -90,7 +75,7 @@ test "a refused contact is reported with the reply that it got" (
   to_al: RefusalCode?,
   ending: Ending,
 ) {
-  with_relay(() => {
+  with_sites(usual_sites, () => {
     codes: [(Str, RefusalCode?)] = [("ann@alder.test", to_ann), ("al@alder.test", to_al)]
     for (contact, code) in codes { Mailroom.set_reply(contact, "{code else 250} for {contact}") }
     Mailroom.set_ending(ending)
@@ -108,7 +93,7 @@ test "whatever the relay says of the contacts, each ends with one copy" (
   to_ann: ReplyCode,
   to_al: ReplyCode?,
 ) {
-  with_relay(() => {
+  with_sites(usual_sites, () => {
     Mailroom.set_reply("ann@alder.test", "{to_ann} for Ann")
     Mailroom.set_reply("al@alder.test", "{to_al else 250} for Al")
     first = run_command(send)
@@ -123,9 +108,9 @@ test "whatever the relay says of the contacts, each ends with one copy" (
 }
 
 test "whatever fails or is refused, the report is true and each contact ends with one copy" {
-  with_relay(() => {
+  with_sites(usual_sites, () => {
     first = simulate(() => run_command(send))
-    expect Mailroom.delivered.is_empty() or read_file("outage/plan.txt") is not none
+    expect Mailroom.delivered.is_empty() or read_file("march/plan.txt") is not none
     for contact in everyone {
       notice = notice_of(contact, first) else ""
       if first.exit_code is 0 | 1 { expect notice == "sent" }
@@ -144,18 +129,16 @@ test "whatever fails or is refused, the report is true and each contact ends wit
   })
 }
 
-// This uses the scenes' own relay, which has STARTTLS and faults of its own.
 test "whatever fails, each contact has one copy or is reported as unconfirmed" {
-  relay = mail_relay_address("smtp")
-  secure_send = send.replace("{fake_relay.address} --tls off", "{relay}")
-  with_relay(() => {
+  with_sites(usual_sites, () => {
+    command = secure_send()
     since = checkpoint()
-    _ = simulate(() => run_command(secure_send))
+    _ = simulate(() => run_command(command))
     if not since.outgoing_calls("MAIL").is_empty() {
-      expect read_file("outage/plan.txt") is not none
+      expect read_file("march/plan.txt") is not none
     }
 
-    report = run_command(secure_send).stdout.lines().map(line => Text(line))
+    report = run_command(command).stdout.lines().map(line => Text(line))
     for contact in ["ann@alder.test", "al@alder.test", "cy@cedar.test"] {
       row = report.first_where(line => line.contains(contact)) else panic("it's reported")
       copies = since.outgoing_calls("MAIL {contact}").size
@@ -167,15 +150,14 @@ test "whatever fails, each contact has one copy or is reported as unconfirmed" {
 }
 
 test "a changed time that only an unconfirmed message holds up asks for it to be settled" {
-  with_relay(() => {
+  with_sites(usual_sites, () => {
     Mailroom.receive.answer_next(:loses_and_hangs_up)
     id = doubtful_id(run_command(send))
     write_file("sites.csv", site_list([alder.replace(",1000", ",900"), birch, cedar]))
-    expect run_command(send) == CommandResult {
-      exit_code: 2,
-      stderr: "holdover: Alder may have been mailed an outage from 2027-03-02T08:00:00Z to "
-        + "2027-03-02T08:20:00Z, which this plan doesn't show. First settle {id}\n",
-    }
+    expect run_command(send) == rejection(
+      "Alder may have been mailed an outage from 2027-03-02T08:00:00Z to "
+        + "2027-03-02T08:20:00Z, which this plan doesn't show. First settle {id}"
+    )
 
     expect run_command(truthful_settling(id)).exit_code == 0
     expect run_command(send).exit_code == 1 and has_one_copy_each()
@@ -183,10 +165,10 @@ test "a changed time that only an unconfirmed message holds up asks for it to be
 }
 
 test "settle tells a failing disk from a mistyped folder" {
-  with_relay(() => {
+  with_sites(usual_sites, () => {
     Mailroom.receive.answer_next(:loses_and_hangs_up)
     settle = truthful_settling(doubtful_id(run_command(send)))
-    expect run_command(settle.replace("outage", "other")).exit_code == 2
+    expect run_in("other", settle).exit_code == 2
 
     main_host().edit_disk(disk => { disk.failing_syncs = 1 })
     expect run_command(settle).exit_code == 3
@@ -194,7 +176,7 @@ test "settle tells a failing disk from a mistyped folder" {
 }
 
 test "whatever fails while a message is settled, each contact ends with one copy" {
-  with_relay(() => {
+  with_sites(usual_sites, () => {
     Mailroom.set_ending(each(:keeps_and_hangs_up, :loses_and_hangs_up))
     settle = truthful_settling(doubtful_id(run_command(send)))
     Mailroom.set_ending(:accepts)
@@ -208,7 +190,7 @@ test "whatever fails while a message is settled, each contact ends with one copy
 }
 
 test "settling a lost message while others send gives each contact one copy" {
-  with_relay(() => {
+  with_sites(usual_sites, () => {
     Mailroom.receive.answer_next(:loses_and_hangs_up)
     settle = truthful_settling(doubtful_id(run_command(send)))
     commands: List<Text> = [settle, send, settle, send]
@@ -221,13 +203,13 @@ test "settling a lost message while others send gives each contact one copy" {
 }
 
 test "of two different plans that are sent at once, only one is saved and mailed" {
-  with_relay(() => {
+  with_sites(usual_sites, () => {
     commands: List<Text> = [send, send.replace("1d", "1h")]
     results = run_at_once(commands)
     expect results.map(result => result.exit_code).sorted() == [1, 2] and has_one_copy_each()
 
     shown = if results[0].exit_code == 1 { "2027-03-03T10:00:00Z" } else { "2027-03-02T11:00:00Z" }
-    expect read_file("outage/plan.txt") is some(plan) and plan.contains(shown)
+    expect read_file("march/plan.txt") is some(plan) and plan.contains(shown)
     expect letters_to("cy@cedar.test")[0].message.contains("Restore by:     {shown}")
   })
 }
@@ -257,20 +239,20 @@ fn is_revised_once() -> Bool {
 }
 
 fn settle_all_truthfully() {
-  for line in run_command("plan sites.csv --horizon 1d --folder outage").stdout.lines() {
+  for line in run_command(preview).stdout.lines() {
     at = line.find_bytes("UNCONFIRMED") else continue
     _ = run_command(truthful_settling(unconfirmed_id(line[at..]) else panic("it has an id")))
   }
 }
 
 test "whatever fails while times are revised, everyone ends with just what they were due" {
-  with_relay(() => {
+  with_sites(usual_sites, () => {
     expect run_command(send).exit_code == 1
     write_changed_list()
     first = simulate(() => run_command(revise))
     if first.exit_code is 0 | 1 { expect is_revised_once() }
     if Mailroom.delivered.size > everyone.size {
-      expect read_file("outage/plan.txt") is some(plan) and plan.contains(new_time)
+      expect read_file("march/plan.txt") is some(plan) and plan.contains(new_time)
     }
 
     // A run that doesn't revise can't pass off unfinished work as done.
@@ -283,12 +265,12 @@ test "whatever fails while times are revised, everyone ends with just what they 
 }
 
 test "whatever fails, going back to the old list sends nobody what they hold" {
-  with_relay(() => {
+  with_sites(usual_sites, () => {
     expect run_command(send).exit_code == 1
     write_changed_list()
     _ = simulate(() => run_command(revise))
 
-    write_file("sites.csv", site_list([alder, birch, cedar]))
+    write_file("sites.csv", site_list(usual_sites))
     if run_command(each(send, revise)).exit_code is not 0 | 1 {
       settle_all_truthfully()
       expect run_command(revise).exit_code == 1
@@ -304,10 +286,10 @@ test "whatever fails, going back to the old list sends nobody what they hold" {
 }
 
 test "people who revise and look at once send each message once, and see none in doubt" {
-  with_relay(() => {
+  with_sites(usual_sites, () => {
     expect run_command(send).exit_code == 1
     write_changed_list()
-    commands: List<Text> = [revise, "plan sites.csv --horizon 1d --folder outage", revise]
+    commands: List<Text> = [revise, preview, revise]
     results = run_at_once(commands)
     expect results.all(result => result.exit_code == 1) and is_revised_once()
     expect results[1].stdout.count(" due\n") is 0 | 4
@@ -316,7 +298,7 @@ test "people who revise and look at once send each message once, and see none in
 }
 
 test "a send that doesn't revise says whether to settle a withdrawal or to revise it" {
-  with_relay(() => {
+  with_sites(usual_sites, () => {
     expect run_command(send).exit_code == 1
     write_file("sites.csv", site_list([birch, cedar]))
     Mailroom.set_ending(:keeps_and_hangs_up)
@@ -330,17 +312,16 @@ test "a send that doesn't revise says whether to settle a withdrawal or to revis
       )
 
     settle_all_truthfully()
-    write_file("sites.csv", site_list([alder, birch, cedar]))
-    expect run_command(send) == CommandResult {
-      exit_code: 2,
-      stderr: "holdover: Alder was mailed a withdrawal, and this plan gives it a time. "
-        + "To send that, use --revise\n",
-    }
+    write_file("sites.csv", site_list(usual_sites))
+    expect run_command(send) == rejection(
+      "Alder was mailed a withdrawal, and this plan gives it a time. "
+        + "To send that, use --revise"
+    )
   })
 }
 
 test "whatever fails while one site is revised, nobody is mailed about another" {
-  with_relay(() => {
+  with_sites(usual_sites, () => {
     expect run_command(send).exit_code == 1
     write_changed_list()
     (named, other) = each(("Alder", "Cedar"), ("Cedar", "Alder"))
@@ -358,7 +339,7 @@ test "whatever fails while one site is revised, nobody is mailed about another" 
 }
 
 test "of two people who each revise a site at once, only the later one finds the work done" {
-  with_relay(() => {
+  with_sites(usual_sites, () => {
     expect run_command(send).exit_code == 1
     write_changed_list()
     commands: List<Text> = ["{revise} --only Alder", "{revise} --only Cedar"]

@@ -2,33 +2,19 @@
 import codec
 import time { UnixSeconds }
 import server/scenarios {
-  CommandResult, checkpoint, count_writes_containing, mail_relay_address, read_file, run_command,
+  CommandResult, checkpoint, count_writes_containing, read_file, run_command,
   set_certificate_problem, set_peer, write_file,
 }
-import ./main
-import ./samples { alder, birch, cedar, run_at_once, site_list }
+import ./fake_relay { FakeMailroom, Mailroom }
+import ./samples { alder, cedar, site_list, usual_sites }
+import ./scenes { rejection, relay_password, run_at_once, secure_send, with_sites }
 
 with scenarios
-
-const password = "correct-horse"
-
-// The scene is given the command that sends the notices.
-fn with_relay(scene: fn(Str)) {
-  list = site_list([alder, birch, cedar])
-  relay = mail_relay_address("smtp")
-  scenarios.run(
-    main.main,
-    autostart: false,
-    settings: ["RELAY_PASSWORD={password}"],
-    files: [("sites.csv", list.bytes)],
-    () => scene(
-      "send sites.csv --horizon 1d --folder outage --relay {relay} --from timing@net.test"
-    ),
-  )
-}
+with Mailroom = FakeMailroom {}
 
 test "each site is mailed the time that the plan shows" {
-  with_relay(send => {
+  with_sites(usual_sites, () => {
+    command = secure_send()
     since = checkpoint()
     plan = run_command("plan sites.csv --horizon 1d").stdout
     report = """
@@ -38,9 +24,9 @@ test "each site is mailed the time that the plan shows" {
       Cedar  cy@cedar.test   sent
 
       """
-    expect run_command(send) == CommandResult { exit_code: 1, stdout: "{plan}\n{report}" }
-    expect read_file("outage/plan.txt") == plan
-    expect run_command(send).stdout == "{plan}\n{report.replace("sent", "sent earlier")}"
+    expect run_command(command) == CommandResult { exit_code: 1, stdout: "{plan}\n{report}" }
+    expect read_file("march/plan.txt") == plan
+    expect run_command(command).stdout == "{plan}\n{report.replace("sent", "sent earlier")}"
 
     expect since.outgoing_calls("MAIL").size == 3
     for (site, contact) in [
@@ -59,14 +45,15 @@ test "each site is mailed the time that the plan shows" {
 
 // The claims stop at the table's layout and the mail's encoding, which this covers.
 fn expect_same_time(name: Str, start: UnixSeconds, seconds: u16) {
-  with_relay(send => {
+  with_sites(usual_sites, () => {
+    command = secure_send()
     quoted = name.replace("\"", "\"\"")
     row = "\"{quoted}\",ann@net.test,{time.format(start.moment())},0,1,0,0,0,{seconds}"
     write_file("sites.csv", site_list([row]))
     since = checkpoint()
-    expect run_command(send).exit_code == 0
+    expect run_command(command).exit_code == 0
 
-    plan = read_file("outage/plan.txt") else panic("it's saved")
+    plan = read_file("march/plan.txt") else panic("it's saved")
     cells = (plan.lines()[1].strip_prefix(name) else panic("it's planned")).words().list()
     shown = cells[1]
     expect time.parse(shown) == start.moment() + 1s * Int(seconds)
@@ -93,37 +80,39 @@ test "the time outlasts a name that has to be encoded or folded, in any year" {
 }
 
 test "the exit code says whether every notice is out" {
-  with_relay(send => {
+  with_sites(usual_sites, () => {
+    command = secure_send()
     write_file("sites.csv", site_list([alder]))
     set_peer("smtp", :down)
-    failed = run_command(send)
+    failed = run_command(command)
     expect failed.exit_code == 3 and failed.stdout.count("NOT SENT: ") == 2
 
     set_peer("smtp", :ok)
-    expect run_command(send).exit_code == 0
+    expect run_command(command).exit_code == 0
   })
 }
 
 test "a changed time is refused, and the saved plan stays" {
-  with_relay(send => {
-    _ = run_command(send)
-    plan = read_file("outage/plan.txt")
-    expect run_command(send.replace("1d", "1h")) == CommandResult {
-      exit_code: 2,
-      stderr: "holdover: Cedar was mailed an outage from 2027-03-02T10:00:00Z to "
+  with_sites(usual_sites, () => {
+    command = secure_send()
+    _ = run_command(command)
+    plan = read_file("march/plan.txt")
+    expect run_command(command.replace("1d", "1h")) == rejection(
+      "Cedar was mailed an outage from 2027-03-02T10:00:00Z to "
         + "2027-03-03T10:00:00Z, which this plan doesn't show. To revise or withdraw it, "
-        + "use --revise\n",
-    }
+        + "use --revise"
+    )
 
-    expect read_file("outage/plan.txt") == plan
+    expect read_file("march/plan.txt") == plan
   })
 }
 
 test "the password is neither printed nor saved" {
-  with_relay(send => {
-    result = run_command("{send} --user ops")
+  with_sites(usual_sites, () => {
+    command = secure_send()
+    result = run_command("{command} --user ops")
     expect result.exit_code == 1 and count_writes_containing("ann@alder.test") > 0
-    for secret in [Text(password), codec.base64("\u{0}ops\u{0}{password}")] {
+    for secret in [Text(relay_password), codec.base64("\u{0}ops\u{0}{relay_password}")] {
       expect not "{result.stdout}{result.stderr}".contains(secret)
       expect count_writes_containing(secret) == 0
     }
@@ -131,32 +120,30 @@ test "the password is neither printed nor saved" {
 }
 
 test "nothing is sent with unsafe or mistaken settings" {
-  with_relay(send => {
+  with_sites(usual_sites, () => {
+    command = secure_send()
     since = checkpoint()
-    expect run_command("{send} --user ops --tls off") == CommandResult {
-      exit_code: 2,
-      stderr: "holdover: --user needs TLS, to protect the password\n",
-    }
+    expect run_command("{command} --user ops --tls off")
+      == rejection("--user needs TLS, to protect the password")
 
-    expect run_command("RELAY_PASSWORD= {send} --user ops")
-      == CommandResult { exit_code: 2, stderr: "holdover: --user needs RELAY_PASSWORD to be set\n" }
-    expect run_command(send.replace("@net.test", ""))
-      == CommandResult { exit_code: 2, stderr: "holdover: --from isn't an email address\n" }
+    expect run_command("RELAY_PASSWORD= {command} --user ops")
+      == rejection("--user needs RELAY_PASSWORD to be set")
+    expect run_command(command.replace("@net.test", ""))
+      == rejection("--from isn't an email address")
 
     set_certificate_problem("smtp", :wrong_host)
-    expect run_command("{send} --user ops").stdout.count("NOT SENT: TLS failed") == 3
+    expect run_command("{command} --user ops").stdout.count("NOT SENT: TLS failed") == 3
     expect since.outgoing_calls("MAIL").is_empty()
   })
 }
 
 test "a sender that no relay could be greeted with is a wrong option" {
-  with_relay(send => {
-    expect run_command(send.replace("@net.test", "@my_net.test")) == CommandResult {
-      exit_code: 2,
-      stderr: "holdover: --from needs a domain that's a valid host name\n",
-    }
+  with_sites(usual_sites, () => {
+    command = secure_send()
+    expect run_command(command.replace("@net.test", "@my_net.test"))
+      == rejection("--from needs a domain that's a valid host name")
 
-    expect read_file("outage/plan.txt") is none
+    expect read_file("march/plan.txt") is none
   })
 }
 
@@ -164,55 +151,53 @@ const domain_parts: List<Text> = ["a", "0", ".", "-", "_", "[1.2.3.4]", "x".repe
 
 test "any sender is either a wrong option or good enough to send with" (picks: List<u8>) {
   domain = picks.map(pick => domain_parts[Int(pick) % domain_parts.size]).join("")
-  with_relay(send => {
-    exit_code = run_command(send.replace("@net.test", "@{domain}")).exit_code
-    expect exit_code == if read_file("outage/plan.txt") is none { 2 } else { 1 }
+  with_sites(usual_sites, () => {
+    command = secure_send()
+    exit_code = run_command(command.replace("@net.test", "@{domain}")).exit_code
+    expect exit_code == if read_file("march/plan.txt") is none { 2 } else { 1 }
   })
 }
 
 test "two people who send at once mail each contact once" {
-  with_relay(send => {
+  with_sites(usual_sites, () => {
+    command = secure_send()
     since = checkpoint()
-    results = run_at_once([send, send])
+    results = run_at_once([command, command])
     expect results.all(result => result.exit_code == 1)
     expect since.outgoing_calls("MAIL").size == 3
   })
 }
 
 test "an unconfirmed notice is sent again only once it's settled as lost" {
-  with_relay(send => {
+  with_sites(usual_sites, () => {
+    command = secure_send()
     write_file("sites.csv", site_list([cedar]))
     set_peer("smtp", :drop)
-    doubtful = run_command(send)
+    doubtful = run_command(command)
     expect doubtful.exit_code == 3 and doubtful.stdout.contains("holdover settle")
     id = (doubtful.stdout.cut_text("UNCONFIRMED: message ").1 else panic("it's in doubt"))[..36]
 
     set_peer("smtp", :ok)
     since = checkpoint()
-    expect run_command(send) == doubtful
+    expect run_command(command) == doubtful
 
     (fate, copies) = each(("arrived", 0), ("lost", 1))
-    settle = "settle {id} --as {fate} --folder outage"
+    settle = "settle {id} --as {fate} --folder march"
     expect run_command(settle).exit_code == 0
-    expect run_command(settle) == CommandResult {
-      exit_code: 2,
-      stderr: "holdover: no unconfirmed message has the id {id}\n",
-    }
+    expect run_command(settle) == rejection("no unconfirmed message has the id {id}")
 
-    expect run_command(send).exit_code == 0
+    expect run_command(command).exit_code == 0
     expect since.outgoing_calls("MAIL").size == copies
   })
 }
 
 test "the saved plan never replaces the list" {
-  with_relay(send => {
+  with_sites(usual_sites, () => {
+    command = secure_send()
     list = site_list([alder])
     write_file("plan.txt", list)
-    expect run_command(send.replace("sites.csv", "plan.txt").replace("outage", "."))
-      == CommandResult {
-        exit_code: 2,
-        stderr: "holdover: plan.txt is where the plan is saved, so give the list another name\n",
-      }
+    expect run_command(command.replace("sites.csv", "plan.txt").replace("march", "."))
+      == rejection("plan.txt is where the plan is saved, so give the list another name")
 
     expect read_file("plan.txt") == list
   })

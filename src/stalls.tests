@@ -1,8 +1,8 @@
 // These tests run the real send command against a relay that stalls.
 import server/scenarios { CommandResult, read_file, run_command, write_file }
 import ./fake_relay { Command, FakeMailroom, Mailroom, Trouble }
-import ./main
 import ./samples { site_list }
+import ./scenes { mailed, revise, send, with_sites }
 
 with scenarios
 with Mailroom = FakeMailroom {}
@@ -10,38 +10,32 @@ with Mailroom = FakeMailroom {}
 const stall = Trouble { reaction: :stalls, at: :contact }
 const untried = "NOT SENT: the relay stalled on three sites in a row"
 
-fn with_relay(scene: fn()) {
-  scenarios.run(main.main, autostart: false, beside: fake_relay.serve, scene)
-}
-
 fn contact_of(site: Int) -> Text { "s{site}@net.test" }
 
 fn row_of(site: Int) -> Text {
   "S{site},{contact_of(site)},2027-03-02T08:00:00Z,0,1,0,0,0,100"
 }
 
-fn send(rows: [Text], command: Str = fake_relay.send) -> CommandResult {
+fn run_on(rows: [Text], command: Str = send) -> CommandResult {
   write_file("sites.csv", site_list(rows.map(row => row[..])))
   run_command(command)
 }
 
-fn send_to(sites: [Int]) -> CommandResult { send(sites.map(site => row_of(site))) }
+fn send_to(sites: [Int]) -> CommandResult { run_on(sites.map(site => row_of(site))) }
 
 // What the report says of each contact, in order.
 fn notices(result: CommandResult) -> List<Text> {
   result.stdout.lines().filter_map(line => Text((try line.cut_text("@net.test ").1).trim()))
 }
 
-fn mailed() -> List<Text> { Mailroom.delivered.map(letter => copy letter.to) }
-
 test "a relay that always stalls is tried for three sites, and the next run mails them all" {
-  with_relay(() => {
+  with_sites([], () => {
     for _ in 0..3 { Mailroom.connect.answer_next(stall) }
     started = Clock.monotonic()
     result = send_to([1, 2, 3, 4, 5])
     expect Mailroom.connect.calls.size == 3 and 15m <= Clock.monotonic() - started < 16m
     expect result.exit_code == 3
-    expect read_file("outage/plan.txt") is some(plan) and result.stdout.starts_with(plan)
+    expect read_file("march/plan.txt") is some(plan) and result.stdout.starts_with(plan)
     expect notices(result).map(notice => notice == untried) == [false, false, false, true, true]
     expect notices(result).all(notice => notice.starts_with("NOT SENT"))
 
@@ -51,7 +45,7 @@ test "a relay that always stalls is tried for three sites, and the next run mail
 }
 
 test "stalls that aren't three in a row don't stop the run" {
-  with_relay(() => {
+  with_sites([], () => {
     for site in 1..=6 {
       Mailroom.connect.answer_next(if site % 3 == 0 { none } else { stall })
     }
@@ -62,7 +56,7 @@ test "stalls that aren't three in a row don't stop the run" {
 }
 
 test "moving slow sites to the end of the list lets the others go first" {
-  with_relay(() => {
+  with_sites([], () => {
     for site in 1..=4 {
       Mailroom.connect.answer_next(if site == 1 { none } else { stall })
     }
@@ -134,10 +128,10 @@ fn expect_run_follows_model(sites: [Site]) {
     }
   }
 
-  with_relay(() => {
-    if not earlier_rows.is_empty() { expect send(earlier_rows).exit_code == 0 }
+  with_sites([], () => {
+    if not earlier_rows.is_empty() { expect run_on(earlier_rows).exit_code == 0 }
     for site in tried { Mailroom.connect.answer_next(site.trouble()) }
-    result = send(rows)
+    result = run_on(rows)
     expect Mailroom.connect.calls.size == earlier_rows.size + tried.size
     expect notices(result) == report
 
@@ -147,7 +141,7 @@ fn expect_run_follows_model(sites: [Site]) {
     expect mailed().size == report.count(notice => notice.starts_with("sent"))
 
     // Once the relay is well again, everyone ends with one copy.
-    expect send(rows).exit_code == final_code
+    expect run_on(rows).exit_code == final_code
     expect mailed().sorted() == contacts.sorted()
   })
 }
@@ -179,7 +173,7 @@ type StallPoints = List<StallPoint?> where 1 <= it.size <= 6
 fn expect_each_site_counts_once(points: [StallPoint?]) {
   sites = List.filled_by(points.size, site => site)
   rows = sites.map(site => row_of(site).replace(",s", ",new").replace(",100", ",90"))
-  with_relay(() => {
+  with_sites([], () => {
     expect send_to(sites).exit_code == 0
 
     var firsts = List<Text>(), withdrawals = List<Text>(), connections = points.size
@@ -205,14 +199,14 @@ fn expect_each_site_counts_once(points: [StallPoint?]) {
       connections += troubles.size
     }
 
-    result = send(rows, fake_relay.revise)
+    result = run_on(rows, revise)
     expect notices(result).map(cells => Text((cells.cut(' ').1 else "").trim()))
       == firsts + withdrawals
     expect Mailroom.connect.calls.size == connections
 
     // Once the relay is well again, each old contact ends with two messages, and each new one with
     // one.
-    expect send(rows, fake_relay.revise).exit_code == 0
+    expect run_on(rows, revise).exit_code == 0
     expect mailed().size == 3 * points.size and Set.of(mailed()).size == 2 * points.size
   })
 }
@@ -227,23 +221,23 @@ test "a message that goes through doesn't start the count again if its site then
 }
 
 test "a site that --only leaves out doesn't start the count again" {
-  with_relay(() => {
+  with_sites([], () => {
     for _ in 0..3 { Mailroom.connect.answer_next(stall) }
     rows = [1, 2, 3, 4, 5].map(site => row_of(site))
-    result = send(rows, fake_relay.send + " --only S5 --only S4 --only S2 --only S1")
+    result = run_on(rows, send + " --only S5 --only S4 --only S2 --only S1")
     expect notices(result).map(notice => notice == untried) == [false, false, false, true]
     expect Mailroom.connect.calls.size == 3
   })
 }
 
 test "--only gets out a withdrawal that three slow sites hold up" {
-  with_relay(() => {
+  with_sites([], () => {
     expect send_to([4]).exit_code == 0
     rows = [1, 2, 3].map(site => row_of(site))
     for _ in 0..3 { Mailroom.connect.answer_next(stall) }
-    expect notices(send(rows, fake_relay.revise)).last() == "withdrawal  {untried}"
+    expect notices(run_on(rows, revise)).last() == "withdrawal  {untried}"
 
-    expect notices(send(rows, fake_relay.revise + " --only S4")) == ["withdrawal  sent"]
+    expect notices(run_on(rows, revise + " --only S4")) == ["withdrawal  sent"]
     expect mailed() == [contact_of(4), contact_of(4)]
   })
 }

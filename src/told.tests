@@ -2,21 +2,23 @@
 import server/scenarios {
   CommandResult, check_all_or_nothing, check_concurrent, run_command, write_file,
 }
-import ./fake_relay { FakeMailroom, Mailroom, revise, send }
-import ./main
-import ./samples { alder, cedar, disk_contents, record_file, site_list, write_old_record }
+import ./fake_relay { FakeMailroom, Mailroom }
+import ./samples { alder, cedar, site_list }
+import ./scenes {
+  disk_contents, preview, record_file, rejection, revise, run_in, send, with_sites,
+  write_old_record,
+}
 
 with scenarios
 with Mailroom = FakeMailroom {}
 
-const tell_al = "told Alder al@alder.test --folder outage"
+const tell_al = "told Alder al@alder.test --folder march"
 const al_is_told = CommandResult { stdout: "Alder: al@alder.test now holds the withdrawal.\n" }
 
 // Al was mailed about both sites. Since then, Alder's time has changed, and he has left it.
 fn after_al_left(scene: fn()) {
-  scenarios.run(main.main, autostart: false, beside: fake_relay.serve, () => {
-    als_cedar = cedar.replace("cy@cedar.test", "al@alder.test")
-    write_file("sites.csv", site_list([alder, als_cedar]))
+  als_cedar = cedar.replace("cy@cedar.test", "al@alder.test")
+  with_sites([alder, als_cedar], () => {
     expect run_command(send).exit_code == 0
 
     new_alder = alder.replace("al@", "amy@").replace(",1000", ",900")
@@ -42,16 +44,12 @@ test "a closed mailbox holds up the round until I say that its owner was told" {
     }
 
     connections = Mailroom.connect.calls.size
-    expect run_command(each(tell_al, "told alder AL@alder.test --folder outage")) == al_is_told
+    expect run_command(each(tell_al, "told alder AL@alder.test --folder march")) == al_is_told
 
     finished = run_command(revise)
     expect finished.exit_code == 0 and finished.stdout.ends_with(all_sent_earlier)
     expect run_command(send).exit_code == 0 and Mailroom.connect.calls.size == connections
   })
-}
-
-fn rejection(message: Str) -> CommandResult {
-  CommandResult { exit_code: 2, stderr: "holdover: {message}\n" }
 }
 
 test "someone who holds no times for the site is named, and nothing changes" {
@@ -65,7 +63,7 @@ test "someone who holds no times for the site is named, and nothing changes" {
   after_al_left(() => {
     expect run_command(tell_al) == al_is_told
     before = disk_contents()
-    expect run_command("told {site} {address} --folder outage")
+    expect run_command("told {site} {address} --folder march")
       == rejection("{address} holds no times for {site}")
     expect disk_contents() == before
   })
@@ -73,30 +71,28 @@ test "someone who holds no times for the site is named, and nothing changes" {
 
 test "an unconfirmed contact has to be settled first" {
   after_al_left(() => {
-    write_old_record("outage", "Birch", 0, 60, `{"bo@birch.test": {"unconfirmed": "1"}}`)
+    write_old_record("march", "Birch", 0, 60, `{"bo@birch.test": {"unconfirmed": "1"}}`)
     before = disk_contents()
-    tell_bo = "told Birch bo@birch.test --folder outage"
+    tell_bo = "told Birch bo@birch.test --folder march"
     expect run_command(tell_bo)
       == rejection("bo@birch.test has an unconfirmed message about Birch. First settle 1")
     expect disk_contents() == before
 
-    expect run_command("settle 1 --as arrived --folder outage").exit_code == 0
+    expect run_command("settle 1 --as arrived --folder march").exit_code == 0
     expect run_command(tell_bo).exit_code == 0
   })
 }
 
 test "a missing or damaged folder is treated as by settle" {
-  (folder, exit_code): (Str, Int) = each(("other", 2), ("sites.csv", 2), (".", 3), ("outage", 3))
+  (folder, exit_code): (Str, Int) = each(("other", 2), ("sites.csv", 2), (".", 3), ("march", 3))
   after_al_left(() => {
-    write_file(record_file("outage", "Cedar"), "")
+    write_file(record_file("march", "Cedar"), "")
     before = disk_contents()
-    result = run_command(tell_al.replace("outage", folder))
+    result = run_in(folder, tell_al)
     expect result.exit_code == exit_code and disk_contents() == before
     expect result == run_command("settle 1 --as lost --folder {folder}")
   })
 }
-
-const preview = "plan sites.csv --horizon 1d --folder outage"
 
 test "whatever fails, the contact is either told or left as they were" {
   after_al_left(() => check_all_or_nothing(tell_al, reads: [preview]))
