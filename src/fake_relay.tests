@@ -7,11 +7,6 @@ import tasks
 
 pub const peer = "127.0.0.1:2525"
 
-// Reads the id from what a report says of a notice.
-pub fn unconfirmed_id(notice: Str) -> Text? {
-  Text((try notice.strip_prefix("UNCONFIRMED: message "))[..36])
-}
-
 pub type ReplyCode = Int where 200 <= it <= 599
 
 const no_such_user = "550 no such user"

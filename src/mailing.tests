@@ -1,6 +1,6 @@
 import ./archive { ArchiveFailed }
 import ./relay { Rejection }
-import ./samples { alder, birch, cedar, site_list }
+import ./samples { address, alder, birch, cedar, everyone, revised_alder, site_list, usual_sites }
 import ./settling { settle }
 import ./sites
 import ./standing { Outcome }
@@ -51,23 +51,22 @@ FakeRelay is Relay {
 
 with Archive = FakeArchive {}, Relay = FakeRelay {}
 
-const everyone: List<Text> = ["ann@alder.test", "al@alder.test", "cy@cedar.test"]
-
-fn send(rows: [Str] = [alder, birch, cedar], may_revise: Bool = false) -> List<Outcome> {
+// Mails these sites, and returns what became of each contact's message.
+fn mail_sites(rows: [Str] = usual_sites, may_revise: Bool = false) -> List<Outcome> {
   planned = Plan.new(sites.read(site_list(rows)), 86_400)
-  sender = Address.parse("timing@net.test") else panic("that's an address")
+  sender = address("timing@net.test")
   send_notices(planned, sender, may_revise, Selection.new([]))
     .map(delivery => copy delivery.outcome)
 }
 
 test "each planned site gets one message, and a refused site gets none" {
-  expect send() == [:sent, :sent, :sent]
-  expect send() == [:sent_earlier, :sent_earlier, :sent_earlier]
+  expect mail_sites() == [:sent, :sent, :sent]
+  expect mail_sites() == [:sent_earlier, :sent_earlier, :sent_earlier]
   expect Relay.delivered == everyone and Relay.transmit.calls.size == 2
 }
 
 test "the plan is saved before any notice is sent" {
-  _ = send()
+  _ = mail_sites()
   expect Relay.transmit called
   expect before Relay.offer(_) { Archive.save_plan returned :saved }
   expect before Relay.transmit(_) { Archive.save_plan returned :saved }
@@ -76,22 +75,22 @@ test "the plan is saved before any notice is sent" {
 
 test "nothing is sent if the plan can't be saved" {
   Archive.save_plan.answer_next(each(:failed("full"), :timed_out))
-  expect send() fails ArchiveFailed { .. }
+  expect mail_sites() fails ArchiveFailed { .. }
   expect Relay.offer never called
 }
 
 test "nothing is sent unless its contacts are on record" {
   Archive.save_record.answer_next(each(:failed("full"), :timed_out))
-  expect send() fails ArchiveFailed { .. }
+  expect mail_sites() fails ArchiveFailed { .. }
   expect Relay.transmit never called
 }
 
 test "a later run mails only the contact who was refused" {
   Relay.unknown_user = "ann@alder.test"
-  expect send() == [:not_sent("no such user"), :sent, :sent]
+  expect mail_sites() == [:not_sent("no such user"), :sent, :sent]
 
   Relay.unknown_user = ""
-  expect send() == [:sent, :sent_earlier, :sent_earlier]
+  expect mail_sites() == [:sent, :sent_earlier, :sent_earlier]
   expect Relay.delivered.sorted() == everyone.sorted()
 }
 
@@ -102,13 +101,13 @@ test "a refused message doesn't hold up other sites, and is sent again later" {
     Relay.transmit.answer_next(:refused("later"))
   }
 
-  expect send() == [:not_sent("later"), :not_sent("later"), :sent]
-  expect send() == [:sent, :sent, :sent_earlier]
+  expect mail_sites() == [:not_sent("later"), :not_sent("later"), :sent]
+  expect mail_sites() == [:sent, :sent, :sent_earlier]
 }
 
 test "a relay that's out of service is tried only once" {
   Relay.offer.answer_next(:unavailable("down"))
-  expect send() == [:not_sent("down"), :not_sent("down"), :not_sent("down")]
+  expect mail_sites() == [:not_sent("down"), :not_sent("down"), :not_sent("down")]
   expect Relay.offer.calls.size == 1
 }
 
@@ -120,20 +119,20 @@ test "a relay that stalls on one site's address is still tried for the next" {
       :cut_short(:refused("timed out", [])),
     )
   )
-  expect send() == [:not_sent("timed out"), :not_sent("timed out"), :sent]
+  expect mail_sites() == [:not_sent("timed out"), :not_sent("timed out"), :sent]
 }
 
 test "a message with no answer ends the run, and is never sent again" {
   Relay.transmit.answer_next(each(:unanswered, :timed_out, :malformed))
-  expect send() is [:unconfirmed(_), :unconfirmed(_), :not_sent(_)]
-  expect send() is [:unconfirmed(_), :unconfirmed(_), :sent]
-  expect send() is [:unconfirmed(_), :unconfirmed(_), :sent_earlier]
+  expect mail_sites() is [:unconfirmed(_), :unconfirmed(_), :not_sent(_)]
+  expect mail_sites() is [:unconfirmed(_), :unconfirmed(_), :sent]
+  expect mail_sites() is [:unconfirmed(_), :unconfirmed(_), :sent_earlier]
   expect Relay.transmit.calls.size == 2
 }
 
 test "a plan that contradicts a notice is neither saved nor sent" {
   if each(true, false) { Relay.transmit.answer_next(:unanswered) }
-  _ = send([alder])
+  _ = mail_sites([alder])
 
   changed: Text = each(
     alder.replace(",1000", ",2000"),                  // The time is later.
@@ -141,90 +140,90 @@ test "a plan that contradicts a notice is neither saved nor sent" {
     alder.replace("08:00:00Z,400", "08:10:00Z,700"),  // Only the start has moved.
     birch,                                            // The site is gone.
   )
-  expect send([changed, cedar]) fails PlanChanged { record, .. } and record.site == "Alder"
+  expect mail_sites([changed, cedar]) fails PlanChanged { record, .. } and record.site == "Alder"
   expect Archive.save_plan.calls.size == 1 and Relay.transmit.calls.size == 1
 }
 
 test "nothing is saved or sent if a site has two records" {
-  _ = send([alder])
+  _ = mail_sites([alder])
   record = copy Archive.records.values()[0]
   Archive.load_records.answer_next(:loaded([Record { ..record, site: "ALDER" }, record]))
-  expect send() fails ArchiveFailed { why: "a site has two records" }
+  expect mail_sites() fails ArchiveFailed { why: "a site has two records" }
   expect Archive.save_plan.calls.size == 1 and Relay.offer.calls.size == 1
 }
 
 test "a corrected list mails only those who have no notice" {
   Relay.unknown_user = "cy@cedar.test"
-  _ = send()
+  _ = mail_sites()
 
   Relay.unknown_user = ""
   respelled = alder.replace("Alder,ann", "ALDER,ANN")
   rows: [Str] = [cedar.replace(",1500", ",15"), birch.replace("-120.5", "-20"), respelled]
-  expect send(rows) == [:sent, :sent, :sent_earlier, :sent_earlier]
+  expect mail_sites(rows) == [:sent, :sent, :sent_earlier, :sent_earlier]
   expect Relay.delivered == everyone + ["bo@birch.test"]
 }
 
 test "a time can change after its message was refused" {
   Relay.transmit.answer_next(:refused("later"))
-  _ = send([alder])
-  expect send([alder.replace(",1000", ",2000")]) == [:sent, :sent]
-  expect send([alder]) fails PlanChanged { .. }
+  _ = mail_sites([alder])
+  expect mail_sites([alder.replace(",1000", ",2000")]) == [:sent, :sent]
+  expect mail_sites([alder]) fails PlanChanged { .. }
 }
 
 test "settling one message leaves the others in doubt" {
   Relay.unknown_user = "al@alder.test"
   Relay.transmit.answer_next(:timed_out)
-  [:unconfirmed(first), :not_sent(_)] = send([alder]) else panic("Ann's copy is in doubt")
+  [:unconfirmed(first), :not_sent(_)] = mail_sites([alder]) else panic("Ann's copy is in doubt")
 
   Relay.unknown_user = ""
   Relay.transmit.answer_next(:timed_out)
-  [_, :unconfirmed(second)] = send([alder]) else panic("Al's copy is in doubt")
+  [_, :unconfirmed(second)] = mail_sites([alder]) else panic("Al's copy is in doubt")
 
   expect settle(first, arrived: true)?.site == "Alder"
   expect settle(first, arrived: false) is none
-  expect send([alder]) == [:sent_earlier, :unconfirmed(second)]
+  expect mail_sites([alder]) == [:sent_earlier, :unconfirmed(second)]
 
   expect settle(second, arrived: false)?.site == "Alder"
-  expect send([alder]) == [:sent_earlier, :sent]
+  expect mail_sites([alder]) == [:sent_earlier, :sent]
   expect Relay.delivered == ["al@alder.test"]
 }
 
-// Ann is due a revision, Amy a first notice and Al a withdrawal.
-const changed_alder = alder.replace("al@", "amy@").replace(",1000", ",900")
-
 test "the new plan is saved before any revision or withdrawal is sent" {
-  _ = send()
+  _ = mail_sites()
   Archive.save_plan.answer_next(:failed("full"))
-  expect send([changed_alder], may_revise: true) fails ArchiveFailed { .. }
+  expect mail_sites([revised_alder], may_revise: true) fails ArchiveFailed { .. }
   expect Relay.offer.calls.size == 2
 
-  expect send([changed_alder], may_revise: true) == [:sent, :sent, :sent, :sent]
-  expect send([changed_alder], may_revise: each(true, false)) == [:sent_earlier, :sent_earlier]
+  expect mail_sites([revised_alder], may_revise: true) == [:sent, :sent, :sent, :sent]
+  expect mail_sites([revised_alder], may_revise: each(true, false))
+    == [:sent_earlier, :sent_earlier]
   expect Relay.transmit.calls.size == 6
 }
 
 test "a refused message doesn't hold up the site's others, or undo them" {
-  _ = send([alder])
+  _ = mail_sites([alder])
   Relay.transmit.answer_next(:accepted)
   Relay.transmit.answer_next(:refused("later"))
-  expect send([changed_alder], may_revise: true) == [:sent, :not_sent("later"), :sent]
-  expect send([changed_alder], may_revise: true) == [:sent_earlier, :sent]
+  expect mail_sites([revised_alder], may_revise: true) == [:sent, :not_sent("later"), :sent]
+  expect mail_sites([revised_alder], may_revise: true) == [:sent_earlier, :sent]
 }
 
 test "a message with no answer holds up the site's others until the next run" {
-  _ = send([alder])
+  _ = mail_sites([alder])
   Relay.transmit.answer_next(:unanswered)
-  expect send([changed_alder], may_revise: true) is [:unconfirmed(_), :not_sent(_), :not_sent(_)]
-  expect send([changed_alder], may_revise: true) is [:unconfirmed(_), :sent, :sent]
+  expect mail_sites([revised_alder], may_revise: true)
+    is [:unconfirmed(_), :not_sent(_), :not_sent(_)]
+  expect mail_sites([revised_alder], may_revise: true) is [:unconfirmed(_), :sent, :sent]
 }
 
 test "without revising, a withdrawal that may not have arrived is in the way" {
-  _ = send()
+  _ = mail_sites()
   Relay.transmit.answer_next(:unanswered)
-  [_, _, :unconfirmed(id)] = send([alder], may_revise: true) else panic("Cy's copy is in doubt")
-  expect send([alder]) fails PlanChanged { .. }
+  [_, _, :unconfirmed(id)] =
+    mail_sites([alder], may_revise: true) else panic("Cy's copy is in doubt")
+  expect mail_sites([alder]) fails PlanChanged { .. }
 
   expect settle(id, arrived: true)?.site == "Cedar"
-  expect send([alder]) == [:sent_earlier, :sent_earlier]
-  expect send() fails PlanChanged { .. }
+  expect mail_sites([alder]) == [:sent_earlier, :sent_earlier]
+  expect mail_sites() fails PlanChanged { .. }
 }

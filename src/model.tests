@@ -3,7 +3,7 @@
 import server/scenarios { CommandResult, read_file, run_command, write_file }
 import ./fake_relay { Ending, FakeMailroom, Letter, Mailroom }
 import ./samples { site_list }
-import ./scenes { disk_contents, preview, revise, send, with_sites }
+import ./scenes { disk_contents, preview, revise, send, unconfirmed_id, with_sites }
 
 with scenarios
 with Mailroom = FakeMailroom {}
@@ -217,7 +217,7 @@ fn Model.notices(
     expect not shows_messages or cells[2] == @due(station, person)
     notice = cells[if shows_messages { 3 } else { 2 }..].join(" ")
     if @due(station, person) == "-" {
-      expect fake_relay.unconfirmed_id(notice) == @doubts.get((station, person))?.id
+      expect unconfirmed_id(notice) == @doubts.get((station, person))?.id
       expect @doubts.has((station, person)) or notice == "sent earlier"
     }
 
@@ -300,7 +300,7 @@ fn Model.send(edit self, ending: Ending, unknown_user: Person?, may_revise: Bool
       content = if @is_contact(station, person) { @given(station) } else { Limit.refused }
       if ending is not :refuses and not @has_mail(station) { @mailed_as[station] = @name(station) }
       if ending is :accepts { @held[(station, person)] = content }
-      if fake_relay.unconfirmed_id(notice) is some(id) {
+      if unconfirmed_id(notice) is some(id) {
         @doubts[(station, person)] = Doubt { id, content }
         has_hung_up = true
       }

@@ -1,10 +1,8 @@
 import ./plan { Plan, times_of }
-import ./samples { alder, cedar, site_list }
+import ./samples { address, alder, cedar, site_list }
 import ./sites
 
 const id = "00000000-0000-4000-8000-000000000001"
-
-fn address(text: Str) -> Address { Address.parse(text) else panic("that's an address") }
 
 fn planned(row: Str) -> (Standing, Times) {
   entry = copy Plan.new(sites.read(site_list([row])), 86_400).entries[0]

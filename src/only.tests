@@ -1,7 +1,7 @@
 // These tests run the real commands with --only.
 import server/scenarios { CommandResult, read_file, run_command, write_file }
 import ./fake_relay { FakeMailroom, Mailroom }
-import ./samples { site_list }
+import ./samples { birch, example_alder, site_list }
 import ./scenes {
   mailed, offline, preview, rejection, revise, run_in, send, with_sites, write_old_record,
 }
@@ -9,14 +9,13 @@ import ./scenes {
 with scenarios
 with Mailroom = FakeMailroom {}
 
-const alder = "Alder,ann@alder.test;al@alder.test,2027-03-02T08:00:00Z,40,0.02,0.1,0.01,4,1500"
-const birch = "Birch,bo@birch.test,2027-03-02T09:00:00Z,-120.5,0.002,0.001,0.003,2,100"
-const cedar = "Cedar,cy@cedar.test,2027-03-09T10:00:00Z,5,-0.001,0.0005,0.002,1.5,1000"
+const mailed_alder = example_alder(4, "ann@alder.test;al@alder.test")
+const mailed_cedar = "Cedar,cy@cedar.test,2027-03-09T10:00:00Z,5,-0.001,0.0005,0.002,1.5,1000"
 const dale = "Dale Hill,di@dale.test;dan@dale.test,2027-03-10T12:00:00Z,0,0.1,0,0,0,360"
 
 // Since they were mailed, Alder's swing has risen, Amy has replaced Al, and Cedar starts later.
-const new_alder = "Alder,ann@alder.test;amy@alder.test,2027-03-02T08:00:00Z,40,0.02,0.1,0.01,8,1500"
-const new_cedar = cedar.replace("T10", "T14")
+const new_alder = example_alder(8, "ann@alder.test;amy@alder.test")
+const new_cedar = mailed_cedar.replace("T10", "T14")
 
 const new_plan = """
   Site   Outage start          Restore by            Seconds  Why
@@ -94,11 +93,11 @@ test "a name that's neither listed nor mailed is rejected" {
 test "the whole list is still checked" {
   with_three_sites_mailed(() => {
     // Alder is as it was mailed, but the other sites need --revise.
-    write_file("sites.csv", site_list([alder, new_cedar, dale]))
+    write_file("sites.csv", site_list([mailed_alder, new_cedar, dale]))
     changed = run_command("{send} --only Alder")
     expect changed.exit_code == 2 and changed == run_command(send)
 
-    write_file("sites.csv", site_list([new_alder, cedar.replace("@cedar.test", ""), dale]))
+    write_file("sites.csv", site_list([new_alder, mailed_cedar.replace("@cedar.test", ""), dale]))
     expect run_command("{revise} --only Alder")
       == rejection(`sites.csv: "cy" isn't an email address, on line 3`)
     expect is_untouched()
@@ -122,7 +121,7 @@ const unchanged_output = """
 
 test "if nobody waits, send exits as it does without --only" {
   with_three_sites_mailed(() => {
-    write_file("sites.csv", site_list([alder, birch, cedar, dale]))
+    write_file("sites.csv", site_list([mailed_alder, birch, mailed_cedar, dale]))
     expect run_command(send + ` --only "Dale Hill"`)
       == CommandResult { exit_code: 1, stdout: unchanged_output }
   })
@@ -147,7 +146,7 @@ const unsent_output = """
 
 test "a named site's messages that aren't sent are reported as usual" {
   with_three_sites_mailed(() => {
-    write_file("sites.csv", site_list([new_alder, cedar, dale]))
+    write_file("sites.csv", site_list([new_alder, mailed_cedar, dale]))
     expect run_command(offline(revise) + " --only alder")
       == CommandResult { exit_code: 3, stdout: unsent_output }
   })

@@ -3,24 +3,20 @@ import io
 import sim
 import server/scenarios { main_host, read_file, run_command, start_command, wait, write_file }
 import ./fake_relay { FakeMailroom, Letter, Mailroom, Trouble }
-import ./samples { cedar, site_list }
+import ./samples { cedar, example_alder, site_list }
 import ./scenes { disk_contents, in_use, preview, revise, send, with_sites }
 
 with scenarios
 with Mailroom = FakeMailroom {}
 
-fn alder(swing: Int) -> Text {
-  "Alder,ann@alder.test,2027-03-02T08:00:00Z,40,0.02,0.1,0.01,{swing},1500"
-}
-
 test "revisions don't queue up behind a send that the relay holds up" {
-  with_sites([alder(4)], () => {
+  with_sites([example_alder(4)], () => {
     Mailroom.connect.answer_next(Trouble { reaction: :stalls, at: :contact })
     held_up = start_command(send)
     wait(10s)
 
     for swing in [6, 8] {
-      write_file("sites.csv", site_list([alder(swing)]))
+      write_file("sites.csv", site_list([example_alder(swing)]))
       expect run_command(revise) == in_use
     }
 
@@ -52,13 +48,14 @@ const most_file_operations = 120
 
 test "wherever a run is held up, its list never undoes the mail of a newer one" {
   state = each(FolderState.all)
-  newer_rows: List<Text> = each([alder(8), cedar], [alder(6), cedar.replace(",0,0.001", ",1501,0")])
+  newer_rows: List<Text> =
+    each([example_alder(8), cedar], [example_alder(6), cedar.replace(",0,0.001", ",1501,0")])
   operation = each(1..=most_file_operations)
-  with_sites([alder(4), cedar], () => {
+  with_sites([example_alder(4), cedar], () => {
     if state is :unused { write_file("march/notes.txt", "") }
     if state is :mailed { expect run_command(send).exit_code == 0 }
 
-    write_file("sites.csv", site_list([alder(6), cedar]))
+    write_file("sites.csv", site_list([example_alder(6), cedar]))
     (_, newer) = sim.pause_at_file_operation(
       operation,
       3s,
@@ -83,7 +80,7 @@ test "while a run has the folder, any other gives up at once, unless both only l
     "settle 1 --as lost --folder march",
     "told Alder ann@alder.test --folder march",
   )
-  with_sites([alder(4)], () => {
+  with_sites([example_alder(4)], () => {
     write_file("march/plan.txt", "the old plan")
     _lock = main_host().run_function(() => io.lock("march/", shared: is_shared))
     before = disk_contents()

@@ -5,10 +5,9 @@ import system { FakeEnv }
 import test_peers { Step, with_peers }
 import ./fake_relay { ReplyCode }
 import ./password
+import ./samples { address }
 
 with fake_net
-
-fn address(text: Str) -> Address { Address.parse(text) else panic("that's an address") }
 
 fn test_login() -> Login {
   var env = FakeEnv {}

@@ -1,28 +1,21 @@
 // These tests follow a whole round of maintenance through the real commands, and compare what they
 // report with what the relay delivered.
 import server/scenarios { CommandResult, checkpoint, main_host, read_file, run_command, write_file }
-import ./fake_relay { Ending, FakeMailroom, Letter, Mailroom, ReplyCode, unconfirmed_id }
-import ./samples { alder, birch, cedar, site_list, usual_sites }
+import ./fake_relay { Ending, FakeMailroom, Letter, Mailroom, ReplyCode }
+import ./samples { alder, birch, cedar, everyone, revised_alder, site_list, usual_sites }
 import ./scenes {
-  mailed, preview, rejection, revise, run_at_once, run_in, secure_send, send, with_sites,
+  mailed, notice_of, notices, preview, rejection, revise, run_at_once, run_in, secure_send, send,
+  unconfirmed_id, with_sites,
 }
 
 with scenarios
 with Mailroom = FakeMailroom {}
-
-const everyone: List<Text> = ["ann@alder.test", "al@alder.test", "cy@cedar.test"]
 
 fn letters_to(contact: Str) -> List<Letter> {
   Mailroom.delivered.filter(letter => letter.to == contact)
 }
 
 fn has_one_copy_each() -> Bool { mailed().sorted() == everyone.sorted() }
-
-// What the report says of a contact's notice.
-fn notice_of(contact: Str, result: CommandResult) -> Text? {
-  row = try result.stdout.lines().first_where(line => line.contains(" {contact} "))
-  Text((try row.cut_text(" {contact} ").1).trim())
-}
 
 fn doubtful_id(result: CommandResult) -> Text {
   unconfirmed_id(notice_of("ann@alder.test", result) else "") else panic("Ann's copy is in doubt")
@@ -119,8 +112,8 @@ test "whatever fails or is refused, the report is true and each contact ends wit
     }
 
     second = run_command(send)
-    notices = everyone.map(contact => notice_of(contact, second) else panic("it's reported"))
-    for id in Set.of(notices.filter_map(notice => unconfirmed_id(notice))) {
+    reported = everyone.map(contact => notice_of(contact, second) else panic("it's reported"))
+    for id in Set.of(reported.filter_map(notice => unconfirmed_id(notice))) {
       expect run_command(truthful_settling(id)).exit_code == 0
     }
 
@@ -138,11 +131,11 @@ test "whatever fails, each contact has one copy or is reported as unconfirmed" {
       expect read_file("march/plan.txt") is not none
     }
 
-    report = run_command(command).stdout.lines().map(line => Text(line))
-    for contact in ["ann@alder.test", "al@alder.test", "cy@cedar.test"] {
-      row = report.first_where(line => line.contains(contact)) else panic("it's reported")
+    second = run_command(command)
+    for contact in everyone {
+      notice = notice_of(contact, second) else panic("it's reported")
       copies = since.outgoing_calls("MAIL {contact}").size
-      expect copies == 1 or (copies == 0 and row.contains("UNCONFIRMED"))
+      expect copies == 1 or (copies == 0 and notice.starts_with("UNCONFIRMED"))
     }
 
     expect since.outgoing_calls("MAIL bo@birch.test").is_empty()
@@ -215,9 +208,7 @@ test "of two different plans that are sent at once, only one is saved and mailed
 }
 
 // Alder's time is earlier and Amy replaces Al, and Cedar is dropped.
-fn write_changed_list() {
-  write_file("sites.csv", site_list([alder.replace("al@", "amy@").replace(",1000", ",900"), birch]))
-}
+fn write_changed_list() { write_file("sites.csv", site_list([revised_alder, birch])) }
 
 // The restoration time in each of a contact's letters, in order, or none for a withdrawal.
 fn times_mailed(contact: Str) -> List<Text?> {
@@ -239,9 +230,8 @@ fn is_revised_once() -> Bool {
 }
 
 fn settle_all_truthfully() {
-  for line in run_command(preview).stdout.lines() {
-    at = line.find_bytes("UNCONFIRMED") else continue
-    _ = run_command(truthful_settling(unconfirmed_id(line[at..]) else panic("it has an id")))
+  for id in notices(run_command(preview)).filter_map(notice => unconfirmed_id(notice)) {
+    _ = run_command(truthful_settling(id))
   }
 }
 

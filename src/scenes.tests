@@ -54,6 +54,33 @@ pub fn rejection(message: Str) -> CommandResult {
   CommandResult { exit_code: 2, stderr: "holdover: {message}\n" }
 }
 
+// A row of the table of notices. `message` is "" if the table doesn't have that column.
+pub data ReportRow { contact: Text, message: Text, notice: Text }
+
+pub fn report_rows(result: CommandResult) -> List<ReportRow> {
+  shows_messages = result.stdout.contains("  Message  ")
+  result.stdout.lines().filter_map(line => {
+    contact = try line.words().first_where(word => word.has('@'))
+    rest = (try line.cut_text(" {contact} ").1).trim()
+    message = if shows_messages { rest.cut(' ').0 } else { "" }
+    ReportRow { contact, message, notice: rest.trim_prefix(message).trim() }
+  })
+}
+
+// What the report says of each contact, in order.
+pub fn notices(result: CommandResult) -> List<Text> {
+  report_rows(result).map(row => copy row.notice)
+}
+
+pub fn notice_of(contact: Str, result: CommandResult) -> Text? {
+  report_rows(result).first_where(row => row.contact == contact)?.notice
+}
+
+// Reads the id from what a report says of a notice.
+pub fn unconfirmed_id(notice: Str) -> Text? {
+  Text((try notice.strip_prefix("UNCONFIRMED: message "))[..36])
+}
+
 // Has an address for each copy that the fake relay has delivered, in order.
 pub fn mailed() -> List<Text> { Mailroom.delivered.map(letter => copy letter.to) }
 

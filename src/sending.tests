@@ -7,7 +7,9 @@ import server/scenarios {
 }
 import ./fake_relay { FakeMailroom, Mailroom }
 import ./samples { alder, cedar, site_list, usual_sites }
-import ./scenes { rejection, relay_password, run_at_once, secure_send, with_sites }
+import ./scenes {
+  notices, rejection, relay_password, run_at_once, secure_send, unconfirmed_id, with_sites,
+}
 
 with scenarios
 with Mailroom = FakeMailroom {}
@@ -175,7 +177,7 @@ test "an unconfirmed notice is sent again only once it's settled as lost" {
     set_peer("smtp", :drop)
     doubtful = run_command(command)
     expect doubtful.exit_code == 3 and doubtful.stdout.contains("holdover settle")
-    id = (doubtful.stdout.cut_text("UNCONFIRMED: message ").1 else panic("it's in doubt"))[..36]
+    id = unconfirmed_id(notices(doubtful)[0]) else panic("it's in doubt")
 
     set_peer("smtp", :ok)
     since = checkpoint()

@@ -2,7 +2,7 @@
 import server/scenarios { CommandResult, read_file, run_command, write_file }
 import ./fake_relay { Command, FakeMailroom, Mailroom, Trouble }
 import ./samples { site_list }
-import ./scenes { mailed, revise, send, with_sites }
+import ./scenes { ReportRow, mailed, notices, report_rows, revise, send, with_sites }
 
 with scenarios
 with Mailroom = FakeMailroom {}
@@ -22,11 +22,6 @@ fn run_on(rows: [Text], command: Str = send) -> CommandResult {
 }
 
 fn send_to(sites: [Int]) -> CommandResult { run_on(sites.map(site => row_of(site))) }
-
-// What the report says of each contact, in order.
-fn notices(result: CommandResult) -> List<Text> {
-  result.stdout.lines().filter_map(line => Text((try line.cut_text("@net.test ").1).trim()))
-}
 
 test "a relay that always stalls is tried for three sites, and the next run mails them all" {
   with_sites([], () => {
@@ -200,8 +195,7 @@ fn expect_each_site_counts_once(points: [StallPoint?]) {
     }
 
     result = run_on(rows, revise)
-    expect notices(result).map(cells => Text((cells.cut(' ').1 else "").trim()))
-      == firsts + withdrawals
+    expect notices(result) == firsts + withdrawals
     expect Mailroom.connect.calls.size == connections
 
     // Once the relay is well again, each old contact ends with two messages, and each new one with
@@ -235,9 +229,11 @@ test "--only gets out a withdrawal that three slow sites hold up" {
     expect send_to([4]).exit_code == 0
     rows = [1, 2, 3].map(site => row_of(site))
     for _ in 0..3 { Mailroom.connect.answer_next(stall) }
-    expect notices(run_on(rows, revise)).last() == "withdrawal  {untried}"
+    held_up = ReportRow { contact: contact_of(4), message: "withdrawal", notice: untried }
+    expect report_rows(run_on(rows, revise)).last() == held_up
 
-    expect notices(run_on(rows, revise + " --only S4")) == ["withdrawal  sent"]
+    expect report_rows(run_on(rows, revise + " --only S4"))
+      == [ReportRow { ..held_up, notice: "sent" }]
     expect mailed() == [contact_of(4), contact_of(4)]
   })
 }

@@ -3,7 +3,7 @@ import server/scenarios {
   CommandResult, check_all_or_nothing, check_concurrent, run_command, write_file,
 }
 import ./fake_relay { FakeMailroom, Mailroom }
-import ./samples { alder, cedar, site_list }
+import ./samples { alder, cedar, revised_alder, site_list }
 import ./scenes {
   disk_contents, preview, record_file, rejection, revise, run_in, send, with_sites,
   write_old_record,
@@ -21,8 +21,7 @@ fn after_al_left(scene: fn()) {
   with_sites([alder, als_cedar], () => {
     expect run_command(send).exit_code == 0
 
-    new_alder = alder.replace("al@", "amy@").replace(",1000", ",900")
-    write_file("sites.csv", site_list([new_alder, als_cedar]))
+    write_file("sites.csv", site_list([revised_alder, als_cedar]))
     Mailroom.prepare(:accepts, "al@alder.test")
     scene()
   })
