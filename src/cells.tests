@@ -1,5 +1,5 @@
-import ./lists { problem, problem_with }
-import ./samples { birch, header, site_list }
+import ./test_helpers/lists { problem, problem_with }
+import ./test_helpers/samples { birch, header, site_list }
 
 test "a number that's too large is called that" {
   expect problem_with(",1000", each(",100000000000000000000", ",-100000000000000000000"))

@@ -1,6 +1,8 @@
 import ./archive { ArchiveFailed }
 import ./relay { Rejection }
-import ./samples { address, alder, birch, cedar, everyone, revised_alder, site_list, usual_sites }
+import ./test_helpers/samples {
+  address, alder, birch, cedar, everyone, revised_alder, site_list, usual_sites,
+}
 import ./settling { settle }
 import ./sites
 import ./standing { Outcome }

@@ -1,5 +1,5 @@
 import ./plan { Plan, times_of }
-import ./samples { address, alder, cedar, site_list }
+import ./test_helpers/samples { address, alder, cedar, site_list }
 import ./sites
 
 const id = "00000000-0000-4000-8000-000000000001"

@@ -1,4 +1,4 @@
-import ./samples { alder, cedar, site_list }
+import ./test_helpers/samples { alder, cedar, site_list }
 import ./sites
 
 fn plan_of(row: Str, horizon: Size) -> Plan { Plan.new(sites.read(site_list([row])), horizon) }

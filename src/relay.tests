@@ -3,9 +3,9 @@ import codec
 import fake_net
 import system { FakeEnv }
 import test_peers { Step, with_peers }
-import ./fake_relay { ReplyCode }
+import ./test_helpers/fake_relay { ReplyCode }
 import ./password
-import ./samples { address }
+import ./test_helpers/samples { address }
 
 with fake_net
 

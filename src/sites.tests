@@ -1,5 +1,5 @@
-import ./lists { problem, problem_with }
-import ./samples { alder, birch, cedar, header, site_list }
+import ./test_helpers/lists { problem, problem_with }
+import ./test_helpers/samples { alder, birch, cedar, header, site_list }
 
 test "each column goes to its own term" {
   sites = read(site_list(["Oak,a@oak.test,1970-01-01T01:01:00+01:00,-1.5,2e-3,-3,4,5,6"]))

@@ -1,9 +1,9 @@
 // Compares the real commands with a plain model of the rules in NOTES.md, while the list is edited
 // and the relay misbehaves.
 import server/scenarios { CommandResult, read_file, run_command, write_file }
-import ./fake_relay { Ending, FakeMailroom, Letter, Mailroom }
-import ./samples { site_list }
-import ./scenes { disk_contents, preview, revise, send, unconfirmed_id, with_sites }
+import ../test_helpers/fake_relay { Ending, FakeMailroom, Letter, Mailroom }
+import ../test_helpers/samples { site_list }
+import ../test_helpers/scenes { disk_contents, preview, revise, send, unconfirmed_id, with_sites }
 
 with scenarios
 with Mailroom = FakeMailroom {}

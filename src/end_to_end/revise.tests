@@ -2,9 +2,9 @@
 import io
 import system
 import server/scenarios { CommandResult, main_host, read_file, run_command, write_file }
-import ./fake_relay { FakeMailroom, Mailroom }
-import ./samples { birch, header, site_list }
-import ./scenes {
+import ../test_helpers/fake_relay { FakeMailroom, Mailroom }
+import ../test_helpers/samples { birch, header, site_list }
+import ../test_helpers/scenes {
   disk_contents, offline, preview, record_file, rejection, revise, run_in, send, with_list,
   write_old_record,
 }

@@ -8,7 +8,7 @@ import server/scenarios {
   CommandResult, mail_relay_address, main_host, read_file_bytes, run_command, write_file,
 }
 import ./fake_relay { FakeMailroom, Mailroom }
-import ./main
+import ../main
 import ./samples { site_list }
 
 with Mailroom = FakeMailroom {}

@@ -2,9 +2,9 @@
 import server/scenarios {
   CommandResult, check_all_or_nothing, check_concurrent, run_command, write_file,
 }
-import ./fake_relay { FakeMailroom, Mailroom }
-import ./samples { alder, cedar, revised_alder, site_list }
-import ./scenes {
+import ../test_helpers/fake_relay { FakeMailroom, Mailroom }
+import ../test_helpers/samples { alder, cedar, revised_alder, site_list }
+import ../test_helpers/scenes {
   disk_contents, preview, record_file, rejection, revise, run_in, send, with_sites,
   write_old_record,
 }

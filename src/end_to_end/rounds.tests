@@ -1,9 +1,11 @@
 // These tests follow a whole round of maintenance through the real commands, and compare what they
 // report with what the relay delivered.
 import server/scenarios { CommandResult, checkpoint, main_host, read_file, run_command, write_file }
-import ./fake_relay { Ending, FakeMailroom, Letter, Mailroom, ReplyCode }
-import ./samples { alder, birch, cedar, everyone, revised_alder, site_list, usual_sites }
-import ./scenes {
+import ../test_helpers/fake_relay { Ending, FakeMailroom, Letter, Mailroom, ReplyCode }
+import ../test_helpers/samples {
+  alder, birch, cedar, everyone, revised_alder, site_list, usual_sites,
+}
+import ../test_helpers/scenes {
   mailed, notice_of, notices, preview, rejection, revise, run_at_once, run_in, secure_send, send,
   unconfirmed_id, with_sites,
 }

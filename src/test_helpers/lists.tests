@@ -1,6 +1,6 @@
 // Helpers for the tests of what's wrong with a list.
 import ./samples { alder, birch, site_list }
-import ./sites
+import ../sites
 
 pub fn problem(text: Str) -> Text {
   _ = sites.read(text) catch e { return e.message }

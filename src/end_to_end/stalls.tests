@@ -1,8 +1,8 @@
 // These tests run the real send command against a relay that stalls.
 import server/scenarios { CommandResult, read_file, run_command, write_file }
-import ./fake_relay { Command, FakeMailroom, Mailroom, Trouble }
-import ./samples { site_list }
-import ./scenes { ReportRow, mailed, notices, report_rows, revise, send, with_sites }
+import ../test_helpers/fake_relay { Command, FakeMailroom, Mailroom, Trouble }
+import ../test_helpers/samples { site_list }
+import ../test_helpers/scenes { ReportRow, mailed, notices, report_rows, revise, send, with_sites }
 
 with scenarios
 with Mailroom = FakeMailroom {}

@@ -2,9 +2,9 @@
 import io
 import sim
 import server/scenarios { main_host, read_file, run_command, start_command, wait, write_file }
-import ./fake_relay { FakeMailroom, Letter, Mailroom, Trouble }
-import ./samples { cedar, example_alder, site_list }
-import ./scenes { disk_contents, in_use, preview, revise, send, with_sites }
+import ../test_helpers/fake_relay { FakeMailroom, Letter, Mailroom, Trouble }
+import ../test_helpers/samples { cedar, example_alder, site_list }
+import ../test_helpers/scenes { disk_contents, in_use, preview, revise, send, with_sites }
 
 with scenarios
 with Mailroom = FakeMailroom {}

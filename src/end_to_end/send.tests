@@ -5,9 +5,9 @@ import server/scenarios {
   CommandResult, checkpoint, count_writes_containing, read_file, run_command,
   set_certificate_problem, set_peer, write_file,
 }
-import ./fake_relay { FakeMailroom, Mailroom }
-import ./samples { alder, cedar, site_list, usual_sites }
-import ./scenes {
+import ../test_helpers/fake_relay { FakeMailroom, Mailroom }
+import ../test_helpers/samples { alder, cedar, site_list, usual_sites }
+import ../test_helpers/scenes {
   notices, rejection, relay_password, run_at_once, secure_send, unconfirmed_id, with_sites,
 }
 

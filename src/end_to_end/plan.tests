@@ -1,8 +1,8 @@
 // These tests run the real main on a simulated machine.
 import server/scenarios { CommandResult, read_file, run_command, write_file }
-import ./fake_relay { FakeMailroom, Mailroom }
-import ./samples { alder, header, site_list, usual_sites }
-import ./scenes { rejection, with_list, with_sites }
+import ../test_helpers/fake_relay { FakeMailroom, Mailroom }
+import ../test_helpers/samples { alder, header, site_list, usual_sites }
+import ../test_helpers/scenes { rejection, with_list, with_sites }
 
 with scenarios
 with Mailroom = FakeMailroom {}

@@ -1,8 +1,8 @@
 // These tests run the real commands with --only.
 import server/scenarios { CommandResult, read_file, run_command, write_file }
-import ./fake_relay { FakeMailroom, Mailroom }
-import ./samples { birch, example_alder, site_list }
-import ./scenes {
+import ../test_helpers/fake_relay { FakeMailroom, Mailroom }
+import ../test_helpers/samples { birch, example_alder, site_list }
+import ../test_helpers/scenes {
   mailed, offline, preview, rejection, revise, run_in, send, with_sites, write_old_record,
 }
 
