@@ -3,76 +3,15 @@ import io
 import system
 import server/scenarios { CommandResult, main_host, read_file, run_command, write_file }
 import ../test_helpers/fake_relay { FakeMailroom, Mailroom }
+import ../test_helpers/march { in_march, march_plan, march_preview }
 import ../test_helpers/samples { birch, header, site_list }
 import ../test_helpers/scenes {
-  disk_contents, offline, preview, record_file, rejection, revise, run_in, send, with_list,
-  write_old_record,
+  disk_contents, offline, preview, record_file, rejection, revise, run_in, send, settled, unsent,
+  with_list, write_old_record,
 }
 
 with scenarios
 with Mailroom = FakeMailroom {}
-
-// Alder's swing has risen, Birch is over its limit, Dale is dropped and Elm is new.
-const march_list = """
-  {header}
-  Cedar,Cy@cedar.test,2027-03-02T10:00:00Z,0,0,0,0.001,5,1000
-  Birch,Bo@birch.test;bea@birch.test,2027-03-02T09:00:00Z,150,0.2,0,0,0,100
-  Alder,ann@alder.test;amy@alder.test,2027-03-02T08:00:00Z,20,0.02,0.1,0.01,8,1500
-  Elm,ed@elm.test,2027-03-02T12:00:00Z,101,0,0,0,0,100
-
-  """
-
-const march_plan = """
-  Site   Outage start          Restore by            Seconds  Why
-  Cedar  2027-03-02T10:00:00Z  2027-03-03T10:00:00Z    86400  capped at the horizon
-  Birch  2027-03-02T09:00:00Z  REFUSED                     -  its offset of 150 ns is already over the 100 ns limit
-  Alder  2027-03-02T08:00:00Z  2027-03-02T11:48:31Z    13711  reaches the 1500 ns limit
-  Elm    2027-03-02T12:00:00Z  REFUSED                     -  its offset of 101 ns is already over the 100 ns limit
-
-  2 planned, 2 refused, with a horizon of 86400 s
-
-  """
-
-const march_preview = """
-  Site   Contact         Message     Notice
-  Cedar  Cy@cedar.test   -           sent earlier
-  Alder  ann@alder.test  revision    due
-  Alder  amy@alder.test  first       due
-  Alder  al@alder.test   withdrawal  due
-  Birch  bo@birch.test   withdrawal  due
-  Dale   dan@dale.test   withdrawal  due
-  Dale   di@dale.test    withdrawal  due
-
-  """
-
-fn in_march(scene: fn()) {
-  with_list(march_list, () => {
-    write_file("march/plan.txt", "the old plan")
-    write_old_record(
-      "march",
-      "Alder",
-      1803974400,
-      1803994981,
-      `{"ann@alder.test": "sent", "al@alder.test": "sent"}`,
-    )
-    write_old_record(
-      "march",
-      "Dale",
-      1803985200,
-      1803986200,
-      `{"di@dale.test": "sent", "dan@dale.test": "sent"}`,
-    )
-    write_old_record("march", "Birch", 1803978000, 1803978500, `{"bo@birch.test": "sent"}`)
-    write_old_record(
-      "march",
-      "Cedar",
-      1803981600,
-      1804068000,
-      `{"cy@cedar.test": "sent", "col@cedar.test": "sent"}`,
-    )
-    scene()
-  })
-}
 
 test "plan shows who is due which message, and changes nothing" {
   in_march(() => {
@@ -107,7 +46,6 @@ test "nobody holds anything in a folder that has never been used" {
   })
 }
 
-const unsent = "NOT SENT: 127.0.0.1:1: refused"
 const retry_advice = "Run this command again to send what wasn't sent. Nobody gets a second copy.\n"
 
 const old_march_list = """
@@ -208,10 +146,6 @@ const april_preview = """
 
   """
 
-fn settled(line: Str) -> CommandResult {
-  CommandResult { stdout: "{line}\nRun plan with --folder to see what's still due.\n" }
-}
-
 test "an unconfirmed contact gets nothing until it's settled, and everyone else goes ahead" {
   with_list(april_list, () => {
     fir = `{"fay@fir.test": "sent", "flo@fir.test": {"unconfirmed": "ID"}}`.replace("ID", flo_id)
@@ -227,30 +161,6 @@ test "an unconfirmed contact gets nothing until it's settled, and everyone else 
       == settled("Fir: the notice for 2027-04-06T08:16:40Z arrived.")
     expect run_in("april", preview)
       == CommandResult { exit_code: 0, stdout: "{april_plan}\n{april_preview}" }
-  })
-}
-
-// Ann's revision and Bo's withdrawal are in doubt. Each would replace other times.
-const alder_in_doubt = """
-  \{"stet_version": 2, "site": "Alder", "contacts": \{"ann@alder.test": \{"unconfirmed": ["1",
-  \{"times": \{"outage_start": 1803974400, "restore_by": 1803987939}},
-  \{"times": \{"outage_start": 1803974400, "restore_by": 1803994742}}]}}}
-  """
-
-const birch_in_doubt = """
-  \{"stet_version": 2, "site": "Birch", "contacts": \{"bo@birch.test": \{"unconfirmed": ["2",
-  "withdrawal", \{"times": \{"outage_start": 1803978000, "restore_by": 1803979000}}]}}}
-  """
-
-test "settle says which message it settled, and nothing of what's due" {
-  (fate, words): (Str, Str) = each(("arrived", "arrived"), ("lost", "was lost"))
-  in_march(() => {
-    write_file(record_file("april", "Alder"), alder_in_doubt)
-    write_file(record_file("april", "Birch"), birch_in_doubt)
-    expect run_command("settle 2 --as {fate} --folder april")
-      == settled("Birch: the withdrawal {words}.")
-    expect run_command("settle 1 --as {fate} --folder april")
-      == settled("Alder: the notice for 2027-03-02T11:45:39Z {words}.")
   })
 }
 

@@ -1,34 +1,18 @@
 // These tests follow a whole round of maintenance through the real commands, and compare what they
 // report with what the relay delivered.
-import server/scenarios { CommandResult, checkpoint, main_host, read_file, run_command, write_file }
-import ../test_helpers/fake_relay { Ending, FakeMailroom, Letter, Mailroom, ReplyCode }
-import ../test_helpers/samples {
-  alder, birch, cedar, everyone, revised_alder, site_list, usual_sites,
-}
+import server/scenarios { checkpoint, read_file, run_command, write_file }
+import ../test_helpers/fake_relay { Ending, FakeMailroom, Mailroom, ReplyCode }
+import ../test_helpers/samples { alder, birch, cedar, everyone, site_list, usual_sites }
 import ../test_helpers/scenes {
-  mailed, notice_of, notices, preview, rejection, revise, run_at_once, run_in, secure_send, send,
-  unconfirmed_id, with_sites,
+  notice_of, rejection, revise, secure_send, send, unconfirmed_id, with_sites,
+}
+import ../test_helpers/usual_round {
+  cedar_time, doubtful_id, has_one_copy_each, is_revised_once, letters_to, new_time, old_time,
+  settle_all_truthfully, times_mailed, truthful_settling, write_changed_list,
 }
 
 with scenarios
 with Mailroom = FakeMailroom {}
-
-fn letters_to(contact: Str) -> List<Letter> {
-  Mailroom.delivered.filter(letter => letter.to == contact)
-}
-
-fn has_one_copy_each() -> Bool { mailed().sorted() == everyone.sorted() }
-
-fn doubtful_id(result: CommandResult) -> Text {
-  unconfirmed_id(notice_of("ann@alder.test", result) else "") else panic("Ann's copy is in doubt")
-}
-
-// Looks for the message in the relay's log, as README.md asks, and returns the command to run.
-fn truthful_settling(id: Str) -> Text {
-  has_arrived = Mailroom.delivered.any(letter => letter.message.contains("Message-ID: <{id}@"))
-  fate = if has_arrived { "arrived" } else { "lost" }
-  "settle {id} --as {fate} --folder march"
-}
 
 test "a message whose text is refused is reported, and sent by the next run" {
   with_sites(usual_sites, () => {
@@ -159,84 +143,6 @@ test "a changed time that only an unconfirmed message holds up asks for it to be
   })
 }
 
-test "settle tells a failing disk from a mistyped folder" {
-  with_sites(usual_sites, () => {
-    Mailroom.receive.answer_next(:loses_and_hangs_up)
-    settle = truthful_settling(doubtful_id(run_command(send)))
-    expect run_in("other", settle).exit_code == 2
-
-    main_host().edit_disk(disk => { disk.failing_syncs = 1 })
-    expect run_command(settle).exit_code == 3
-  })
-}
-
-test "whatever fails while a message is settled, each contact ends with one copy" {
-  with_sites(usual_sites, () => {
-    Mailroom.set_ending(each(:keeps_and_hangs_up, :loses_and_hangs_up))
-    settle = truthful_settling(doubtful_id(run_command(send)))
-    Mailroom.set_ending(:accepts)
-    first = simulate(() => run_command(settle))
-    expect first.exit_code != 2  // Nothing is wrong with the command.
-    if first.exit_code != 0 { _ = run_command(settle) }
-
-    expect run_command(send).exit_code == 1
-    expect has_one_copy_each()
-  })
-}
-
-test "settling a lost message while others send gives each contact one copy" {
-  with_sites(usual_sites, () => {
-    Mailroom.receive.answer_next(:loses_and_hangs_up)
-    settle = truthful_settling(doubtful_id(run_command(send)))
-    commands: List<Text> = [settle, send, settle, send]
-    results = run_at_once(commands)
-    expect [results[0].exit_code, results[2].exit_code].sorted() == [0, 2]
-
-    expect run_command(send).exit_code == 1
-    expect has_one_copy_each()
-  })
-}
-
-test "of two different plans that are sent at once, only one is saved and mailed" {
-  with_sites(usual_sites, () => {
-    commands: List<Text> = [send, send.replace("1d", "1h")]
-    results = run_at_once(commands)
-    expect results.map(result => result.exit_code).sorted() == [1, 2] and has_one_copy_each()
-
-    shown = if results[0].exit_code == 1 { "2027-03-03T10:00:00Z" } else { "2027-03-02T11:00:00Z" }
-    expect read_file("march/plan.txt") is some(plan) and plan.contains(shown)
-    expect letters_to("cy@cedar.test")[0].message.contains("Restore by:     {shown}")
-  })
-}
-
-// Alder's time is earlier and Amy replaces Al, and Cedar is dropped.
-fn write_changed_list() { write_file("sites.csv", site_list([revised_alder, birch])) }
-
-// The restoration time in each of a contact's letters, in order, or none for a withdrawal.
-fn times_mailed(contact: Str) -> List<Text?> {
-  letters_to(contact).map(letter => {
-    letter.message.cut_text("Restore by:     ").1.map(rest => Text(rest[..20]))
-  })
-}
-
-const old_time = "2027-03-02T08:20:00Z"
-const new_time = "2027-03-02T08:16:40Z"
-const cedar_time = "2027-03-03T10:00:00Z"
-
-// Whether everyone has had just the messages that the changed list calls for.
-fn is_revised_once() -> Bool {
-  times_mailed("ann@alder.test") == [old_time, new_time]
-    and times_mailed("amy@alder.test") == [new_time]
-    and times_mailed("al@alder.test") == [old_time, none]
-    and times_mailed("cy@cedar.test") == [cedar_time, none]
-}
-
-fn settle_all_truthfully() {
-  for id in notices(run_command(preview)).filter_map(notice => unconfirmed_id(notice)) {
-    _ = run_command(truthful_settling(id))
-  }
-}
-
 test "whatever fails while times are revised, everyone ends with just what they were due" {
   with_sites(usual_sites, () => {
     expect run_command(send).exit_code == 1
@@ -274,18 +180,6 @@ test "whatever fails, going back to the old list sends nobody what they hold" {
     for (contact, time) in [("al@alder.test", old_time), ("cy@cedar.test", cedar_time)] {
       expect times_mailed(contact) == [time] or times_mailed(contact) == [time, none, time]
     }
-  })
-}
-
-test "people who revise and look at once send each message once, and see none in doubt" {
-  with_sites(usual_sites, () => {
-    expect run_command(send).exit_code == 1
-    write_changed_list()
-    commands: List<Text> = [revise, preview, revise]
-    results = run_at_once(commands)
-    expect results.all(result => result.exit_code == 1) and is_revised_once()
-    expect results[1].stdout.count(" due\n") is 0 | 4
-    expect not results[1].stdout.contains("UNCONFIRMED")
   })
 }
 
@@ -327,15 +221,5 @@ test "whatever fails while one site is revised, nobody is mailed about another" 
     settle_all_truthfully()
     expect run_command("{revise} --only {named}").exit_code == 3
     expect run_command("{revise} --only {other}").exit_code == 1 and is_revised_once()
-  })
-}
-
-test "of two people who each revise a site at once, only the later one finds the work done" {
-  with_sites(usual_sites, () => {
-    expect run_command(send).exit_code == 1
-    write_changed_list()
-    commands: List<Text> = ["{revise} --only Alder", "{revise} --only Cedar"]
-    results = run_at_once(commands)
-    expect results.map(result => result.exit_code).sorted() == [1, 3] and is_revised_once()
   })
 }

@@ -6,10 +6,8 @@ import server/scenarios {
   set_certificate_problem, set_peer, write_file,
 }
 import ../test_helpers/fake_relay { FakeMailroom, Mailroom }
-import ../test_helpers/samples { alder, cedar, site_list, usual_sites }
-import ../test_helpers/scenes {
-  notices, rejection, relay_password, run_at_once, secure_send, unconfirmed_id, with_sites,
-}
+import ../test_helpers/samples { alder, site_list, usual_sites }
+import ../test_helpers/scenes { rejection, relay_password, secure_send, with_sites }
 
 with scenarios
 with Mailroom = FakeMailroom {}
@@ -157,39 +155,6 @@ test "any sender is either a wrong option or good enough to send with" (picks: L
     command = secure_send()
     exit_code = run_command(command.replace("@net.test", "@{domain}")).exit_code
     expect exit_code == if read_file("march/plan.txt") is none { 2 } else { 1 }
-  })
-}
-
-test "two people who send at once mail each contact once" {
-  with_sites(usual_sites, () => {
-    command = secure_send()
-    since = checkpoint()
-    results = run_at_once([command, command])
-    expect results.all(result => result.exit_code == 1)
-    expect since.outgoing_calls("MAIL").size == 3
-  })
-}
-
-test "an unconfirmed notice is sent again only once it's settled as lost" {
-  with_sites(usual_sites, () => {
-    command = secure_send()
-    write_file("sites.csv", site_list([cedar]))
-    set_peer("smtp", :drop)
-    doubtful = run_command(command)
-    expect doubtful.exit_code == 3 and doubtful.stdout.contains("holdover settle")
-    id = unconfirmed_id(notices(doubtful)[0]) else panic("it's in doubt")
-
-    set_peer("smtp", :ok)
-    since = checkpoint()
-    expect run_command(command) == doubtful
-
-    (fate, copies) = each(("arrived", 0), ("lost", 1))
-    settle = "settle {id} --as {fate} --folder march"
-    expect run_command(settle).exit_code == 0
-    expect run_command(settle) == rejection("no unconfirmed message has the id {id}")
-
-    expect run_command(command).exit_code == 0
-    expect since.outgoing_calls("MAIL").size == copies
   })
 }
 

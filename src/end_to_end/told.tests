@@ -1,31 +1,15 @@
-// These tests run the real told command.
-import server/scenarios {
-  CommandResult, check_all_or_nothing, check_concurrent, run_command, write_file,
-}
+// The told command.
+import server/scenarios { CommandResult, check_all_or_nothing, run_command, write_file }
 import ../test_helpers/fake_relay { FakeMailroom, Mailroom }
-import ../test_helpers/samples { alder, cedar, revised_alder, site_list }
 import ../test_helpers/scenes {
-  disk_contents, preview, record_file, rejection, revise, run_in, send, with_sites,
-  write_old_record,
+  disk_contents, preview, record_file, rejection, revise, run_in, send, write_old_record,
 }
+import ../test_helpers/usual_round { after_al_left, tell_al }
 
 with scenarios
 with Mailroom = FakeMailroom {}
 
-const tell_al = "told Alder al@alder.test --folder march"
 const al_is_told = CommandResult { stdout: "Alder: al@alder.test now holds the withdrawal.\n" }
-
-// Al was mailed about both sites. Since then, Alder's time has changed, and he has left it.
-fn after_al_left(scene: fn()) {
-  als_cedar = cedar.replace("cy@cedar.test", "al@alder.test")
-  with_sites([alder, als_cedar], () => {
-    expect run_command(send).exit_code == 0
-
-    write_file("sites.csv", site_list([revised_alder, als_cedar]))
-    Mailroom.prepare(:accepts, "al@alder.test")
-    scene()
-  })
-}
 
 const all_sent_earlier = """
   Site   Contact         Message  Notice
@@ -95,10 +79,4 @@ test "a missing or damaged folder is treated as by settle" {
 
 test "whatever fails, the contact is either told or left as they were" {
   after_al_left(() => check_all_or_nothing(tell_al, reads: [preview]))
-}
-
-test "two people who each tell a contact of one site at once lose neither change" {
-  after_al_left(() => {
-    check_concurrent(tell_al, tell_al.replace("al@", "ann@"), reads: [preview], busy: ["is in use"])
-  })
 }

@@ -45,6 +45,9 @@ pub fn secure_send() -> Text {
 // Returns the command with a relay at which nothing listens.
 pub fn offline(command: Str) -> Text { command.replace(fake_relay.peer, "127.0.0.1:1") }
 
+// What the report says of each message that such a command was to send.
+pub const unsent = "NOT SENT: 127.0.0.1:1: refused"
+
 // Runs the command with another folder than march.
 pub fn run_in(folder: Str, command: Str) -> CommandResult {
   run_command(command.replace("--folder march", "--folder {folder}"))
@@ -52,6 +55,11 @@ pub fn run_in(folder: Str, command: Str) -> CommandResult {
 
 pub fn rejection(message: Str) -> CommandResult {
   CommandResult { exit_code: 2, stderr: "holdover: {message}\n" }
+}
+
+// What `settle` gives, if it prints this line about the message.
+pub fn settled(line: Str) -> CommandResult {
+  CommandResult { stdout: "{line}\nRun plan with --folder to see what's still due.\n" }
 }
 
 // A row of the table of notices. `message` is "" if the table doesn't have that column.
