@@ -1,5 +1,5 @@
-// Compares the real commands with a plain model of the rules in NOTES.md, while the list is edited
-// and the relay misbehaves.
+// Compares the real commands with a plain model of the rules in README.md and NOTES.md, while the
+// list is edited and the relay misbehaves.
 import server/scenarios { CommandResult, read_file, run_command, write_file }
 import ../test_helpers/fake_relay { Ending, FakeMailroom, Letter, Mailroom }
 import ../test_helpers/samples { site_list }

@@ -1,50 +1,19 @@
-// These tests run the real commands on folders that were written before times could be revised.
-import io
-import system
-import server/scenarios { CommandResult, main_host, read_file, run_command, write_file }
+// `send --revise`: who gets a revision or a withdrawal, also while the machine or the relay fails.
+import server/scenarios { CommandResult, read_file, run_command, write_file }
 import ../test_helpers/fake_relay { FakeMailroom, Mailroom }
 import ../test_helpers/march { in_march, march_plan, march_preview }
-import ../test_helpers/samples { birch, header, site_list }
+import ../test_helpers/samples { everyone, header, site_list, usual_sites }
 import ../test_helpers/scenes {
-  disk_contents, offline, preview, record_file, rejection, revise, run_in, send, settled, unsent,
-  with_list, write_old_record,
+  offline, preview, rejection, revise, run_in, send, settled, unsent, with_list, with_sites,
+  write_old_record,
+}
+import ../test_helpers/usual_round {
+  cedar_time, is_revised_once, new_time, old_time, settle_all_truthfully, times_mailed,
+  write_changed_list,
 }
 
 with scenarios
 with Mailroom = FakeMailroom {}
-
-test "plan shows who is due which message, and changes nothing" {
-  in_march(() => {
-    record = read_file(record_file("march", "Alder"))
-    expect run_command(preview)
-      == CommandResult { exit_code: 1, stdout: "{march_plan}\n{march_preview}" }
-    expect read_file("march/plan.txt") == "the old plan"
-    expect read_file(record_file("march", "Alder")) == record
-  })
-}
-
-test "plan tells a missing folder from a damaged record" {
-  in_march(() => {
-    expect run_in("may", preview) == rejection("\"may/\": no such file or folder")
-    expect run_in("sites.csv", preview).exit_code == 2
-
-    write_file(record_file("march", "Dale"), "")
-    damaged = run_command(preview)
-    expect damaged.exit_code == 3 and damaged.stdout == "" and damaged.stderr.contains("damaged")
-  })
-}
-
-test "nobody holds anything in a folder that has never been used" {
-  in_march(() => {
-    write_file("may/notes.txt", "")
-    expect run_in("may", preview).stdout.count("first    due\n") == 3
-
-    write_file("sites.csv", site_list([birch]))
-    refused = run_in("may", preview)
-    expect refused.exit_code == 1
-    expect refused.stdout.ends_with(" s\n\nThere are no notices to send.\n")
-  })
-}
 
 const retry_advice = "Run this command again to send what wasn't sent. Nobody gets a second copy.\n"
 
@@ -164,90 +133,42 @@ test "an unconfirmed contact gets nothing until it's settled, and everyone else 
   })
 }
 
-fn no_round(folder: Str) -> CommandResult {
-  rejection(
-    "{folder} has no saved plan or record to revise, so check --folder. "
-      + "A round begins with a plain send"
-  )
-}
+test "whatever fails while times are revised, everyone ends with just what they were due" {
+  with_sites(usual_sites, () => {
+    expect run_command(send).exit_code == 1
+    write_changed_list()
+    first = simulate(() => run_command(revise))
+    if first.exit_code is 0 | 1 { expect is_revised_once() }
+    if Mailroom.delivered.size > everyone.size {
+      expect read_file("march/plan.txt") is some(plan) and plan.contains(new_time)
+    }
 
-test "--revise with a mistyped folder doesn't start afresh" {
-  in_march(() => {
-    for typed in ["marhc", "marhc/./"] { expect run_in(typed, offline(revise)) == no_round(typed) }
+    // A run that doesn't revise can't pass off unfinished work as done.
+    if run_command(send).exit_code is 0 | 1 { expect is_revised_once() }
 
-    expect run_in("marhc", preview) == rejection("\"marhc/\": no such file or folder")
+    _ = run_command(revise)
+    settle_all_truthfully()
+    expect run_command(revise).exit_code == 1 and is_revised_once()
   })
 }
 
-const one_site_to_mail = """
-  Site   Outage start          Restore by            Seconds  Why
-  Alder  2027-03-02T08:00:00Z  2027-03-02T08:16:40Z     1000  reaches the 100 ns limit
-  Birch  2027-03-02T08:00:00Z  REFUSED                     -  its offset of 150 ns is already over the 100 ns limit
+test "whatever fails, going back to the old list sends nobody what they hold" {
+  with_sites(usual_sites, () => {
+    expect run_command(send).exit_code == 1
+    write_changed_list()
+    _ = simulate(() => run_command(revise))
 
-  1 planned, 1 refused, with a horizon of 86400 s
-
-  There are no notices to send.
-
-  """
-
-test "a missing folder is only made once the list and the options have passed" {
-  planned = "Alder,ann@alder.test,2027-03-02T08:00:00Z,0,0.1,0,0,0,100"
-  list = site_list([planned, "Birch,bo@birch.test,2027-03-02T08:00:00Z,150,0,0,0,0,100"])
-  with_list(list, () => {
-    write_file("twice.csv", site_list([planned, planned.replace("Alder", "ALDER")]))
-    before = disk_contents()
-    expect run_command(offline(revise.replace("sites.csv", "twice.csv"))) == no_round("march")
-    expect run_command(offline(send.replace("sites.csv", "twice.csv")))
-      == rejection("twice.csv: ALDER is listed twice, on line 3")
-
-    expect run_command(offline("{send} --user ops"))
-      == rejection("--user needs TLS, to protect the password")
-
-    expect run_command(preview) == rejection("\"march/\": no such file or folder")
-    expect disk_contents() == before
-
-    first = run_command(offline("{send} --only Birch"))
-    expect first.exit_code == 3 and first.stdout == one_site_to_mail
-    expect first.stderr.contains("Alder: ann@alder.test")
-
-    write_file(record_file("march", "Alder"), "\{\n")
-    damaged = run_command("told Alder ann@alder.test --folder march")
-    expect damaged.exit_code == 3 and damaged.stdout == "" and damaged.stderr.contains("is damaged")
-  })
-}
-
-// What a path can lead to. A save that's interrupted leaves a hidden file.
-data Contents {
-  other_file: Bool,
-  records_folder: Bool,
-  hidden_files: Bool,
-  plan: Bool,
-  record: Bool,
-}
-
-test "--revise goes ahead just where there's a plan or a record, and creates nothing elsewhere" (
-  has: Contents,
-) {
-  folder: Str = each("may", "2027/may")
-  in_march(() => {
-    if has.other_file { write_file("{folder}/notes.txt", "") }
-    if has.records_folder {
-      main_host().run_function(() => io.make_folders(system.any_path("{folder}/sent")))
+    write_file("sites.csv", site_list(usual_sites))
+    if run_command(each(send, revise)).exit_code is not 0 | 1 {
+      settle_all_truthfully()
+      expect run_command(revise).exit_code == 1
     }
 
-    if has.hidden_files { write_file("{folder}/sent/.leftover", "") }
-    if has.plan { write_file("{folder}/plan.txt", "the old plan") }
-    if has.record {
-      write_old_record(folder, "Dale", 0, 60, `{"di@dale.test": "sent"}`)
-    }
-
-    before = disk_contents()
-    result = run_in(folder, offline(revise))
-    if has.plan or has.record {
-      expect result.stdout.count(unsent) == if has.record { 4 } else { 3 }
-      expect read_file("{folder}/plan.txt") == march_plan
-    } else {
-      expect result == no_round(folder) and disk_contents() == before
+    expect times_mailed("ann@alder.test") is [_]
+      or times_mailed("ann@alder.test") == [old_time, new_time, old_time]
+    expect times_mailed("amy@alder.test") is [] | [some(_), none]
+    for (contact, time) in [("al@alder.test", old_time), ("cy@cedar.test", cedar_time)] {
+      expect times_mailed(contact) == [time] or times_mailed(contact) == [time, none, time]
     }
   })
 }

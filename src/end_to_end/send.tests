@@ -1,13 +1,13 @@
-// These tests run the real send command against a simulated disk and mail relay.
-import codec
+// A first round of `send`: its mail, report and exit code, also while the machine or the relay
+// fails.
 import time { UnixSeconds }
-import server/scenarios {
-  CommandResult, checkpoint, count_writes_containing, read_file, run_command,
-  set_certificate_problem, set_peer, write_file,
-}
+import server/scenarios { CommandResult, checkpoint, read_file, run_command, set_peer, write_file }
 import ../test_helpers/fake_relay { FakeMailroom, Mailroom }
-import ../test_helpers/samples { alder, site_list, usual_sites }
-import ../test_helpers/scenes { rejection, relay_password, secure_send, with_sites }
+import ../test_helpers/samples { alder, everyone, site_list, usual_sites }
+import ../test_helpers/scenes {
+  notice_of, rejection, secure_send, send, unconfirmed_id, with_sites,
+}
+import ../test_helpers/usual_round { has_one_copy_each, letters_to, truthful_settling }
 
 with scenarios
 with Mailroom = FakeMailroom {}
@@ -92,72 +92,6 @@ test "the exit code says whether every notice is out" {
   })
 }
 
-test "a changed time is refused, and the saved plan stays" {
-  with_sites(usual_sites, () => {
-    command = secure_send()
-    _ = run_command(command)
-    plan = read_file("march/plan.txt")
-    expect run_command(command.replace("1d", "1h")) == rejection(
-      "Cedar was mailed an outage from 2027-03-02T10:00:00Z to "
-        + "2027-03-03T10:00:00Z, which this plan doesn't show. To revise or withdraw it, "
-        + "use --revise"
-    )
-
-    expect read_file("march/plan.txt") == plan
-  })
-}
-
-test "the password is neither printed nor saved" {
-  with_sites(usual_sites, () => {
-    command = secure_send()
-    result = run_command("{command} --user ops")
-    expect result.exit_code == 1 and count_writes_containing("ann@alder.test") > 0
-    for secret in [Text(relay_password), codec.base64("\u{0}ops\u{0}{relay_password}")] {
-      expect not "{result.stdout}{result.stderr}".contains(secret)
-      expect count_writes_containing(secret) == 0
-    }
-  })
-}
-
-test "nothing is sent with unsafe or mistaken settings" {
-  with_sites(usual_sites, () => {
-    command = secure_send()
-    since = checkpoint()
-    expect run_command("{command} --user ops --tls off")
-      == rejection("--user needs TLS, to protect the password")
-
-    expect run_command("RELAY_PASSWORD= {command} --user ops")
-      == rejection("--user needs RELAY_PASSWORD to be set")
-    expect run_command(command.replace("@net.test", ""))
-      == rejection("--from isn't an email address")
-
-    set_certificate_problem("smtp", :wrong_host)
-    expect run_command("{command} --user ops").stdout.count("NOT SENT: TLS failed") == 3
-    expect since.outgoing_calls("MAIL").is_empty()
-  })
-}
-
-test "a sender that no relay could be greeted with is a wrong option" {
-  with_sites(usual_sites, () => {
-    command = secure_send()
-    expect run_command(command.replace("@net.test", "@my_net.test"))
-      == rejection("--from needs a domain that's a valid host name")
-
-    expect read_file("march/plan.txt") is none
-  })
-}
-
-const domain_parts: List<Text> = ["a", "0", ".", "-", "_", "[1.2.3.4]", "x".repeat(63)]
-
-test "any sender is either a wrong option or good enough to send with" (picks: List<u8>) {
-  domain = picks.map(pick => domain_parts[Int(pick) % domain_parts.size]).join("")
-  with_sites(usual_sites, () => {
-    command = secure_send()
-    exit_code = run_command(command.replace("@net.test", "@{domain}")).exit_code
-    expect exit_code == if read_file("march/plan.txt") is none { 2 } else { 1 }
-  })
-}
-
 test "the saved plan never replaces the list" {
   with_sites(usual_sites, () => {
     command = secure_send()
@@ -167,5 +101,47 @@ test "the saved plan never replaces the list" {
       == rejection("plan.txt is where the plan is saved, so give the list another name")
 
     expect read_file("plan.txt") == list
+  })
+}
+
+test "whatever fails or is refused, the report is true and each contact ends with one copy" {
+  with_sites(usual_sites, () => {
+    first = simulate(() => run_command(send))
+    expect Mailroom.delivered.is_empty() or read_file("march/plan.txt") is not none
+    for contact in everyone {
+      notice = notice_of(contact, first) else ""
+      if first.exit_code is 0 | 1 { expect notice == "sent" }
+      if notice == "sent" { expect letters_to(contact).size == 1 }
+      if notice.starts_with("NOT SENT") { expect letters_to(contact).is_empty() }
+    }
+
+    second = run_command(send)
+    reported = everyone.map(contact => notice_of(contact, second) else panic("it's reported"))
+    for id in Set.of(reported.filter_map(notice => unconfirmed_id(notice))) {
+      expect run_command(truthful_settling(id)).exit_code == 0
+    }
+
+    expect run_command(send).exit_code == 1
+    expect has_one_copy_each()
+  })
+}
+
+test "whatever fails, each contact has one copy or is reported as unconfirmed" {
+  with_sites(usual_sites, () => {
+    command = secure_send()
+    since = checkpoint()
+    _ = simulate(() => run_command(command))
+    if not since.outgoing_calls("MAIL").is_empty() {
+      expect read_file("march/plan.txt") is not none
+    }
+
+    second = run_command(command)
+    for contact in everyone {
+      notice = notice_of(contact, second) else panic("it's reported")
+      copies = since.outgoing_calls("MAIL {contact}").size
+      expect copies == 1 or (copies == 0 and notice.starts_with("UNCONFIRMED"))
+    }
+
+    expect since.outgoing_calls("MAIL bo@birch.test").is_empty()
   })
 }

@@ -1,4 +1,4 @@
-// These tests run the real send command against a relay that stalls.
+// A relay that stalls.
 import server/scenarios { CommandResult, read_file, run_command, write_file }
 import ../test_helpers/fake_relay { Command, FakeMailroom, Mailroom, Trouble }
 import ../test_helpers/samples { site_list }
