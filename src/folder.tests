@@ -1,12 +1,12 @@
 import system { FakeDisk }
-import ./archive { Status, Content }
+import ./archive { Content, Status }
 import ./plan { Times }
 
 with Fs, Disk, FileInfo, FileControl = FakeDisk.new()
 
 const minute = Content.times(Times { outage_start: 0, restore_by: 60 })
 
-fn new_folder() -> Folder { reserve("outage").prepare() }
+fn new_folder() -> Folder { reserve("march").prepare() }
 
 fn record_for(site: Str, status: Status) -> Record {
   contacts = Map<Text, Status>.of_pairs([("ann@alder.test", status)])
@@ -20,30 +20,30 @@ test "a site's latest record outlasts a power cut, whatever its name" (name: Tex
   }
 
   Disk.restart(0)
-  with Archive = Folder.open("outage", :edit) {
+  with Archive = Folder.open("march", :edit) {
     expect Archive.load_records() == :loaded([record_for(name, status)])
   }
 }
 
 test "a record that has been loaded outlasts a power cut, even if its save was cut short" {
   record = record_for("Alder", :sent(minute))
-  io.make_folders("outage/sent")
-  io.save("outage/sent/.new", json.encode(record))
-  io.rename("outage/sent/.new", "outage/sent/{file_name(record)}", durable: false)
-  with Archive = Folder.open("outage", :edit) { expect Archive.load_records() == :loaded([record]) }
+  io.make_folders("march/sent")
+  io.save("march/sent/.new", json.encode(record))
+  io.rename("march/sent/.new", "march/sent/{file_name(record)}", durable: false)
+  with Archive = Folder.open("march", :edit) { expect Archive.load_records() == :loaded([record]) }
 
   Disk.restart(0)
-  with Archive = Folder.open("outage", :edit) { expect Archive.load_records() == :loaded([record]) }
+  with Archive = Folder.open("march", :edit) { expect Archive.load_records() == :loaded([record]) }
 }
 
 test "a record outlasts a power cut, even in a folder that a killed run has just made" {
   record = record_for("Alder", :sent(minute))
-  io.make_folders("outage", durable: false)
-  reserved: Reservation = if each(true, false) { reserve("outage") } else { :missing("outage") }
+  io.make_folders("march", durable: false)
+  reserved: Reservation = if each(true, false) { reserve("march") } else { :missing("march") }
   with Archive = reserved.prepare() { expect Archive.save_record(record) == :saved }
 
   Disk.restart(0)
-  with Archive = Folder.open("outage", :edit) { expect Archive.load_records() == :loaded([record]) }
+  with Archive = Folder.open("march", :edit) { expect Archive.load_records() == :loaded([record]) }
 }
 
 // A change to this name would make the folders that are in use look damaged.
@@ -55,11 +55,11 @@ test "a site has the same file however it's spelled" {
 test "a damaged or misplaced record is an error" {
   record = record_for("Alder", :sent(minute))
   with Archive = new_folder() {
-    Fs.files["outage/sent/.leftover"] = []
+    Fs.files["march/sent/.leftover"] = []
     expect Archive.load_records() == :loaded([])
 
     (name, contents) = each((file_name(record), Text()), ("copy.json", json.encode(record)))
-    io.save("outage/sent/{name}", contents)
+    io.save("march/sent/{name}", contents)
     expect Archive.load_records() is :failed(why) and why.contains("sent/{name} is damaged")
   }
 }
@@ -78,7 +78,7 @@ test "a record from before times could be revised gives each contact the site's 
   var record = record_for("Alder", :sent(minute))
   record.contacts["al@alder.test"] = :unconfirmed("1", minute, none)
   with Archive = new_folder() {
-    io.save("outage/sent/{file_name(record)}", saved)
+    io.save("march/sent/{file_name(record)}", saved)
     expect Archive.load_records() == :loaded([record])
   }
 }

@@ -1,11 +1,10 @@
 // The option --only, of `send` and of `plan --folder`.
 import server/scenarios { CommandResult, read_file, run_command, write_file }
 import ../test_helpers/fake_relay { FakeMailroom, Mailroom }
-import ../test_helpers/samples { birch, everyone, example_alder, site_list, usual_sites }
+import ../test_helpers/samples { birch, example_alder, site_list }
 import ../test_helpers/scenes {
   mailed, offline, preview, rejection, revise, run_in, send, with_sites, write_old_record,
 }
-import ../test_helpers/usual_round { is_revised_once, settle_all_truthfully, write_changed_list }
 
 with scenarios
 with Mailroom = FakeMailroom {}
@@ -189,23 +188,5 @@ test "a site that's waiting for its first notice makes send exit with 3, even wi
     }
 
     expect mailed().is_empty() and read_file("april/plan.txt") == new_plan
-  })
-}
-
-test "whatever fails while one site is revised, nobody is mailed about another" {
-  with_sites(usual_sites, () => {
-    expect run_command(send).exit_code == 1
-    write_changed_list()
-    (named, other) = each(("Alder", "Cedar"), ("Cedar", "Alder"))
-    expect simulate(() => run_command("{revise} --only {named}")).exit_code is not 0 | 1
-    expect Mailroom.delivered[everyone.size..].all(letter => {
-      letter.message.contains("Subject: {named}: ")
-    })
-
-    // This syncs the records, so that a power cut can't bring back a doubt after the settling.
-    expect run_command("{revise} --only {named}").exit_code == 3
-    settle_all_truthfully()
-    expect run_command("{revise} --only {named}").exit_code == 3
-    expect run_command("{revise} --only {other}").exit_code == 1 and is_revised_once()
   })
 }

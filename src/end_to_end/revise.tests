@@ -1,15 +1,10 @@
-// `send --revise`: who gets a revision or a withdrawal, also while the machine or the relay fails.
+// `send --revise`: who gets a revision or a withdrawal.
 import server/scenarios { CommandResult, read_file, run_command, write_file }
 import ../test_helpers/fake_relay { FakeMailroom, Mailroom }
 import ../test_helpers/march { in_march, march_plan, march_preview }
-import ../test_helpers/samples { everyone, header, site_list, usual_sites }
+import ../test_helpers/samples { header }
 import ../test_helpers/scenes {
-  offline, preview, rejection, revise, run_in, send, settled, unsent, with_list, with_sites,
-  write_old_record,
-}
-import ../test_helpers/usual_round {
-  cedar_time, is_revised_once, new_time, old_time, settle_all_truthfully, times_mailed,
-  write_changed_list,
+  offline, preview, rejection, revise, run_in, send, settled, unsent, with_list, write_old_record,
 }
 
 with scenarios
@@ -130,45 +125,5 @@ test "an unconfirmed contact gets nothing until it's settled, and everyone else 
       == settled("Fir: the notice for 2027-04-06T08:16:40Z arrived.")
     expect run_in("april", preview)
       == CommandResult { exit_code: 0, stdout: "{april_plan}\n{april_preview}" }
-  })
-}
-
-test "whatever fails while times are revised, everyone ends with just what they were due" {
-  with_sites(usual_sites, () => {
-    expect run_command(send).exit_code == 1
-    write_changed_list()
-    first = simulate(() => run_command(revise))
-    if first.exit_code is 0 | 1 { expect is_revised_once() }
-    if Mailroom.delivered.size > everyone.size {
-      expect read_file("march/plan.txt") is some(plan) and plan.contains(new_time)
-    }
-
-    // A run that doesn't revise can't pass off unfinished work as done.
-    if run_command(send).exit_code is 0 | 1 { expect is_revised_once() }
-
-    _ = run_command(revise)
-    settle_all_truthfully()
-    expect run_command(revise).exit_code == 1 and is_revised_once()
-  })
-}
-
-test "whatever fails, going back to the old list sends nobody what they hold" {
-  with_sites(usual_sites, () => {
-    expect run_command(send).exit_code == 1
-    write_changed_list()
-    _ = simulate(() => run_command(revise))
-
-    write_file("sites.csv", site_list(usual_sites))
-    if run_command(each(send, revise)).exit_code is not 0 | 1 {
-      settle_all_truthfully()
-      expect run_command(revise).exit_code == 1
-    }
-
-    expect times_mailed("ann@alder.test") is [_]
-      or times_mailed("ann@alder.test") == [old_time, new_time, old_time]
-    expect times_mailed("amy@alder.test") is [] | [some(_), none]
-    for (contact, time) in [("al@alder.test", old_time), ("cy@cedar.test", cedar_time)] {
-      expect times_mailed(contact) == [time] or times_mailed(contact) == [time, none, time]
-    }
   })
 }

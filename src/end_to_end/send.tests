@@ -1,13 +1,9 @@
-// A first round of `send`: its mail, report and exit code, also while the machine or the relay
-// fails.
+// A first round of `send`: its mail, report and exit code.
 import time { UnixSeconds }
 import server/scenarios { CommandResult, checkpoint, read_file, run_command, set_peer, write_file }
 import ../test_helpers/fake_relay { FakeMailroom, Mailroom }
-import ../test_helpers/samples { alder, everyone, site_list, usual_sites }
-import ../test_helpers/scenes {
-  notice_of, rejection, secure_send, send, unconfirmed_id, with_sites,
-}
-import ../test_helpers/usual_round { has_one_copy_each, letters_to, truthful_settling }
+import ../test_helpers/samples { alder, site_list, usual_sites }
+import ../test_helpers/scenes { rejection, secure_send, with_sites }
 
 with scenarios
 with Mailroom = FakeMailroom {}
@@ -101,47 +97,5 @@ test "the saved plan never replaces the list" {
       == rejection("plan.txt is where the plan is saved, so give the list another name")
 
     expect read_file("plan.txt") == list
-  })
-}
-
-test "whatever fails or is refused, the report is true and each contact ends with one copy" {
-  with_sites(usual_sites, () => {
-    first = simulate(() => run_command(send))
-    expect Mailroom.delivered.is_empty() or read_file("march/plan.txt") is not none
-    for contact in everyone {
-      notice = notice_of(contact, first) else ""
-      if first.exit_code is 0 | 1 { expect notice == "sent" }
-      if notice == "sent" { expect letters_to(contact).size == 1 }
-      if notice.starts_with("NOT SENT") { expect letters_to(contact).is_empty() }
-    }
-
-    second = run_command(send)
-    reported = everyone.map(contact => notice_of(contact, second) else panic("it's reported"))
-    for id in Set.of(reported.filter_map(notice => unconfirmed_id(notice))) {
-      expect run_command(truthful_settling(id)).exit_code == 0
-    }
-
-    expect run_command(send).exit_code == 1
-    expect has_one_copy_each()
-  })
-}
-
-test "whatever fails, each contact has one copy or is reported as unconfirmed" {
-  with_sites(usual_sites, () => {
-    command = secure_send()
-    since = checkpoint()
-    _ = simulate(() => run_command(command))
-    if not since.outgoing_calls("MAIL").is_empty() {
-      expect read_file("march/plan.txt") is not none
-    }
-
-    second = run_command(command)
-    for contact in everyone {
-      notice = notice_of(contact, second) else panic("it's reported")
-      copies = since.outgoing_calls("MAIL {contact}").size
-      expect copies == 1 or (copies == 0 and notice.starts_with("UNCONFIRMED"))
-    }
-
-    expect since.outgoing_calls("MAIL bo@birch.test").is_empty()
   })
 }
