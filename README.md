@@ -1,14 +1,18 @@
 # holdover
 
-Plans GNSS antenna maintenance. It works out how long each site's clock can run on its own
-oscillator, and mails the site's contacts the latest safe time to restore the antenna. If that time
-changes, it revises or withdraws what they were sent.
+While a GNSS antenna is down for maintenance, its station's clock runs on its own oscillator and
+drifts. `holdover` is a command for the timing engineers who plan such outages. From a list of
+sites, it works out how long each clock stays within its allowed error, and mails the site's
+contacts the latest safe time to restore the antenna. If that time changes, it revises or withdraws
+what they were sent.
 
-Build it with `stet release -o out/holdover`. Keep the files in out/ together, and put that folder
-on your PATH.
+## Trying it
 
-## Planning
+You need the Stet toolchain. Run these at the top of a fresh checkout. The first command proves,
+tests and builds the program, which can take a few minutes.
 
+    $ stet release -o out/holdover
+    $ export PATH="$PWD/out:$PATH"
     $ holdover plan examples/sites.csv --horizon 1d
     Site   Outage start          Restore by            Seconds  Why
     Alder  2027-03-02T08:00:00Z  2027-03-02T13:39:02Z    20342  reaches the 1500 ns limit
@@ -17,7 +21,15 @@ on your PATH.
 
     2 planned, 1 refused, with a horizon of 86400 s
 
-The horizon is the longest outage that any site is given. The list is a CSV file with these columns:
+`plan` only prints, and sends no mail. The horizon is the longest outage that any site is given.
+Here Alder's antenna has to be back by 13:39:02, Birch is refused an outage, and Cedar can have the
+whole day. The command exits with 1, because a site is refused.
+
+If you move the program, keep the files in out/ together.
+
+## Listing your sites
+
+The list is a CSV file like [examples/sites.csv](examples/sites.csv), with these columns:
 
 | Column | What it holds |
 |-|-|
@@ -44,15 +56,40 @@ large past about 9.2 million billion ns or degrees, or 9.2 billion ppb. The erro
 Leap seconds aren't counted. **Across a leap second, the UTC time that's given is a second late,**
 though the number of seconds is right.
 
-## Sending
+## Sending the notices
 
-    RELAY_PASSWORD=secret holdover send examples/sites.csv --horizon 1d --folder march \
-      --relay smtp.example:587 --user ops --from timing@network.example
+A *round* is one spell of maintenance, from its first notices to their last revision. `send` begins
+one:
 
-This saves the plan as march/plan.txt, mails each site that isn't refused, and prints the plan and
-what became of each contact's notice. It requires STARTTLS, unless you give `--tls implicit` or
-`--tls off`. Leave out `--user` if the relay needs no sign-in, and give `--ca FILE` if its
-certificate is a private one.
+    $ RELAY_PASSWORD=secret holdover send examples/sites.csv --horizon 1d --folder march \
+        --relay smtp.example:587 --user ops --from timing@network.example
+
+This won't mail anyone as it stands, since the relay and the addresses are made up. These values are
+your own:
+
+| In the example | What to put there |
+|-|-|
+| `examples/sites.csv` | Your list, with your contacts' addresses |
+| `1d` | The longest outage that you'll allow, such as `90m` or `3d` |
+| `march` | A folder for this round, which `send` creates |
+| `smtp.example:587` | The host and port of your mail relay |
+| `ops` and `secret` | The name and password with which you sign in to it |
+| `timing@network.example` | The address that the notices come from |
+
+The connection requires STARTTLS, unless you give `--tls implicit` or `--tls off`. Leave out
+`--user` and the password if the relay needs no sign-in, and give `--ca FILE` if its certificate is
+a private one.
+
+`send` saves the plan as march/plan.txt, and mails each site that isn't refused. It prints the plan,
+and then what became of each contact's notice:
+
+    Site   Contact            Notice
+    Alder  ann@alder.example  sent
+    Alder  al@alder.example   sent
+    Cedar  cy@cedar.example   sent
+
+If it exits with 0 or 1, every notice is out. If it exits with 3, see
+[When something goes wrong](#when-something-goes-wrong).
 
 The folder records who has been mailed, so **use one folder for each round of maintenance.** Running
 the command again, even with a corrected list, mails only those who have no notice yet. A list that
@@ -62,37 +99,13 @@ changes what was mailed needs `--revise`.
 is deleted or replaced by an older copy, contacts can be mailed twice, or never hear that their
 times have changed. Two copies of a folder don't keep each other's runs out.
 
-**No command waits for a folder.** If another run is using it, the command sends nothing, changes
-nothing and exits at once with 3:
-
-    holdover: march is in use by another run. Try again when it has finished
-
-Several `plan --folder` runs may share a folder, and a run that's killed never leaves it in use.
-
-A relay *stalls* on a site if it greets, and then doesn't answer in time before the message itself
-is sent. That can take five minutes a site. The site is then given up for the run. **After three
-such sites in a row, the run tries no more.** It reports the contacts who are still waiting as
-`NOT SENT`, and the next run tries them as usual. If the same sites are always slow, move them to
-the end of the list, so that the others go first.
-
-If the relay never answers a message, or the program is killed while it sends one, that notice is
-reported as `UNCONFIRMED`, with an id, and isn't sent again. The id begins its Message-ID. Look in
-the relay's log or ask the site, and then say whether it `arrived` or was `lost`:
-
-    $ holdover settle ID --as lost --folder march
-    Alder: the notice for 2027-03-02T13:39:02Z was lost.
-    Run plan with --folder to see what's still due.
-
-The time is that message's restoration time. A revision is called a notice too, and a withdrawal is
-`the withdrawal`.
-
 ## Revising
 
 Say that March's notices are out. Then Alder's swing rises from 4 to 8 C, Amy takes over from Al,
-and Cedar's outage is called off. Edit your list, and look at who would be mailed. This changes
-nothing:
+and Cedar's outage is called off. [examples/revised.csv](examples/revised.csv) is the list with
+those edits. Give `plan` the round's folder to see who would be mailed. This changes nothing:
 
-    $ holdover plan sites.csv --horizon 1d --folder march
+    $ holdover plan examples/revised.csv --horizon 1d --folder march
     Site   Outage start          Restore by            Seconds  Why
     Alder  2027-03-02T08:00:00Z  2027-03-02T11:45:39Z    13539  reaches the 1500 ns limit
     Birch  2027-03-02T09:00:00Z  REFUSED                     -  its offset of -120.5 ns is already over the 100 ns limit
@@ -105,11 +118,10 @@ nothing:
     Alder  al@alder.example   withdrawal  due
     Cedar  cy@cedar.example   withdrawal  due
 
-That exits as `plan` does, or with 2 if the folder is missing and 3 if a record is damaged. Then
-send with the same folder, and add `--revise`:
+That exits as `plan` does. To mail those messages, send with the same folder and add `--revise`:
 
-    RELAY_PASSWORD=secret holdover send sites.csv --horizon 1d --folder march --revise \
-      --relay smtp.example:587 --user ops --from timing@network.example
+    $ RELAY_PASSWORD=secret holdover send examples/revised.csv --horizon 1d --folder march \
+        --revise --relay smtp.example:587 --user ops --from timing@network.example
 
 This saves the new plan, and prints the same tables with `sent` in place of `due`. Each contact
 *holds* the last message that reached them about a site, and that decides what they get:
@@ -128,30 +140,15 @@ restoration time still stand, even if the figures changed.
 **A round begins with a plain `send`.** If the folder is missing, or has neither a saved plan nor a
 record, `send --revise` names it and exits with 2. Nothing is sent or created.
 
-If the run exits with 3, settle whatever is `UNCONFIRMED`, and run it again with `--revise`. An
-unconfirmed contact gets nothing more about that site until then. After 0 or 1, everyone is up to
-date.
-
-If a withdrawal can't be mailed, say because Al's mailbox is closed, every `send --revise` tries it
-again and exits with 3. Withdraw his times yourself, and then say so:
-
-    $ holdover told Alder al@alder.example --folder march
-    Alder: al@alder.example now holds the withdrawal.
-
-This mails nothing. Al then holds a withdrawal for that site, just as if it had been mailed. Case is
-ignored. If he holds no times for the site, or is unconfirmed there, it exits with 2 and changes
-nothing. Like `settle`, it exits with 2 if the folder is missing, and 3 if a record is damaged.
-
-Folders from before `--revise` still work. But once this version has changed a record in one,
-versions from before `--revise` call it damaged.
+If the run exits with 0 or 1, everyone is up to date.
 
 ## Mailing only some sites
 
-Say that Alder's revision has to go now, but Cedar's crew should hear after the weekend. Add
+Say instead that Alder's revision has to go now, but Cedar's crew should hear after the weekend. Add
 `--only SITE` to `send`, with or without `--revise`, or to `plan --folder`:
 
-    $ RELAY_PASSWORD=secret holdover send sites.csv --horizon 1d --folder march --revise \
-        --only Alder --relay smtp.example:587 --user ops --from timing@network.example
+    $ RELAY_PASSWORD=secret holdover send examples/revised.csv --horizon 1d --folder march \
+        --revise --only Alder --relay smtp.example:587 --user ops --from timing@network.example
     Site   Outage start          Restore by            Seconds  Why
     Alder  2027-03-02T08:00:00Z  2027-03-02T11:45:39Z    13539  reaches the 1500 ns limit
     Birch  2027-03-02T09:00:00Z  REFUSED                     -  its offset of -120.5 ns is already over the 100 ns limit
@@ -165,9 +162,9 @@ Say that Alder's revision has to go now, but Cedar's crew should hear after the 
     holdover: these sites weren't named, and their contacts are still waiting:
       Cedar: cy@cedar.example
 
-Give it once for each site. Names are matched as the list's are, ignoring case. It can name a listed
-site, or one that's no longer listed but was mailed from this folder, which gets its withdrawal out
-early. Any other name is an error.
+Give `--only` once for each site. Names are matched as the list's are, ignoring case. It can name a
+listed site, or one that's no longer listed but was mailed from this folder, which gets its
+withdrawal out early. Any other name is an error.
 
 The named sites get just what they would without `--only`, and the table of notices has only their
 rows. The whole list is still checked, so a change to what *any* site was mailed needs `--revise`.
@@ -175,6 +172,60 @@ rows. The whole list is still checked, so a change to what *any* site was mailed
 The plan that's printed and saved has every site. So **`send` exits with 3 while a site that you
 didn't name is due a message or has an unconfirmed one,** even if all went well for those that you
 did. It says who's waiting on standard error. To finish, send again without `--only`.
+
+## When something goes wrong
+
+### A message is `NOT SENT`
+
+The report gives the reason. Once that's mended, run the same command again. It mails only those who
+went without.
+
+A relay *stalls* on a site if it greets, and then doesn't answer in time before the message itself
+is sent. That can take five minutes a site. The site is then given up for the run. **After three
+such sites in a row, the run tries no more.** It reports the remaining messages as `NOT SENT`, and
+the next run tries them as usual. If the same sites are always slow, move them to the end of the
+list, so that the others go first.
+
+### A message is `UNCONFIRMED`
+
+If the relay never answers a message, or the program is killed while it sends one, that message is
+reported as `UNCONFIRMED`, with an id. It isn't sent again, and its contacts get nothing more about
+that site until you settle it. The id begins its Message-ID. Look in the relay's log or ask the
+site, and then say whether it `arrived` or was `lost`, with that id in place of `ID`:
+
+    $ holdover settle ID --as lost --folder march
+    Alder: the notice for 2027-03-02T13:39:02Z was lost.
+    Run plan with --folder to see what's still due.
+
+The time is that message's restoration time. A revision is called a notice too, and a withdrawal is
+`the withdrawal`. Then run your `send` again, with `--revise` if it had that.
+
+### A withdrawal can't be mailed
+
+If Al's mailbox is closed, say, every `send --revise` tries his withdrawal again and exits with 3.
+Withdraw his times yourself, and then say so:
+
+    $ holdover told Alder al@alder.example --folder march
+    Alder: al@alder.example now holds the withdrawal.
+
+This mails nothing. Al then holds a withdrawal for that site, just as if it had been mailed. Case is
+ignored. If he holds no times for the site, or is unconfirmed there, `told` exits with 2 and changes
+nothing.
+
+### The folder is in use, missing or damaged
+
+**No command waits for a folder.** If another run is using it, the command sends nothing, changes
+nothing and exits at once with 3:
+
+    holdover: march is in use by another run. Try again when it has finished
+
+Several `plan --folder` runs may share a folder, and a run that's killed never leaves it in use.
+
+`plan --folder`, `settle` and `told` exit with 2 if the folder is missing. A damaged record stops
+any command that reads the folder, with 3.
+
+A folder that was written before the program had `--revise` still works. But once this version has
+changed a record in it, those older versions call it damaged.
 
 ## Exit codes
 
@@ -186,6 +237,14 @@ did. It says who's waiting on standard error. To finish, send again without `--o
 | 3 | A message is unsent or unconfirmed, even one that `--only` left out, or the folder is in use, or it or the output couldn't be used |
 
 ## What's proved
+
+A test tries some inputs, but a proof covers all of them, and the program can't be released unless
+its proofs hold. The main one is about the time that a site is given. By the formula above, its
+clock is within its limit at every whole second up to that time, and would be over it a second
+later, unless the horizon came first. It's also proved that a notice gives the same time as the
+plan, and that the plan is saved before any mail leaves. No proof can say whether your figures, or
+the formula, describe the real oscillator.
+
 The proofs are about one run, and take the folder's records and the relay's answers as given. So
 what a contact *holds* is what the folder says, and **a site whose record was deleted counts as
 never mailed.** The proofs cover the cells of a table and a mail's subject and text, but not how
@@ -247,7 +306,7 @@ those are laid out or encoded. They don't show that a run never crashes or gives
   run sent no message.
 
 **The password**
-- The SMTP client is never allowed to sign in without TLS, and is only told that TLS is up after a
+- The SMTP client is never allowed to sign in without TLS, and only hears that TLS is up after a
   successful handshake for the relay's name. Which certificates are trusted is only tested.
 - The compiler checks that only src/password.stet can read the password, and that its two functions
   can't print, log or save anything.
@@ -255,6 +314,8 @@ those are laid out or encoded. They don't show that a run never crashes or gives
 That no site has two records is checked at the start of each command that reads them.
 
 ## What's only tested
+
+These are checked by tests, and aren't proved:
 - Reading the list, and which spellings count as the same site or the same address. That includes
   that no stray quote loses a site, and the reason that a number is rejected. A script checks 20,000
   sites against exact fractions.
@@ -279,3 +340,4 @@ That no site has two records is checked at the start of each command that reads 
 - The SMTP conversation, also with real TLS. That includes which replies count as accepting a
   contact or a message, and the reason that's given for each refusal.
 - That the password isn't sent unencrypted, and isn't printed or saved even if the relay repeats it.
+- That the examples of `plan` and `send` above print what's shown.
