@@ -1,4 +1,5 @@
-// Keeps the plan, and a record of what each contact was mailed, so that no run mails it again.
+// The record of what each contact was mailed, which stops any run from mailing it again, and the
+// port that keeps it and the plan. folder.stet implements that port.
 import json { Json }
 import smtp { Address }
 import time { UnixSeconds }
@@ -144,6 +145,7 @@ pub port Archive {
   save_record(record: Record) keeps within forever -> saved | failed(Text)
 }
 
+// The functions below call the port, and turn each way in which it can go wrong into this failure.
 pub data ArchiveFailed { why: Text }
 
 const no_answer = "no answer came in time"

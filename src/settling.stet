@@ -1,4 +1,4 @@
-// The `settle` command, which records what became of an unconfirmed message.
+// For the `settle` command: records what became of an unconfirmed message.
 import ./archive { Archive, Content, load_records, save_record }
 
 // A message that was in doubt: its site, and what it says.

@@ -1,6 +1,6 @@
 // Decides which message each contact is due, from the plan and from what they already hold.
 import smtp { Address }
-import ./archive { Record, Status, Content }
+import ./archive { Content, Record, Status }
 import ./plan { Entry, Plan, Restoration, Times, times_of }
 import ./sites { Site, contact_key, name_key }
 

@@ -1,4 +1,4 @@
-// The `told` command, which records that a contact's times were withdrawn by other means.
+// For the `told` command: records that a contact's times were withdrawn by other means.
 import ./archive { Archive, Record, load_records, record_of, save_record }
 import ./sites { name_key }
 
